@@ -1,0 +1,86 @@
+// Rectangles of cells. x grows to the right, and y grows downward.
+
+// All four edges are inside the rectangle, so it's never empty, and it can reach the last Int.
+pub data Rect { left: Int, top: Int, right: Int, bottom: Int } where left <= right and top <= bottom
+
+// A rectangle would have had no cells.
+pub data EmptyRect {}
+
+EmptyRect is Shown {
+  fn text(self) -> Text { "a rectangle's width and height have to be at least 1" }
+}
+
+// A rectangle would have had a cell whose coordinates aren't Ints.
+pub data OutOfRange {}
+
+OutOfRange is Shown {
+  fn text(self) -> Text { "the rectangle reaches past the largest coordinate" }
+}
+
+// Returns the rectangle whose top left cell is (x, y).
+pub fn Rect.sized(x: Int, y: Int, width: Int, height: Int) -> Rect fails EmptyRect | OutOfRange {
+  claim fails
+    == (width < 1
+      or height < 1
+      or x + width - 1 > Int.max_value()
+      or y + height - 1 > Int.max_value())
+
+  claim if succeeds { result.left == x and result.width() == width }
+  claim if succeeds { result.top == y and result.height() == height }
+
+  if width < 1 or height < 1 { fail EmptyRect {} }
+  Rect { left: x, top: y, right: last_of(x, width), bottom: last_of(y, height) }
+}
+
+// Returns the rectangle that has these two cells as opposite corners, in either order.
+pub fn Rect.between(x1: Int, y1: Int, x2: Int, y2: Int) -> Rect {
+  Rect { left: min(x1, x2), top: min(y1, y2), right: max(x1, x2), bottom: max(y1, y2) }
+}
+
+// Returns the rectangle that holds every cell of a plane.
+pub fn Rect.everywhere() -> Rect {
+  claim every x: Int, y: Int { result.contains(x, y) }
+
+  Rect.between(Int.min_value(), Int.min_value(), Int.max_value(), Int.max_value())
+}
+
+// A side can be up to 2^64 cells long, which is too much for an Int.
+pub fn Rect.width(self) -> i128 { i128(@right) - @left + 1 }
+
+pub fn Rect.height(self) -> i128 { i128(@bottom) - @top + 1 }
+
+// Returns the number of cells, or none if that's too much for an Int.
+pub fn Rect.area(self) -> Int? { (try Int.of(@width())).checked_mul(try Int.of(@height())) }
+
+pub fn Rect.contains(self, x: Int, y: Int) -> Bool { @left <= x <= @right and @top <= y <= @bottom }
+
+pub fn Rect.encloses(self, other: Rect) -> Bool {
+  @contains(other.left, other.top) and @contains(other.right, other.bottom)
+}
+
+// Returns the cells that are in both rectangles, or none if they share none.
+pub fn Rect.intersection(self, other: Rect) -> Rect? {
+  claim every x: Int, y: Int {
+    (result is some(both) and both.contains(x, y)) == (@contains(x, y) and other.contains(x, y))
+  }
+
+  left = max(@left, other.left)
+  top = max(@top, other.top)
+  right = min(@right, other.right)
+  bottom = min(@bottom, other.bottom)
+  if left <= right and top <= bottom { Rect { left, top, right, bottom } } else { none }
+}
+
+// Returns a rectangle of the same size whose top left cell is (x, y).
+pub fn Rect.moved_to(self, x: Int, y: Int) -> Rect fails OutOfRange {
+  claim fails == (x + @width() - 1 > Int.max_value() or y + @height() - 1 > Int.max_value())
+  claim if succeeds { result.left == x and result.width() == @width() }
+  claim if succeeds { result.top == y and result.height() == @height() }
+
+  Rect { left: x, top: y, right: last_of(x, @width()), bottom: last_of(y, @height()) }
+}
+
+// Returns the last coordinate of a run of cells.
+fn last_of(first: Int, length: i128) -> Int fails OutOfRange {
+  Int.of(first + length - 1) else fail OutOfRange {}
+}
