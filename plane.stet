@@ -2,8 +2,11 @@
 
 pub module
 
+import ./internals/grids
 import ./internals/rects
 
 pub type Rect = rects.Rect
 pub type EmptyRect = rects.EmptyRect
 pub type OutOfRange = rects.OutOfRange
+pub type Grid<T: Copy + Owned> = grids.Grid<T>
+pub type RaggedRow = grids.RaggedRow

@@ -1,0 +1,50 @@
+// Dense blocks of cells, which are what a plane's cutouts and stamps are made of.
+
+// Columns and rows count from 0 at the top left. `cells` has the rows one after another.
+pub type Grid<T: Copy + Owned> {
+  pub readonly width: Size,
+  pub readonly height: Size,
+  pub readonly cells: List<T>,
+} where cells.size == width * height
+
+// This row was the first whose length differed from that of row 0.
+pub data RaggedRow { row: Size }
+
+RaggedRow is Shown {
+  fn text(self) -> Text { "row {@row} isn't as long as row 0" }
+}
+
+pub fn Grid.filled(width: Size, height: Size, value: T) -> Grid<T> {
+  Grid { width, height, cells: List.filled(width * height, value) }
+}
+
+// Calls value_at with each cell's column and row.
+pub fn Grid.filled_by(width: Size, height: Size, value_at: fn(Int, Int) -> T) -> Grid<T> {
+  Grid { width, height, cells: List.filled_by(width * height, i => value_at(i % width, i / width)) }
+}
+
+pub fn Grid.of_rows(rows: [List<T>]) -> Grid<T> fails RaggedRow {
+  width = if rows.is_empty() { 0 } else { rows[0].size }
+  if rows.find_where(row => row.size != width) is some(row) { fail RaggedRow { row } }
+  Grid { width, height: rows.size, cells: rows.flatten() }
+}
+
+pub fn Grid.at(self, column: Int, row: Int) -> read T {
+  require 0 <= column < @width, 0 <= row < @height
+
+  @cells[row * @width + column]
+}
+
+pub fn Grid.set(edit self, column: Int, row: Int, take value: T) {
+  require 0 <= column < @width, 0 <= row < @height
+
+  @cells[row * @width + column] = value
+}
+
+pub fn Grid.row(self, row: Int) -> [T] {
+  require 0 <= row < @height
+
+  @cells[row * @width..(row + 1) * @width]
+}
+
+pub fn Grid.rows(self) -> List<List<T>> { List.filled_by(@height, row => copy @row(row)) }

@@ -1,0 +1,16 @@
+test "a grid is indexed by column and then row" {
+  var grid = Grid<Int>.of_rows([[1, 2, 3], [4, 5, 6]])
+  expect grid.width == 3 and grid.height == 2 and grid.at(2, 0) == 3
+  grid.set(0, 1, 9)
+  expect grid.rows() == [[1, 2, 3], [9, 5, 6]]
+}
+
+expect Grid.filled(2, 1, 7).rows() == [[7, 7]]
+expect Grid.filled_by(3, 2, (column, row) => row * 10 + column).cells == [0, 1, 2, 10, 11, 12]
+expect Grid<Int>.of_rows([[1], [2], [3, 4]]) fails RaggedRow { row: 2 }
+
+test "a grid may have no cells" {
+  expect Grid<Int>.of_rows([]).height == 0
+  expect Grid<Int>.of_rows([[], []]).rows() == [[], []]
+  expect Grid.filled_by(0, 3, (_, _) => 1).cells.is_empty()
+}
