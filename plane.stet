@@ -1,12 +1,65 @@
 // A grid without edges, which holds a value at every pair of Ints.
+//
+// A cell is *filled* if it differs from the plane's background. Memory is only used for the square
+// chunks that have a filled cell. x grows to the right, and y grows downward.
 
 pub module
 
+import ./internals/chunks { Chunk }
 import ./internals/grids
 import ./internals/rects
+import ./internals/tilings { ChunkKey, Tiling }
 
 pub type Rect = rects.Rect
 pub type EmptyRect = rects.EmptyRect
 pub type OutOfRange = rects.OutOfRange
 pub type Grid<T: Copy + Owned> = grids.Grid<T>
 pub type RaggedRow = grids.RaggedRow
+pub type ChunkSize = tilings.ChunkSize
+
+pub type Plane<T: Equal + Copy + Owned> {
+  pub readonly background: T,
+  pub readonly count: Size,  // The number of filled cells.
+  tiling: Tiling,
+  chunks: Map<ChunkKey, Chunk<T>>,
+}
+
+// Returns a plane whose cells all hold the background. The chunk size only affects speed and
+// memory.
+pub fn Plane.new(take background: T, chunk_size: ChunkSize = 32) -> Plane<T> {
+  // With a background of NaN, no cell could ever be found empty.
+  require background == background
+
+  Plane { background, count: 0, tiling: Tiling { size: chunk_size }, chunks: Map() }
+}
+
+pub fn Plane.is_empty(self) -> Bool { @chunks.is_empty() }
+
+pub fn Plane.chunk_size(self) -> ChunkSize { @tiling.size }
+
+// Returns the number of chunks that are in memory.
+pub fn Plane.chunk_count(self) -> Size { @chunks.size }
+
+pub fn Plane.get(self, x: Int, y: Int) -> read T {
+  chunk = @chunks.get(@tiling.key_at(x, y)) else return @background
+  chunk.get(x, y)
+}
+
+// Writes one cell. Writing the background erases it.
+pub fn Plane.set(edit self, x: Int, y: Int, take value: T) {
+  if value == @background and not @chunks.has(@tiling.key_at(x, y)) { return }
+  @edit_chunk_at(x, y, (edit chunk) => chunk.set(x, y, value))
+}
+
+pub fn Plane.erase(edit self, x: Int, y: Int) { @set(x, y, @background) }
+
+// Changes the chunk that (x, y) is in. It's created if it's missing, and dropped if it ends up
+// empty.
+fn Plane.edit_chunk_at(edit self, x: Int, y: Int, change: fn(edit Chunk<T>)) {
+  key = @tiling.key_at(x, y)
+  edit chunk = @chunks.get_or_insert_by(key, () => Chunk.new(@tiling.area_at(x, y), @background))
+  @count -= chunk.count
+  change(edit chunk)
+  @count += chunk.count
+  if chunk.count == 0 { @chunks.swap_remove(key) }
+}

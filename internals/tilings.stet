@@ -1,0 +1,29 @@
+// Divides the plane into square chunks. No other module does arithmetic with the chunk size.
+
+import ./rects { Rect }
+
+// The length of a chunk's side. A chunk's cells are one list, and a list holds at most 2^48 items.
+pub type ChunkSize = Int where 1 <= it <= 1 << 24
+
+// Names a chunk. The one whose top left cell is (0, 0) has column 0 and row 0.
+pub data ChunkKey { column: Int, row: Int }
+
+pub data Tiling { size: ChunkSize }
+
+pub fn Tiling.key_at(self, x: Int, y: Int) -> ChunkKey {
+  ChunkKey { column: x.floor_div(@size), row: y.floor_div(@size) }
+}
+
+// Returns the cells of the chunk that (x, y) is in.
+pub fn Tiling.area_at(self, x: Int, y: Int) -> Rect {
+  (left, right) = @span_at(x)
+  (top, bottom) = @span_at(y)
+  Rect { left, top, right, bottom }
+}
+
+// Unless the size is a power of two, the outermost chunks would overhang the range of an Int. They
+// are cut short, so that every cell of a chunk has coordinates.
+fn Tiling.span_at(self, at: Int) -> (Int, Int) {
+  offset = at.floor_mod(@size)
+  (at.saturating_sub(offset), at.saturating_add(@size - 1 - offset))
+}

@@ -1,0 +1,48 @@
+const lowest = Int.min_value()
+const highest = Int.max_value()
+
+test "untouched cells read as the background" {
+  var plane = Plane<Text>.new("grass")
+  plane.set(-3, 7, "tree")
+  expect plane.get(-3, 7) == "tree"
+  expect plane.get(-2, 7) == "grass" and plane.get(3, -7) == "grass"
+}
+
+test "a chunk comes with its first filled cell, and goes with its last" {
+  var plane = Plane.new(0, chunk_size: 4)
+  plane.set(0, 0, 0)
+  expect plane.chunk_count() == 0
+  plane.set(0, 0, 1)
+  plane.set(3, 3, 2)
+  plane.set(-1, 0, 3)
+  expect plane.chunk_count() == 2 and plane.count == 3
+  plane.erase(0, 0)
+  expect plane.chunk_count() == 2
+  plane.set(3, 3, 0)
+  expect plane.chunk_count() == 1
+  plane.erase(-1, 0)
+  expect plane.is_empty() and plane.count == 0
+}
+
+test "the farthest cells can be written" {
+  var plane = Plane.new(0, each(1, 3, 10, 32))
+  (x, y) = (each(lowest, highest), each(lowest, highest))
+  plane.set(x, y, 5)
+  expect plane.get(x, y) == 5 and plane.get(~x, y) == 0 and plane.get(x, ~y) == 0
+}
+
+test "a value that equals the background reads as the background, whatever shares its chunk" {
+  var plane = Plane.new(0.0, each(1, 8))
+  plane.set(0, 0, 1.0)
+  plane.set(1, 0, 2.0)
+  plane.set(1, 0, -0.0)
+  expect plane.get(1, 0).bits() == 0 and plane.count == 1
+}
+
+test "NaN is a value like any other" {
+  var plane = Plane.new(0.0)
+  plane.set(0, 0, 0.0 / 0.0)
+  expect plane.get(0, 0).is_nan() and plane.count == 1
+  plane.erase(0, 0)
+  expect plane.is_empty()
+}

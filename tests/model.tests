@@ -1,0 +1,101 @@
+// Runs the same steps on a plane and on a Map of its filled cells, which knows nothing of chunks.
+
+import plane { Plane }
+import random
+
+// The background isn't 0, so that a cell that was merely zeroed is noticed.
+const background = 1
+
+type Value = Int where 0 <= it <= 2
+
+// Steps keep to two short stretches of each axis, so that they often meet.
+const stretch = 12
+
+table Stretch | start: Int {
+  around_zero | -6
+  negative    | -1_000_003
+  lowest      | Int.min_value()
+  highest     | Int.max_value() - (stretch - 1)
+}
+
+type Offset = Int where 0 <= it < stretch
+type Coordinate { is_away: Bool, offset: Offset }
+type Axis { home: Stretch, away: Stretch }
+type Spot { x: Coordinate, y: Coordinate }
+type SmallSize = Int where 1 <= it <= 17
+type World { chunk_size: SmallSize, x: Axis, y: Axis }
+
+type Step = set(Spot, Value) | erase(Spot)
+type Model = Map<(Int, Int), Int>
+
+test "a plane agrees with the model" (world: World, steps: List<Step>) { compare(world, steps) }
+
+// Generated lists are short, and seldom fill a chunk or empty it again.
+test "a plane agrees with the model over a long run" (world: World, seed: u32) {
+  var rng = random.new(seed)
+  compare(world, List.filled_by(60, _ => random_step(edit rng)))
+}
+
+fn compare(world: World, steps: [Step]) {
+  var actual = Plane.new(background, world.chunk_size), model = Model()
+  for step in steps {
+    take_step(world, step, edit actual, edit model)
+    expect_same_summary(world, actual, model)
+  }
+
+  for y in world.y.coordinates() {
+    for x in world.x.coordinates() { expect actual.get(x, y) == read_cell(model, x, y) }
+  }
+}
+
+fn take_step(world: World, step: Step, edit actual: Plane<Int>, edit model: Model) {
+  match step {
+    :set(spot, value) => {
+      (x, y) = world.point(spot)
+      actual.set(x, y, value)
+      write_cell(edit model, x, y, value)
+    }
+    :erase(spot) => {
+      (x, y) = world.point(spot)
+      actual.erase(x, y)
+      write_cell(edit model, x, y, background)
+    }
+  }
+}
+
+fn expect_same_summary(world: World, actual: Plane<Int>, model: Model) {
+  size = world.chunk_size
+  needed = Set.of(model.keys().map(((x, y)) => (x.floor_div(size), y.floor_div(size))))
+  expect actual.chunk_count() == needed.size
+  expect actual.count == model.size and actual.is_empty() == model.is_empty()
+}
+
+fn read_cell(model: Model, x: Int, y: Int) -> Int { model.get((x, y)) else background }
+
+fn write_cell(edit model: Model, x: Int, y: Int, value: Int) {
+  if value == background { model.swap_remove((x, y)) } else { model[(x, y)] = value }
+}
+
+fn Axis.at(self, coordinate: Coordinate) -> Int {
+  (if coordinate.is_away { @away } else { @home }).start + coordinate.offset
+}
+
+fn Axis.coordinates(self) -> List<Int> {
+  [@home, @away].flat_map(part => List.filled_by(stretch, offset => part.start + offset))
+}
+
+fn World.point(self, spot: Spot) -> (Int, Int) { (@x.at(spot.x), @y.at(spot.y)) }
+
+fn random_step(edit rng: random.Rng) -> Step {
+  spot = random_spot(edit rng)
+  match rng.below(3) {
+    0 => :erase(spot)
+    else => :set(spot, rng.below(3))
+  }
+}
+
+fn random_spot(edit rng: random.Rng) -> Spot {
+  x = Coordinate { is_away: rng.below(8) == 0, offset: rng.below(stretch) }
+  y = Coordinate { is_away: rng.below(8) == 0, offset: rng.below(stretch) }
+  Spot { x, y }
+}
