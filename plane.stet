@@ -6,6 +6,7 @@
 pub module
 
 import ./internals/chunks { Chunk }
+import ./internals/edges { Edges }
 import ./internals/grids
 import ./internals/rects
 import ./internals/tilings { ChunkKey, Tiling }
@@ -22,6 +23,7 @@ pub type Plane<T: Equal + Copy + Owned> {
   pub readonly count: Size,  // The number of filled cells.
   tiling: Tiling,
   chunks: Map<ChunkKey, Chunk<T>>,
+  edges: Edges,
 }
 
 // Returns a plane whose cells all hold the background. The chunk size only affects speed and
@@ -30,7 +32,13 @@ pub fn Plane.new(take background: T, chunk_size: ChunkSize = 32) -> Plane<T> {
   // With a background of NaN, no cell could ever be found empty.
   require background == background
 
-  Plane { background, count: 0, tiling: Tiling { size: chunk_size }, chunks: Map() }
+  Plane {
+    background,
+    count: 0,
+    tiling: Tiling { size: chunk_size },
+    chunks: Map(),
+    edges: Edges.new(),
+  }
 }
 
 pub fn Plane.is_empty(self) -> Bool { @chunks.is_empty() }
@@ -39,6 +47,9 @@ pub fn Plane.chunk_size(self) -> ChunkSize { @tiling.size }
 
 // Returns the number of chunks that are in memory.
 pub fn Plane.chunk_count(self) -> Size { @chunks.size }
+
+// Returns the smallest rectangle around the filled cells, or none if there are none.
+pub fn Plane.bounds(self) -> Rect? { @edges.outermost() }
 
 pub fn Plane.get(self, x: Int, y: Int) -> read T {
   chunk = @chunks.get(@tiling.key_at(x, y)) else return @background
@@ -58,8 +69,9 @@ pub fn Plane.erase(edit self, x: Int, y: Int) { @set(x, y, @background) }
 fn Plane.edit_chunk_at(edit self, x: Int, y: Int, change: fn(edit Chunk<T>)) {
   key = @tiling.key_at(x, y)
   edit chunk = @chunks.get_or_insert_by(key, () => Chunk.new(@tiling.area_at(x, y), @background))
-  @count -= chunk.count
+  (old_count, old_box) = (chunk.count, chunk.box())
   change(edit chunk)
-  @count += chunk.count
+  @count += chunk.count - old_count
+  @edges.update(key, old_box, chunk.box())
   if chunk.count == 0 { @chunks.swap_remove(key) }
 }

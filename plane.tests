@@ -46,3 +46,33 @@ test "NaN is a value like any other" {
   plane.erase(0, 0)
   expect plane.is_empty()
 }
+
+test "the bounds grow and shrink with the contents" {
+  var plane = Plane.new(0, each(1, 4, 100))
+  expect plane.bounds() is none
+  plane.set(2, -3, 1)
+  plane.set(-50, 9, 1)
+  plane.set(0, 0, 1)
+  expect plane.bounds() == Rect.between(-50, -3, 2, 9)
+  plane.erase(-50, 9)
+  expect plane.bounds() == Rect.between(0, -3, 2, 0)
+  plane.erase(2, -3)
+  expect plane.bounds() == Rect.between(0, 0, 0, 0)
+  plane.erase(0, 0)
+  expect plane.bounds() is none
+}
+
+test "an edge stays until the last cell on it has gone" {
+  var plane = Plane.new(0, each(1, 4, 100))
+  for (x, y) in [(0, 0), (0, 1), (0, 20), (5, 5)] { plane.set(x, y, 1) }
+  plane.erase(0, 20)
+  plane.erase(0, 0)
+  expect plane.bounds() == Rect.between(0, 1, 5, 5)
+}
+
+test "the bounds can be the whole plane" {
+  var plane = Plane.new(false, each(7, 32))
+  plane.set(lowest, highest, true)
+  plane.set(highest, lowest, true)
+  expect plane.bounds() == Rect.everywhere()
+}

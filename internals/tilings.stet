@@ -8,6 +8,8 @@ pub type ChunkSize = Int where 1 <= it <= 1 << 24
 // Names a chunk. The one whose top left cell is (0, 0) has column 0 and row 0.
 pub data ChunkKey { column: Int, row: Int }
 
+ChunkKey is Ordered
+
 pub data Tiling { size: ChunkSize }
 
 pub fn Tiling.key_at(self, x: Int, y: Int) -> ChunkKey {

@@ -1,6 +1,6 @@
 // Runs the same steps on a plane and on a Map of its filled cells, which knows nothing of chunks.
 
-import plane { Plane }
+import plane { Plane, Rect }
 import random
 
 // The background isn't 0, so that a cell that was merely zeroed is noticed.
@@ -68,6 +68,12 @@ fn expect_same_summary(world: World, actual: Plane<Int>, model: Model) {
   needed = Set.of(model.keys().map(((x, y)) => (x.floor_div(size), y.floor_div(size))))
   expect actual.chunk_count() == needed.size
   expect actual.count == model.size and actual.is_empty() == model.is_empty()
+  expect actual.bounds() == box_around(model)
+}
+
+fn box_around(model: Model) -> Rect? {
+  (xs, ys) = (model.keys().map(at => at.0), model.keys().map(at => at.1))
+  Rect { left: try xs.min(), top: try ys.min(), right: try xs.max(), bottom: try ys.max() }
 }
 
 fn read_cell(model: Model, x: Int, y: Int) -> Int { model.get((x, y)) else background }

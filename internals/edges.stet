@@ -1,0 +1,48 @@
+// Keeps the edges of the chunks' boxes in order. The plane's bounds are the outermost of them, so
+// no erasure has to search the other chunks for the new ones.
+
+import sorted { SortedMap }
+import ./rects { Rect }
+import ./tilings { ChunkKey }
+
+// Each entry is an edge's coordinate and the chunk that it belongs to.
+type Marks = SortedMap<(Int, ChunkKey), ()>
+
+// The lowest and highest coordinates along one axis.
+type Span = (Int, Int)
+
+pub type Edges { xs: Marks, ys: Marks }
+
+pub fn Edges.new() -> Edges { Edges { xs: SortedMap.new(), ys: SortedMap.new() } }
+
+// Returns the smallest rectangle around all the boxes.
+pub fn Edges.outermost(self) -> Rect? {
+  (left, right) = try ends(@xs)
+  (top, bottom) = try ends(@ys)
+  Rect { left, top, right, bottom }
+}
+
+// Records a change to a chunk's box, which is none while the chunk is empty.
+pub fn Edges.update(edit self, key: ChunkKey, before: Rect?, after: Rect?) {
+  move_marks(edit @xs, key, x_span(before), x_span(after))
+  move_marks(edit @ys, key, y_span(before), y_span(after))
+}
+
+fn x_span(box: Rect?) -> Span? { box.map(rect => (rect.left, rect.right)) }
+
+fn y_span(box: Rect?) -> Span? { box.map(rect => (rect.top, rect.bottom)) }
+
+fn ends(marks: Marks) -> Span? { ((try marks.first()).key.0, (try marks.last()).key.0) }
+
+fn move_marks(edit marks: Marks, key: ChunkKey, before: Span?, after: Span?) {
+  if before == after { return }
+  if before is some((low, high)) {
+    _ = marks.remove((low, key))
+    _ = marks.remove((high, key))
+  }
+
+  if after is some((low, high)) {
+    _ = marks.put((low, key), ())
+    _ = marks.put((high, key), ())
+  }
+}
