@@ -10,6 +10,7 @@ import ./internals/edges { Edges }
 import ./internals/grids
 import ./internals/rects
 import ./internals/tilings { ChunkKey, Tiling }
+import ./internals/walks
 
 pub type Rect = rects.Rect
 pub type EmptyRect = rects.EmptyRect
@@ -17,6 +18,8 @@ pub type OutOfRange = rects.OutOfRange
 pub type Grid<T: Copy + Owned> = grids.Grid<T>
 pub type RaggedRow = grids.RaggedRow
 pub type ChunkSize = tilings.ChunkSize
+pub type Cell<T: Copy + Owned> = walks.Cell<T>
+pub type Walk<T: Equal + Copy + Owned> = walks.Walk<T>
 
 pub type Plane<T: Equal + Copy + Owned> {
   pub readonly background: T,
@@ -63,6 +66,43 @@ pub fn Plane.set(edit self, x: Int, y: Int, take value: T) {
 }
 
 pub fn Plane.erase(edit self, x: Int, y: Int) { @set(x, y, @background) }
+
+// Returns an iterator over the filled cells of a rectangle, or of the whole plane. It goes from the
+// top row down, and along each row from the left.
+pub fn Plane.walk(self, within: Rect = Rect.everywhere()) -> Walk<T> {
+  from self
+
+  walks.start(@filled_parts(within).map(part => (@chunk_with(part), part)))
+}
+
+// Returns rectangles that cover all of rect's filled cells. Each is in a different chunk.
+fn Plane.filled_parts(self, rect: Rect) -> List<Rect> {
+  range = @tiling.key_range(rect)
+  var parts = List<Rect>()
+
+  // A vast rectangle costs no more than a look at every chunk, and a small one doesn't need that.
+  if range.area() is some(keys) and keys < @chunks.size {
+    for row in range.top..=range.bottom {
+      for column in range.left..=range.right {
+        chunk = @chunks.get(ChunkKey { column, row }) else continue
+        if chunk.box_within(rect) is some(part) { parts.push(part) }
+      }
+    }
+  } else {
+    for _, chunk in @chunks {
+      if chunk.box_within(rect) is some(part) { parts.push(part) }
+    }
+  }
+
+  parts
+}
+
+// Returns the chunk that one of the filled parts is in.
+fn Plane.chunk_with(self, part: Rect) -> read Chunk<T> {
+  from self
+
+  @chunks[@tiling.key_at(part.left, part.top)]
+}
 
 // Changes the chunk that (x, y) is in. It's created if it's missing, and dropped if it ends up
 // empty.

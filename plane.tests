@@ -76,3 +76,21 @@ test "the bounds can be the whole plane" {
   plane.set(highest, lowest, true)
   expect plane.bounds() == Rect.everywhere()
 }
+
+test "a walk finishes each row before the next, across chunks" {
+  var plane = Plane.new(0, each(1, 2, 3, 32))
+  for (x, y, value) in [(0, 1, 4), (40, 0, 3), (-1, 0, 2), (9, -7, 1), (1, 1, 5)] {
+    plane.set(x, y, value)
+  }
+
+  expect plane.walk().map(cell => cell.value) == [1, 2, 3, 4, 5]
+  expect plane.walk(Rect.between(0, 0, 39, 1)).map(cell => cell.value) == [4, 5]
+  expect plane.walk(Rect.between(2, 0, 39, 1)).first() is none
+}
+
+test "a walk crosses any amount of empty space" {
+  var plane = Plane.new(0, each(1, 3, 32))
+  corners = [(lowest, lowest), (highest, lowest), (lowest, highest), (highest, highest)]
+  for (x, y) in reverse corners { plane.set(x, y, 1) }
+  expect plane.walk().map(cell => (cell.x, cell.y)) == corners
+}

@@ -31,6 +31,8 @@ pub fn Chunk.box(self) -> Rect? {
   }
 }
 
+pub fn Chunk.box_within(self, rect: Rect) -> Rect? { (try @box()).intersection(rect) }
+
 pub fn Chunk.get(self, x: Int, y: Int) -> read T {
   require @area.contains(x, y)
 
@@ -69,4 +71,32 @@ fn Chunk.erase(edit self, x: Int, y: Int) {
   @count -= 1
   @columns.remove(column)
   @rows.remove(row)
+}
+
+// Returns the first filled cell in a part of the chunk, going row by row.
+pub fn Chunk.first_filled(self, part: Rect) -> (Int, Int)? {
+  require @area.encloses(part)
+
+  @find_filled(part, part.left - @area.left, part.top - @area.top)
+}
+
+// Returns the next filled cell in a part of the chunk, after the one at (x, y).
+pub fn Chunk.filled_after(self, part: Rect, x: Int, y: Int) -> (Int, Int)? {
+  require @area.encloses(part), part.contains(x, y)
+
+  @find_filled(part, x - @area.left + 1, y - @area.top)
+}
+
+// The search counts in columns and rows, since x + 1 may not be an Int.
+fn Chunk.find_filled(self, part: Rect, from_column: Int, from_row: Int) -> (Int, Int)? {
+  for row in from_row..=part.bottom - @area.top {
+    if @rows.counts[row] == 0 { continue }
+    cells = @grid.row(row)
+    first = if row == from_row { from_column } else { part.left - @area.left }
+    for column in first..=part.right - @area.left {
+      if cells[column] != @background { return (@area.left + column, @area.top + row) }
+    }
+  }
+
+  none
 }

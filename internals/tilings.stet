@@ -16,6 +16,12 @@ pub fn Tiling.key_at(self, x: Int, y: Int) -> ChunkKey {
   ChunkKey { column: x.floor_div(@size), row: y.floor_div(@size) }
 }
 
+// Returns the columns and rows of the chunks that a rectangle touches.
+pub fn Tiling.key_range(self, rect: Rect) -> Rect {
+  (first, last) = (@key_at(rect.left, rect.top), @key_at(rect.right, rect.bottom))
+  Rect { left: first.column, top: first.row, right: last.column, bottom: last.row }
+}
+
 // Returns the cells of the chunk that (x, y) is in.
 pub fn Tiling.area_at(self, x: Int, y: Int) -> Rect {
   (left, right) = @span_at(x)

@@ -1,6 +1,6 @@
 // Runs the same steps on a plane and on a Map of its filled cells, which knows nothing of chunks.
 
-import plane { Plane, Rect }
+import plane { Cell, Plane, Rect }
 import random
 
 // The background isn't 0, so that a cell that was merely zeroed is noticed.
@@ -25,7 +25,7 @@ type Spot { x: Coordinate, y: Coordinate }
 type SmallSize = Int where 1 <= it <= 17
 type World { chunk_size: SmallSize, x: Axis, y: Axis }
 
-type Step = set(Spot, Value) | erase(Spot)
+type Step = set(Spot, Value) | erase(Spot) | walk(Spot, Spot)
 type Model = Map<(Int, Int), Int>
 
 test "a plane agrees with the model" (world: World, steps: List<Step>) { compare(world, steps) }
@@ -60,6 +60,10 @@ fn take_step(world: World, step: Step, edit actual: Plane<Int>, edit model: Mode
       actual.erase(x, y)
       write_cell(edit model, x, y, background)
     }
+    :walk(from, to) => {
+      rect = world.rect(from, to)
+      expect actual.walk(rect).list() == cells_in(model, rect)
+    }
   }
 }
 
@@ -69,6 +73,16 @@ fn expect_same_summary(world: World, actual: Plane<Int>, model: Model) {
   expect actual.chunk_count() == needed.size
   expect actual.count == model.size and actual.is_empty() == model.is_empty()
   expect actual.bounds() == box_around(model)
+  expect actual.walk().list() == all_cells(model)
+}
+
+fn all_cells(model: Model) -> List<Cell<Int>> {
+  model.map(((x, y), value) => Cell { x, y, value }).sorted_by(cell => (cell.y, cell.x))
+}
+
+fn cells_in(model: Model, rect: Rect) -> List<Cell<Int>> {
+  all_cells(model)
+    .filter(cell => rect.left <= cell.x <= rect.right and rect.top <= cell.y <= rect.bottom)
 }
 
 fn box_around(model: Model) -> Rect? {
@@ -92,10 +106,16 @@ fn Axis.coordinates(self) -> List<Int> {
 
 fn World.point(self, spot: Spot) -> (Int, Int) { (@x.at(spot.x), @y.at(spot.y)) }
 
+fn World.rect(self, from: Spot, to: Spot) -> Rect {
+  ((x1, y1), (x2, y2)) = (@point(from), @point(to))
+  Rect.between(x1, y1, x2, y2)
+}
+
 fn random_step(edit rng: random.Rng) -> Step {
   spot = random_spot(edit rng)
-  match rng.below(3) {
+  match rng.below(6) {
     0 => :erase(spot)
+    1 => :walk(spot, random_spot(edit rng))
     else => :set(spot, rng.below(3))
   }
 }
