@@ -21,6 +21,18 @@ pub type ChunkSize = tilings.ChunkSize
 pub type Cell<T: Copy + Owned> = walks.Cell<T>
 pub type Walk<T: Equal + Copy + Owned> = walks.Walk<T>
 
+// No list can hold more items than this.
+const max_list_size = 1 << 48
+
+// A cutout would have had more cells than this.
+pub data TooLarge { max_cells: Size }
+
+TooLarge is Shown {
+  fn text(self) -> Text {
+    "the cutout would have more cells than max_cells, which is {@max_cells}"
+  }
+}
+
 pub type Plane<T: Equal + Copy + Owned> {
   pub readonly background: T,
   pub readonly count: Size,  // The number of filled cells.
@@ -73,6 +85,16 @@ pub fn Plane.walk(self, within: Rect = Rect.everywhere()) -> Walk<T> {
   from self
 
   walks.start(@filled_parts(within).map(part => (@chunk_with(part), part)))
+}
+
+// Returns every cell of a rectangle, whether filled or not. Two distant cells are enough to make
+// bounds whose cutout wouldn't fit in memory, so pass max_cells if the rectangle isn't your choice.
+pub fn Plane.cutout(self, rect: Rect, max_cells: Size = max_list_size) -> Grid<T> fails TooLarge {
+  limit = min(max_cells, max_list_size)
+  if not (rect.area() is some(cells) and cells <= limit) { fail TooLarge { max_cells: limit } }
+  var grid = Grid.filled(Int(rect.width()), Int(rect.height()), @background)
+  for part in @filled_parts(rect) { @chunk_with(part).read_into(part, edit grid, rect) }
+  grid
 }
 
 // Returns rectangles that cover all of rect's filled cells. Each is in a different chunk.

@@ -94,3 +94,20 @@ test "a walk crosses any amount of empty space" {
   for (x, y) in reverse corners { plane.set(x, y, 1) }
   expect plane.walk().map(cell => (cell.x, cell.y)) == corners
 }
+
+test "a cutout has the background wherever nothing was written" {
+  var plane = Plane.new(9, each(1, 2, 32))
+  plane.set(-1, -1, 1)
+  plane.set(1, 0, 2)
+  plane.set(2, 0, 3)
+  expect plane.cutout(Rect.sized(-2, -1, 4, 2)).rows() == [[9, 1, 9, 9], [9, 9, 9, 2]]
+  expect plane.cutout(Rect.sized(500, 500, 1, 2)).rows() == [[9], [9]]
+}
+
+test "a cutout with too many cells is refused" {
+  plane = Plane.new(0)
+  expect plane.cutout(Rect.sized(0, 0, 3, 2), max_cells: 6).cells.size == 6
+  expect plane.cutout(Rect.sized(0, 0, 3, 2), max_cells: 5) fails TooLarge { max_cells: 5 }
+  expect plane.cutout(Rect.everywhere()) fails TooLarge { .. }
+  expect plane.cutout(Rect.sized(0, 0, 1 << 25, 1 << 25), 1 << 56) fails TooLarge { .. }
+}

@@ -100,3 +100,13 @@ fn Chunk.find_filled(self, part: Rect, from_column: Int, from_row: Int) -> (Int,
 
   none
 }
+
+// Copies a part of the chunk into a grid that lies over the rectangle `frame`.
+pub fn Chunk.read_into(self, part: Rect, edit grid: Grid<T>, frame: Rect) {
+  require @area.encloses(part), frame.encloses(part)
+  require grid.width == frame.width(), grid.height == frame.height()
+
+  for y in part.top..=part.bottom {
+    for x in part.left..=part.right { grid.set(x - frame.left, y - frame.top, @get(x, y)) }
+  }
+}

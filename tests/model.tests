@@ -1,6 +1,6 @@
 // Runs the same steps on a plane and on a Map of its filled cells, which knows nothing of chunks.
 
-import plane { Cell, Plane, Rect }
+import plane { Cell, Plane, Rect, TooLarge }
 import random
 
 // The background isn't 0, so that a cell that was merely zeroed is noticed.
@@ -25,7 +25,7 @@ type Spot { x: Coordinate, y: Coordinate }
 type SmallSize = Int where 1 <= it <= 17
 type World { chunk_size: SmallSize, x: Axis, y: Axis }
 
-type Step = set(Spot, Value) | erase(Spot) | walk(Spot, Spot)
+type Step = set(Spot, Value) | erase(Spot) | walk(Spot, Spot) | cutout(Spot, Spot)
 type Model = Map<(Int, Int), Int>
 
 test "a plane agrees with the model" (world: World, steps: List<Step>) { compare(world, steps) }
@@ -64,6 +64,7 @@ fn take_step(world: World, step: Step, edit actual: Plane<Int>, edit model: Mode
       rect = world.rect(from, to)
       expect actual.walk(rect).list() == cells_in(model, rect)
     }
+    :cutout(from, to) => expect_same_cutout(actual, model, world.rect(from, to))
   }
 }
 
@@ -74,6 +75,23 @@ fn expect_same_summary(world: World, actual: Plane<Int>, model: Model) {
   expect actual.count == model.size and actual.is_empty() == model.is_empty()
   expect actual.bounds() == box_around(model)
   expect actual.walk().list() == all_cells(model)
+}
+
+fn expect_same_cutout(actual: Plane<Int>, model: Model, rect: Rect) {
+  // A rectangle that joins two stretches is about a million cells long, or longer.
+  max_cells = stretch * stretch
+  if rect.width() > stretch or rect.height() > stretch {
+    expect actual.cutout(rect, max_cells) fails TooLarge { max_cells }
+    return
+  }
+
+  expect actual.cutout(rect, max_cells).rows() == List.filled_by(
+    rect.bottom - rect.top + 1,
+    row => List.filled_by(
+      rect.right - rect.left + 1,
+      column => read_cell(model, rect.left + column, rect.top + row),
+    ),
+  )
 }
 
 fn all_cells(model: Model) -> List<Cell<Int>> {
@@ -113,9 +131,10 @@ fn World.rect(self, from: Spot, to: Spot) -> Rect {
 
 fn random_step(edit rng: random.Rng) -> Step {
   spot = random_spot(edit rng)
-  match rng.below(6) {
+  match rng.below(7) {
     0 => :erase(spot)
     1 => :walk(spot, random_spot(edit rng))
+    2 => :cutout(spot, random_spot(edit rng))
     else => :set(spot, rng.below(3))
   }
 }
