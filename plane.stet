@@ -5,7 +5,7 @@
 
 pub module
 
-import ./internals/chunks { Chunk }
+import ./internals/chunks { Chunk, Ink }
 import ./internals/edges { Edges }
 import ./internals/grids
 import ./internals/rects
@@ -73,7 +73,7 @@ pub fn Plane.get(self, x: Int, y: Int) -> read T {
 
 // Writes one cell. Writing the background erases it.
 pub fn Plane.set(edit self, x: Int, y: Int, take value: T) {
-  if value == @background and not @chunks.has(@tiling.key_at(x, y)) { return }
+  if value == @background and not @has_chunk_at(x, y) { return }
   @edit_chunk_at(x, y, (edit chunk) => chunk.set(x, y, value))
 }
 
@@ -96,6 +96,44 @@ pub fn Plane.cutout(self, rect: Rect, max_cells: Size = max_list_size) -> Grid<T
   for part in @filled_parts(rect) { @chunk_with(part).read_into(part, edit grid, rect) }
   grid
 }
+
+// Writes every cell of a grid, with its top left cell at (x, y). Where the grid holds the
+// background, it erases what was there.
+pub fn Plane.stamp(edit self, grid: Grid<T>, x: Int, y: Int) fails OutOfRange {
+  if frame_of(grid, x, y) is some(frame) { @write_grid(grid, frame, :opaque) }
+}
+
+// Like stamp, but where the grid holds the background, the plane is left as it was.
+pub fn Plane.overlay(edit self, grid: Grid<T>, x: Int, y: Int) fails OutOfRange {
+  if frame_of(grid, x, y) is some(frame) { @write_grid(grid, frame, :see_through) }
+}
+
+// Returns the rectangle that a grid would cover, or none if it has no cells.
+fn frame_of<T: Copy + Owned>(grid: Grid<T>, x: Int, y: Int) -> Rect? fails OutOfRange {
+  if grid.cells.is_empty() { return none }
+  Rect.between(1, 1, grid.width, grid.height).moved_to(x, y)
+}
+
+fn Plane.write_grid(edit self, grid: Grid<T>, frame: Rect, ink: Ink) {
+  for part in @tiling.split(frame) {
+    // Don't allocate a chunk only to drop it again.
+    if not @has_chunk_at(part.left, part.top) and @is_blank(grid, frame, part) { continue }
+    @edit_chunk_at(part.left, part.top, (edit chunk) => chunk.stamp(part, grid, frame, ink))
+  }
+}
+
+// Whether a grid that lies over `frame` has only the background in this part of it.
+fn Plane.is_blank(self, grid: Grid<T>, frame: Rect, part: Rect) -> Bool {
+  for y in part.top..=part.bottom {
+    for x in part.left..=part.right {
+      if grid.at(x - frame.left, y - frame.top) != @background { return false }
+    }
+  }
+
+  true
+}
+
+fn Plane.has_chunk_at(self, x: Int, y: Int) -> Bool { @chunks.has(@tiling.key_at(x, y)) }
 
 // Returns rectangles that cover all of rect's filled cells. Each is in a different chunk.
 fn Plane.filled_parts(self, rect: Rect) -> List<Rect> {

@@ -111,3 +111,24 @@ test "a cutout with too many cells is refused" {
   expect plane.cutout(Rect.everywhere()) fails TooLarge { .. }
   expect plane.cutout(Rect.sized(0, 0, 1 << 25, 1 << 25), 1 << 56) fails TooLarge { .. }
 }
+
+test "a stamp's background erases, and an overlay's doesn't" {
+  var plane = Plane.new(0, each(1, 2, 32))
+  square = Rect.sized(-1, -1, 2, 2)
+  plane.stamp(Grid.filled(2, 2, 7), -1, -1)
+  plane.overlay(Grid<Int>.of_rows([[1, 0], [0, 2]]), -1, -1)
+  expect plane.cutout(square).rows() == [[1, 7], [7, 2]]
+  plane.stamp(Grid<Int>.of_rows([[0, 3], [0, 0]]), -1, -1)
+  expect plane.cutout(square).rows() == [[0, 3], [0, 0]]
+  expect plane.chunk_count() == 1 and plane.bounds() == Rect.between(0, -1, 0, -1)
+}
+
+test "a stamp that would pass the last coordinate writes nothing" {
+  var plane = Plane.new(0, each(3, 32))
+  expect plane.stamp(Grid.filled(3, 1, 7), highest - 1, 0) fails OutOfRange {}
+  expect plane.overlay(Grid.filled(1, 3, 7), 0, highest - 1) fails OutOfRange {}
+  plane.stamp(Grid.filled(0, 3, 7), highest, highest)
+  expect plane.is_empty()
+  plane.stamp(Grid.filled(2, 2, 7), highest - 1, highest - 1)
+  expect plane.count == 4
+}

@@ -14,6 +14,9 @@ pub type Chunk<T: Equal + Copy + Owned> {
   rows: Tally,
 }
 
+// Whether the background in a stamp erases what's under it, or lets that show through.
+pub type Ink = opaque | see_through
+
 pub fn Chunk.new(area: Rect, background: T) -> Chunk<T> {
   grid = Grid.filled(Int(area.width()), Int(area.height()), background)
   (columns, rows) = (Tally.new(grid.width), Tally.new(grid.height))
@@ -108,5 +111,18 @@ pub fn Chunk.read_into(self, part: Rect, edit grid: Grid<T>, frame: Rect) {
 
   for y in part.top..=part.bottom {
     for x in part.left..=part.right { grid.set(x - frame.left, y - frame.top, @get(x, y)) }
+  }
+}
+
+// Writes a part of the chunk from a grid that lies over the rectangle `frame`.
+pub fn Chunk.stamp(edit self, part: Rect, grid: Grid<T>, frame: Rect, ink: Ink) {
+  require @area.encloses(part), frame.encloses(part)
+  require grid.width == frame.width(), grid.height == frame.height()
+
+  for y in part.top..=part.bottom {
+    for x in part.left..=part.right {
+      value = grid.at(x - frame.left, y - frame.top)
+      if ink is :opaque or value != @background { @set(x, y, value) }
+    }
   }
 }

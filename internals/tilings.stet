@@ -29,6 +29,29 @@ pub fn Tiling.area_at(self, x: Int, y: Int) -> Rect {
   Rect { left, top, right, bottom }
 }
 
+// Cuts a rectangle along the borders of the chunks.
+pub fn Tiling.split(self, rect: Rect) -> List<Rect> {
+  var parts = List<Rect>()
+  across = @split_span(rect.left, rect.right)
+  for (top, bottom) in @split_span(rect.top, rect.bottom) {
+    for (left, right) in across { parts.push(Rect { left, top, right, bottom }) }
+  }
+
+  parts
+}
+
+fn Tiling.split_span(self, low: Int, high: Int) -> List<(Int, Int)> {
+  require low <= high
+
+  var spans = List<(Int, Int)>(), first = low
+  loop {
+    last = min(@span_at(first).1, high)
+    spans.push((first, last))
+    if last == high { return spans }
+    first = last + 1
+  }
+}
+
 // Unless the size is a power of two, the outermost chunks would overhang the range of an Int. They
 // are cut short, so that every cell of a chunk has coordinates.
 fn Tiling.span_at(self, at: Int) -> (Int, Int) {

@@ -10,3 +10,6 @@ test "the outermost chunks stop at the ends of Int" {
   area = Tiling { size: 10 }.area_at(lowest, highest)
   expect area == Rect.between(lowest, highest - 7, lowest + 7, highest)
 }
+
+expect Tiling { size: 4 }.split(Rect.between(-1, 1, 4, 2))
+  == [Rect.between(-1, 1, -1, 2), Rect.between(0, 1, 3, 2), Rect.between(4, 1, 4, 2)]

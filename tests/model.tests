@@ -1,6 +1,6 @@
 // Runs the same steps on a plane and on a Map of its filled cells, which knows nothing of chunks.
 
-import plane { Cell, Plane, Rect, TooLarge }
+import plane { Cell, Grid, OutOfRange, Plane, Rect, TooLarge }
 import random
 
 // The background isn't 0, so that a cell that was merely zeroed is noticed.
@@ -25,7 +25,17 @@ type Spot { x: Coordinate, y: Coordinate }
 type SmallSize = Int where 1 <= it <= 17
 type World { chunk_size: SmallSize, x: Axis, y: Axis }
 
-type Step = set(Spot, Value) | erase(Spot) | walk(Spot, Spot) | cutout(Spot, Spot)
+type Side = Int where 0 <= it <= 6
+type Pattern { width: Side, height: Side, seed: u32 }
+
+type Step =
+  | set(Spot, Value)
+  | erase(Spot)
+  | walk(Spot, Spot)
+  | cutout(Spot, Spot)
+  | stamp(Spot, Pattern)
+  | overlay(Spot, Pattern)
+
 type Model = Map<(Int, Int), Int>
 
 test "a plane agrees with the model" (world: World, steps: List<Step>) { compare(world, steps) }
@@ -65,6 +75,23 @@ fn take_step(world: World, step: Step, edit actual: Plane<Int>, edit model: Mode
       expect actual.walk(rect).list() == cells_in(model, rect)
     }
     :cutout(from, to) => expect_same_cutout(actual, model, world.rect(from, to))
+    :stamp(spot, pattern) | :overlay(spot, pattern) => {
+      (x, y) = world.point(spot)
+      grid = pattern.grid()
+      is_opaque = step is :stamp(_, _)
+      if not grid.cells.is_empty() and not (fits(x, grid.width) and fits(y, grid.height)) {
+        expect actual.stamp(grid, x, y) fails OutOfRange {}
+        expect actual.overlay(grid, x, y) fails OutOfRange {}
+        return
+      }
+
+      if is_opaque { actual.stamp(grid, x, y) } else { actual.overlay(grid, x, y) }
+      for row, values in grid.rows() {
+        for column, value in values {
+          if is_opaque or value != background { write_cell(edit model, x + column, y + row, value) }
+        }
+      }
+    }
   }
 }
 
@@ -114,6 +141,13 @@ fn write_cell(edit model: Model, x: Int, y: Int, value: Int) {
   if value == background { model.swap_remove((x, y)) } else { model[(x, y)] = value }
 }
 
+fn fits(first: Int, length: i128) -> Bool { first + length - 1 <= Int.max_value() }
+
+fn Pattern.grid(self) -> Grid<Int> {
+  var rng = random.new(@seed)
+  Grid.filled_by(@width, @height, (_, _) => rng.below(3))
+}
+
 fn Axis.at(self, coordinate: Coordinate) -> Int {
   (if coordinate.is_away { @away } else { @home }).start + coordinate.offset
 }
@@ -131,10 +165,12 @@ fn World.rect(self, from: Spot, to: Spot) -> Rect {
 
 fn random_step(edit rng: random.Rng) -> Step {
   spot = random_spot(edit rng)
-  match rng.below(7) {
+  match rng.below(9) {
     0 => :erase(spot)
     1 => :walk(spot, random_spot(edit rng))
     2 => :cutout(spot, random_spot(edit rng))
+    3 => :stamp(spot, random_pattern(edit rng))
+    4 => :overlay(spot, random_pattern(edit rng))
     else => :set(spot, rng.below(3))
   }
 }
@@ -143,4 +179,8 @@ fn random_spot(edit rng: random.Rng) -> Spot {
   x = Coordinate { is_away: rng.below(8) == 0, offset: rng.below(stretch) }
   y = Coordinate { is_away: rng.below(8) == 0, offset: rng.below(stretch) }
   Spot { x, y }
+}
+
+fn random_pattern(edit rng: random.Rng) -> Pattern {
+  Pattern { width: rng.below(7), height: rng.below(7), seed: u32(rng.below(1 << 32)) }
 }
