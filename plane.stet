@@ -108,6 +108,17 @@ pub fn Plane.overlay(edit self, grid: Grid<T>, x: Int, y: Int) fails OutOfRange 
   if frame_of(grid, x, y) is some(frame) { @write_grid(grid, frame, :see_through) }
 }
 
+// Erases every cell of a rectangle, which may be of any size.
+pub fn Plane.clear(edit self, rect: Rect) {
+  for part in @filled_parts(rect) {
+    if @chunk_with(part).box() == part {
+      @drop_chunk_at(part.left, part.top)
+    } else {
+      @edit_chunk_at(part.left, part.top, (edit chunk) => chunk.clear(part))
+    }
+  }
+}
+
 // Returns the rectangle that a grid would cover, or none if it has no cells.
 fn frame_of<T: Copy + Owned>(grid: Grid<T>, x: Int, y: Int) -> Rect? fails OutOfRange {
   if grid.cells.is_empty() { return none }
@@ -174,4 +185,11 @@ fn Plane.edit_chunk_at(edit self, x: Int, y: Int, change: fn(edit Chunk<T>)) {
   @count += chunk.count - old_count
   @edges.update(key, old_box, chunk.box())
   if chunk.count == 0 { @chunks.swap_remove(key) }
+}
+
+fn Plane.drop_chunk_at(edit self, x: Int, y: Int) {
+  key = @tiling.key_at(x, y)
+  chunk = @chunks.swap_remove(key) else panic("only a chunk that exists is dropped")
+  @count -= chunk.count
+  @edges.update(key, chunk.box(), none)
 }

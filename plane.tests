@@ -132,3 +132,18 @@ test "a stamp that would pass the last coordinate writes nothing" {
   plane.stamp(Grid.filled(2, 2, 7), highest - 1, highest - 1)
   expect plane.count == 4
 }
+
+test "a clear drops the chunks that it empties, and trims the others" {
+  var plane = Plane.new(0, chunk_size: 4)
+  plane.stamp(Grid.filled(12, 4, 1), -4, 0)
+  plane.clear(Rect.between(-9, -9, 5, 9))
+  expect plane.chunk_count() == 1 and plane.count == 8
+  expect plane.bounds() == Rect.between(6, 0, 7, 3)
+}
+
+test "the whole plane can be cleared" {
+  var plane = Plane.new(0, each(1, 3, 32))
+  for at in [lowest, -1, 0, highest] { plane.set(at, at, 1) }
+  plane.clear(Rect.everywhere())
+  expect plane.chunk_count() == 0 and plane.bounds() is none
+}

@@ -76,6 +76,14 @@ fn Chunk.erase(edit self, x: Int, y: Int) {
   @rows.remove(row)
 }
 
+pub fn Chunk.clear(edit self, part: Rect) {
+  require @area.encloses(part)
+
+  for y in part.top..=part.bottom {
+    for x in part.left..=part.right { @erase(x, y) }
+  }
+}
+
 // Returns the first filled cell in a part of the chunk, going row by row.
 pub fn Chunk.first_filled(self, part: Rect) -> (Int, Int)? {
   require @area.encloses(part)

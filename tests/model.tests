@@ -35,6 +35,7 @@ type Step =
   | cutout(Spot, Spot)
   | stamp(Spot, Pattern)
   | overlay(Spot, Pattern)
+  | clear(Spot, Spot)
 
 type Model = Map<(Int, Int), Int>
 
@@ -75,6 +76,11 @@ fn take_step(world: World, step: Step, edit actual: Plane<Int>, edit model: Mode
       expect actual.walk(rect).list() == cells_in(model, rect)
     }
     :cutout(from, to) => expect_same_cutout(actual, model, world.rect(from, to))
+    :clear(from, to) => {
+      rect = world.rect(from, to)
+      actual.clear(rect)
+      clear_cells(edit model, rect)
+    }
     :stamp(spot, pattern) | :overlay(spot, pattern) => {
       (x, y) = world.point(spot)
       grid = pattern.grid()
@@ -141,6 +147,10 @@ fn write_cell(edit model: Model, x: Int, y: Int, value: Int) {
   if value == background { model.swap_remove((x, y)) } else { model[(x, y)] = value }
 }
 
+fn clear_cells(edit model: Model, rect: Rect) {
+  for cell in cells_in(model, rect) { write_cell(edit model, cell.x, cell.y, background) }
+}
+
 fn fits(first: Int, length: i128) -> Bool { first + length - 1 <= Int.max_value() }
 
 fn Pattern.grid(self) -> Grid<Int> {
@@ -165,12 +175,13 @@ fn World.rect(self, from: Spot, to: Spot) -> Rect {
 
 fn random_step(edit rng: random.Rng) -> Step {
   spot = random_spot(edit rng)
-  match rng.below(9) {
+  match rng.below(10) {
     0 => :erase(spot)
     1 => :walk(spot, random_spot(edit rng))
     2 => :cutout(spot, random_spot(edit rng))
     3 => :stamp(spot, random_pattern(edit rng))
     4 => :overlay(spot, random_pattern(edit rng))
+    5 => :clear(spot, random_spot(edit rng))
     else => :set(spot, rng.below(3))
   }
 }
