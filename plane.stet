@@ -119,6 +119,22 @@ pub fn Plane.clear(edit self, rect: Rect) {
   }
 }
 
+// Copies a rectangle of any size, background and all, so that its top left cell lands on (x, y).
+// The copy may overlap the source, which is read in full before anything is written.
+pub fn Plane.copy_rect(edit self, source: Rect, x: Int, y: Int) fails OutOfRange {
+  target = source.moved_to(x, y)
+  pieces =
+    @filled_parts(source).map(part => (@read_part(part), rects.carried(part, source, target)))
+  @clear(target)
+  for (grid, frame) in pieces { @write_grid(grid, frame, :see_through) }
+}
+
+fn Plane.read_part(self, part: Rect) -> Grid<T> {
+  var grid = Grid.filled(Int(part.width()), Int(part.height()), @background)
+  @chunk_with(part).read_into(part, edit grid, part)
+  grid
+}
+
 // Returns the rectangle that a grid would cover, or none if it has no cells.
 fn frame_of<T: Copy + Owned>(grid: Grid<T>, x: Int, y: Int) -> Rect? fails OutOfRange {
   if grid.cells.is_empty() { return none }

@@ -147,3 +147,29 @@ test "the whole plane can be cleared" {
   plane.clear(Rect.everywhere())
   expect plane.chunk_count() == 0 and plane.bounds() is none
 }
+
+test "a copy onto an overlapping rectangle reads the whole source first" {
+  var plane = Plane.new(0, each(1, 2, 3, 32))
+  (dx, dy) = (each(-2..=2), each(-2..=2))
+  picture = Grid<Int>.of_rows([[1, 2, 3], [4, 0, 6], [7, 8, 9]])
+  plane.stamp(picture, -1, -1)
+  plane.copy_rect(Rect.sized(-1, -1, 3, 3), dx - 1, dy - 1)
+  expect plane.cutout(Rect.sized(dx - 1, dy - 1, 3, 3)).rows() == picture.rows()
+}
+
+test "a copy can be longer than any Int, and go farther" {
+  var plane = Plane.new(0, each(1, 3, 32))
+  plane.set(lowest, 0, 1)
+  plane.copy_rect(Rect.sized(lowest, 0, 1, 1), highest, 0)
+  plane.copy_rect(Rect.between(lowest, 0, highest, 0), lowest, highest)
+  expect plane.walk().map(cell => (cell.x, cell.y))
+    == [(lowest, 0), (highest, 0), (lowest, highest), (highest, highest)]
+}
+
+test "a copy that would pass the last coordinate changes nothing" {
+  var plane = Plane.new(0)
+  plane.set(0, 0, 1)
+  plane.set(highest, 0, 2)
+  expect plane.copy_rect(Rect.sized(0, 0, 2, 1), highest, 0) fails OutOfRange {}
+  expect plane.walk().map(cell => cell.value) == [1, 2]
+}

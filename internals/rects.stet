@@ -80,6 +80,21 @@ pub fn Rect.moved_to(self, x: Int, y: Int) -> Rect fails OutOfRange {
   Rect { left: x, top: y, right: last_of(x, @width()), bottom: last_of(y, @height()) }
 }
 
+// Returns where a part of `source` lands when that's moved onto `target`. The distance itself may
+// be too much for an Int.
+pub fn carried(part: Rect, source: Rect, target: Rect) -> Rect {
+  require source.encloses(part)
+  require source.width() == target.width(), source.height() == target.height()
+
+  (dx, dy) = (i128(target.left) - source.left, i128(target.top) - source.top)
+  Rect {
+    left: Int(part.left + dx),
+    top: Int(part.top + dy),
+    right: Int(part.right + dx),
+    bottom: Int(part.bottom + dy),
+  }
+}
+
 // Returns the last coordinate of a run of cells.
 fn last_of(first: Int, length: i128) -> Int fails OutOfRange {
   Int.of(first + length - 1) else fail OutOfRange {}

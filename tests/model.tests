@@ -36,6 +36,7 @@ type Step =
   | stamp(Spot, Pattern)
   | overlay(Spot, Pattern)
   | clear(Spot, Spot)
+  | copy_rect(Spot, Spot, Spot)
 
 type Model = Map<(Int, Int), Int>
 
@@ -81,6 +82,10 @@ fn take_step(world: World, step: Step, edit actual: Plane<Int>, edit model: Mode
       actual.clear(rect)
       clear_cells(edit model, rect)
     }
+    :copy_rect(from, to, destination) => {
+      (x, y) = world.point(destination)
+      copy_in_both(edit actual, edit model, world.rect(from, to), x, y)
+    }
     :stamp(spot, pattern) | :overlay(spot, pattern) => {
       (x, y) = world.point(spot)
       grid = pattern.grid()
@@ -98,6 +103,21 @@ fn take_step(world: World, step: Step, edit actual: Plane<Int>, edit model: Mode
         }
       }
     }
+  }
+}
+
+fn copy_in_both(edit actual: Plane<Int>, edit model: Model, source: Rect, x: Int, y: Int) {
+  (dx, dy) = (i128(x) - source.left, i128(y) - source.top)
+  (some(right), some(bottom)) = (Int.of(source.right + dx), Int.of(source.bottom + dy)) else {
+    expect actual.copy_rect(source, x, y) fails OutOfRange {}
+    return
+  }
+
+  actual.copy_rect(source, x, y)
+  cells = cells_in(model, source)
+  clear_cells(edit model, Rect { left: x, top: y, right, bottom })
+  for cell in cells {
+    write_cell(edit model, Int(cell.x + dx), Int(cell.y + dy), cell.value)
   }
 }
 
@@ -175,13 +195,14 @@ fn World.rect(self, from: Spot, to: Spot) -> Rect {
 
 fn random_step(edit rng: random.Rng) -> Step {
   spot = random_spot(edit rng)
-  match rng.below(10) {
+  match rng.below(12) {
     0 => :erase(spot)
     1 => :walk(spot, random_spot(edit rng))
     2 => :cutout(spot, random_spot(edit rng))
     3 => :stamp(spot, random_pattern(edit rng))
     4 => :overlay(spot, random_pattern(edit rng))
     5 => :clear(spot, random_spot(edit rng))
+    6 | 7 => :copy_rect(spot, random_spot(edit rng), random_spot(edit rng))
     else => :set(spot, rng.below(3))
   }
 }
