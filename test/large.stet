@@ -1,0 +1,107 @@
+// Runs each call on millions of cells, and prints how long it took. The shapes are chosen so that
+// a call that searched the whole plane, or the space between chunks, would take hours.
+
+import plane { Grid, Plane, Rect }
+import random
+
+const side = 4096
+
+fn main() {
+  for chunk_size in [32, 50] {
+    Console.print("chunks of {chunk_size}")
+    dense_board(chunk_size)
+    scattered_cells(chunk_size)
+    shrinking_line(chunk_size)
+  }
+}
+
+fn dense_board(chunk_size: Int) {
+  var board = Plane.new(u8(0), chunk_size)
+  area = Rect.sized(-side / 2, -side / 2, side, side)
+  picture = Grid.filled_by(side, side, (column, row) => u8(1 + (column * 7 + row) % 255))
+  cells = side * side
+
+  timed("set", cells, () => {
+    for y in area.top..=area.bottom {
+      for x in area.left..=area.right { board.set(x, y, 1) }
+    }
+
+    board.count == cells
+  })
+
+  timed("get", cells, () => {
+    var total = 0
+    for y in area.top..=area.bottom {
+      for x in area.left..=area.right { total += board.get(x, y) }
+    }
+
+    total == cells
+  })
+
+  timed("walk", cells, () => board.walk().count() == cells)
+  timed("clear", cells, () => {
+    board.clear(Rect.everywhere())
+    board.is_empty()
+  })
+
+  timed("stamp", cells, () => {
+    board.stamp(picture, area.left, area.top)
+    board.bounds() == area
+  })
+
+  timed("overlapping copy", cells, () => {
+    board.copy_rect(area, area.left + 3, area.top + 5)
+    board.count == 2 * cells - (side - 3) * (side - 5)
+  })
+
+  timed("cutout", cells, () => {
+    board.cutout(area.moved_to(area.left + 3, area.top + 5)).cells == picture.cells
+  })
+}
+
+fn scattered_cells(chunk_size: Int) {
+  cells = 50_000
+  far = 1 << 60
+  var board = Plane.new(false, chunk_size), rng = random.new(1)
+  spots = List.filled_by(cells, _ => (rng.below(far) - far, rng.below(far) - far))
+
+  timed("scattered set", cells, () => {
+    for (x, y) in spots { board.set(x, y, true) }
+    board.chunk_count() == cells
+  })
+
+  timed("scattered small cutouts", cells, () => {
+    spots.all(((x, y)) => board.cutout(Rect.sized(x - 1, y - 1, 3, 3)).at(1, 1))
+  })
+
+  timed("scattered copy", cells, () => {
+    board.copy_rect(Rect.between(-far, -far, -1, -1), 0, 0)
+    board.count == 2 * cells
+  })
+
+  timed("scattered walk", 2 * cells, () => board.walk().count() == 2 * cells)
+}
+
+// Every erasure moves the bounds, and all the chunks are on their top and bottom edges.
+fn shrinking_line(chunk_size: Int) {
+  cells = 1_000_000
+  var board = Plane.new(false, chunk_size)
+  board.stamp(Grid.filled(cells, 1, true), -cells, 0)
+
+  timed("erase, then bounds", cells, () => {
+    for x in -cells..0 {
+      if board.bounds() != Rect.between(x, 0, -1, 0) { return false }
+      board.erase(x, 0)
+    }
+
+    board.is_empty()
+  })
+}
+
+// The work returns whether its outcome was right.
+fn timed<E>(name: Str, cells: Int, work: fn() -> Bool fails E) fails E {
+  start = Clock.monotonic()
+  if not work() { panic("{name} gave the wrong result") }
+  nanoseconds = (Clock.monotonic() - start).float_seconds() * 1e9 / F64(cells)
+  Console.print("  {name.pad_end(24)} {nanoseconds.to_fixed(1).pad_start(8)} ns a cell")
+}
