@@ -15,6 +15,11 @@ RaggedRow is Shown {
 }
 
 pub fn Grid.filled(width: Size, height: Size, value: T) -> Grid<T> {
+  claim result.width == width and result.height == height
+  claim every column: Int, row: Int {
+    if result.has_cell(column, row) { identical(result.cell(column, row), value) }
+  }
+
   Grid { width, height, cells: List.filled(width * height, value) }
 }
 
@@ -31,12 +36,22 @@ pub fn Grid.of_rows(rows: [List<T>]) -> Grid<T> fails RaggedRow {
 
 pub fn Grid.at(self, column: Int, row: Int) -> read T {
   require 0 <= column < @width, 0 <= row < @height
+  claim identical(result, @cell(column, row))
 
   @cells[row * @width + column]
 }
 
 pub fn Grid.set(edit self, column: Int, row: Int, take value: T) {
   require 0 <= column < @width, 0 <= row < @height
+  claim @width == old @width and @height == old @height
+  claim every c: Int, r: Int {
+    if @has_cell(c, r) {
+      identical(
+        @cell(c, r),
+        if c == column and r == row { old value } else { (old self).cell(c, r) },
+      )
+    }
+  }
 
   @cells[row * @width + column] = value
 }
@@ -48,3 +63,13 @@ pub fn Grid.row(self, row: Int) -> [T] {
 }
 
 pub fn Grid.rows(self) -> List<List<T>> { List.filled_by(@height, row => copy @row(row)) }
+
+pub spec fn Grid.has_cell(self, column: Int, row: Int) -> Bool {
+  0 <= column < @width and 0 <= row < @height
+}
+
+pub spec fn Grid.cell(self, column: Int, row: Int) -> T {
+  require @has_cell(column, row)
+
+  @cells[row * @width + column]
+}

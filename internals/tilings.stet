@@ -18,12 +18,20 @@ pub fn Tiling.key_at(self, x: Int, y: Int) -> ChunkKey {
 
 // Returns the columns and rows of the chunks that a rectangle touches.
 pub fn Tiling.key_range(self, rect: Rect) -> Rect {
+  claim every x: Int, y: Int {
+    if rect.contains(x, y) { result.contains(@key_at(x, y).column, @key_at(x, y).row) }
+  }
+
   (first, last) = (@key_at(rect.left, rect.top), @key_at(rect.right, rect.bottom))
   Rect { left: first.column, top: first.row, right: last.column, bottom: last.row }
 }
 
 // Returns the cells of the chunk that (x, y) is in.
 pub fn Tiling.area_at(self, x: Int, y: Int) -> Rect {
+  claim every other_x: Int, other_y: Int {
+    result.contains(other_x, other_y) == (@key_at(other_x, other_y) == @key_at(x, y))
+  }
+
   (left, right) = @span_at(x)
   (top, bottom) = @span_at(y)
   Rect { left, top, right, bottom }
@@ -55,6 +63,10 @@ fn Tiling.split_span(self, low: Int, high: Int) -> List<(Int, Int)> {
 // Unless the size is a power of two, the outermost chunks would overhang the range of an Int. They
 // are cut short, so that every cell of a chunk has coordinates.
 fn Tiling.span_at(self, at: Int) -> (Int, Int) {
+  claim every other: Int {
+    (result.0 <= other <= result.1) == (other.floor_div(@size) == at.floor_div(@size))
+  }
+
   offset = at.floor_mod(@size)
   (at.saturating_sub(offset), at.saturating_add(@size - 1 - offset))
 }
