@@ -2,6 +2,9 @@
 // which are those that differ from the background.
 
 import ./grids { Grid }
+import ./line_counts {
+  cell_is_counted, column_filled_in, filled_in_column, filled_in_row, recount, row_filled_in,
+}
 import ./rects { Rect }
 import ./tallies { Tally }
 
@@ -13,11 +16,21 @@ pub type Chunk<T: Equal + Copy + Owned> {
   columns: Tally,
   rows: Tally,
 }
+  claim @grid.width == @area.width() and @grid.height == @area.height()
+  claim @columns.counts.size == @grid.width and @rows.counts.size == @grid.height
+  claim every column in 0..@grid.width {
+    @columns.counts[column] == filled_in_column(@grid, @background, column)
+  }
+  claim every row in 0..@grid.height { @rows.counts[row] == filled_in_row(@grid, @background, row) }
+  claim @count == @rows.counts.sum()
 
 // Whether the background in a stamp erases what's under it, or lets that show through.
 pub type Ink = opaque | see_through
 
 pub fn Chunk.new(area: Rect, background: T) -> Chunk<T> {
+  claim result.area == area and result.background == background and result.count == 0
+  claim every x: Int, y: Int { result.value(x, y) == background }
+
   grid = Grid.filled(Int(area.width()), Int(area.height()), background)
   (columns, rows) = (Tally.new(grid.width), Tally.new(grid.height))
   Chunk { area, background, count: 0, grid, columns, rows }
@@ -25,7 +38,55 @@ pub fn Chunk.new(area: Rect, background: T) -> Chunk<T> {
 
 // Returns the smallest rectangle around the filled cells.
 pub fn Chunk.box(self) -> Rect? {
+  claim (result is none) == (@count == 0)
+  claim every x: Int, y: Int {
+    if @holds(x, y) { result is some(box) and box.contains(x, y) }
+  }
+
+  claim if result is some(box) { @area.encloses(box) }
+  claim if result is some(box) {
+    any y: Int { @holds(box.left, y) }
+  }
+
+  claim if result is some(box) {
+    any y: Int { @holds(box.right, y) }
+  }
+
+  claim if result is some(box) {
+    any x: Int { @holds(x, box.top) }
+  }
+
+  claim if result is some(box) {
+    any x: Int { @holds(x, box.bottom) }
+  }
+
+  prove every x: Int, y: Int {
+    if @holds(x, y) {
+      @columns.counts[x - @area.left] > 0 and @rows.counts[y - @area.top] > 0
+    }
+  } by {
+    cell_is_counted(@grid, @background, x - @area.left, y - @area.top)
+  }
+
   if @count == 0 { return none }
+  prove @rows.first <= @rows.last
+  prove @holds(
+    @area.left + column_filled_in(@grid, @background, @rows.first),
+    @area.top + @rows.first,
+  )
+  prove @holds(
+    @area.left + column_filled_in(@grid, @background, @rows.last),
+    @area.top + @rows.last,
+  )
+  prove @columns.first <= @columns.last
+  prove @holds(
+    @area.left + @columns.first,
+    @area.top + row_filled_in(@grid, @background, @columns.first),
+  )
+  prove @holds(
+    @area.left + @columns.last,
+    @area.top + row_filled_in(@grid, @background, @columns.last),
+  )
   Rect {
     left: @area.left + @columns.first,
     top: @area.top + @rows.first,
@@ -38,6 +99,7 @@ pub fn Chunk.box_within(self, rect: Rect) -> Rect? { (try @box()).intersection(r
 
 pub fn Chunk.get(self, x: Int, y: Int) -> read T {
   require @area.contains(x, y)
+  claim result == @value(x, y)
 
   @grid.at(x - @area.left, y - @area.top)
 }
@@ -50,6 +112,10 @@ pub fn Chunk.is_filled(self, x: Int, y: Int) -> Bool {
 
 pub fn Chunk.set(edit self, x: Int, y: Int, take value: T) {
   require @area.contains(x, y)
+  claim @area == old @area and @background == old @background
+  claim every cx: Int, cy: Int {
+    @value(cx, cy) == if cx == x and cy == y { old value } else { (old self).value(cx, cy) }
+  }
 
   // A value can equal the background and still be told from it, as -0.0 can from 0.0. Storing it
   // would make the cell's value depend on whether its chunk is kept.
@@ -63,14 +129,21 @@ pub fn Chunk.set(edit self, x: Int, y: Int, take value: T) {
   }
 
   @grid.set(column, row, value)
+  proof recount(old @grid, @grid, @background, column, row)
 }
 
 fn Chunk.erase(edit self, x: Int, y: Int) {
   require @area.contains(x, y)
+  claim @area == old @area and @background == old @background
+  claim every cx: Int, cy: Int {
+    @value(cx, cy) == if cx == x and cy == y { @background } else { (old self).value(cx, cy) }
+  }
 
   if not @is_filled(x, y) { return }
   (column, row) = (x - @area.left, y - @area.top)
+  proof cell_is_counted(@grid, @background, column, row)
   @grid.set(column, row, @background)
+  proof recount(old @grid, @grid, @background, column, row)
   @count -= 1
   @columns.remove(column)
   @rows.remove(row)
@@ -134,3 +207,10 @@ pub fn Chunk.stamp(edit self, part: Rect, grid: Grid<T>, frame: Rect, ink: Ink) 
     }
   }
 }
+
+// The value at any coordinates, taking those outside the chunk to hold the background.
+pub spec fn Chunk.value(self, x: Int, y: Int) -> T {
+  if @area.contains(x, y) { @grid.cell(x - @area.left, y - @area.top) } else { @background }
+}
+
+pub spec fn Chunk.holds(self, x: Int, y: Int) -> Bool { @value(x, y) != @background }
