@@ -5,7 +5,8 @@
 
 pub module
 
-import ./internals/chunks { Chunk, Ink }
+import ./internals/changes { Change, Stamp }
+import ./internals/chunks { Chunk }
 import ./internals/edges { Edges }
 import ./internals/grids
 import ./internals/rects
@@ -72,10 +73,7 @@ pub fn Plane.get(self, x: Int, y: Int) -> read T {
 }
 
 // Writes one cell. Writing the background erases it.
-pub fn Plane.set(edit self, x: Int, y: Int, take value: T) {
-  if value == @background and not @has_chunk_at(x, y) { return }
-  @edit_chunk_at(x, y, (edit chunk) => chunk.set(x, y, value))
-}
+pub fn Plane.set(edit self, x: Int, y: Int, take value: T) { @apply(:set(x, y, value)) }
 
 pub fn Plane.erase(edit self, x: Int, y: Int) { @set(x, y, @background) }
 
@@ -100,23 +98,17 @@ pub fn Plane.cutout(self, rect: Rect, max_cells: Size = max_list_size) -> Grid<T
 // Writes every cell of a grid, with its top left cell at (x, y). Where the grid holds the
 // background, it erases what was there.
 pub fn Plane.stamp(edit self, grid: Grid<T>, x: Int, y: Int) fails OutOfRange {
-  if frame_of(grid, x, y) is some(frame) { @write_grid(grid, frame, :opaque) }
+  if frame_of(grid, x, y) is some(frame) { @write(Stamp { grid, frame, ink: :opaque }) }
 }
 
 // Like stamp, but where the grid holds the background, the plane is left as it was.
 pub fn Plane.overlay(edit self, grid: Grid<T>, x: Int, y: Int) fails OutOfRange {
-  if frame_of(grid, x, y) is some(frame) { @write_grid(grid, frame, :see_through) }
+  if frame_of(grid, x, y) is some(frame) { @write(Stamp { grid, frame, ink: :see_through }) }
 }
 
 // Erases every cell of a rectangle, which may be of any size.
 pub fn Plane.clear(edit self, rect: Rect) {
-  for part in @filled_parts(rect) {
-    if @chunk_with(part).box() == part {
-      @drop_chunk_at(part.left, part.top)
-    } else {
-      @edit_chunk_at(part.left, part.top, (edit chunk) => chunk.clear(part))
-    }
-  }
+  for part in @filled_parts(rect) { @apply(:clear(part)) }
 }
 
 // Copies a rectangle of any size, background and all, so that its top left cell lands on (x, y).
@@ -126,7 +118,7 @@ pub fn Plane.copy_rect(edit self, source: Rect, x: Int, y: Int) fails OutOfRange
   pieces =
     @filled_parts(source).map(part => (@read_part(part), rects.carried(part, source, target)))
   @clear(target)
-  for (grid, frame) in pieces { @write_grid(grid, frame, :see_through) }
+  for (grid, frame) in pieces { @write(Stamp { grid, frame, ink: :see_through }) }
 }
 
 fn Plane.read_part(self, part: Rect) -> Grid<T> {
@@ -141,26 +133,9 @@ fn frame_of<T: Copy + Owned>(grid: Grid<T>, x: Int, y: Int) -> Rect? fails OutOf
   Rect.between(1, 1, grid.width, grid.height).moved_to(x, y)
 }
 
-fn Plane.write_grid(edit self, grid: Grid<T>, frame: Rect, ink: Ink) {
-  for part in @tiling.split(frame) {
-    // Don't allocate a chunk only to drop it again.
-    if not @has_chunk_at(part.left, part.top) and @is_blank(grid, frame, part) { continue }
-    @edit_chunk_at(part.left, part.top, (edit chunk) => chunk.stamp(part, grid, frame, ink))
-  }
+fn Plane.write(edit self, stamp: Stamp<T>) {
+  for part in @tiling.split(stamp.frame) { @apply(:stamp(part, stamp)) }
 }
-
-// Whether a grid that lies over `frame` has only the background in this part of it.
-fn Plane.is_blank(self, grid: Grid<T>, frame: Rect, part: Rect) -> Bool {
-  for y in part.top..=part.bottom {
-    for x in part.left..=part.right {
-      if grid.at(x - frame.left, y - frame.top) != @background { return false }
-    }
-  }
-
-  true
-}
-
-fn Plane.has_chunk_at(self, x: Int, y: Int) -> Bool { @chunks.has(@tiling.key_at(x, y)) }
 
 // Returns rectangles that cover all of rect's filled cells. Each is in a different chunk.
 fn Plane.filled_parts(self, rect: Rect) -> List<Rect> {
@@ -191,21 +166,28 @@ fn Plane.chunk_with(self, part: Rect) -> read Chunk<T> {
   @chunks[@tiling.key_at(part.left, part.top)]
 }
 
-// Changes the chunk that (x, y) is in. It's created if it's missing, and dropped if it ends up
-// empty.
-fn Plane.edit_chunk_at(edit self, x: Int, y: Int, change: fn(edit Chunk<T>)) {
-  key = @tiling.key_at(x, y)
-  edit chunk = @chunks.get_or_insert_by(key, () => Chunk.new(@tiling.area_at(x, y), @background))
+// Makes a change that's inside one chunk. Every write comes through here, so this is the only place
+// where chunks come and go.
+fn Plane.apply(edit self, take change: Change<T>) {
+  part = change.part()
+  key = @tiling.key_at(part.left, part.top)
+  position = @chunks.position(key) else {
+    if change.is_blank(@background) { return }
+    @chunks.position_or_insert(key, Chunk.new(@tiling.area_at(part.left, part.top), @background))
+  }
+
+  edit chunk = @chunks.value_at(position)
   (old_count, old_box) = (chunk.count, chunk.box())
-  change(edit chunk)
+  if change is :clear(_) and old_box == part {
+    // There's no need to erase the cells of a chunk that's about to go.
+    @count -= old_count
+    @edges.update(key, old_box, none)
+    @chunks.swap_remove(key)
+    return
+  }
+
+  chunk.apply(change)
   @count += chunk.count - old_count
   @edges.update(key, old_box, chunk.box())
   if chunk.count == 0 { @chunks.swap_remove(key) }
-}
-
-fn Plane.drop_chunk_at(edit self, x: Int, y: Int) {
-  key = @tiling.key_at(x, y)
-  chunk = @chunks.swap_remove(key) else panic("only a chunk that exists is dropped")
-  @count -= chunk.count
-  @edges.update(key, chunk.box(), none)
 }

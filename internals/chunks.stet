@@ -1,6 +1,7 @@
 // One square of a plane. It's addressed by the plane's coordinates, and counts its filled cells,
 // which are those that differ from the background.
 
+import ./changes { Change, Stamp }
 import ./grids { Grid }
 import ./line_counts {
   cell_is_counted, column_filled_in, filled_in_column, filled_in_row, recount, row_filled_in,
@@ -23,9 +24,6 @@ pub type Chunk<T: Equal + Copy + Owned> {
   }
   claim every row in 0..@grid.height { @rows.counts[row] == filled_in_row(@grid, @background, row) }
   claim @count == @rows.counts.sum()
-
-// Whether the background in a stamp erases what's under it, or lets that show through.
-pub type Ink = opaque | see_through
 
 pub fn Chunk.new(area: Rect, background: T) -> Chunk<T> {
   claim result.area == area and result.background == background and result.count == 0
@@ -104,13 +102,23 @@ pub fn Chunk.get(self, x: Int, y: Int) -> read T {
   @grid.at(x - @area.left, y - @area.top)
 }
 
-pub fn Chunk.is_filled(self, x: Int, y: Int) -> Bool {
+fn Chunk.is_filled(self, x: Int, y: Int) -> Bool {
   require @area.contains(x, y)
 
   @get(x, y) != @background
 }
 
-pub fn Chunk.set(edit self, x: Int, y: Int, take value: T) {
+pub fn Chunk.apply(edit self, take change: Change<T>) {
+  require @area.encloses(change.part())
+
+  match take change {
+    :set(x, y, value) => @set(x, y, value)
+    :clear(part) => @clear(part)
+    :stamp(part, stamp) => @stamp(part, stamp)
+  }
+}
+
+fn Chunk.set(edit self, x: Int, y: Int, take value: T) {
   require @area.contains(x, y)
   claim @area == old @area and @background == old @background
   claim every cx: Int, cy: Int {
@@ -149,11 +157,22 @@ fn Chunk.erase(edit self, x: Int, y: Int) {
   @rows.remove(row)
 }
 
-pub fn Chunk.clear(edit self, part: Rect) {
+fn Chunk.clear(edit self, part: Rect) {
   require @area.encloses(part)
 
   for y in part.top..=part.bottom {
     for x in part.left..=part.right { @erase(x, y) }
+  }
+}
+
+fn Chunk.stamp(edit self, part: Rect, stamp: Stamp<T>) {
+  require @area.encloses(part), stamp.frame.encloses(part)
+
+  for y in part.top..=part.bottom {
+    for x in part.left..=part.right {
+      value = stamp.at(x, y)
+      if stamp.ink is :opaque or value != @background { @set(x, y, value) }
+    }
   }
 }
 
@@ -192,19 +211,6 @@ pub fn Chunk.read_into(self, part: Rect, edit grid: Grid<T>, frame: Rect) {
 
   for y in part.top..=part.bottom {
     for x in part.left..=part.right { grid.set(x - frame.left, y - frame.top, @get(x, y)) }
-  }
-}
-
-// Writes a part of the chunk from a grid that lies over the rectangle `frame`.
-pub fn Chunk.stamp(edit self, part: Rect, grid: Grid<T>, frame: Rect, ink: Ink) {
-  require @area.encloses(part), frame.encloses(part)
-  require grid.width == frame.width(), grid.height == frame.height()
-
-  for y in part.top..=part.bottom {
-    for x in part.left..=part.right {
-      value = grid.at(x - frame.left, y - frame.top)
-      if ink is :opaque or value != @background { @set(x, y, value) }
-    }
   }
 }
 
