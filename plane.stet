@@ -169,6 +169,8 @@ fn Plane.chunk_with(self, part: Rect) -> read Chunk<T> {
 // Makes a change that's inside one chunk. Every write comes through here, so this is the only place
 // where chunks come and go.
 fn Plane.apply(edit self, take change: Change<T>) {
+  proved require change.is_valid()
+
   part = change.part()
   key = @tiling.key_at(part.left, part.top)
   position = @chunks.position(key) else {

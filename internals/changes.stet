@@ -21,6 +21,11 @@ pub fn Change.part(self) -> Rect {
 
 // Whether the change writes nothing but the background.
 pub fn Change.is_blank(self, background: T) -> Bool {
+  proved require @is_valid()
+  claim if result {
+    every x: Int, y: Int { @outcome(x, y, background, background) == background }
+  }
+
   match self {
     :set(_, _, value) => value == background
     :clear(_) => true
@@ -30,18 +35,57 @@ pub fn Change.is_blank(self, background: T) -> Bool {
 
 pub fn Stamp.at(self, x: Int, y: Int) -> read T {
   require @frame.contains(x, y)
+  claim every background: T { result == @value(x, y, background) }
 
   @grid.at(x - @frame.left, y - @frame.top)
 }
 
 fn Stamp.is_blank(self, part: Rect, background: T) -> Bool {
   require @frame.encloses(part)
+  claim if result {
+    every x: Int, y: Int {
+      if part.contains(x, y) { @value(x, y, background) == background }
+    }
+  }
 
   for y in part.top..=part.bottom {
+    invariant every cx: Int, cy: Int {
+      if part.contains(cx, cy) and cy < y { @value(cx, cy, background) == background }
+    }
+
     for x in part.left..=part.right {
+      invariant every cx in part.left..x { @value(cx, y, background) == background }
+
       if @at(x, y) != background { return false }
     }
   }
 
   true
+}
+
+pub spec fn Change.is_valid(self) -> Bool {
+  if self is :stamp(part, stamp) { stamp.frame.encloses(part) }
+}
+
+// What the cell at (x, y) holds after the change, given what it held before.
+pub spec fn Change.outcome(self, x: Int, y: Int, before: T, background: T) -> T {
+  match self {
+    :set(at_x, at_y, value) => if x == at_x and y == at_y { value } else { before }
+    :clear(part) => if part.contains(x, y) { background } else { before }
+    :stamp(part, stamp) => if part.contains(x, y) {
+      stamp.outcome(x, y, before, background)
+    } else {
+      before
+    }
+  }
+}
+
+pub spec fn Stamp.outcome(self, x: Int, y: Int, before: T, background: T) -> T {
+  value = @value(x, y, background)
+  if @frame.contains(x, y) and (@ink is :opaque or value != background) { value } else { before }
+}
+
+// The value at any coordinates, taking those outside the frame to hold the background.
+pub spec fn Stamp.value(self, x: Int, y: Int, background: T) -> T {
+  @grid.cell_or(x - @frame.left, y - @frame.top, background)
 }

@@ -110,6 +110,11 @@ fn Chunk.is_filled(self, x: Int, y: Int) -> Bool {
 
 pub fn Chunk.apply(edit self, take change: Change<T>) {
   require @area.encloses(change.part())
+  proved require change.is_valid()
+  claim @area == old @area and @background == old @background
+  claim every x: Int, y: Int {
+    @value(x, y) == (old change).outcome(x, y, (old self).value(x, y), @background)
+  }
 
   match take change {
     :set(x, y, value) => @set(x, y, value)
@@ -159,17 +164,55 @@ fn Chunk.erase(edit self, x: Int, y: Int) {
 
 fn Chunk.clear(edit self, part: Rect) {
   require @area.encloses(part)
+  claim @area == old @area and @background == old @background
+  claim every x: Int, y: Int {
+    @value(x, y) == if part.contains(x, y) { @background } else { (old self).value(x, y) }
+  }
 
   for y in part.top..=part.bottom {
-    for x in part.left..=part.right { @erase(x, y) }
+    invariant every cx: Int, cy: Int {
+      @value(cx, cy)
+        == if part.has_before(cx, cy, part.left, y) {
+          @background
+        } else {
+          (old self).value(cx, cy)
+        }
+    }
+
+    for x in part.left..=part.right {
+      invariant every cx: Int, cy: Int {
+        @value(cx, cy)
+          == if part.has_before(cx, cy, x, y) { @background } else { (old self).value(cx, cy) }
+      }
+
+      @erase(x, y)
+    }
   }
 }
 
 fn Chunk.stamp(edit self, part: Rect, stamp: Stamp<T>) {
   require @area.encloses(part), stamp.frame.encloses(part)
+  claim @area == old @area and @background == old @background
+  claim every x: Int, y: Int {
+    before = (old self).value(x, y)
+    @value(x, y)
+      == if part.contains(x, y) { stamp.outcome(x, y, before, @background) } else { before }
+  }
 
   for y in part.top..=part.bottom {
+    invariant every cx: Int, cy: Int {
+      before = (old self).value(cx, cy)
+      is_done = part.has_before(cx, cy, part.left, y)
+      @value(cx, cy) == if is_done { stamp.outcome(cx, cy, before, @background) } else { before }
+    }
+
     for x in part.left..=part.right {
+      invariant every cx: Int, cy: Int {
+        before = (old self).value(cx, cy)
+        is_done = part.has_before(cx, cy, x, y)
+        @value(cx, cy) == if is_done { stamp.outcome(cx, cy, before, @background) } else { before }
+      }
+
       value = stamp.at(x, y)
       if stamp.ink is :opaque or value != @background { @set(x, y, value) }
     }
@@ -208,15 +251,36 @@ fn Chunk.find_filled(self, part: Rect, from_column: Int, from_row: Int) -> (Int,
 pub fn Chunk.read_into(self, part: Rect, edit grid: Grid<T>, frame: Rect) {
   require @area.encloses(part), frame.encloses(part)
   require grid.width == frame.width(), grid.height == frame.height()
+  claim grid.width == old grid.width and grid.height == old grid.height
+  claim every column in 0..grid.width, row in 0..grid.height {
+    (x, y) = (frame.left + column, frame.top + row)
+    grid.cell(column, row)
+      == if part.contains(x, y) { @value(x, y) } else { (old grid).cell(column, row) }
+  }
 
   for y in part.top..=part.bottom {
-    for x in part.left..=part.right { grid.set(x - frame.left, y - frame.top, @get(x, y)) }
+    invariant every column in 0..grid.width, row in 0..grid.height {
+      (cx, cy) = (frame.left + column, frame.top + row)
+      is_done = part.has_before(cx, cy, part.left, y)
+      grid.cell(column, row) == if is_done { @value(cx, cy) } else { (old grid).cell(column, row) }
+    }
+
+    for x in part.left..=part.right {
+      invariant every column in 0..grid.width, row in 0..grid.height {
+        (cx, cy) = (frame.left + column, frame.top + row)
+        is_done = part.has_before(cx, cy, x, y)
+        grid.cell(column, row)
+          == if is_done { @value(cx, cy) } else { (old grid).cell(column, row) }
+      }
+
+      grid.set(x - frame.left, y - frame.top, @get(x, y))
+    }
   }
 }
 
 // The value at any coordinates, taking those outside the chunk to hold the background.
 pub spec fn Chunk.value(self, x: Int, y: Int) -> T {
-  if @area.contains(x, y) { @grid.cell(x - @area.left, y - @area.top) } else { @background }
+  @grid.cell_or(x - @area.left, y - @area.top, @background)
 }
 
 pub spec fn Chunk.holds(self, x: Int, y: Int) -> Bool { @value(x, y) != @background }

@@ -69,7 +69,13 @@ pub spec fn Grid.has_cell(self, column: Int, row: Int) -> Bool {
 }
 
 pub spec fn Grid.cell(self, column: Int, row: Int) -> T {
+  opaque
+
   require @has_cell(column, row)
 
   @cells[row * @width + column]
+}
+
+pub spec fn Grid.cell_or(self, column: Int, row: Int, otherwise: T) -> T {
+  if @has_cell(column, row) { @cell(column, row) } else { otherwise }
 }

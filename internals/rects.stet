@@ -99,3 +99,15 @@ pub fn carried(part: Rect, source: Rect, target: Rect) -> Rect {
 fn last_of(first: Int, length: i128) -> Int fails OutOfRange {
   Int.of(first + length - 1) else fail OutOfRange {}
 }
+
+// Whether the rectangle has the cell (x, y), and a pass over its rows meets that before the cell
+// (next_x, next_y).
+pub spec fn Rect.has_before(self, x: Int, y: Int, next_x: Int, next_y: Int) -> Bool {
+  @left <= x <= @right and @top <= y <= @bottom and (y < next_y or (y == next_y and x < next_x))
+}
+
+pub spec fn covers(rects: [Rect], x: Int, y: Int) -> Bool {
+  any rect in rects {
+    rect.left <= x <= rect.right and rect.top <= y <= rect.bottom
+  }
+}

@@ -1,6 +1,6 @@
 // Divides the plane into square chunks. No other module does arithmetic with the chunk size.
 
-import ./rects { Rect }
+import ./rects { Rect, covers }
 
 // The length of a chunk's side. A chunk's cells are one list, and a list holds at most 2^48 items.
 pub type ChunkSize = Int where 1 <= it <= 1 << 24
@@ -13,13 +13,15 @@ ChunkKey is Ordered
 pub data Tiling { size: ChunkSize }
 
 pub fn Tiling.key_at(self, x: Int, y: Int) -> ChunkKey {
+  claim result == @key_of(x, y)
+
   ChunkKey { column: x.floor_div(@size), row: y.floor_div(@size) }
 }
 
 // Returns the columns and rows of the chunks that a rectangle touches.
 pub fn Tiling.key_range(self, rect: Rect) -> Rect {
   claim every x: Int, y: Int {
-    if rect.contains(x, y) { result.contains(@key_at(x, y).column, @key_at(x, y).row) }
+    if rect.contains(x, y) { result.contains(@index_of(x), @index_of(y)) }
   }
 
   (first, last) = (@key_at(rect.left, rect.top), @key_at(rect.right, rect.bottom))
@@ -28,9 +30,7 @@ pub fn Tiling.key_range(self, rect: Rect) -> Rect {
 
 // Returns the cells of the chunk that (x, y) is in.
 pub fn Tiling.area_at(self, x: Int, y: Int) -> Rect {
-  claim every other_x: Int, other_y: Int {
-    result.contains(other_x, other_y) == (@key_at(other_x, other_y) == @key_at(x, y))
-  }
+  claim @is_area_of(@key_of(x, y), result)
 
   (left, right) = @span_at(x)
   (top, bottom) = @span_at(y)
@@ -39,10 +39,31 @@ pub fn Tiling.area_at(self, x: Int, y: Int) -> Rect {
 
 // Cuts a rectangle along the borders of the chunks.
 pub fn Tiling.split(self, rect: Rect) -> List<Rect> {
+  claim every part in result { rect.encloses(part) and @is_in_one_chunk(part) }
+  claim every x: Int, y: Int {
+    if rect.contains(x, y) { covers(result, x, y) }
+  }
+
   var parts = List<Rect>()
   across = @split_span(rect.left, rect.right)
-  for (top, bottom) in @split_span(rect.top, rect.bottom) {
-    for (left, right) in across { parts.push(Rect { left, top, right, bottom }) }
+  down = @split_span(rect.top, rect.bottom)
+  for row, (top, bottom) in down {
+    invariant every part in parts { rect.encloses(part) and @is_in_one_chunk(part) }
+    invariant every x: Int, y: Int {
+      if rect.left <= x <= rect.right and spans_cover(down[..row], y) { covers(parts, x, y) }
+    }
+
+    spec earlier = parts
+    for column, (left, right) in across {
+      invariant every part in parts { rect.encloses(part) and @is_in_one_chunk(part) }
+      invariant every x: Int, y: Int {
+        if covers(earlier, x, y) or (top <= y <= bottom and spans_cover(across[..column], x)) {
+          covers(parts, x, y)
+        }
+      }
+
+      parts.push(Rect { left, top, right, bottom })
+    }
   }
 
   parts
@@ -50,9 +71,22 @@ pub fn Tiling.split(self, rect: Rect) -> List<Rect> {
 
 fn Tiling.split_span(self, low: Int, high: Int) -> List<(Int, Int)> {
   require low <= high
+  claim every span in result {
+    low <= span.0 <= span.1 <= high and @is_one_span(span.0, span.1)
+  }
+
+  claim every at in low..=high { spans_cover(result, at) }
 
   var spans = List<(Int, Int)>(), first = low
   loop {
+    invariant low <= first <= high
+    invariant every span in spans {
+      low <= span.0 <= span.1 <= high and @is_one_span(span.0, span.1)
+    }
+
+    invariant every at in low..first { spans_cover(spans, at) }
+    decreases high - first
+
     last = min(@span_at(first).1, high)
     spans.push((first, last))
     if last == high { return spans }
@@ -64,9 +98,41 @@ fn Tiling.split_span(self, low: Int, high: Int) -> List<(Int, Int)> {
 // are cut short, so that every cell of a chunk has coordinates.
 fn Tiling.span_at(self, at: Int) -> (Int, Int) {
   claim every other: Int {
-    (result.0 <= other <= result.1) == (other.floor_div(@size) == at.floor_div(@size))
+    (result.0 <= other <= result.1) == (@index_of(other) == @index_of(at))
   }
 
   offset = at.floor_mod(@size)
   (at.saturating_sub(offset), at.saturating_add(@size - 1 - offset))
+}
+
+// The column of the chunks at an x, or the row of those at a y.
+pub spec fn Tiling.index_of(self, at: Int) -> Int {
+  opaque
+
+  claim min(at, 0) <= result <= max(at, 0)
+
+  at.floor_div(@size)
+}
+
+pub spec fn Tiling.key_of(self, x: Int, y: Int) -> ChunkKey {
+  require Int.min_value() <= x <= Int.max_value(), Int.min_value() <= y <= Int.max_value()
+
+  ChunkKey { column: @index_of(x), row: @index_of(y) }
+}
+
+// Whether a rectangle has exactly the cells of the chunk with this key.
+pub spec fn Tiling.is_area_of(self, key: ChunkKey, area: Rect) -> Bool {
+  every x: Int, y: Int { area.contains(x, y) == (@key_of(x, y) == key) }
+}
+
+pub spec fn Tiling.is_in_one_chunk(self, rect: Rect) -> Bool {
+  @is_one_span(rect.left, rect.right) and @is_one_span(rect.top, rect.bottom)
+}
+
+pub spec fn Tiling.is_one_span(self, low: Int, high: Int) -> Bool {
+  every at in low..=high { @index_of(at) == @index_of(low) }
+}
+
+spec fn spans_cover(spans: [(Int, Int)], at: Int) -> Bool {
+  any span in spans { span.0 <= at <= span.1 }
 }
