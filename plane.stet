@@ -9,7 +9,7 @@ import ./internals/changes { Change, Stamp }
 import ./internals/chunks { Chunk }
 import ./internals/edges { Edges }
 import ./internals/grids
-import ./internals/rects
+import ./internals/rects { covers, is_point }
 import ./internals/tilings { ChunkKey, Tiling }
 import ./internals/walks
 
@@ -41,12 +41,22 @@ pub type Plane<T: Equal + Copy + Owned> {
   chunks: Map<ChunkKey, Chunk<T>>,
   edges: Edges,
 }
+  // Each chunk is stored under the key of its cells, and has something in it.
+  claim every key, chunk in @chunks {
+    chunk.background == @background and @tiling.is_area_of(key, chunk.area) and chunk.count > 0
+  }
+
+  claim @count == @chunks.values().sum(chunk => chunk.count)
+  claim every key, chunk in @chunks { @edges.records(key, chunk.box()) }
+  claim every key: ChunkKey { @chunks.has(key) or @edges.records(key, none) }
 
 // Returns a plane whose cells all hold the background. The chunk size only affects speed and
 // memory.
 pub fn Plane.new(take background: T, chunk_size: ChunkSize = 32) -> Plane<T> {
   // With a background of NaN, no cell could ever be found empty.
   require background == background
+  claim result.background == old background
+  claim every x: Int, y: Int { result.value(x, y) == result.background }
 
   Plane {
     background,
@@ -68,14 +78,30 @@ pub fn Plane.chunk_count(self) -> Size { @chunks.size }
 pub fn Plane.bounds(self) -> Rect? { @edges.outermost() }
 
 pub fn Plane.get(self, x: Int, y: Int) -> read T {
+  claim result == @value(x, y)
+
   chunk = @chunks.get(@tiling.key_at(x, y)) else return @background
   chunk.get(x, y)
 }
 
 // Writes one cell. Writing the background erases it.
-pub fn Plane.set(edit self, x: Int, y: Int, take value: T) { @apply(:set(x, y, value)) }
+pub fn Plane.set(edit self, x: Int, y: Int, take value: T) {
+  claim @background == old @background
+  claim every cx: Int, cy: Int {
+    @value(cx, cy) == if cx == x and cy == y { old value } else { (old self).value(cx, cy) }
+  }
 
-pub fn Plane.erase(edit self, x: Int, y: Int) { @set(x, y, @background) }
+  @apply(:set(x, y, value))
+}
+
+pub fn Plane.erase(edit self, x: Int, y: Int) {
+  claim @background == old @background
+  claim every cx: Int, cy: Int {
+    @value(cx, cy) == if cx == x and cy == y { @background } else { (old self).value(cx, cy) }
+  }
+
+  @set(x, y, @background)
+}
 
 // Returns an iterator over the filled cells of a rectangle, or of the whole plane. It goes from the
 // top row down, and along each row from the left.
@@ -139,19 +165,43 @@ fn Plane.write(edit self, stamp: Stamp<T>) {
 
 // Returns rectangles that cover all of rect's filled cells. Each is in a different chunk.
 fn Plane.filled_parts(self, rect: Rect) -> List<Rect> {
+  claim every part in result { @is_part_of(rect, part) }
+  claim every x: Int, y: Int {
+    if rect.contains(x, y) and @holds(x, y) { covers(result, x, y) }
+  }
+
   range = @tiling.key_range(rect)
   var parts = List<Rect>()
 
   // A vast rectangle costs no more than a look at every chunk, and a small one doesn't need that.
   if range.area() is some(keys) and keys < @chunks.size {
     for row in range.top..=range.bottom {
+      invariant every part in parts { @is_part_of(rect, part) }
+      invariant every x: Int, y: Int {
+        if rect.contains(x, y) and @holds(x, y) and @tiling.index_of(y) < row {
+          covers(parts, x, y)
+        }
+      }
+
       for column in range.left..=range.right {
+        invariant every part in parts { @is_part_of(rect, part) }
+        invariant every x: Int, y: Int {
+          is_done = range.has_before(@tiling.index_of(x), @tiling.index_of(y), column, row)
+          if rect.contains(x, y) and @holds(x, y) and is_done { covers(parts, x, y) }
+        }
+
         chunk = @chunks.get(ChunkKey { column, row }) else continue
         if chunk.box_within(rect) is some(part) { parts.push(part) }
       }
     }
   } else {
     for _, chunk in @chunks {
+      invariant every part in parts { @is_part_of(rect, part) }
+      invariant every x: Int, y: Int {
+        is_done = not _rest.has(@tiling.key_of(x, y))
+        if rect.contains(x, y) and @holds(x, y) and is_done { covers(parts, x, y) }
+      }
+
       if chunk.box_within(rect) is some(part) { parts.push(part) }
     }
   }
@@ -169,10 +219,18 @@ fn Plane.chunk_with(self, part: Rect) -> read Chunk<T> {
 // Makes a change that's inside one chunk. Every write comes through here, so this is the only place
 // where chunks come and go.
 fn Plane.apply(edit self, take change: Change<T>) {
-  proved require change.is_valid()
+  proved require change.is_valid(), @tiling.is_in_one_chunk(change.part())
+  claim @background == old @background and @tiling == old @tiling
+  claim every x: Int, y: Int {
+    @value(x, y) == (old change).outcome(x, y, (old self).value(x, y), @background)
+  }
 
   part = change.part()
   key = @tiling.key_at(part.left, part.top)
+  prove every x: Int, y: Int {
+    if part.contains(x, y) { @tiling.key_of(x, y) == key }
+  }
+
   position = @chunks.position(key) else {
     if change.is_blank(@background) { return }
     @chunks.position_or_insert(key, Chunk.new(@tiling.area_at(part.left, part.top), @background))
@@ -180,6 +238,13 @@ fn Plane.apply(edit self, take change: Change<T>) {
 
   edit chunk = @chunks.value_at(position)
   (old_count, old_box) = (chunk.count, chunk.box())
+  prove @tiling.is_area_of(key, chunk.area) and chunk.background == @background
+  prove @edges.records(key, old_box)
+  prove @count == @chunks.values().sum(each => each.count)
+  prove every x: Int, y: Int {
+    if @tiling.key_of(x, y) == key { chunk.value(x, y) == (old self).value(x, y) }
+  }
+
   if change is :clear(_) and old_box == part {
     // There's no need to erase the cells of a chunk that's about to go.
     @count -= old_count
@@ -191,5 +256,38 @@ fn Plane.apply(edit self, take change: Change<T>) {
   chunk.apply(change)
   @count += chunk.count - old_count
   @edges.update(key, old_box, chunk.box())
+  spec changed = chunk
+  prove @count == @chunks.values().sum(each => each.count)
+  prove @edges.records(key, changed.box())
+  prove if chunk.count == 0 {
+    every x: Int, y: Int { not chunk.holds(x, y) }
+  }
+
   if chunk.count == 0 { @chunks.swap_remove(key) }
+  prove every other: ChunkKey {
+    other == key or identical(@chunks.get(other), (old @chunks).get(other))
+  }
+
+  prove every x: Int, y: Int {
+    @value(x, y)
+      == if @tiling.key_of(x, y) == key { changed.value(x, y) } else { (old self).value(x, y) }
+  }
+}
+
+// The claims above are written in these terms, which are never compiled.
+
+// What `get` returns.
+pub spec fn Plane.value(self, x: Int, y: Int) -> T {
+  require is_point(x, y)
+
+  if @chunks.get(@tiling.key_of(x, y)) is some(chunk) { chunk.value(x, y) } else { @background }
+}
+
+// Whether a cell is filled.
+pub spec fn Plane.holds(self, x: Int, y: Int) -> Bool {
+  is_point(x, y) and @value(x, y) != @background
+}
+
+spec fn Plane.is_part_of(self, rect: Rect, part: Rect) -> Bool {
+  rect.encloses(part) and @tiling.is_in_one_chunk(part)
 }

@@ -93,7 +93,14 @@ pub fn Chunk.box(self) -> Rect? {
   }
 }
 
-pub fn Chunk.box_within(self, rect: Rect) -> Rect? { (try @box()).intersection(rect) }
+pub fn Chunk.box_within(self, rect: Rect) -> Rect? {
+  claim if result is some(part) { rect.encloses(part) and @area.encloses(part) }
+  claim every x: Int, y: Int {
+    if rect.contains(x, y) and @holds(x, y) { result is some(part) and part.contains(x, y) }
+  }
+
+  (try @box()).intersection(rect)
+}
 
 pub fn Chunk.get(self, x: Int, y: Int) -> read T {
   require @area.contains(x, y)
@@ -280,6 +287,8 @@ pub fn Chunk.read_into(self, part: Rect, edit grid: Grid<T>, frame: Rect) {
 
 // The value at any coordinates, taking those outside the chunk to hold the background.
 pub spec fn Chunk.value(self, x: Int, y: Int) -> T {
+  opaque
+
   @grid.cell_or(x - @area.left, y - @area.top, @background)
 }
 

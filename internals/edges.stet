@@ -12,8 +12,13 @@ type Marks = SortedMap<(Int, ChunkKey), ()>
 type Span = (Int, Int)
 
 pub type Edges { xs: Marks, ys: Marks }
+  claim @xs.is_valid() and @ys.is_valid()
 
-pub fn Edges.new() -> Edges { Edges { xs: SortedMap.new(), ys: SortedMap.new() } }
+pub fn Edges.new() -> Edges {
+  claim every key: ChunkKey { result.records(key, none) }
+
+  Edges { xs: SortedMap.new(), ys: SortedMap.new() }
+}
 
 // Returns the smallest rectangle around all the boxes.
 pub fn Edges.outermost(self) -> Rect? {
@@ -24,6 +29,12 @@ pub fn Edges.outermost(self) -> Rect? {
 
 // Records a change to a chunk's box, which is none while the chunk is empty.
 pub fn Edges.update(edit self, key: ChunkKey, before: Rect?, after: Rect?) {
+  proved require @records(key, before)
+  claim @records(key, after)
+  claim every other: ChunkKey, box: Rect? {
+    other == key or @records(other, box) == (old self).records(other, box)
+  }
+
   move_marks(edit @xs, key, x_span(before), x_span(after))
   move_marks(edit @ys, key, y_span(before), y_span(after))
 }
@@ -35,6 +46,14 @@ fn y_span(box: Rect?) -> Span? { box.map(rect => (rect.top, rect.bottom)) }
 fn ends(marks: Marks) -> Span? { ((try marks.first()).key.0, (try marks.last()).key.0) }
 
 fn move_marks(edit marks: Marks, key: ChunkKey, before: Span?, after: Span?) {
+  proved require marks.is_valid()
+  proved require every at: Int { marks.has((at, key)) == is_end_of(before, at) }
+  claim marks.is_valid()
+  claim every at: Int, other: ChunkKey {
+    marks.has((at, other))
+      == if other == key { is_end_of(after, at) } else { (old marks).has((at, other)) }
+  }
+
   if before == after { return }
   if before is some((low, high)) {
     _ = marks.remove((low, key))
@@ -45,4 +64,24 @@ fn move_marks(edit marks: Marks, key: ChunkKey, before: Span?, after: Span?) {
     _ = marks.put((low, key), ())
     _ = marks.put((high, key), ())
   }
+}
+
+pub spec fn Edges.has_x(self, x: Int, key: ChunkKey) -> Bool { @xs.has((x, key)) }
+
+pub spec fn Edges.has_y(self, y: Int, key: ChunkKey) -> Bool { @ys.has((y, key)) }
+
+// Whether a chunk's marks are exactly the edges of this box.
+pub spec fn Edges.records(self, key: ChunkKey, box: Rect?) -> Bool {
+  opaque
+
+  (every x: Int {
+    @has_x(x, key) == (box is some(rect) and (x == rect.left or x == rect.right))
+  })
+    and every y: Int {
+      @has_y(y, key) == (box is some(rect) and (y == rect.top or y == rect.bottom))
+    }
+}
+
+spec fn is_end_of(span: Span?, at: Int) -> Bool {
+  span is some((low, high)) and (at == low or at == high)
 }

@@ -111,3 +111,8 @@ pub spec fn covers(rects: [Rect], x: Int, y: Int) -> Bool {
     rect.left <= x <= rect.right and rect.top <= y <= rect.bottom
   }
 }
+
+// A proof's numbers have no limit, and a plane's coordinates do.
+pub spec fn is_point(x: Int, y: Int) -> Bool {
+  Int.min_value() <= x <= Int.max_value() and Int.min_value() <= y <= Int.max_value()
+}

@@ -1,6 +1,6 @@
 // Divides the plane into square chunks. No other module does arithmetic with the chunk size.
 
-import ./rects { Rect, covers }
+import ./rects { Rect, covers, is_point }
 
 // The length of a chunk's side. A chunk's cells are one list, and a list holds at most 2^48 items.
 pub type ChunkSize = Int where 1 <= it <= 1 << 24
@@ -115,14 +115,16 @@ pub spec fn Tiling.index_of(self, at: Int) -> Int {
 }
 
 pub spec fn Tiling.key_of(self, x: Int, y: Int) -> ChunkKey {
-  require Int.min_value() <= x <= Int.max_value(), Int.min_value() <= y <= Int.max_value()
+  require is_point(x, y)
 
   ChunkKey { column: @index_of(x), row: @index_of(y) }
 }
 
 // Whether a rectangle has exactly the cells of the chunk with this key.
 pub spec fn Tiling.is_area_of(self, key: ChunkKey, area: Rect) -> Bool {
-  every x: Int, y: Int { area.contains(x, y) == (@key_of(x, y) == key) }
+  (every x: Int {
+    (area.left <= x <= area.right) == (@index_of(x) == key.column)
+  }) and every y: Int { (area.top <= y <= area.bottom) == (@index_of(y) == key.row) }
 }
 
 pub spec fn Tiling.is_in_one_chunk(self, rect: Rect) -> Bool {
