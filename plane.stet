@@ -67,7 +67,13 @@ pub fn Plane.new(take background: T, chunk_size: ChunkSize = 32) -> Plane<T> {
   }
 }
 
-pub fn Plane.is_empty(self) -> Bool { @chunks.is_empty() }
+pub fn Plane.is_empty(self) -> Bool {
+  claim result == every x: Int, y: Int { not @holds(x, y) }
+
+  proof no_chunk_is_empty(self)
+  prove @chunks.is_empty() or @chunks.has(@chunks.key_at(0))
+  @chunks.is_empty()
+}
 
 pub fn Plane.chunk_size(self) -> ChunkSize { @tiling.size }
 
@@ -75,7 +81,30 @@ pub fn Plane.chunk_size(self) -> ChunkSize { @tiling.size }
 pub fn Plane.chunk_count(self) -> Size { @chunks.size }
 
 // Returns the smallest rectangle around the filled cells, or none if there are none.
-pub fn Plane.bounds(self) -> Rect? { @edges.outermost() }
+pub fn Plane.bounds(self) -> Rect? {
+  claim every x: Int, y: Int {
+    if @holds(x, y) { result is some(box) and box.contains(x, y) }
+  }
+
+  claim if result is some(box) { @holds_in_column(box.left) and @holds_in_column(box.right) }
+  claim if result is some(box) { @holds_in_row(box.top) and @holds_in_row(box.bottom) }
+
+  prove every x: Int, y: Int {
+    if @holds(x, y) {
+      key = @tiling.key_of(x, y)
+      @chunks[key].box() is some(box) and box.contains(x, y) and @edges.records(key, box)
+    }
+  }
+
+  prove every at: Int, key: ChunkKey {
+    (if @edges.has_x(at, key) { @holds_in_column(at) })
+      and (if @edges.has_y(at, key) { @holds_in_row(at) })
+  } by {
+    mark_is_on_a_cell(self, key, at)
+  }
+
+  @edges.outermost()
+}
 
 pub fn Plane.get(self, x: Int, y: Int) -> read T {
   claim result == @value(x, y)
@@ -290,4 +319,43 @@ pub spec fn Plane.holds(self, x: Int, y: Int) -> Bool {
 
 spec fn Plane.is_part_of(self, rect: Rect, part: Rect) -> Bool {
   rect.encloses(part) and @tiling.is_in_one_chunk(part)
+}
+
+pub spec fn Plane.holds_in_column(self, x: Int) -> Bool {
+  any y: Int { @holds(x, y) }
+}
+
+pub spec fn Plane.holds_in_row(self, y: Int) -> Bool {
+  any x: Int { @holds(x, y) }
+}
+
+proof fn chunk_is_seen<T: Equal + Copy + Owned>(plane: Plane<T>, key: ChunkKey) {
+  require plane.chunks.has(key)
+  claim every x: Int, y: Int {
+    if plane.chunks[key].holds(x, y) { plane.holds(x, y) and plane.tiling.key_of(x, y) == key }
+  }
+}
+
+// Every chunk in memory has a cell that differs from the background.
+proof fn no_chunk_is_empty<T: Equal + Copy + Owned>(plane: Plane<T>) {
+  claim every key, _ in plane.chunks {
+    any x: Int, y: Int { plane.holds(x, y) and plane.tiling.key_of(x, y) == key }
+  } by {
+    chunk_is_seen(plane, key)
+    prove plane.chunks[key].box() is some(box)
+      and any y: Int { plane.chunks[key].holds(box.left, y) }
+  }
+}
+
+proof fn mark_is_on_a_cell<T: Equal + Copy + Owned>(plane: Plane<T>, key: ChunkKey, at: Int) {
+  require is_point(at, at)
+  claim if plane.edges.has_x(at, key) { plane.holds_in_column(at) }
+  claim if plane.edges.has_y(at, key) { plane.holds_in_row(at) }
+
+  if plane.chunks.has(key) {
+    chunk_is_seen(plane, key)
+    prove plane.edges.records(key, plane.chunks[key].box())
+  } else {
+    prove plane.edges.records(key, none)
+  }
 }

@@ -22,6 +22,35 @@ pub fn Edges.new() -> Edges {
 
 // Returns the smallest rectangle around all the boxes.
 pub fn Edges.outermost(self) -> Rect? {
+  claim every key: ChunkKey, box: Rect {
+    if @records(key, box) { result is some(all) and all.encloses(box) }
+  }
+
+  claim if result is some(all) {
+    any key: ChunkKey { @has_x(all.left, key) }
+  }
+
+  claim if result is some(all) {
+    any key: ChunkKey { @has_x(all.right, key) }
+  }
+
+  claim if result is some(all) {
+    any key: ChunkKey { @has_y(all.top, key) }
+  }
+
+  claim if result is some(all) {
+    any key: ChunkKey { @has_y(all.bottom, key) }
+  }
+
+  prove every key: ChunkKey, box: Rect {
+    if @records(key, box) {
+      @has_x(box.left, key)
+        and @has_x(box.right, key)
+        and @has_y(box.top, key)
+        and @has_y(box.bottom, key)
+    }
+  }
+
   (left, right) = try ends(@xs)
   (top, bottom) = try ends(@ys)
   Rect { left, top, right, bottom }
@@ -43,7 +72,24 @@ fn x_span(box: Rect?) -> Span? { box.map(rect => (rect.left, rect.right)) }
 
 fn y_span(box: Rect?) -> Span? { box.map(rect => (rect.top, rect.bottom)) }
 
-fn ends(marks: Marks) -> Span? { ((try marks.first()).key.0, (try marks.last()).key.0) }
+fn ends(marks: Marks) -> Span? {
+  proved require marks.is_valid()
+  claim every at: Int, key: ChunkKey {
+    if marks.has((at, key)) { result is some((low, high)) and low <= at <= high }
+  }
+
+  claim if result is some((low, _)) {
+    any key: ChunkKey { marks.has((low, key)) }
+  }
+
+  claim if result is some((_, high)) {
+    any key: ChunkKey { marks.has((high, key)) }
+  }
+
+  (first, last) = ((try marks.first()).key, (try marks.last()).key)
+  prove marks.has((first.0, first.1)) and marks.has((last.0, last.1))
+  (first.0, last.0)
+}
 
 fn move_marks(edit marks: Marks, key: ChunkKey, before: Span?, after: Span?) {
   proved require marks.is_valid()
