@@ -143,27 +143,72 @@ pub fn Plane.walk(self, within: Rect = Rect.everywhere()) -> Walk<T> {
 // Returns every cell of a rectangle, whether filled or not. Two distant cells are enough to make
 // bounds whose cutout wouldn't fit in memory, so pass max_cells if the rectangle isn't your choice.
 pub fn Plane.cutout(self, rect: Rect, max_cells: Size = max_list_size) -> Grid<T> fails TooLarge {
+  claim fails == (rect.width() * rect.height() > min(max_cells, max_list_size))
+  claim if succeeds { @is_cutout(rect, result) }
+
   limit = min(max_cells, max_list_size)
   if not (rect.area() is some(cells) and cells <= limit) { fail TooLarge { max_cells: limit } }
   var grid = Grid.filled(Int(rect.width()), Int(rect.height()), @background)
-  for part in @filled_parts(rect) { @chunk_with(part).read_into(part, edit grid, rect) }
+  parts = @filled_parts(rect)
+  for i, part in parts {
+    invariant grid.width == rect.width() and grid.height == rect.height()
+    invariant every column in 0..grid.width, row in 0..grid.height {
+      (x, y) = (rect.left + column, rect.top + row)
+      grid.cell(column, row) == if covers(parts[..i], x, y) { @value(x, y) } else { @background }
+    }
+
+    @chunk_with(part).read_into(part, edit grid, rect)
+  }
+
   grid
 }
 
 // Writes every cell of a grid, with its top left cell at (x, y). Where the grid holds the
 // background, it erases what was there.
 pub fn Plane.stamp(edit self, grid: Grid<T>, x: Int, y: Int) fails OutOfRange {
+  claim fails == overhangs(grid, x, y)
+  claim if fails { identical(self, old self) }
+  claim @background == old @background
+  claim if succeeds {
+    every cx: Int, cy: Int {
+      @value(cx, cy) == grid.cell_or(cx - x, cy - y, (old self).value(cx, cy))
+    }
+  }
+
   if frame_of(grid, x, y) is some(frame) { @write(Stamp { grid, frame, ink: :opaque }) }
 }
 
 // Like stamp, but where the grid holds the background, the plane is left as it was.
 pub fn Plane.overlay(edit self, grid: Grid<T>, x: Int, y: Int) fails OutOfRange {
+  claim fails == overhangs(grid, x, y)
+  claim if fails { identical(self, old self) }
+  claim @background == old @background
+  claim if succeeds {
+    every cx: Int, cy: Int {
+      above = grid.cell_or(cx - x, cy - y, @background)
+      @value(cx, cy) == if above == @background { (old self).value(cx, cy) } else { above }
+    }
+  }
+
   if frame_of(grid, x, y) is some(frame) { @write(Stamp { grid, frame, ink: :see_through }) }
 }
 
 // Erases every cell of a rectangle, which may be of any size.
 pub fn Plane.clear(edit self, rect: Rect) {
-  for part in @filled_parts(rect) { @apply(:clear(part)) }
+  claim @background == old @background
+  claim every x: Int, y: Int {
+    @value(x, y) == if rect.contains(x, y) { @background } else { (old self).value(x, y) }
+  }
+
+  parts = @filled_parts(rect)
+  for i, part in parts {
+    invariant @background == old @background and @tiling == old @tiling
+    invariant every x: Int, y: Int {
+      @value(x, y) == if covers(parts[..i], x, y) { @background } else { (old self).value(x, y) }
+    }
+
+    @apply(:clear(part))
+  }
 }
 
 // Copies a rectangle of any size, background and all, so that its top left cell lands on (x, y).
@@ -189,7 +234,22 @@ fn frame_of<T: Copy + Owned>(grid: Grid<T>, x: Int, y: Int) -> Rect? fails OutOf
 }
 
 fn Plane.write(edit self, stamp: Stamp<T>) {
-  for part in @tiling.split(stamp.frame) { @apply(:stamp(part, stamp)) }
+  claim @background == old @background
+  claim every x: Int, y: Int {
+    @value(x, y) == stamp.outcome(x, y, (old self).value(x, y), @background)
+  }
+
+  parts = @tiling.split(stamp.frame)
+  for i, part in parts {
+    invariant @background == old @background and @tiling == old @tiling
+    invariant every x: Int, y: Int {
+      before = (old self).value(x, y)
+      @value(x, y)
+        == if covers(parts[..i], x, y) { stamp.outcome(x, y, before, @background) } else { before }
+    }
+
+    @apply(:stamp(part, stamp))
+  }
 }
 
 // Returns rectangles that cover all of rect's filled cells. Each is in a different chunk.
@@ -241,6 +301,11 @@ fn Plane.filled_parts(self, rect: Rect) -> List<Rect> {
 // Returns the chunk that one of the filled parts is in.
 fn Plane.chunk_with(self, part: Rect) -> read Chunk<T> {
   from self
+  claim if @tiling.is_in_one_chunk(part) {
+    every x: Int, y: Int {
+      if part.contains(x, y) { result.value(x, y) == @value(x, y) }
+    }
+  }
 
   @chunks[@tiling.key_at(part.left, part.top)]
 }
@@ -315,6 +380,18 @@ pub spec fn Plane.value(self, x: Int, y: Int) -> T {
 // Whether a cell is filled.
 pub spec fn Plane.holds(self, x: Int, y: Int) -> Bool {
   is_point(x, y) and @value(x, y) != @background
+}
+
+// Whether a grid has exactly the cells of a rectangle.
+pub spec fn Plane.is_cutout(self, rect: Rect, grid: Grid<T>) -> Bool {
+  grid.width == rect.width() and grid.height == rect.height() and every x: Int, y: Int {
+    if rect.contains(x, y) { grid.cell(x - rect.left, y - rect.top) == @value(x, y) }
+  }
+}
+
+// Whether a grid that's placed at (x, y) has a cell beyond the last coordinate.
+pub spec fn overhangs<T: Copy + Owned>(grid: Grid<T>, x: Int, y: Int) -> Bool {
+  grid.width > 0 and grid.height > 0 and not is_point(x + grid.width - 1, y + grid.height - 1)
 }
 
 spec fn Plane.is_part_of(self, rect: Rect, part: Rect) -> Bool {
