@@ -214,17 +214,67 @@ pub fn Plane.clear(edit self, rect: Rect) {
 // Copies a rectangle of any size, background and all, so that its top left cell lands on (x, y).
 // The copy may overlap the source, which is read in full before anything is written.
 pub fn Plane.copy_rect(edit self, source: Rect, x: Int, y: Int) fails OutOfRange {
+  claim fails == not is_point(x + source.width() - 1, y + source.height() - 1)
+  claim if fails { identical(self, old self) }
+  claim @background == old @background
+  claim if succeeds {
+    every to_x: Int, to_y: Int {
+      (from_x, from_y) = (source.left + (to_x - x), source.top + (to_y - y))
+      is_copied = source.left <= from_x <= source.right and source.top <= from_y <= source.bottom
+      @value(to_x, to_y)
+        == if is_copied { (old self).value(from_x, from_y) } else { (old self).value(to_x, to_y) }
+    }
+  }
+
   target = source.moved_to(x, y)
-  pieces =
-    @filled_parts(source).map(part => (@read_part(part), rects.carried(part, source, target)))
+  pieces = @read_pieces(source, target)
   @clear(target)
-  for (grid, frame) in pieces { @write(Stamp { grid, frame, ink: :see_through }) }
+  for i, piece in pieces {
+    invariant @background == old @background
+    invariant every cx: Int, cy: Int {
+      @value(cx, cy)
+        == if not target.contains(cx, cy) {
+          (old self).value(cx, cy)
+        } else if pieces_cover(pieces[..i], cx, cy) {
+          (old self).copied_value(source, target, cx, cy)
+        } else {
+          @background
+        }
+    }
+
+    @write(Stamp { grid: piece.grid, frame: piece.frame, ink: :opaque })
+  }
 }
 
-fn Plane.read_part(self, part: Rect) -> Grid<T> {
-  var grid = Grid.filled(Int(part.width()), Int(part.height()), @background)
-  @chunk_with(part).read_into(part, edit grid, part)
-  grid
+// Some cells that a copy has read, and where they're to go.
+type Piece<T: Copy + Owned> { grid: Grid<T>, frame: Rect }
+
+// Reads just the source's filled parts, so its empty space takes neither time nor memory.
+fn Plane.read_pieces(self, source: Rect, target: Rect) -> List<Piece<T>> {
+  require source.width() == target.width(), source.height() == target.height()
+  claim every piece in result { @is_piece_of(source, target, piece) }
+  claim every x: Int, y: Int {
+    if target.contains(x, y) and @copied_value(source, target, x, y) != @background {
+      pieces_cover(result, x, y)
+    }
+  }
+
+  var pieces = List<Piece<T>>()
+  parts = @filled_parts(source)
+  for i, part in parts {
+    invariant every piece in pieces { @is_piece_of(source, target, piece) }
+    invariant every x: Int, y: Int {
+      if covers(parts[..i], source.left + (x - target.left), source.top + (y - target.top)) {
+        pieces_cover(pieces, x, y)
+      }
+    }
+
+    var grid = Grid.filled(Int(part.width()), Int(part.height()), @background)
+    @chunk_with(part).read_into(part, edit grid, part)
+    pieces.push(Piece { grid, frame: rects.carried(part, source, target) })
+  }
+
+  pieces
 }
 
 // Returns the rectangle that a grid would cover, or none if it has no cells.
@@ -392,6 +442,26 @@ pub spec fn Plane.is_cutout(self, rect: Rect, grid: Grid<T>) -> Bool {
 // Whether a grid that's placed at (x, y) has a cell beyond the last coordinate.
 pub spec fn overhangs<T: Copy + Owned>(grid: Grid<T>, x: Int, y: Int) -> Bool {
   grid.width > 0 and grid.height > 0 and not is_point(x + grid.width - 1, y + grid.height - 1)
+}
+
+// What a copy puts at (x, y), which is in its target.
+spec fn Plane.copied_value(self, source: Rect, target: Rect, x: Int, y: Int) -> T {
+  (from_x, from_y) = (source.left + (x - target.left), source.top + (y - target.top))
+  if is_point(from_x, from_y) { @value(from_x, from_y) } else { @background }
+}
+
+spec fn Plane.is_piece_of(self, source: Rect, target: Rect, piece: Piece<T>) -> Bool {
+  Piece { grid, frame } = piece
+  target.encloses(frame) and every x: Int, y: Int {
+    if frame.contains(x, y) {
+      grid.cell_or(x - frame.left, y - frame.top, @background)
+        == @copied_value(source, target, x, y)
+    }
+  }
+}
+
+spec fn pieces_cover<T: Copy + Owned>(pieces: [Piece<T>], x: Int, y: Int) -> Bool {
+  is_point(x, y) and any piece in pieces { piece.frame.contains(x, y) }
 }
 
 spec fn Plane.is_part_of(self, rect: Rect, part: Rect) -> Bool {
