@@ -5,6 +5,8 @@
 
 pub module
 
+part proofs/plane
+
 import ./internals/changes { Change, Stamp }
 import ./internals/chunks { Chunk }
 import ./internals/edges { Edges }
@@ -432,6 +434,14 @@ pub spec fn Plane.holds(self, x: Int, y: Int) -> Bool {
   is_point(x, y) and @value(x, y) != @background
 }
 
+pub spec fn Plane.holds_in_column(self, x: Int) -> Bool {
+  any y: Int { @holds(x, y) }
+}
+
+pub spec fn Plane.holds_in_row(self, y: Int) -> Bool {
+  any x: Int { @holds(x, y) }
+}
+
 // Whether a grid has exactly the cells of a rectangle.
 pub spec fn Plane.is_cutout(self, rect: Rect, grid: Grid<T>) -> Bool {
   grid.width == rect.width() and grid.height == rect.height() and every x: Int, y: Int {
@@ -442,67 +452,4 @@ pub spec fn Plane.is_cutout(self, rect: Rect, grid: Grid<T>) -> Bool {
 // Whether a grid that's placed at (x, y) has a cell beyond the last coordinate.
 pub spec fn overhangs<T: Copy + Owned>(grid: Grid<T>, x: Int, y: Int) -> Bool {
   grid.width > 0 and grid.height > 0 and not is_point(x + grid.width - 1, y + grid.height - 1)
-}
-
-// What a copy puts at (x, y), which is in its target.
-spec fn Plane.copied_value(self, source: Rect, target: Rect, x: Int, y: Int) -> T {
-  (from_x, from_y) = (source.left + (x - target.left), source.top + (y - target.top))
-  if is_point(from_x, from_y) { @value(from_x, from_y) } else { @background }
-}
-
-spec fn Plane.is_piece_of(self, source: Rect, target: Rect, piece: Piece<T>) -> Bool {
-  Piece { grid, frame } = piece
-  target.encloses(frame) and every x: Int, y: Int {
-    if frame.contains(x, y) {
-      grid.cell_or(x - frame.left, y - frame.top, @background)
-        == @copied_value(source, target, x, y)
-    }
-  }
-}
-
-spec fn pieces_cover<T: Copy + Owned>(pieces: [Piece<T>], x: Int, y: Int) -> Bool {
-  is_point(x, y) and any piece in pieces { piece.frame.contains(x, y) }
-}
-
-spec fn Plane.is_part_of(self, rect: Rect, part: Rect) -> Bool {
-  rect.encloses(part) and @tiling.is_in_one_chunk(part)
-}
-
-pub spec fn Plane.holds_in_column(self, x: Int) -> Bool {
-  any y: Int { @holds(x, y) }
-}
-
-pub spec fn Plane.holds_in_row(self, y: Int) -> Bool {
-  any x: Int { @holds(x, y) }
-}
-
-proof fn chunk_is_seen<T: Equal + Copy + Owned>(plane: Plane<T>, key: ChunkKey) {
-  require plane.chunks.has(key)
-  claim every x: Int, y: Int {
-    if plane.chunks[key].holds(x, y) { plane.holds(x, y) and plane.tiling.key_of(x, y) == key }
-  }
-}
-
-// Every chunk in memory has a cell that differs from the background.
-proof fn no_chunk_is_empty<T: Equal + Copy + Owned>(plane: Plane<T>) {
-  claim every key, _ in plane.chunks {
-    any x: Int, y: Int { plane.holds(x, y) and plane.tiling.key_of(x, y) == key }
-  } by {
-    chunk_is_seen(plane, key)
-    prove plane.chunks[key].box() is some(box)
-      and any y: Int { plane.chunks[key].holds(box.left, y) }
-  }
-}
-
-proof fn mark_is_on_a_cell<T: Equal + Copy + Owned>(plane: Plane<T>, key: ChunkKey, at: Int) {
-  require is_point(at, at)
-  claim if plane.edges.has_x(at, key) { plane.holds_in_column(at) }
-  claim if plane.edges.has_y(at, key) { plane.holds_in_row(at) }
-
-  if plane.chunks.has(key) {
-    chunk_is_seen(plane, key)
-    prove plane.edges.records(key, plane.chunks[key].box())
-  } else {
-    prove plane.edges.records(key, none)
-  }
 }

@@ -3,7 +3,7 @@
 
 import ./changes { Change, Stamp }
 import ./grids { Grid }
-import ./line_counts {
+import ../proofs/line_counts {
   cell_is_counted, column_filled_in, filled_in_column, filled_in_row, recount, row_filled_in,
 }
 import ./rects { Rect }

@@ -1,6 +1,6 @@
 // What a chunk's tallies stand for, and the lemmas about that. None of this is compiled.
 
-import ./grids { Grid }
+import ../internals/grids { Grid }
 
 pub spec fn is_filled_at<T: Equal + Copy + Owned>(
   grid: Grid<T>,
