@@ -365,16 +365,19 @@ fn Plane.chunk_with(self, part: Rect) -> read Chunk<T> {
 // Makes a change that's inside one chunk. Every write comes through here, so this is the only place
 // where chunks come and go.
 fn Plane.apply(edit self, take change: Change<T>) {
-  proved require change.is_valid(), @tiling.is_in_one_chunk(change.part())
   claim @background == old @background and @tiling == old @tiling
-  claim every x: Int, y: Int {
-    @value(x, y) == (old change).outcome(x, y, (old self).value(x, y), @background)
+  claim if @tiling.is_in_one_chunk((old change).part()) {
+    every x: Int, y: Int {
+      @value(x, y) == (old change).outcome(x, y, (old self).value(x, y), @background)
+    }
   }
 
   part = change.part()
   key = @tiling.key_at(part.left, part.top)
-  prove every x: Int, y: Int {
-    if part.contains(x, y) { @tiling.key_of(x, y) == key }
+  prove if @tiling.is_in_one_chunk(part) {
+    every x: Int, y: Int {
+      if part.contains(x, y) { @tiling.key_of(x, y) == key }
+    }
   }
 
   position = @chunks.position(key) else {

@@ -21,7 +21,6 @@ pub fn Change.part(self) -> Rect {
 
 // Whether the change writes nothing but the background.
 pub fn Change.is_blank(self, background: T) -> Bool {
-  proved require @is_valid()
   claim if result {
     every x: Int, y: Int { @outcome(x, y, background, background) == background }
   }
@@ -61,10 +60,6 @@ fn Stamp.is_blank(self, part: Rect, background: T) -> Bool {
   }
 
   true
-}
-
-pub spec fn Change.is_valid(self) -> Bool {
-  if self is :stamp(part, stamp) { stamp.frame.encloses(part) }
 }
 
 // What the cell at (x, y) holds after the change, given what it held before.

@@ -117,7 +117,6 @@ fn Chunk.is_filled(self, x: Int, y: Int) -> Bool {
 
 pub fn Chunk.apply(edit self, take change: Change<T>) {
   require @area.encloses(change.part())
-  proved require change.is_valid()
   claim @area == old @area and @background == old @background
   claim every x: Int, y: Int {
     @value(x, y) == (old change).outcome(x, y, (old self).value(x, y), @background)

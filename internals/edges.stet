@@ -58,8 +58,7 @@ pub fn Edges.outermost(self) -> Rect? {
 
 // Records a change to a chunk's box, which is none while the chunk is empty.
 pub fn Edges.update(edit self, key: ChunkKey, before: Rect?, after: Rect?) {
-  proved require @records(key, before)
-  claim @records(key, after)
+  claim if (old self).records(key, before) { @records(key, after) }
   claim every other: ChunkKey, box: Rect? {
     other == key or @records(other, box) == (old self).records(other, box)
   }
@@ -73,31 +72,30 @@ fn x_span(box: Rect?) -> Span? { box.map(rect => (rect.left, rect.right)) }
 fn y_span(box: Rect?) -> Span? { box.map(rect => (rect.top, rect.bottom)) }
 
 fn ends(marks: Marks) -> Span? {
-  proved require marks.is_valid()
-  claim every at: Int, key: ChunkKey {
-    if marks.has((at, key)) { result is some((low, high)) and low <= at <= high }
+  claim if marks.is_valid() {
+    every at: Int, key: ChunkKey {
+      if marks.has((at, key)) { result is some((low, high)) and low <= at <= high }
+    }
   }
 
-  claim if result is some((low, _)) {
-    any key: ChunkKey { marks.has((low, key)) }
-  }
-
-  claim if result is some((_, high)) {
-    any key: ChunkKey { marks.has((high, key)) }
+  claim if marks.is_valid() and result is some((low, high)) {
+    (any key: ChunkKey { marks.has((low, key)) }) and any key: ChunkKey { marks.has((high, key)) }
   }
 
   (first, last) = ((try marks.first()).key, (try marks.last()).key)
-  prove marks.has((first.0, first.1)) and marks.has((last.0, last.1))
   (first.0, last.0)
 }
 
 fn move_marks(edit marks: Marks, key: ChunkKey, before: Span?, after: Span?) {
-  proved require marks.is_valid()
-  proved require every at: Int { marks.has((at, key)) == is_end_of(before, at) }
-  claim marks.is_valid()
-  claim every at: Int, other: ChunkKey {
-    marks.has((at, other))
-      == if other == key { is_end_of(after, at) } else { (old marks).has((at, other)) }
+  claim if (old marks).is_valid() { marks.is_valid() }
+  claim if (old marks).is_valid() and is_marked(old marks, key, before) {
+    is_marked(marks, key, after)
+  }
+
+  claim if (old marks).is_valid() {
+    every at: Int, other: ChunkKey {
+      other == key or marks.has((at, other)) == (old marks).has((at, other))
+    }
   }
 
   if before == after { return }
@@ -128,6 +126,8 @@ pub spec fn Edges.records(self, key: ChunkKey, box: Rect?) -> Bool {
     }
 }
 
-spec fn is_end_of(span: Span?, at: Int) -> Bool {
-  span is some((low, high)) and (at == low or at == high)
+spec fn is_marked(marks: Marks, key: ChunkKey, span: Span?) -> Bool {
+  every at: Int {
+    marks.has((at, key)) == (span is some((low, high)) and (at == low or at == high))
+  }
 }
