@@ -7,8 +7,8 @@ pub module
 
 part proofs/plane
 
-import ./internals/changes { Change, Stamp }
-import ./internals/chunks { Chunk }
+import ./internals/changes { Change, Stamp, stored }
+import ./internals/chunks { Chunk, empty_cells_are_exact }
 import ./internals/edges { Edges }
 import ./internals/grids
 import ./internals/rects { covers, is_point }
@@ -45,9 +45,12 @@ pub type Plane<T: Equal + Copy + Owned> {
 }
   // Each chunk is stored under the key of its cells, and has something in it.
   claim every key, chunk in @chunks {
-    chunk.background == @background and @tiling.is_area_of(key, chunk.area) and chunk.count > 0
+    identical(chunk.background, @background)
+      and @tiling.is_area_of(key, chunk.area)
+      and chunk.count > 0
   }
 
+  claim @background == @background
   claim @count == @chunks.values().sum(chunk => chunk.count)
   claim every key, chunk in @chunks { @edges.records(key, chunk.box()) }
   claim every key: ChunkKey { @chunks.has(key) or @edges.records(key, none) }
@@ -57,8 +60,8 @@ pub type Plane<T: Equal + Copy + Owned> {
 pub fn Plane.new(take background: T, chunk_size: ChunkSize = 32) -> Plane<T> {
   // With a background of NaN, no cell could ever be found empty.
   require background == background
-  claim result.background == old background
-  claim every x: Int, y: Int { result.value(x, y) == result.background }
+  claim identical(result.background, old background)
+  claim every x: Int, y: Int { identical(result.value(x, y), result.background) }
 
   Plane {
     background,
@@ -109,7 +112,7 @@ pub fn Plane.bounds(self) -> Rect? {
 }
 
 pub fn Plane.get(self, x: Int, y: Int) -> read T {
-  claim result == @value(x, y)
+  claim identical(result, @value(x, y))
 
   chunk = @chunks.get(@tiling.key_at(x, y)) else return @background
   chunk.get(x, y)
@@ -117,18 +120,24 @@ pub fn Plane.get(self, x: Int, y: Int) -> read T {
 
 // Writes one cell. Writing the background erases it.
 pub fn Plane.set(edit self, x: Int, y: Int, take value: T) {
-  claim @background == old @background
+  claim identical(@background, old @background)
   claim every cx: Int, cy: Int {
-    @value(cx, cy) == if cx == x and cy == y { old value } else { (old self).value(cx, cy) }
+    identical(
+      @value(cx, cy),
+      if cx == x and cy == y { stored(old value, @background) } else { (old self).value(cx, cy) },
+    )
   }
 
   @apply(:set(x, y, value))
 }
 
 pub fn Plane.erase(edit self, x: Int, y: Int) {
-  claim @background == old @background
+  claim identical(@background, old @background)
   claim every cx: Int, cy: Int {
-    @value(cx, cy) == if cx == x and cy == y { @background } else { (old self).value(cx, cy) }
+    identical(
+      @value(cx, cy),
+      if cx == x and cy == y { @background } else { (old self).value(cx, cy) },
+    )
   }
 
   @set(x, y, @background)
@@ -150,13 +159,17 @@ pub fn Plane.cutout(self, rect: Rect, max_cells: Size = max_list_size) -> Grid<T
 
   limit = min(max_cells, max_list_size)
   if not (rect.area() is some(cells) and cells <= limit) { fail TooLarge { max_cells: limit } }
+  proof background_is_exact(self)
   var grid = Grid.filled(Int(rect.width()), Int(rect.height()), @background)
   parts = @filled_parts(rect)
   for i, part in parts {
     invariant grid.width == rect.width() and grid.height == rect.height()
     invariant every column in 0..grid.width, row in 0..grid.height {
       (x, y) = (rect.left + column, rect.top + row)
-      grid.cell(column, row) == if covers(parts[..i], x, y) { @value(x, y) } else { @background }
+      identical(
+        grid.cell(column, row),
+        if covers(parts[..i], x, y) { @value(x, y) } else { @background },
+      )
     }
 
     @chunk_with(part).read_into(part, edit grid, rect)
@@ -170,10 +183,14 @@ pub fn Plane.cutout(self, rect: Rect, max_cells: Size = max_list_size) -> Grid<T
 pub fn Plane.stamp(edit self, grid: Grid<T>, x: Int, y: Int) fails OutOfRange {
   claim fails == overhangs(grid, x, y)
   claim if fails { identical(self, old self) }
-  claim @background == old @background
+  claim identical(@background, old @background)
   claim if succeeds {
     every cx: Int, cy: Int {
-      @value(cx, cy) == grid.cell_or(cx - x, cy - y, (old self).value(cx, cy))
+      above = stored(grid.cell_or(cx - x, cy - y, @background), @background)
+      identical(
+        @value(cx, cy),
+        if grid.has_cell(cx - x, cy - y) { above } else { (old self).value(cx, cy) },
+      )
     }
   }
 
@@ -184,11 +201,11 @@ pub fn Plane.stamp(edit self, grid: Grid<T>, x: Int, y: Int) fails OutOfRange {
 pub fn Plane.overlay(edit self, grid: Grid<T>, x: Int, y: Int) fails OutOfRange {
   claim fails == overhangs(grid, x, y)
   claim if fails { identical(self, old self) }
-  claim @background == old @background
+  claim identical(@background, old @background)
   claim if succeeds {
     every cx: Int, cy: Int {
       above = grid.cell_or(cx - x, cy - y, @background)
-      @value(cx, cy) == if above == @background { (old self).value(cx, cy) } else { above }
+      identical(@value(cx, cy), if above == @background { (old self).value(cx, cy) } else { above })
     }
   }
 
@@ -197,16 +214,20 @@ pub fn Plane.overlay(edit self, grid: Grid<T>, x: Int, y: Int) fails OutOfRange 
 
 // Erases every cell of a rectangle, which may be of any size.
 pub fn Plane.clear(edit self, rect: Rect) {
-  claim @background == old @background
+  claim identical(@background, old @background)
   claim every x: Int, y: Int {
-    @value(x, y) == if rect.contains(x, y) { @background } else { (old self).value(x, y) }
+    identical(@value(x, y), if rect.contains(x, y) { @background } else { (old self).value(x, y) })
   }
 
+  proof background_is_exact(self)
   parts = @filled_parts(rect)
   for i, part in parts {
-    invariant @background == old @background and @tiling == old @tiling
+    invariant identical(@background, old @background) and @tiling == old @tiling
     invariant every x: Int, y: Int {
-      @value(x, y) == if covers(parts[..i], x, y) { @background } else { (old self).value(x, y) }
+      identical(
+        @value(x, y),
+        if covers(parts[..i], x, y) { @background } else { (old self).value(x, y) },
+      )
     }
 
     @apply(:clear(part))
@@ -218,30 +239,35 @@ pub fn Plane.clear(edit self, rect: Rect) {
 pub fn Plane.copy_rect(edit self, source: Rect, x: Int, y: Int) fails OutOfRange {
   claim fails == not is_point(x + source.width() - 1, y + source.height() - 1)
   claim if fails { identical(self, old self) }
-  claim @background == old @background
+  claim identical(@background, old @background)
   claim if succeeds {
     every to_x: Int, to_y: Int {
       (from_x, from_y) = (source.left + (to_x - x), source.top + (to_y - y))
       is_copied = source.left <= from_x <= source.right and source.top <= from_y <= source.bottom
-      @value(to_x, to_y)
-        == if is_copied { (old self).value(from_x, from_y) } else { (old self).value(to_x, to_y) }
+      identical(
+        @value(to_x, to_y),
+        if is_copied { (old self).value(from_x, from_y) } else { (old self).value(to_x, to_y) },
+      )
     }
   }
 
+  proof background_is_exact(self)
   target = source.moved_to(x, y)
   pieces = @read_pieces(source, target)
   @clear(target)
   for i, piece in pieces {
-    invariant @background == old @background
+    invariant identical(@background, old @background)
     invariant every cx: Int, cy: Int {
-      @value(cx, cy)
-        == if not target.contains(cx, cy) {
+      identical(
+        @value(cx, cy),
+        if not target.contains(cx, cy) {
           (old self).value(cx, cy)
         } else if pieces_cover(pieces[..i], cx, cy) {
           (old self).copied_value(source, target, cx, cy)
         } else {
           @background
-        }
+        },
+      )
     }
 
     @write(Stamp { grid: piece.grid, frame: piece.frame, ink: :opaque })
@@ -286,18 +312,20 @@ fn frame_of<T: Copy + Owned>(grid: Grid<T>, x: Int, y: Int) -> Rect? fails OutOf
 }
 
 fn Plane.write(edit self, stamp: Stamp<T>) {
-  claim @background == old @background
+  claim identical(@background, old @background)
   claim every x: Int, y: Int {
-    @value(x, y) == stamp.outcome(x, y, (old self).value(x, y), @background)
+    identical(@value(x, y), stamp.outcome(x, y, (old self).value(x, y), @background))
   }
 
   parts = @tiling.split(stamp.frame)
   for i, part in parts {
-    invariant @background == old @background and @tiling == old @tiling
+    invariant identical(@background, old @background) and @tiling == old @tiling
     invariant every x: Int, y: Int {
       before = (old self).value(x, y)
-      @value(x, y)
-        == if covers(parts[..i], x, y) { stamp.outcome(x, y, before, @background) } else { before }
+      identical(
+        @value(x, y),
+        if covers(parts[..i], x, y) { stamp.outcome(x, y, before, @background) } else { before },
+      )
     }
 
     @apply(:stamp(part, stamp))
@@ -355,7 +383,7 @@ fn Plane.chunk_with(self, part: Rect) -> read Chunk<T> {
   from self
   claim if @tiling.is_in_one_chunk(part) {
     every x: Int, y: Int {
-      if part.contains(x, y) { result.value(x, y) == @value(x, y) }
+      if part.contains(x, y) { identical(result.value(x, y), @value(x, y)) }
     }
   }
 
@@ -365,10 +393,10 @@ fn Plane.chunk_with(self, part: Rect) -> read Chunk<T> {
 // Makes a change that's inside one chunk. Every write comes through here, so this is the only place
 // where chunks come and go.
 fn Plane.apply(edit self, take change: Change<T>) {
-  claim @background == old @background and @tiling == old @tiling
+  claim identical(@background, old @background) and @tiling == old @tiling
   claim if @tiling.is_in_one_chunk((old change).part()) {
     every x: Int, y: Int {
-      @value(x, y) == (old change).outcome(x, y, (old self).value(x, y), @background)
+      identical(@value(x, y), (old change).outcome(x, y, (old self).value(x, y), @background))
     }
   }
 
@@ -387,13 +415,14 @@ fn Plane.apply(edit self, take change: Change<T>) {
 
   edit chunk = @chunks.value_at(position)
   (old_count, old_box) = (chunk.count, chunk.box())
-  prove @tiling.is_area_of(key, chunk.area) and chunk.background == @background
+  prove @tiling.is_area_of(key, chunk.area) and identical(chunk.background, @background)
   prove @edges.records(key, old_box)
   prove @count == @chunks.values().sum(each => each.count)
   prove every x: Int, y: Int {
-    if @tiling.key_of(x, y) == key { chunk.value(x, y) == (old self).value(x, y) }
+    if @tiling.key_of(x, y) == key { identical(chunk.value(x, y), (old self).value(x, y)) }
   }
 
+  proof empty_cells_are_exact(chunk)
   if change is :clear(_) and old_box == part {
     // There's no need to erase the cells of a chunk that's about to go.
     @count -= old_count
@@ -406,6 +435,7 @@ fn Plane.apply(edit self, take change: Change<T>) {
   @count += chunk.count - old_count
   @edges.update(key, old_box, chunk.box())
   spec changed = chunk
+  proof empty_cells_are_exact(changed)
   prove @count == @chunks.values().sum(each => each.count)
   prove @edges.records(key, changed.box())
   prove if chunk.count == 0 {
@@ -418,8 +448,10 @@ fn Plane.apply(edit self, take change: Change<T>) {
   }
 
   prove every x: Int, y: Int {
-    @value(x, y)
-      == if @tiling.key_of(x, y) == key { changed.value(x, y) } else { (old self).value(x, y) }
+    identical(
+      @value(x, y),
+      if @tiling.key_of(x, y) == key { changed.value(x, y) } else { (old self).value(x, y) },
+    )
   }
 }
 
@@ -448,7 +480,9 @@ pub spec fn Plane.holds_in_row(self, y: Int) -> Bool {
 // Whether a grid has exactly the cells of a rectangle.
 pub spec fn Plane.is_cutout(self, rect: Rect, grid: Grid<T>) -> Bool {
   grid.width == rect.width() and grid.height == rect.height() and every x: Int, y: Int {
-    if rect.contains(x, y) { grid.cell(x - rect.left, y - rect.top) == @value(x, y) }
+    if rect.contains(x, y) {
+      identical(grid.cell(x - rect.left, y - rect.top), @value(x, y))
+    }
   }
 }
 

@@ -22,7 +22,9 @@ pub fn Change.part(self) -> Rect {
 // Whether the change writes nothing but the background.
 pub fn Change.is_blank(self, background: T) -> Bool {
   claim if result {
-    every x: Int, y: Int { @outcome(x, y, background, background) == background }
+    every x: Int, y: Int {
+      identical(@outcome(x, y, background, background), background)
+    }
   }
 
   match self {
@@ -34,7 +36,7 @@ pub fn Change.is_blank(self, background: T) -> Bool {
 
 pub fn Stamp.at(self, x: Int, y: Int) -> read T {
   require @frame.contains(x, y)
-  claim every background: T { result == @value(x, y, background) }
+  claim every background: T { identical(result, @value(x, y, background)) }
 
   @grid.at(x - @frame.left, y - @frame.top)
 }
@@ -65,7 +67,11 @@ fn Stamp.is_blank(self, part: Rect, background: T) -> Bool {
 // What the cell at (x, y) holds after the change, given what it held before.
 pub spec fn Change.outcome(self, x: Int, y: Int, before: T, background: T) -> T {
   match self {
-    :set(at_x, at_y, value) => if x == at_x and y == at_y { value } else { before }
+    :set(at_x, at_y, value) => if x == at_x and y == at_y {
+      stored(value, background)
+    } else {
+      before
+    }
     :clear(part) => if part.contains(x, y) { background } else { before }
     :stamp(part, stamp) => if part.contains(x, y) {
       stamp.outcome(x, y, before, background)
@@ -77,10 +83,20 @@ pub spec fn Change.outcome(self, x: Int, y: Int, before: T, background: T) -> T 
 
 pub spec fn Stamp.outcome(self, x: Int, y: Int, before: T, background: T) -> T {
   value = @value(x, y, background)
-  if @frame.contains(x, y) and (@ink is :opaque or value != background) { value } else { before }
+  if @frame.contains(x, y) and (@ink is :opaque or value != background) {
+    stored(value, background)
+  } else {
+    before
+  }
 }
 
 // The value at any coordinates, taking those outside the frame to hold the background.
 pub spec fn Stamp.value(self, x: Int, y: Int, background: T) -> T {
   @grid.cell_or(x - @frame.left, y - @frame.top, background)
+}
+
+// What a cell holds once a value is written to it. This only differs from the value if that equals
+// the background without being it, as -0.0 does 0.0.
+pub spec fn stored<T: Equal + Copy + Owned>(value: T, background: T) -> T {
+  if value == background { background } else { value }
 }

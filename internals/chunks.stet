@@ -1,7 +1,7 @@
 // One square of a plane. It's addressed by the plane's coordinates, and counts its filled cells,
 // which are those that differ from the background.
 
-import ./changes { Change, Stamp }
+import ./changes { Change, Stamp, stored }
 import ./grids { Grid }
 import ../proofs/line_counts {
   cell_is_counted, column_filled_in, filled_in_column, filled_in_row, recount, row_filled_in,
@@ -24,10 +24,15 @@ pub type Chunk<T: Equal + Copy + Owned> {
   }
   claim every row in 0..@grid.height { @rows.counts[row] == filled_in_row(@grid, @background, row) }
   claim @count == @rows.counts.sum()
+  claim @background == @background
+  claim every column in 0..@grid.width, row in 0..@grid.height {
+    identical(@grid.cell(column, row), stored(@grid.cell(column, row), @background))
+  }
 
 pub fn Chunk.new(area: Rect, background: T) -> Chunk<T> {
-  claim result.area == area and result.background == background and result.count == 0
-  claim every x: Int, y: Int { result.value(x, y) == background }
+  require background == background
+  claim result.area == area and identical(result.background, background) and result.count == 0
+  claim every x: Int, y: Int { identical(result.value(x, y), background) }
 
   grid = Grid.filled(Int(area.width()), Int(area.height()), background)
   (columns, rows) = (Tally.new(grid.width), Tally.new(grid.height))
@@ -104,7 +109,7 @@ pub fn Chunk.box_within(self, rect: Rect) -> Rect? {
 
 pub fn Chunk.get(self, x: Int, y: Int) -> read T {
   require @area.contains(x, y)
-  claim result == @value(x, y)
+  claim identical(result, @value(x, y))
 
   @grid.at(x - @area.left, y - @area.top)
 }
@@ -117,9 +122,9 @@ fn Chunk.is_filled(self, x: Int, y: Int) -> Bool {
 
 pub fn Chunk.apply(edit self, take change: Change<T>) {
   require @area.encloses(change.part())
-  claim @area == old @area and @background == old @background
+  claim @area == old @area and identical(@background, old @background)
   claim every x: Int, y: Int {
-    @value(x, y) == (old change).outcome(x, y, (old self).value(x, y), @background)
+    identical(@value(x, y), (old change).outcome(x, y, (old self).value(x, y), @background))
   }
 
   match take change {
@@ -131,9 +136,12 @@ pub fn Chunk.apply(edit self, take change: Change<T>) {
 
 fn Chunk.set(edit self, x: Int, y: Int, take value: T) {
   require @area.contains(x, y)
-  claim @area == old @area and @background == old @background
+  claim @area == old @area and identical(@background, old @background)
   claim every cx: Int, cy: Int {
-    @value(cx, cy) == if cx == x and cy == y { old value } else { (old self).value(cx, cy) }
+    identical(
+      @value(cx, cy),
+      if cx == x and cy == y { stored(old value, @background) } else { (old self).value(cx, cy) },
+    )
   }
 
   // A value can equal the background and still be told from it, as -0.0 can from 0.0. Storing it
@@ -153,9 +161,12 @@ fn Chunk.set(edit self, x: Int, y: Int, take value: T) {
 
 fn Chunk.erase(edit self, x: Int, y: Int) {
   require @area.contains(x, y)
-  claim @area == old @area and @background == old @background
+  claim @area == old @area and identical(@background, old @background)
   claim every cx: Int, cy: Int {
-    @value(cx, cy) == if cx == x and cy == y { @background } else { (old self).value(cx, cy) }
+    identical(
+      @value(cx, cy),
+      if cx == x and cy == y { @background } else { (old self).value(cx, cy) },
+    )
   }
 
   if not @is_filled(x, y) { return }
@@ -170,25 +181,25 @@ fn Chunk.erase(edit self, x: Int, y: Int) {
 
 fn Chunk.clear(edit self, part: Rect) {
   require @area.encloses(part)
-  claim @area == old @area and @background == old @background
+  claim @area == old @area and identical(@background, old @background)
   claim every x: Int, y: Int {
-    @value(x, y) == if part.contains(x, y) { @background } else { (old self).value(x, y) }
+    identical(@value(x, y), if part.contains(x, y) { @background } else { (old self).value(x, y) })
   }
 
   for y in part.top..=part.bottom {
     invariant every cx: Int, cy: Int {
-      @value(cx, cy)
-        == if part.has_before(cx, cy, part.left, y) {
-          @background
-        } else {
-          (old self).value(cx, cy)
-        }
+      identical(
+        @value(cx, cy),
+        if part.has_before(cx, cy, part.left, y) { @background } else { (old self).value(cx, cy) },
+      )
     }
 
     for x in part.left..=part.right {
       invariant every cx: Int, cy: Int {
-        @value(cx, cy)
-          == if part.has_before(cx, cy, x, y) { @background } else { (old self).value(cx, cy) }
+        identical(
+          @value(cx, cy),
+          if part.has_before(cx, cy, x, y) { @background } else { (old self).value(cx, cy) },
+        )
       }
 
       @erase(x, y)
@@ -198,25 +209,33 @@ fn Chunk.clear(edit self, part: Rect) {
 
 fn Chunk.stamp(edit self, part: Rect, stamp: Stamp<T>) {
   require @area.encloses(part), stamp.frame.encloses(part)
-  claim @area == old @area and @background == old @background
+  claim @area == old @area and identical(@background, old @background)
   claim every x: Int, y: Int {
     before = (old self).value(x, y)
-    @value(x, y)
-      == if part.contains(x, y) { stamp.outcome(x, y, before, @background) } else { before }
+    identical(
+      @value(x, y),
+      if part.contains(x, y) { stamp.outcome(x, y, before, @background) } else { before },
+    )
   }
 
   for y in part.top..=part.bottom {
     invariant every cx: Int, cy: Int {
       before = (old self).value(cx, cy)
       is_done = part.has_before(cx, cy, part.left, y)
-      @value(cx, cy) == if is_done { stamp.outcome(cx, cy, before, @background) } else { before }
+      identical(
+        @value(cx, cy),
+        if is_done { stamp.outcome(cx, cy, before, @background) } else { before },
+      )
     }
 
     for x in part.left..=part.right {
       invariant every cx: Int, cy: Int {
         before = (old self).value(cx, cy)
         is_done = part.has_before(cx, cy, x, y)
-        @value(cx, cy) == if is_done { stamp.outcome(cx, cy, before, @background) } else { before }
+        identical(
+          @value(cx, cy),
+          if is_done { stamp.outcome(cx, cy, before, @background) } else { before },
+        )
       }
 
       value = stamp.at(x, y)
@@ -260,23 +279,30 @@ pub fn Chunk.read_into(self, part: Rect, edit grid: Grid<T>, frame: Rect) {
   claim grid.width == old grid.width and grid.height == old grid.height
   claim every column in 0..grid.width, row in 0..grid.height {
     (x, y) = (frame.left + column, frame.top + row)
-    grid.cell(column, row)
-      == if part.contains(x, y) { @value(x, y) } else { (old grid).cell(column, row) }
+    identical(
+      grid.cell(column, row),
+      if part.contains(x, y) { @value(x, y) } else { (old grid).cell(column, row) },
+    )
   }
 
   for y in part.top..=part.bottom {
     invariant every column in 0..grid.width, row in 0..grid.height {
       (cx, cy) = (frame.left + column, frame.top + row)
       is_done = part.has_before(cx, cy, part.left, y)
-      grid.cell(column, row) == if is_done { @value(cx, cy) } else { (old grid).cell(column, row) }
+      identical(
+        grid.cell(column, row),
+        if is_done { @value(cx, cy) } else { (old grid).cell(column, row) },
+      )
     }
 
     for x in part.left..=part.right {
       invariant every column in 0..grid.width, row in 0..grid.height {
         (cx, cy) = (frame.left + column, frame.top + row)
         is_done = part.has_before(cx, cy, x, y)
-        grid.cell(column, row)
-          == if is_done { @value(cx, cy) } else { (old grid).cell(column, row) }
+        identical(
+          grid.cell(column, row),
+          if is_done { @value(cx, cy) } else { (old grid).cell(column, row) },
+        )
       }
 
       grid.set(x - frame.left, y - frame.top, @get(x, y))
@@ -292,3 +318,10 @@ pub spec fn Chunk.value(self, x: Int, y: Int) -> T {
 }
 
 pub spec fn Chunk.holds(self, x: Int, y: Int) -> Bool { @value(x, y) != @background }
+
+// A cell that isn't filled holds the background itself.
+pub proof fn empty_cells_are_exact<T: Equal + Copy + Owned>(chunk: Chunk<T>) {
+  claim every x: Int, y: Int {
+    chunk.holds(x, y) or identical(chunk.value(x, y), chunk.background)
+  }
+}

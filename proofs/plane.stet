@@ -12,8 +12,10 @@ spec fn Plane.is_piece_of(self, source: Rect, target: Rect, piece: Piece<T>) -> 
   Piece { grid, frame } = piece
   target.encloses(frame) and every x: Int, y: Int {
     if frame.contains(x, y) {
-      grid.cell_or(x - frame.left, y - frame.top, @background)
-        == @copied_value(source, target, x, y)
+      identical(
+        grid.cell_or(x - frame.left, y - frame.top, @background),
+        @copied_value(source, target, x, y),
+      )
     }
   }
 }
@@ -54,5 +56,20 @@ proof fn mark_is_on_a_cell<T: Equal + Copy + Owned>(plane: Plane<T>, key: ChunkK
     prove plane.edges.records(key, plane.chunks[key].box())
   } else {
     prove plane.edges.records(key, none)
+  }
+}
+
+// A cell that isn't filled holds the background itself.
+proof fn background_is_exact<T: Equal + Copy + Owned>(plane: Plane<T>) {
+  claim every x: Int, y: Int {
+    plane.holds(x, y) or identical(plane.value(x, y), plane.background)
+  }
+
+  prove every _, chunk in plane.chunks {
+    every x: Int, y: Int {
+      chunk.holds(x, y) or identical(chunk.value(x, y), chunk.background)
+    }
+  } by {
+    empty_cells_are_exact(chunk)
   }
 }
