@@ -76,7 +76,6 @@ pub fn Plane.is_empty(self) -> Bool {
   claim result == every x: Int, y: Int { not @holds(x, y) }
 
   proof no_chunk_is_empty(self)
-  prove @chunks.is_empty() or @chunks.has(@chunks.key_at(0))
   @chunks.is_empty()
 }
 
@@ -163,7 +162,6 @@ pub fn Plane.cutout(self, rect: Rect, max_cells: Size = max_list_size) -> Grid<T
   var grid = Grid.filled(Int(rect.width()), Int(rect.height()), @background)
   parts = @filled_parts(rect)
   for i, part in parts {
-    invariant grid.width == rect.width() and grid.height == rect.height()
     invariant every column in 0..grid.width, row in 0..grid.height {
       (x, y) = (rect.left + column, rect.top + row)
       identical(
@@ -290,7 +288,6 @@ fn Plane.read_pieces(self, source: Rect, target: Rect) -> List<Piece<T>> {
   var pieces = List<Piece<T>>()
   parts = @filled_parts(source)
   for i, part in parts {
-    invariant every piece in pieces { @is_piece_of(source, target, piece) }
     invariant every x: Int, y: Int {
       if covers(parts[..i], source.left + (x - target.left), source.top + (y - target.top)) {
         pieces_cover(pieces, x, y)
@@ -319,7 +316,6 @@ fn Plane.write(edit self, stamp: Stamp<T>) {
 
   parts = @tiling.split(stamp.frame)
   for i, part in parts {
-    invariant identical(@background, old @background) and @tiling == old @tiling
     invariant every x: Int, y: Int {
       before = (old self).value(x, y)
       identical(

@@ -171,7 +171,6 @@ fn Chunk.erase(edit self, x: Int, y: Int) {
 
   if not @is_filled(x, y) { return }
   (column, row) = (x - @area.left, y - @area.top)
-  proof cell_is_counted(@grid, @background, column, row)
   @grid.set(column, row, @background)
   proof recount(old @grid, @grid, @background, column, row)
   @count -= 1
@@ -187,13 +186,6 @@ fn Chunk.clear(edit self, part: Rect) {
   }
 
   for y in part.top..=part.bottom {
-    invariant every cx: Int, cy: Int {
-      identical(
-        @value(cx, cy),
-        if part.has_before(cx, cy, part.left, y) { @background } else { (old self).value(cx, cy) },
-      )
-    }
-
     for x in part.left..=part.right {
       invariant every cx: Int, cy: Int {
         identical(
@@ -219,15 +211,6 @@ fn Chunk.stamp(edit self, part: Rect, stamp: Stamp<T>) {
   }
 
   for y in part.top..=part.bottom {
-    invariant every cx: Int, cy: Int {
-      before = (old self).value(cx, cy)
-      is_done = part.has_before(cx, cy, part.left, y)
-      identical(
-        @value(cx, cy),
-        if is_done { stamp.outcome(cx, cy, before, @background) } else { before },
-      )
-    }
-
     for x in part.left..=part.right {
       invariant every cx: Int, cy: Int {
         before = (old self).value(cx, cy)
@@ -286,15 +269,6 @@ pub fn Chunk.read_into(self, part: Rect, edit grid: Grid<T>, frame: Rect) {
   }
 
   for y in part.top..=part.bottom {
-    invariant every column in 0..grid.width, row in 0..grid.height {
-      (cx, cy) = (frame.left + column, frame.top + row)
-      is_done = part.has_before(cx, cy, part.left, y)
-      identical(
-        grid.cell(column, row),
-        if is_done { @value(cx, cy) } else { (old grid).cell(column, row) },
-      )
-    }
-
     for x in part.left..=part.right {
       invariant every column in 0..grid.width, row in 0..grid.height {
         (cx, cy) = (frame.left + column, frame.top + row)

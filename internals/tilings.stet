@@ -55,7 +55,6 @@ pub fn Tiling.split(self, rect: Rect) -> List<Rect> {
 
     spec earlier = parts
     for column, (left, right) in across {
-      invariant every part in parts { rect.encloses(part) and @is_in_one_chunk(part) }
       invariant every x: Int, y: Int {
         if covers(earlier, x, y) or (top <= y <= bottom and spans_cover(across[..column], x)) {
           covers(parts, x, y)
@@ -80,9 +79,6 @@ fn Tiling.split_span(self, low: Int, high: Int) -> List<(Int, Int)> {
   var spans = List<(Int, Int)>(), first = low
   loop {
     invariant low <= first <= high
-    invariant every span in spans {
-      low <= span.0 <= span.1 <= high and @is_one_span(span.0, span.1)
-    }
 
     invariant every at in low..first { spans_cover(spans, at) }
     decreases high - first

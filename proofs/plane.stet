@@ -41,8 +41,6 @@ proof fn no_chunk_is_empty<T: Equal + Copy + Owned>(plane: Plane<T>) {
     any x: Int, y: Int { plane.holds(x, y) and plane.tiling.key_of(x, y) == key }
   } by {
     chunk_is_seen(plane, key)
-    prove plane.chunks[key].box() is some(box)
-      and any y: Int { plane.chunks[key].holds(box.left, y) }
   }
 }
 
@@ -51,25 +49,12 @@ proof fn mark_is_on_a_cell<T: Equal + Copy + Owned>(plane: Plane<T>, key: ChunkK
   claim if plane.edges.has_x(at, key) { plane.holds_in_column(at) }
   claim if plane.edges.has_y(at, key) { plane.holds_in_row(at) }
 
-  if plane.chunks.has(key) {
-    chunk_is_seen(plane, key)
-    prove plane.edges.records(key, plane.chunks[key].box())
-  } else {
-    prove plane.edges.records(key, none)
-  }
+  if plane.chunks.has(key) { chunk_is_seen(plane, key) }
 }
 
 // A cell that isn't filled holds the background itself.
 proof fn background_is_exact<T: Equal + Copy + Owned>(plane: Plane<T>) {
   claim every x: Int, y: Int {
     plane.holds(x, y) or identical(plane.value(x, y), plane.background)
-  }
-
-  prove every _, chunk in plane.chunks {
-    every x: Int, y: Int {
-      chunk.holds(x, y) or identical(chunk.value(x, y), chunk.background)
-    }
-  } by {
-    empty_cells_are_exact(chunk)
   }
 }
