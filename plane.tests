@@ -1,3 +1,6 @@
+import sim
+import tasks
+
 const lowest = Int.min_value()
 const highest = Int.max_value()
 
@@ -45,6 +48,22 @@ test "NaN is a value like any other" {
   expect plane.get(0, 0).is_nan() and plane.count == 1
   plane.erase(0, 0)
   expect plane.is_empty()
+}
+
+test "a background that doesn't equal itself is refused, and none can stand in for it" {
+  sim.allow_panics(1)
+  expect tasks.isolated(() => Plane.new(0.0 / 0.0).count) fails tasks.StopReport { .. }
+  var heights = Plane<F64?>.new(none)
+  heights.set(0, 0, 0.0)
+  expect heights.count == 1 and heights.get(1, 0) is none
+}
+
+test "a copy of a plane is independent of it" {
+  var plane = Plane.new(0)
+  plane.set(0, 0, 1)
+  snapshot = copy plane
+  plane.clear(Rect.everywhere())
+  expect snapshot.get(0, 0) == 1 and snapshot.bounds() == Rect.between(0, 0, 0, 0)
 }
 
 test "the bounds grow and shrink with the contents" {
