@@ -3,7 +3,7 @@
 ## Open questions about the spec
 - **Does a stamp's background erase what's under it?** The spec doesn't say. `stamp` and `copy_rect` replace every cell, so that stamping a cutout restores it exactly. `overlay` is the see-through stamp.
 - **Is a cell that was written and then erased part of "everything written"?** No. The bounds are of the contents, so they shrink, and an empty plane has none.
-- **How far is "without edges"?** Every pair of Ints is a cell. A stamp or a copy that would reach past the first or last Int is refused whole, and is never wrapped or clipped.
+- **How far is "without edges"?** Every pair of Ints is a cell. A stamp or a copy that would reach past the largest Int is refused whole, and is never wrapped or clipped.
 
 ## Rules that must always hold
 1. A cell reads as the last value written to it, or else as the background. A write changes no other cell.
@@ -13,3 +13,10 @@
 5. A clear, a stamp or a copy changes just its rectangle, and a copy behaves as though the whole source had been read first.
 6. A walk gives every filled cell once, row by row, and spends no time on the space between chunks.
 7. A call that's refused changes nothing.
+
+## Other rules
+- A value that's `==` to the background, as -0.0 is to 0.0, erases the cell, which then reads as the background itself. Otherwise the result would depend on whether the chunk was kept.
+- A chunk's side is from 1 to 2^24 cells, since its cells are one list. Chunks are aligned so that (0, 0) is the top left cell of one.
+- A Rect always has a cell. `Rect.sized` fails with `EmptyRect` for a side below 1, and with `OutOfRange` past the largest Int.
+- A Grid may have no cells, and stamping it does nothing. `Grid.of_rows` fails with `RaggedRow` if the rows differ in length.
+- A walk borrows its plane. To edit the plane as you go, loop over `walk().list()`.

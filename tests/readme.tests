@@ -1,0 +1,19 @@
+// The example in README.md.
+
+import plane { Grid, Plane, Rect }
+
+test "a first plane" {
+  var board = Plane<Char>.new('.')  // The background. Any type with == will do.
+  board.set(-1, 0, 'a')
+  board.set(0, 0, 'b')
+  board.stamp(Grid<Char>.filled(2, 1, '#'), 0, 1)
+  board.copy_rect(Rect.sized(-1, 0, 2, 1), 0, 0)  // The two may overlap.
+
+  expect board.get(1, 0) == 'b' and board.get(5_000_000_000, -7) == '.'
+  expect board.bounds() == Rect.between(-1, 0, 1, 1)
+  expect board.cutout(Rect.sized(-1, 0, 3, 2)).rows() == [['a', 'a', 'b'], ['.', '#', '#']]
+  expect board.walk().map(cell => cell.x) == [-1, 0, 1, 0, 1]
+
+  board.clear(Rect.everywhere())
+  expect board.chunk_count() == 0 and board.bounds() is none
+}
