@@ -61,7 +61,7 @@ These hold for every chunk size and all coordinates, so the results that they de
 - A cutout has exactly the cells of its rectangle.
 - Those calls fail exactly when this page says that they do, and then change nothing.
 
-The proofs are checked for planes of Int, u8, Bool, F64 and Text, and are about calls that return. Indexes and arithmetic that aren't proved safe are checked at run time.
+The proofs are checked for planes of Int, F64 and Text (proved.stet), and are about calls that return. Indexes and arithmetic that aren't proved safe are checked at run time.
 
 ## What's only tested
 - The walk's order and contents, `count`, `chunk_count`, and that no call panics. tests/model.tests runs random steps on a plane and on a plain Map, with chunk sizes from 1 to 17, around zero, at negative coordinates and at both ends of Int.

@@ -1,7 +1,12 @@
-// A generic function is proved for the types that the package gives it. These calls add F64, whose
-// NaN and -0.0 make `==` misleading, and Text, which owns memory. Users can't import this file.
+// A generic function is proved for the types that the package gives it. These calls give it Int,
+// F64, whose NaN and -0.0 make `==` misleading, and Text, which owns memory. Users can't import
+// this file.
 
 import ./plane { Plane, Rect }
+
+pub fn prove_for_ints(background: Int, value: Int, rect: Rect) -> Bool {
+  make_each_call(background, value, rect)
+}
 
 pub fn prove_for_floats(background: F64, value: F64, rect: Rect) -> Bool {
   make_each_call(background, value, rect)
