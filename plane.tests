@@ -27,6 +27,25 @@ test "a chunk comes with its first filled cell, and goes with its last" {
   expect plane.is_empty() and plane.count == 0
 }
 
+// The last size has more cells in a row than a u8 can count, and more in all than a u16 can.
+test "a chunk can be filled to its last cell, and emptied again" {
+  (size, chunk) = (each(1, 31, 32, 33, 64, 257), each(-1, 0))
+  var plane = Plane.new(0, size)
+  area = Rect.sized(chunk * size, chunk * size, size, size)
+  plane.stamp(Grid.filled(size, size, 1), area.left, area.top)
+  expect plane.chunk_count() == 1 and plane.count == size * size
+  expect plane.walk().count() == size * size
+
+  for y in area.top..=area.bottom {
+    expect plane.bounds() == Rect { ..area, top: y }
+    for x in area.left..=area.right { plane.erase(x, y) }
+  }
+
+  expect plane.chunk_count() == 0 and plane.count == 0
+}
+
+expect Plane.new(0).chunk_size() == 32
+
 test "the farthest cells can be written" {
   var plane = Plane.new(0, each(1, 3, 10, 32))
   (x, y) = (each(lowest, highest), each(lowest, highest))

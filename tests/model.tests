@@ -8,25 +8,30 @@ const background = 1
 
 type Value = Int where 0 <= it <= 2
 
-// Steps keep to two short stretches of each axis, so that they often meet.
-const stretch = 12
-
-table Stretch | start: Int {
-  around_zero | -6
-  negative    | -1_000_003
-  lowest      | Int.min_value()
-  highest     | Int.max_value() - (stretch - 1)
+// Steps keep to two stretches of each axis, so that they often meet. A stretch has `length` cells,
+// and a pattern's sides have at most `max_side`.
+table Scale | length: Int | max_side: Int {
+  small     | 12          | 6
+  large     | 96          | 69
 }
 
-type Offset = Int where 0 <= it < stretch
+type Stretch = around_zero | negative | lowest | highest
+
+// Offsets and sides wrap around at the scale's limits, which divide these ranges evenly.
+type Offset = Int where 0 <= it < 96
+type Side = Int where 0 <= it < 70
+
 type Coordinate { is_away: Bool, offset: Offset }
 type Axis { home: Stretch, away: Stretch }
 type Spot { x: Coordinate, y: Coordinate }
-type SmallSize = Int where 1 <= it <= 17
-type World { chunk_size: SmallSize, x: Axis, y: Axis }
+type World { scale: Scale, x: Axis, y: Axis }
 
-type Side = Int where 0 <= it <= 6
-type Pattern { width: Side, height: Side, seed: u32 }
+// A large stretch holds a whole chunk of any of these sizes, wherever it starts.
+type SmallSize = Int where 1 <= it <= 17
+type LargeSize = Int where 18 <= it <= 48
+
+type Texture = mixed | solid | sparse
+type Pattern { width: Side, height: Side, texture: Texture, seed: u32 }
 
 type Step =
   | set(Spot, Value)
@@ -40,23 +45,52 @@ type Step =
 
 type Model = Map<(Int, Int), Int>
 
-test "a plane agrees with the model" (world: World, steps: List<Step>) { compare(world, steps) }
-
-// Generated lists are short, and seldom fill a chunk or empty it again.
-test "a plane agrees with the model over a long run" (world: World, seed: u32) {
-  var rng = random.new(seed)
-  compare(world, List.filled_by(60, _ => random_step(edit rng)))
+test "a plane agrees with the model" (size: SmallSize, x: Axis, y: Axis, steps: List<Step>) {
+  compare(Plane.new(background, size), World { scale: :small, x, y }, steps)
 }
 
-fn compare(world: World, steps: [Step]) {
-  var actual = Plane.new(background, world.chunk_size), model = Model()
+// Generated lists are short, and seldom fill a chunk or empty it again.
+test "a plane agrees with the model over a long run" (
+  size: SmallSize,
+  x: Axis,
+  y: Axis,
+  seed: u32,
+) {
+  compare(Plane.new(background, size), World { scale: :small, x, y }, random_steps(60, seed))
+}
+
+test "full chunks of the default size agree with the model" (x: Axis, y: Axis, seed: u32) {
+  compare_from_full(Plane.new(background), World { scale: :large, x, y }, seed)
+}
+
+test "full chunks of other sizes agree with the model" (
+  size: LargeSize,
+  x: Axis,
+  y: Axis,
+  seed: u32,
+) {
+  compare_from_full(Plane.new(background, size), World { scale: :large, x, y }, seed)
+}
+
+// Begins with a solid block that covers a whole chunk, and crosses its borders.
+fn compare_from_full(take actual: Plane<Int>, world: World, seed: u32) {
+  size = actual.chunk_size()
+  block = Pattern { width: size + 2, height: size + 2, texture: :solid, seed }
+  corner = Spot { x: world.before_chunk(world.x, size), y: world.before_chunk(world.y, size) }
+  (x, y) = world.point(corner)
+  expect [x, y].all(at => at.floor_mod(size) == 0 or (at + 1).floor_mod(size) == 0)
+  compare(actual, world, [Step.stamp(corner, block)] + random_steps(20, seed))
+}
+
+fn compare(take actual: Plane<Int>, world: World, steps: [Step]) {
+  var model = Model()
   for step in steps {
     take_step(world, step, edit actual, edit model)
-    expect_same_summary(world, actual, model)
+    expect_same_summary(actual, model)
   }
 
-  for y in world.y.coordinates() {
-    for x in world.x.coordinates() { expect actual.get(x, y) == read_cell(model, x, y) }
+  for y in world.coordinates(world.y) {
+    for x in world.coordinates(world.x) { expect actual.get(x, y) == read_cell(model, x, y) }
   }
 }
 
@@ -76,7 +110,7 @@ fn take_step(world: World, step: Step, edit actual: Plane<Int>, edit model: Mode
       rect = world.rect(from, to)
       expect actual.walk(rect).list() == cells_in(model, rect)
     }
-    :cutout(from, to) => expect_same_cutout(actual, model, world.rect(from, to))
+    :cutout(from, to) => expect_same_cutout(actual, model, world.rect(from, to), world.scale.length)
     :clear(from, to) => {
       rect = world.rect(from, to)
       actual.clear(rect)
@@ -88,7 +122,7 @@ fn take_step(world: World, step: Step, edit actual: Plane<Int>, edit model: Mode
     }
     :stamp(spot, pattern) | :overlay(spot, pattern) => {
       (x, y) = world.point(spot)
-      grid = pattern.grid()
+      grid = pattern.grid(world.scale)
       is_opaque = step is :stamp(_, _)
       if not grid.cells.is_empty() and not (fits(x, grid.width) and fits(y, grid.height)) {
         expect actual.stamp(grid, x, y) fails OutOfRange {}
@@ -121,8 +155,8 @@ fn copy_in_both(edit actual: Plane<Int>, edit model: Model, source: Rect, x: Int
   }
 }
 
-fn expect_same_summary(world: World, actual: Plane<Int>, model: Model) {
-  size = world.chunk_size
+fn expect_same_summary(actual: Plane<Int>, model: Model) {
+  size = actual.chunk_size()
   needed = Set.of(model.keys().map(((x, y)) => (x.floor_div(size), y.floor_div(size))))
   expect actual.chunk_count() == needed.size
   expect actual.count == model.size and actual.is_empty() == model.is_empty()
@@ -130,7 +164,7 @@ fn expect_same_summary(world: World, actual: Plane<Int>, model: Model) {
   expect actual.walk().list() == all_cells(model)
 }
 
-fn expect_same_cutout(actual: Plane<Int>, model: Model, rect: Rect) {
+fn expect_same_cutout(actual: Plane<Int>, model: Model, rect: Rect, stretch: Int) {
   // A rectangle that joins two stretches is about a million cells long, or longer.
   max_cells = stretch * stretch
   if rect.width() > stretch or rect.height() > stretch {
@@ -173,24 +207,52 @@ fn clear_cells(edit model: Model, rect: Rect) {
 
 fn fits(first: Int, length: i128) -> Bool { first + length - 1 <= Int.max_value() }
 
-fn Pattern.grid(self) -> Grid<Int> {
+fn Pattern.grid(self, scale: Scale) -> Grid<Int> {
   var rng = random.new(@seed)
-  Grid.filled_by(@width, @height, (_, _) => rng.below(3))
+  sides = scale.max_side + 1
+  Grid.filled_by(@width % sides, @height % sides, (_, _) => match @texture {
+    :mixed => rng.below(3)
+    :solid => 2 * rng.below(2)
+    :sparse => if rng.below(sides * 2) == 0 { 0 } else { background }
+  })
 }
 
-fn Axis.at(self, coordinate: Coordinate) -> Int {
-  (if coordinate.is_away { @away } else { @home }).start + coordinate.offset
+fn World.start(self, stretch: Stretch) -> Int {
+  match stretch {
+    :around_zero => -@scale.length / 2
+    :negative => -1_000_003
+    :lowest => Int.min_value()
+    :highest => Int.max_value() - (@scale.length - 1)
+  }
 }
 
-fn Axis.coordinates(self) -> List<Int> {
-  [@home, @away].flat_map(part => List.filled_by(stretch, offset => part.start + offset))
+fn World.at(self, axis: Axis, coordinate: Coordinate) -> Int {
+  @start(if coordinate.is_away { axis.away } else { axis.home }) + coordinate.offset % @scale.length
 }
 
-fn World.point(self, spot: Spot) -> (Int, Int) { (@x.at(spot.x), @y.at(spot.y)) }
+// Returns the coordinate just before the first chunk that starts in the home stretch, or that
+// chunk's own first one if it starts the stretch.
+fn World.before_chunk(self, axis: Axis, size: Int) -> Coordinate {
+  to_border = (size - @start(axis.home).floor_mod(size)) % size
+  Coordinate { is_away: false, offset: max(to_border - 1, 0) }
+}
+
+fn World.coordinates(self, axis: Axis) -> List<Int> {
+  [axis.home, axis.away].flat_map(
+    stretch => List.filled_by(@scale.length, offset => @start(stretch) + offset)
+  )
+}
+
+fn World.point(self, spot: Spot) -> (Int, Int) { (@at(@x, spot.x), @at(@y, spot.y)) }
 
 fn World.rect(self, from: Spot, to: Spot) -> Rect {
   ((x1, y1), (x2, y2)) = (@point(from), @point(to))
   Rect.between(x1, y1, x2, y2)
+}
+
+fn random_steps(count: Int, seed: u32) -> List<Step> {
+  var rng = random.new(seed)
+  List.filled_by(count, _ => random_step(edit rng))
 }
 
 fn random_step(edit rng: random.Rng) -> Step {
@@ -208,11 +270,12 @@ fn random_step(edit rng: random.Rng) -> Step {
 }
 
 fn random_spot(edit rng: random.Rng) -> Spot {
-  x = Coordinate { is_away: rng.below(8) == 0, offset: rng.below(stretch) }
-  y = Coordinate { is_away: rng.below(8) == 0, offset: rng.below(stretch) }
+  x = Coordinate { is_away: rng.below(8) == 0, offset: rng.below(96) }
+  y = Coordinate { is_away: rng.below(8) == 0, offset: rng.below(96) }
   Spot { x, y }
 }
 
 fn random_pattern(edit rng: random.Rng) -> Pattern {
-  Pattern { width: rng.below(7), height: rng.below(7), seed: u32(rng.below(1 << 32)) }
+  texture = Texture.all[rng.below(3)]
+  Pattern { width: rng.below(70), height: rng.below(70), texture, seed: u32(rng.below(1 << 32)) }
 }
