@@ -3,10 +3,45 @@
 import plane { Cell, Grid, OutOfRange, Plane, Rect, TooLarge }
 import random
 
-// The background isn't 0, so that a cell that was merely zeroed is noticed.
+// The model holds codes, which stand for values of the plane's type. The background's isn't 0, so
+// that a cell that was merely zeroed is noticed.
+type Code = Int where 0 <= it <= 3
+
 const background = 1
 
-type Value = Int where 0 <= it <= 2
+// A value that's == to the background. It can be written, but is never read back.
+const lookalike = 3
+
+trait Sample: Equal + Copy + Owned {
+  from_code(code: Code) -> Self
+  code(self) -> Int
+}
+
+Int is Sample {
+  fn from_code(code: Code) -> Int {
+    if code == lookalike { background } else { code }
+  }
+
+  fn code(self) -> Int { self }
+}
+
+// NaN differs from itself, and -0.0 equals the background without being it.
+const floats: List<F64> = [0.0 / 0.0, 0.0, 2.5, -0.0]
+
+F64 is Sample {
+  fn from_code(code: Code) -> F64 { floats[code] }
+  fn code(self) -> Int {
+    floats.find_where(float => float.bits() == @bits()) else panic("{self} was never written")
+  }
+}
+
+// A type of the user's own, which owns memory, as its background does.
+data Tile { name: Text, loot: List<Int> }
+
+Tile is Sample {
+  fn from_code(code: Code) -> Tile { Tile { name: "a tile", loot: [Int.from_code(code)] } }
+  fn code(self) -> Int { @loot[0] }
+}
 
 // Steps keep to two stretches of each axis, so that they often meet. A stretch has `length` cells,
 // and a pattern's sides have at most `max_side`.
@@ -34,7 +69,7 @@ type Texture = mixed | solid | sparse
 type Pattern { width: Side, height: Side, texture: Texture, seed: u32 }
 
 type Step =
-  | set(Spot, Value)
+  | set(Spot, Code)
   | erase(Spot)
   | walk(Spot, Spot)
   | cutout(Spot, Spot)
@@ -49,6 +84,17 @@ test "a plane agrees with the model" (size: SmallSize, x: Axis, y: Axis, steps: 
   compare(Plane.new(background, size), World { scale: :small, x, y }, steps)
 }
 
+test "planes of floats and of records agree with the model" (
+  size: SmallSize,
+  x: Axis,
+  y: Axis,
+  seed: u32,
+) {
+  (world, steps) = (World { scale: :small, x, y }, random_steps(60, seed))
+  compare(Plane.new(F64.from_code(background), size), world, steps)
+  compare(Plane.new(Tile.from_code(background), size), world, steps)
+}
+
 // Generated lists are short, and seldom fill a chunk or empty it again.
 test "a plane agrees with the model over a long run" (
   size: SmallSize,
@@ -60,7 +106,9 @@ test "a plane agrees with the model over a long run" (
 }
 
 test "full chunks of the default size agree with the model" (x: Axis, y: Axis, seed: u32) {
-  compare_from_full(Plane.new(background), World { scale: :large, x, y }, seed)
+  world = World { scale: :large, x, y }
+  compare_from_full(Plane.new(background), world, seed)
+  compare_from_full(Plane.new(F64.from_code(background)), world, seed)
 }
 
 test "full chunks of other sizes agree with the model" (
@@ -73,7 +121,7 @@ test "full chunks of other sizes agree with the model" (
 }
 
 // Begins with a solid block that covers a whole chunk, and crosses its borders.
-fn compare_from_full(take actual: Plane<Int>, world: World, seed: u32) {
+fn compare_from_full<T: Sample>(take actual: Plane<T>, world: World, seed: u32) {
   size = actual.chunk_size()
   block = Pattern { width: size + 2, height: size + 2, texture: :solid, seed }
   corner = Spot { x: world.before_chunk(world.x, size), y: world.before_chunk(world.y, size) }
@@ -82,7 +130,7 @@ fn compare_from_full(take actual: Plane<Int>, world: World, seed: u32) {
   compare(actual, world, [Step.stamp(corner, block)] + random_steps(20, seed))
 }
 
-fn compare(take actual: Plane<Int>, world: World, steps: [Step]) {
+fn compare<T: Sample>(take actual: Plane<T>, world: World, steps: [Step]) {
   var model = Model()
   for step in steps {
     take_step(world, step, edit actual, edit model)
@@ -90,16 +138,16 @@ fn compare(take actual: Plane<Int>, world: World, steps: [Step]) {
   }
 
   for y in world.coordinates(world.y) {
-    for x in world.coordinates(world.x) { expect actual.get(x, y) == read_cell(model, x, y) }
+    for x in world.coordinates(world.x) { expect actual.get(x, y).code() == read_cell(model, x, y) }
   }
 }
 
-fn take_step(world: World, step: Step, edit actual: Plane<Int>, edit model: Model) {
+fn take_step<T: Sample>(world: World, step: Step, edit actual: Plane<T>, edit model: Model) {
   match step {
-    :set(spot, value) => {
+    :set(spot, code) => {
       (x, y) = world.point(spot)
-      actual.set(x, y, value)
-      write_cell(edit model, x, y, value)
+      actual.set(x, y, T.from_code(code))
+      write_cell(edit model, x, y, code)
     }
     :erase(spot) => {
       (x, y) = world.point(spot)
@@ -108,7 +156,7 @@ fn take_step(world: World, step: Step, edit actual: Plane<Int>, edit model: Mode
     }
     :walk(from, to) => {
       rect = world.rect(from, to)
-      expect actual.walk(rect).list() == cells_in(model, rect)
+      expect actual.walk(rect).map(coded) == cells_in(model, rect)
     }
     :cutout(from, to) => expect_same_cutout(actual, model, world.rect(from, to), world.scale.length)
     :clear(from, to) => {
@@ -122,7 +170,12 @@ fn take_step(world: World, step: Step, edit actual: Plane<Int>, edit model: Mode
     }
     :stamp(spot, pattern) | :overlay(spot, pattern) => {
       (x, y) = world.point(spot)
-      grid = pattern.grid(world.scale)
+      codes = pattern.codes(world.scale)
+      grid = Grid.filled_by(
+        codes.width,
+        codes.height,
+        (column, row) => T.from_code(codes.at(column, row)),
+      )
       is_opaque = step is :stamp(_, _)
       if not grid.cells.is_empty() and not (fits(x, grid.width) and fits(y, grid.height)) {
         expect actual.stamp(grid, x, y) fails OutOfRange {}
@@ -131,16 +184,16 @@ fn take_step(world: World, step: Step, edit actual: Plane<Int>, edit model: Mode
       }
 
       if is_opaque { actual.stamp(grid, x, y) } else { actual.overlay(grid, x, y) }
-      for row, values in grid.rows() {
-        for column, value in values {
-          if is_opaque or value != background { write_cell(edit model, x + column, y + row, value) }
+      for row, values in codes.rows() {
+        for column, code in values {
+          if is_opaque or not is_blank(code) { write_cell(edit model, x + column, y + row, code) }
         }
       }
     }
   }
 }
 
-fn copy_in_both(edit actual: Plane<Int>, edit model: Model, source: Rect, x: Int, y: Int) {
+fn copy_in_both<T: Sample>(edit actual: Plane<T>, edit model: Model, source: Rect, x: Int, y: Int) {
   (dx, dy) = (i128(x) - source.left, i128(y) - source.top)
   (some(right), some(bottom)) = (Int.of(source.right + dx), Int.of(source.bottom + dy)) else {
     expect actual.copy_rect(source, x, y) fails OutOfRange {}
@@ -155,16 +208,16 @@ fn copy_in_both(edit actual: Plane<Int>, edit model: Model, source: Rect, x: Int
   }
 }
 
-fn expect_same_summary(actual: Plane<Int>, model: Model) {
+fn expect_same_summary<T: Sample>(actual: Plane<T>, model: Model) {
   size = actual.chunk_size()
   needed = Set.of(model.keys().map(((x, y)) => (x.floor_div(size), y.floor_div(size))))
   expect actual.chunk_count() == needed.size
   expect actual.count == model.size and actual.is_empty() == model.is_empty()
   expect actual.bounds() == box_around(model)
-  expect actual.walk().list() == all_cells(model)
+  expect actual.walk().map(coded) == all_cells(model)
 }
 
-fn expect_same_cutout(actual: Plane<Int>, model: Model, rect: Rect, stretch: Int) {
+fn expect_same_cutout<T: Sample>(actual: Plane<T>, model: Model, rect: Rect, stretch: Int) {
   // A rectangle that joins two stretches is about a million cells long, or longer.
   max_cells = stretch * stretch
   if rect.width() > stretch or rect.height() > stretch {
@@ -172,7 +225,8 @@ fn expect_same_cutout(actual: Plane<Int>, model: Model, rect: Rect, stretch: Int
     return
   }
 
-  expect actual.cutout(rect, max_cells).rows() == List.filled_by(
+  codes = actual.cutout(rect, max_cells).rows().map(row => row.map(value => value.code()))
+  expect codes == List.filled_by(
     rect.bottom - rect.top + 1,
     row => List.filled_by(
       rect.right - rect.left + 1,
@@ -197,8 +251,14 @@ fn box_around(model: Model) -> Rect? {
 
 fn read_cell(model: Model, x: Int, y: Int) -> Int { model.get((x, y)) else background }
 
-fn write_cell(edit model: Model, x: Int, y: Int, value: Int) {
-  if value == background { model.swap_remove((x, y)) } else { model[(x, y)] = value }
+fn write_cell(edit model: Model, x: Int, y: Int, code: Int) {
+  if is_blank(code) { model.swap_remove((x, y)) } else { model[(x, y)] = code }
+}
+
+fn is_blank(code: Int) -> Bool { code == background or code == lookalike }
+
+fn coded<T: Sample>(take cell: Cell<T>) -> Cell<Int> {
+  Cell { x: cell.x, y: cell.y, value: cell.value.code() }
 }
 
 fn clear_cells(edit model: Model, rect: Rect) {
@@ -207,11 +267,11 @@ fn clear_cells(edit model: Model, rect: Rect) {
 
 fn fits(first: Int, length: i128) -> Bool { first + length - 1 <= Int.max_value() }
 
-fn Pattern.grid(self, scale: Scale) -> Grid<Int> {
+fn Pattern.codes(self, scale: Scale) -> Grid<Int> {
   var rng = random.new(@seed)
   sides = scale.max_side + 1
   Grid.filled_by(@width % sides, @height % sides, (_, _) => match @texture {
-    :mixed => rng.below(3)
+    :mixed => rng.below(4)
     :solid => 2 * rng.below(2)
     :sparse => if rng.below(sides * 2) == 0 { 0 } else { background }
   })
@@ -265,7 +325,7 @@ fn random_step(edit rng: random.Rng) -> Step {
     4 => :overlay(spot, random_pattern(edit rng))
     5 => :clear(spot, random_spot(edit rng))
     6 | 7 => :copy_rect(spot, random_spot(edit rng), random_spot(edit rng))
-    else => :set(spot, rng.below(3))
+    else => :set(spot, rng.below(4))
   }
 }
 
