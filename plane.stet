@@ -11,7 +11,7 @@ import ./internals/changes { Change, Stamp, stored }
 import ./internals/chunks { Chunk, empty_cells_are_exact }
 import ./internals/edges { Edges }
 import ./internals/grids
-import ./internals/rects { covers, is_point }
+import ./internals/rects { covers, is_point, precedes }
 import ./internals/tilings { ChunkKey, Tiling }
 import ./internals/walks
 
@@ -331,6 +331,7 @@ fn Plane.write(edit self, stamp: Stamp<T>) {
 // Returns rectangles that cover all of rect's filled cells. Each is in a different chunk.
 fn Plane.filled_parts(self, rect: Rect) -> List<Rect> {
   claim every part in result { @is_part_of(rect, part) }
+  claim result.all_distinct(part => @key_of_part(part))
   claim every x: Int, y: Int {
     if rect.contains(x, y) and @holds(x, y) { covers(result, x, y) }
   }
@@ -341,7 +342,8 @@ fn Plane.filled_parts(self, rect: Rect) -> List<Rect> {
   // A vast rectangle costs no more than a look at every chunk, and a small one doesn't need that.
   if range.area() is some(keys) and keys < @chunks.size {
     for row in range.top..=range.bottom {
-      invariant every part in parts { @is_part_of(rect, part) }
+      invariant every part in parts { @is_part_of(rect, part) and @key_of_part(part).row < row }
+      invariant parts.all_distinct(part => @key_of_part(part))
       invariant every x: Int, y: Int {
         if rect.contains(x, y) and @holds(x, y) and @tiling.index_of(y) < row {
           covers(parts, x, y)
@@ -349,7 +351,12 @@ fn Plane.filled_parts(self, rect: Rect) -> List<Rect> {
       }
 
       for column in range.left..=range.right {
-        invariant every part in parts { @is_part_of(rect, part) }
+        invariant every part in parts {
+          key = @key_of_part(part)
+          @is_part_of(rect, part) and precedes(key.column, key.row, column, row)
+        }
+
+        invariant parts.all_distinct(part => @key_of_part(part))
         invariant every x: Int, y: Int {
           is_done = range.has_before(@tiling.index_of(x), @tiling.index_of(y), column, row)
           if rect.contains(x, y) and @holds(x, y) and is_done { covers(parts, x, y) }
@@ -361,7 +368,11 @@ fn Plane.filled_parts(self, rect: Rect) -> List<Rect> {
     }
   } else {
     for _, chunk in @chunks {
-      invariant every part in parts { @is_part_of(rect, part) }
+      invariant every part in parts {
+        @is_part_of(rect, part) and not _rest.has(@key_of_part(part))
+      }
+
+      invariant parts.all_distinct(part => @key_of_part(part))
       invariant every x: Int, y: Int {
         is_done = not _rest.has(@tiling.key_of(x, y))
         if rect.contains(x, y) and @holds(x, y) and is_done { covers(parts, x, y) }

@@ -25,5 +25,8 @@ fn make_each_call<T: Equal + Copy + Owned>(background: T, value: T, rect: Rect) 
   plane.overlay(grid, 2, 2)
   plane.copy_rect(rect, 3, 3)
   plane.clear(rect)
-  plane.is_empty() or plane.bounds() == rect or plane.get(0, 0) == value
+  plane.is_empty()
+    or plane.walk(rect).first() is none
+    or plane.bounds() == rect
+    or plane.get(0, 0) == value
 }

@@ -6,7 +6,7 @@ import ./grids { Grid }
 import ../proofs/line_counts {
   cell_is_counted, column_filled_in, filled_in_column, filled_in_row, recount, row_filled_in,
 }
-import ./rects { Rect }
+import ./rects { Rect, precedes }
 import ./tallies { Tally }
 
 pub type Chunk<T: Equal + Copy + Owned> {
@@ -230,6 +230,7 @@ fn Chunk.stamp(edit self, part: Rect, stamp: Stamp<T>) {
 // Returns the first filled cell in a part of the chunk, going row by row.
 pub fn Chunk.first_filled(self, part: Rect) -> (Int, Int)? {
   require @area.encloses(part)
+  claim @is_first_filled(part, part.left, part.top, result)
 
   @find_filled(part, part.left - @area.left, part.top - @area.top)
 }
@@ -237,17 +238,40 @@ pub fn Chunk.first_filled(self, part: Rect) -> (Int, Int)? {
 // Returns the next filled cell in a part of the chunk, after the one at (x, y).
 pub fn Chunk.filled_after(self, part: Rect, x: Int, y: Int) -> (Int, Int)? {
   require @area.encloses(part), part.contains(x, y)
+  claim @is_first_filled(part, x + 1, y, result)
 
   @find_filled(part, x - @area.left + 1, y - @area.top)
 }
 
 // The search counts in columns and rows, since x + 1 may not be an Int.
 fn Chunk.find_filled(self, part: Rect, from_column: Int, from_row: Int) -> (Int, Int)? {
+  require @area.encloses(part), part.top <= @area.top + from_row <= part.bottom
+  require part.left <= @area.left + from_column <= part.right + 1
+  claim @is_first_filled(part, @area.left + from_column, @area.top + from_row, result)
+
+  spec (from_x, from_y) = (@area.left + from_column, @area.top + from_row)
+  prove every x: Int, y: Int {
+    if @holds(x, y) { @rows.counts[y - @area.top] > 0 }
+  } by {
+    cell_is_counted(@grid, @background, x - @area.left, y - @area.top)
+  }
+
   for row in from_row..=part.bottom - @area.top {
+    invariant every x: Int, y: Int {
+      if @holds_from(part, from_x, from_y, x, y) { y >= @area.top + row }
+    }
+
     if @rows.counts[row] == 0 { continue }
     cells = @grid.row(row)
     first = if row == from_row { from_column } else { part.left - @area.left }
     for column in first..=part.right - @area.left {
+      invariant every x: Int, y: Int {
+        if @holds_from(part, from_x, from_y, x, y) {
+          not precedes(x, y, @area.left + column, @area.top + row)
+        }
+      }
+
+      prove identical(cells[column], @value(@area.left + column, @area.top + row))
       if cells[column] != @background { return (@area.left + column, @area.top + row) }
     }
   }
@@ -292,6 +316,29 @@ pub spec fn Chunk.value(self, x: Int, y: Int) -> T {
 }
 
 pub spec fn Chunk.holds(self, x: Int, y: Int) -> Bool { @value(x, y) != @background }
+
+// Whether (x, y) is a filled cell in a part of the chunk, at or after (from_x, from_y).
+pub spec fn Chunk.holds_from(self, part: Rect, from_x: Int, from_y: Int, x: Int, y: Int) -> Bool {
+  part.left <= x <= part.right
+    and part.top <= y <= part.bottom
+    and @holds(x, y)
+    and not precedes(x, y, from_x, from_y)
+}
+
+// Whether `found` is the first such cell, or none if there's no such cell.
+pub spec fn Chunk.is_first_filled(
+  self,
+  part: Rect,
+  from_x: Int,
+  from_y: Int,
+  found: (Int, Int)?,
+) -> Bool {
+  (if found is some((x, y)) { @holds_from(part, from_x, from_y, x, y) }) and every x: Int, y: Int {
+    if @holds_from(part, from_x, from_y, x, y) {
+      found is some((first_x, first_y)) and not precedes(x, y, first_x, first_y)
+    }
+  }
+}
 
 // A cell that isn't filled holds the background itself.
 pub proof fn empty_cells_are_exact<T: Equal + Copy + Owned>(chunk: Chunk<T>) {

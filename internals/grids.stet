@@ -58,6 +58,8 @@ pub fn Grid.set(edit self, column: Int, row: Int, take value: T) {
 
 pub fn Grid.row(self, row: Int) -> [T] {
   require 0 <= row < @height
+  claim result.size == @width
+  claim every column in 0..@width { identical(result[column], @cell(column, row)) }
 
   @cells[row * @width..(row + 1) * @width]
 }

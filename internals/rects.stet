@@ -100,6 +100,11 @@ fn last_of(first: Int, length: i128) -> Int fails OutOfRange {
   Int.of(first + length - 1) else fail OutOfRange {}
 }
 
+// Whether (x, y) comes before the other cell, going row by row.
+pub spec fn precedes(x: Int, y: Int, other_x: Int, other_y: Int) -> Bool {
+  y < other_y or (y == other_y and x < other_x)
+}
+
 // Whether the rectangle has the cell (x, y), and a pass over its rows meets that before the cell
 // (next_x, next_y).
 pub spec fn Rect.has_before(self, x: Int, y: Int, next_x: Int, next_y: Int) -> Bool {

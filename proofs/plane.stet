@@ -25,8 +25,10 @@ spec fn pieces_cover<T: Copy + Owned>(pieces: [Piece<T>], x: Int, y: Int) -> Boo
 }
 
 spec fn Plane.is_part_of(self, rect: Rect, part: Rect) -> Bool {
-  rect.encloses(part) and @tiling.is_in_one_chunk(part)
+  rect.encloses(part) and @tiling.is_in_one_chunk(part) and @chunks.has(@key_of_part(part))
 }
+
+spec fn Plane.key_of_part(self, part: Rect) -> ChunkKey { @tiling.key_of(part.left, part.top) }
 
 proof fn chunk_is_seen<T: Equal + Copy + Owned>(plane: Plane<T>, key: ChunkKey) {
   require plane.chunks.has(key)
