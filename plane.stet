@@ -13,7 +13,7 @@ import ./internals/edges { Edges }
 import ./internals/grids
 import ./internals/rects { covers, is_point, precedes }
 import ./internals/tilings { ChunkKey, Tiling }
-import ./internals/walks
+import ./internals/walks { Part }
 
 pub type Rect = rects.Rect
 pub type EmptyRect = rects.EmptyRect
@@ -146,8 +146,25 @@ pub fn Plane.erase(edit self, x: Int, y: Int) {
 // top row down, and along each row from the left.
 pub fn Plane.walk(self, within: Rect = Rect.everywhere()) -> Walk<T> {
   from self
+  claim result.is_valid()
+  claim every cell: Cell<T> {
+    result.will_give(cell) == (within.contains(cell.x, cell.y) and @has(cell))
+  }
 
-  walks.start(@filled_parts(within).map(part => (@chunk_with(part), part)))
+  found = @filled_parts(within)
+  parts = found.map(rect => Part { chunk: @chunk_with(rect), rect })
+  prove every i, part in parts { part.rect == found[i] }
+  prove every i, part in parts {
+    every cell: Cell<T> {
+      part.has(cell) == (found[i].contains(cell.x, cell.y) and @has(cell))
+    }
+  }
+
+  prove every cell: Cell<T> {
+    (any part in parts { part.has(cell) }) == (within.contains(cell.x, cell.y) and @has(cell))
+  }
+
+  walks.start(parts)
 }
 
 // Returns every cell of a rectangle, whether filled or not. Two distant cells are enough to make
@@ -388,6 +405,7 @@ fn Plane.filled_parts(self, rect: Rect) -> List<Rect> {
 // Returns the chunk that one of the filled parts is in.
 fn Plane.chunk_with(self, part: Rect) -> read Chunk<T> {
   from self
+  claim identical(result.background, @background)
   claim if @tiling.is_in_one_chunk(part) {
     every x: Int, y: Int {
       if part.contains(x, y) { identical(result.value(x, y), @value(x, y)) }
@@ -474,6 +492,11 @@ pub spec fn Plane.value(self, x: Int, y: Int) -> T {
 // Whether a cell is filled.
 pub spec fn Plane.holds(self, x: Int, y: Int) -> Bool {
   is_point(x, y) and @value(x, y) != @background
+}
+
+// Whether a cell is filled, and has this value.
+pub spec fn Plane.has(self, cell: Cell<T>) -> Bool {
+  @holds(cell.x, cell.y) and identical(cell.value, @value(cell.x, cell.y))
 }
 
 pub spec fn Plane.holds_in_column(self, x: Int) -> Bool {

@@ -1,21 +1,50 @@
 // Walks over the filled cells of several chunks, row by row.
 
 import ./chunks { Chunk }
-import ./rects { Rect }
+import ./rects { Rect, precedes }
 
 pub data Cell<T: Copy + Owned> { x: Int, y: Int, value: T }
 
-// Each part of a chunk has a cursor at its next filled cell, and the earliest cursor goes first. A
-// walk borrows its plane, so the plane can't change under it.
-pub type Walk<T: Equal + Copy + Owned> { parts: List<(read Chunk<T>, Rect)>, cursors: Heap<Cursor> }
+// The cells of one chunk that a walk looks at.
+pub data Part<T: Equal + Copy + Owned> { chunk: read Chunk<T>, rect: Rect }
+  where chunk.area.encloses(rect)
+
+// Each part has a cursor at its next filled cell, and the earliest cursor goes first. A walk
+// borrows its plane, so the plane can't change under it.
+pub type Walk<T: Equal + Copy + Owned> { parts: List<Part<T>>, cursors: Heap<Cursor> }
+  claim every cursor in @cursors.items() { cursor.is_on_a_cell(@parts) }
+  claim @cursors.items().all_distinct(cursor => cursor.part_index)
+  claim is_heap(@cursors.items(), is_earlier)
 
 type Cursor { part_index: Size, x: Int, y: Int }
 
-pub fn start<T: Equal + Copy + Owned>(take parts: List<(read Chunk<T>, Rect)>) -> Walk<T> {
+pub fn start<T: Equal + Copy + Owned>(take parts: List<Part<T>>) -> Walk<T> {
+  claim if are_apart(old parts) { result.is_valid() }
+  claim every cell: Cell<T> {
+    result.will_give(cell) == any part in old parts { part.has(cell) }
+  }
+
   var cursors = Heap<Cursor>()
-  for part_index, (chunk, part) in parts {
-    (x, y) = chunk.first_filled(part) else continue
+  for part_index, part in parts {
+    invariant every cursor in cursors.items() {
+      cursor.is_on_a_cell(parts) and cursor.part_index < part_index
+    }
+
+    invariant cursors.items().all_distinct(cursor => cursor.part_index)
+    invariant is_heap(cursors.items(), is_earlier)
+    invariant every cell: Cell<T> {
+      every i in 0..part_index {
+        if parts[i].has(cell) {
+          any cursor in cursors.items() { cursor.will_reach(parts, cell) }
+        }
+      }
+    }
+
+    (x, y) = part.chunk.first_filled(part.rect) else continue
+    spec pushed = cursors.items() + [Cursor { part_index, x, y }]
     cursors.push(Cursor { part_index, x, y }, is_earlier)
+    proof permutation_has_same_items(cursors.items(), pushed)
+    proof permutation_distinct(cursors.items(), pushed, cursor => cursor.part_index)
   }
 
   Walk { parts, cursors }
@@ -23,12 +52,55 @@ pub fn start<T: Equal + Copy + Owned>(take parts: List<(read Chunk<T>, Rect)>) -
 
 pub Walk<T> is Iterator {
   fn next(edit self) -> Cell<T>? {
+    // It returns the first of the cells that are left, and ends only when there are none.
+    claim if result is some(given) { (old self).will_give(given) }
+    claim every cell: Cell<T> {
+      if (old self).will_give(cell) {
+        result is some(given) and not precedes(cell.x, cell.y, given.x, given.y)
+      }
+    }
+
+    // The cells after that one are left, and no others.
+    claim if (old self).is_valid() {
+      @is_valid() and every cell: Cell<T> {
+        @will_give(cell)
+          == ((old self).will_give(cell)
+            and result is some(given)
+            and precedes(given.x, given.y, cell.x, cell.y))
+      }
+    }
+
+    spec before = @cursors.items()
+    proof heap_root_is_minimum(before, is_earlier)
     Cursor { part_index, x, y } = try @cursors.peek()
-    (chunk, part) = @parts[part_index]
-    if chunk.filled_after(part, x, y) is some((next_x, next_y)) {
-      @cursors.replace_first(Cursor { part_index, x: next_x, y: next_y }, is_earlier)
+    Part { chunk, rect } = @parts[part_index]
+
+    // No other part has this cell, so the other cursors are all past it.
+    prove if @is_valid() {
+      every i in 1..before.size { precedes(x, y, before[i].x, before[i].y) }
+    }
+
+    if chunk.filled_after(rect, x, y) is some((next_x, next_y)) {
+      moved = Cursor { part_index, x: next_x, y: next_y }
+      @cursors.replace_first(moved, is_earlier)
+      proof permutation_has_same_items(@cursors.items(), before.with_item_at(0, moved))
+      proof permutation_distinct(
+        @cursors.items(),
+        before.with_item_at(0, moved),
+        cursor => cursor.part_index,
+      )
     } else {
       @cursors.pop(is_earlier)
+      proof permutation_has_same_items(@cursors.items() + [before[0]], before)
+      proof permutation_distinct(
+        @cursors.items() + [before[0]],
+        before,
+        cursor => cursor.part_index,
+      )
+    }
+
+    prove if (old self).is_valid() {
+      every cursor in @cursors.items() { precedes(x, y, cursor.x, cursor.y) }
     }
 
     Cell { x, y, value: chunk.get(x, y) }
@@ -36,3 +108,35 @@ pub Walk<T> is Iterator {
 }
 
 fn is_earlier(a: Cursor, b: Cursor) -> Bool { (a.y, a.x) < (b.y, b.x) }
+
+// Whether a cell, with this value, is among those that the walk has yet to give.
+pub spec fn Walk.will_give(self, cell: Cell<T>) -> Bool {
+  any cursor in @cursors.items() { cursor.will_reach(@parts, cell) }
+}
+
+// True of every walk that a plane returns.
+pub spec fn Walk.is_valid(self) -> Bool { are_apart(@parts) }
+
+// Whether no two parts share a cell.
+pub spec fn are_apart<T: Equal + Copy + Owned>(parts: [Part<T>]) -> Bool {
+  every i in 0..parts.size, j in 0..parts.size, x: Int, y: Int {
+    if parts[i].rect.contains(x, y) and parts[j].rect.contains(x, y) { i == j }
+  }
+}
+
+// Whether a cell is filled, is in the part, and has this value there.
+pub spec fn Part.has(self, cell: Cell<T>) -> Bool {
+  @rect.contains(cell.x, cell.y)
+    and @chunk.holds(cell.x, cell.y)
+    and identical(cell.value, @chunk.value(cell.x, cell.y))
+}
+
+spec fn Cursor.is_on_a_cell<T: Equal + Copy + Owned>(self, parts: [Part<T>]) -> Bool {
+  @part_index < parts.size
+    and parts[@part_index].rect.contains(@x, @y)
+    and parts[@part_index].chunk.holds(@x, @y)
+}
+
+spec fn Cursor.will_reach<T: Equal + Copy + Owned>(self, parts: [Part<T>], cell: Cell<T>) -> Bool {
+  @part_index < parts.size and parts[@part_index].has(cell) and not precedes(cell.x, cell.y, @x, @y)
+}
