@@ -8,12 +8,13 @@ pub module
 part proofs/plane
 
 import ./internals/changes { Change, Stamp, stored }
-import ./internals/chunks { Chunk, empty_cells_are_exact }
+import ./internals/chunks { Chunk, count_matches_cells, empty_cells_are_exact }
 import ./internals/edges { Edges }
 import ./internals/grids
 import ./internals/rects { covers, is_point, precedes }
 import ./internals/tilings { ChunkKey, Tiling }
 import ./internals/walks { Part }
+import ./proofs/cell_counts { count_by_owner, count_in, count_is_inside }
 
 pub type Rect = rects.Rect
 pub type EmptyRect = rects.EmptyRect
@@ -54,13 +55,14 @@ pub type Plane<T: Equal + Copy + Owned> {
   claim @count == @chunks.values().sum(chunk => chunk.count)
   claim every key, chunk in @chunks { @edges.records(key, chunk.box()) }
   claim every key: ChunkKey { @chunks.has(key) or @edges.records(key, none) }
+  claim every pub method { @chunk_size() == (old self).chunk_size() }
 
 // Returns a plane whose cells all hold the background. The chunk size only affects speed and
 // memory.
 pub fn Plane.new(take background: T, chunk_size: ChunkSize = 32) -> Plane<T> {
   // With a background of NaN, no cell could ever be found empty.
   require background == background
-  claim identical(result.background, old background)
+  claim identical(result.background, old background) and result.chunk_size() == chunk_size
   claim every x: Int, y: Int { identical(result.value(x, y), result.background) }
 
   Plane {
@@ -82,7 +84,19 @@ pub fn Plane.is_empty(self) -> Bool {
 pub fn Plane.chunk_size(self) -> ChunkSize { @tiling.size }
 
 // Returns the number of chunks that are in memory.
-pub fn Plane.chunk_count(self) -> Size { @chunks.size }
+pub fn Plane.chunk_count(self) -> Size {
+  claim result == count_in(Rect.everywhere(), (column, row) => @holds_in_chunk(column, row))
+
+  proof chunks_are_counted(self)
+  @chunks.size
+}
+
+// `count` is what you'd get by looking at every cell of the plane, and counting the filled ones.
+pub proof fn count_is_exact<T: Equal + Copy + Owned>(plane: Plane<T>) {
+  claim plane.count == count_in(Rect.everywhere(), (x, y) => plane.holds(x, y))
+
+  cells_are_counted(plane)
+}
 
 // Returns the smallest rectangle around the filled cells, or none if there are none.
 pub fn Plane.bounds(self) -> Rect? {
@@ -505,6 +519,13 @@ pub spec fn Plane.holds_in_column(self, x: Int) -> Bool {
 
 pub spec fn Plane.holds_in_row(self, y: Int) -> Bool {
   any x: Int { @holds(x, y) }
+}
+
+// Whether there's a filled cell in this column and row of the chunks.
+pub spec fn Plane.holds_in_chunk(self, column: Int, row: Int) -> Bool {
+  any x: Int, y: Int {
+    @holds(x, y) and x.floor_div(@chunk_size()) == column and y.floor_div(@chunk_size()) == row
+  }
 }
 
 // Whether a grid has exactly the cells of a rectangle.

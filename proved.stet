@@ -3,7 +3,7 @@
 // this file.
 
 import ./internals/rects { precedes }
-import ./plane { Cell, Plane, Rect }
+import ./plane { Cell, Plane, Rect, count_is_exact }
 
 pub fn prove_for_ints(background: Int, value: Int, rect: Rect) -> Bool {
   make_each_call(background, value, rect)
@@ -26,7 +26,9 @@ fn make_each_call<T: Equal + Copy + Owned>(background: T, value: T, rect: Rect) 
   plane.overlay(grid, 2, 2)
   plane.copy_rect(rect, 3, 3)
   plane.clear(rect)
+  proof count_is_exact(plane)
   plane.is_empty()
+    or plane.chunk_count() == 1
     or whole_walk(plane, rect).is_empty()
     or plane.bounds() == rect
     or plane.get(0, 0) == value

@@ -3,8 +3,10 @@
 
 import ./changes { Change, Stamp, stored }
 import ./grids { Grid }
+import ../proofs/cell_counts { count_from_corner, count_in }
 import ../proofs/line_counts {
-  cell_is_counted, column_filled_in, filled_in_column, filled_in_row, recount, row_filled_in,
+  is_filled_at, cell_is_counted, column_filled_in, filled_in_column, filled_in_row, recount,
+  row_filled_in,
 }
 import ./rects { Rect, precedes }
 import ./tallies { Tally }
@@ -345,4 +347,22 @@ pub proof fn empty_cells_are_exact<T: Equal + Copy + Owned>(chunk: Chunk<T>) {
   claim every x: Int, y: Int {
     chunk.holds(x, y) or identical(chunk.value(x, y), chunk.background)
   }
+}
+
+pub proof fn count_matches_cells<T: Equal + Copy + Owned>(chunk: Chunk<T>) {
+  claim chunk.count == count_in(chunk.area, (x, y) => chunk.holds(x, y))
+
+  area = chunk.area
+  prove every row, count in chunk.rows.counts {
+    count == range_list(0, area.width())
+      .count(column => chunk.holds(area.left + column, area.top + row))
+  } by {
+    count_same(
+      range_list(0, area.width()),
+      column => is_filled_at(chunk.grid, chunk.background, column, row),
+      column => chunk.holds(area.left + column, area.top + row),
+    )
+  }
+
+  count_from_corner(area, (x, y) => chunk.holds(x, y), chunk.rows.counts)
 }

@@ -60,3 +60,89 @@ proof fn background_is_exact<T: Equal + Copy + Owned>(plane: Plane<T>) {
     plane.holds(x, y) or identical(plane.value(x, y), plane.background)
   }
 }
+
+proof fn cells_are_counted<T: Equal + Copy + Owned>(plane: Plane<T>) {
+  claim plane.count == count_in(Rect.everywhere(), (x, y) => plane.holds(x, y))
+
+  entries = plane.chunks.entry_list()
+  prove every x: Int, y: Int {
+    Int(plane.holds(x, y)) == entries.count(entry => entry.value.holds(x, y))
+  } by {
+    prove every entry in entries {
+      entry.value.holds(x, y) == (plane.holds(x, y) and entry.key == plane.tiling.key_of(x, y))
+    }
+
+    key_is_listed_once(plane, plane.tiling.key_of(x, y))
+    if plane.holds(x, y) {
+      count_same(
+        entries,
+        entry => entry.value.holds(x, y),
+        entry => entry.key == plane.tiling.key_of(x, y),
+      )
+    }
+  }
+
+  prove every entry in entries {
+    entry.value.count == count_in(Rect.everywhere(), (x, y) => entry.value.holds(x, y))
+  } by {
+    count_matches_cells(entry.value)
+    count_is_inside(Rect.everywhere(), entry.value.area, (x, y) => entry.value.holds(x, y))
+  }
+
+  count_by_owner(
+    Rect.everywhere(),
+    (x, y) => plane.holds(x, y),
+    entries,
+    (entry, x, y) => entry.value.holds(x, y),
+    entry => entry.value.count,
+  )
+}
+
+proof fn key_is_listed_once<T: Equal + Copy + Owned>(plane: Plane<T>, key: ChunkKey) {
+  claim plane.chunks.entry_list().count(entry => entry.key == key) == Int(plane.chunks.has(key))
+
+  // Without this step, the search is a long one.
+  if plane.chunks.position(key) is some(at) {
+    count_differs_at(plane.chunks.entry_list(), at, entry => entry.key == key, _ => false)
+  }
+}
+
+proof fn chunks_are_counted<T: Equal + Copy + Owned>(plane: Plane<T>) {
+  claim plane.chunks.size
+    == count_in(Rect.everywhere(), (column, row) => plane.holds_in_chunk(column, row))
+
+  entries = plane.chunks.entry_list()
+  no_chunk_is_empty(plane)
+  prove every column: Int, row: Int {
+    plane.holds_in_chunk(column, row) == plane.chunks.has(ChunkKey { column, row })
+  }
+
+  prove every column: Int, row: Int {
+    Int(plane.holds_in_chunk(column, row))
+      == entries.count(entry => entry.key.column == column and entry.key.row == row)
+  } by {
+    key_is_listed_once(plane, ChunkKey { column, row })
+  }
+
+  prove every entry in entries {
+    count_in(
+      Rect.everywhere(),
+      (column, row) => entry.key.column == column and entry.key.row == row,
+    ) == 1
+  } by {
+    key = entry.key
+    count_is_inside(
+      Rect.everywhere(),
+      Rect.between(key.column, key.row, key.column, key.row),
+      (column, row) => entry.key.column == column and entry.key.row == row,
+    )
+  }
+
+  count_by_owner(
+    Rect.everywhere(),
+    (column, row) => plane.holds_in_chunk(column, row),
+    entries,
+    (entry, column, row) => entry.key.column == column and entry.key.row == row,
+    _ => 1,
+  )
+}

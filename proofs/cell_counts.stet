@@ -1,0 +1,108 @@
+// Counts the cells of a rectangle that pass a test, one by one. None of this is compiled.
+
+import ../internals/rects { Rect }
+
+pub spec fn count_in(rect: Rect, passes: fn(Int, Int) -> Bool) -> Int {
+  opaque
+
+  rows_of(rect).sum(y => columns_of(rect).count(x => passes(x, y)))
+}
+
+spec fn rows_of(rect: Rect) -> List<Int> { range_list(rect.top, rect.bottom + 1) }
+
+spec fn columns_of(rect: Rect) -> List<Int> { range_list(rect.left, rect.right + 1) }
+
+// If each cell that passes belongs to exactly one owner, the cells can be counted owner by owner.
+pub proof fn count_by_owner<Owner: Exact>(
+  rect: Rect,
+  passes: fn(Int, Int) -> Bool,
+  owners: [Owner],
+  owns: fn(Owner, Int, Int) -> Bool,
+  share: fn(Owner) -> Int,
+) {
+  require every x in rect.left..=rect.right, y in rect.top..=rect.bottom {
+    Int(passes(x, y)) == owners.count(owner => owns(owner, x, y))
+  }
+
+  require every owner in owners { share(owner) == count_in(rect, (x, y) => owns(owner, x, y)) }
+  claim count_in(rect, passes) == owners.sum(share)
+
+  prove every y in rows_of(rect) {
+    columns_of(rect).count(x => passes(x, y))
+      == owners.sum(owner => columns_of(rect).count(x => owns(owner, x, y)))
+  } by {
+    sum_by_rows_or_columns(
+      columns_of(rect),
+      owners,
+      (x, owner) => Int(owns(owner, x, y)),
+      x => Int(passes(x, y)),
+      owner => columns_of(rect).count(x => owns(owner, x, y)),
+    )
+  }
+
+  sum_by_rows_or_columns(
+    rows_of(rect),
+    owners,
+    (y, owner) => columns_of(rect).count(x => owns(owner, x, y)),
+    y => columns_of(rect).count(x => passes(x, y)),
+    share,
+  )
+}
+
+// The space around the cells that pass adds nothing to their count.
+pub proof fn count_is_inside(outer: Rect, inner: Rect, passes: fn(Int, Int) -> Bool) {
+  require outer.encloses(inner)
+  require every x in outer.left..=outer.right, y in outer.top..=outer.bottom {
+    if passes(x, y) { inner.contains(x, y) }
+  }
+
+  claim count_in(outer, passes) == count_in(inner, passes)
+
+  prove every y in rows_of(outer) {
+    columns_of(outer).count(x => passes(x, y)) == columns_of(inner).count(x => passes(x, y))
+  } by {
+    sum_is_inside(outer.left, inner.left, inner.right + 1, outer.right + 1, x => Int(passes(x, y)))
+  }
+
+  sum_same(
+    rows_of(outer),
+    y => columns_of(outer).count(x => passes(x, y)),
+    y => columns_of(inner).count(x => passes(x, y)),
+  )
+  sum_is_inside(
+    outer.top,
+    inner.top,
+    inner.bottom + 1,
+    outer.bottom + 1,
+    y => columns_of(inner).count(x => passes(x, y)),
+  )
+}
+
+proof fn sum_is_inside(start: Int, from: Int, to: Int, end: Int, term: fn(Int) -> Int) {
+  require start <= from <= to <= end
+  require every at in start..end { from <= at < to or term(at) == 0 }
+  claim range_list(start, end).sum(term) == range_list(from, to).sum(term)
+
+  range_list_join(start, from, end)
+  range_list_join(from, to, end)
+  sum_bounds(range_list(start, from), term, 0, 0)
+  sum_bounds(range_list(to, end), term, 0, 0)
+}
+
+// A rectangle's cells can be counted by their columns and rows, which start from 0.
+pub proof fn count_from_corner(rect: Rect, passes: fn(Int, Int) -> Bool, row_counts: [Int]) {
+  require row_counts.size == rect.height()
+  require every row, count in row_counts {
+    count == range_list(0, rect.width()).count(column => passes(rect.left + column, rect.top + row))
+  }
+
+  claim count_in(rect, passes) == row_counts.sum()
+
+  prove every row, count in row_counts {
+    count == columns_of(rect).count(x => passes(x, rect.top + row))
+  } by {
+    prove columns_of(rect) == range_list(0, rect.width()).map(column => rect.left + column)
+  }
+
+  prove row_counts == rows_of(rect).map(y => columns_of(rect).count(x => passes(x, y)))
+}
