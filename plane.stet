@@ -5,9 +5,11 @@
 
 pub module
 
+must only panic explicitly
+
 part proofs/plane
 
-import ./internals/changes { Change, Stamp, stored }
+import ./internals/changes { Change, Patch, Stamp, stored }
 import ./internals/chunks { Chunk, count_matches_cells, empty_cells_are_exact }
 import ./internals/edges { Edges }
 import ./internals/grids
@@ -75,6 +77,7 @@ pub fn Plane.new(take background: T, chunk_size: ChunkSize = 32) -> Plane<T> {
 }
 
 pub fn Plane.is_empty(self) -> Bool {
+  claim never panics
   claim result == every x: Int, y: Int { not @holds(x, y) }
 
   proof no_chunk_is_empty(self)
@@ -85,6 +88,7 @@ pub fn Plane.chunk_size(self) -> ChunkSize { @tiling.size }
 
 // Returns the number of chunks that are in memory.
 pub fn Plane.chunk_count(self) -> Size {
+  claim never panics
   claim result == count_in(Rect.everywhere(), (column, row) => @holds_in_chunk(column, row))
 
   proof chunks_are_counted(self)
@@ -100,6 +104,7 @@ pub proof fn count_is_exact<T: Equal + Copy + Owned>(plane: Plane<T>) {
 
 // Returns the smallest rectangle around the filled cells, or none if there are none.
 pub fn Plane.bounds(self) -> Rect? {
+  claim never panics
   claim every x: Int, y: Int {
     if @holds(x, y) { result is some(box) and box.contains(x, y) }
   }
@@ -125,6 +130,7 @@ pub fn Plane.bounds(self) -> Rect? {
 }
 
 pub fn Plane.get(self, x: Int, y: Int) -> read T {
+  claim never panics
   claim identical(result, @value(x, y))
 
   chunk = @chunks.get(@tiling.key_at(x, y)) else return @background
@@ -160,6 +166,7 @@ pub fn Plane.erase(edit self, x: Int, y: Int) {
 // top row down, and along each row from the left.
 pub fn Plane.walk(self, within: Rect = Rect.everywhere()) -> Walk<T> {
   from self
+  claim never panics
   claim result.is_valid()
   claim every cell: Cell<T> {
     result.will_give(cell) == (within.contains(cell.x, cell.y) and @has(cell))
@@ -184,6 +191,7 @@ pub fn Plane.walk(self, within: Rect = Rect.everywhere()) -> Walk<T> {
 // Returns every cell of a rectangle, whether filled or not. Two distant cells are enough to make
 // bounds whose cutout wouldn't fit in memory, so pass max_cells if the rectangle isn't your choice.
 pub fn Plane.cutout(self, rect: Rect, max_cells: Size = max_list_size) -> Grid<T> fails TooLarge {
+  claim never panics
   claim fails == (rect.width() * rect.height() > min(max_cells, max_list_size))
   claim if succeeds { @is_cutout(rect, result) }
 
@@ -325,8 +333,7 @@ fn Plane.read_pieces(self, source: Rect, target: Rect) -> List<Piece<T>> {
       }
     }
 
-    var grid = Grid.filled(Int(part.width()), Int(part.height()), @background)
-    @chunk_with(part).read_into(part, edit grid, part)
+    grid = @chunk_with(part).cutout(part)
     pieces.push(Piece { grid, frame: rects.carried(part, source, target) })
   }
 
@@ -355,7 +362,7 @@ fn Plane.write(edit self, stamp: Stamp<T>) {
       )
     }
 
-    @apply(:stamp(part, stamp))
+    @apply(:stamp(Patch { part, stamp }))
   }
 }
 
@@ -419,11 +426,10 @@ fn Plane.filled_parts(self, rect: Rect) -> List<Rect> {
 // Returns the chunk that one of the filled parts is in.
 fn Plane.chunk_with(self, part: Rect) -> read Chunk<T> {
   from self
-  claim identical(result.background, @background)
-  claim if @tiling.is_in_one_chunk(part) {
-    every x: Int, y: Int {
-      if part.contains(x, y) { identical(result.value(x, y), @value(x, y)) }
-    }
+  require @tiling.fits_one_chunk(part), @chunks.has(@tiling.key_at(part.left, part.top))
+  claim result.area.encloses(part) and identical(result.background, @background)
+  claim every x: Int, y: Int {
+    if part.contains(x, y) { identical(result.value(x, y), @value(x, y)) }
   }
 
   @chunks[@tiling.key_at(part.left, part.top)]
@@ -432,19 +438,16 @@ fn Plane.chunk_with(self, part: Rect) -> read Chunk<T> {
 // Makes a change that's inside one chunk. Every write comes through here, so this is the only place
 // where chunks come and go.
 fn Plane.apply(edit self, take change: Change<T>) {
+  require @tiling.fits_one_chunk(change.part())
   claim identical(@background, old @background) and @tiling == old @tiling
-  claim if @tiling.is_in_one_chunk((old change).part()) {
-    every x: Int, y: Int {
-      identical(@value(x, y), (old change).outcome(x, y, (old self).value(x, y), @background))
-    }
+  claim every x: Int, y: Int {
+    identical(@value(x, y), (old change).outcome(x, y, (old self).value(x, y), @background))
   }
 
   part = change.part()
   key = @tiling.key_at(part.left, part.top)
-  prove if @tiling.is_in_one_chunk(part) {
-    every x: Int, y: Int {
-      if part.contains(x, y) { @tiling.key_of(x, y) == key }
-    }
+  prove every x: Int, y: Int {
+    if part.contains(x, y) { @tiling.key_of(x, y) == key }
   }
 
   position = @chunks.position(key) else {
@@ -471,7 +474,7 @@ fn Plane.apply(edit self, take change: Change<T>) {
   }
 
   chunk.apply(change)
-  @count += chunk.count - old_count
+  @count = Size.of(@count + chunk.count - old_count) else too_many_cells()
   @edges.update(key, old_box, chunk.box())
   spec changed = chunk
   proof empty_cells_are_exact(changed)
@@ -493,6 +496,8 @@ fn Plane.apply(edit self, take change: Change<T>) {
     )
   }
 }
+
+fn too_many_cells() -> never { panic("more than 2^56 filled cells can't fit in memory") }
 
 // The claims above are written in these terms, which are never compiled.
 

@@ -2,36 +2,55 @@
 // F64, whose NaN and -0.0 make `==` misleading, and Text, which owns memory. Users can't import
 // this file.
 
+import sorted
 import ./internals/rects { precedes }
-import ./plane { Cell, Plane, Rect, count_is_exact }
+import ./plane as planes { Cell, Grid, Plane, Rect, count_is_exact }
 
-pub fn prove_for_ints(background: Int, value: Int, rect: Rect) -> Bool {
-  make_each_call(background, value, rect)
+pub fn prove_for_ints(background: Int, write: Write<Int>, rect: Rect) -> Bool {
+  make_each_call(background, write, rect)
 }
 
-pub fn prove_for_floats(background: F64, value: F64, rect: Rect) -> Bool {
-  make_each_call(background, value, rect)
+pub fn prove_for_floats(background: F64, write: Write<F64>, rect: Rect) -> Bool {
+  make_each_call(background, write, rect)
 }
 
-pub fn prove_for_text(background: Text, value: Text, rect: Rect) -> Bool {
-  make_each_call(background, value, rect)
+pub fn prove_for_text(background: Text, write: Write<Text>, rect: Rect) -> Bool {
+  make_each_call(background, write, rect)
 }
 
-fn make_each_call<T: Equal + Copy + Owned>(background: T, value: T, rect: Rect) -> Bool {
+fn make_each_call<T: Equal + Copy + Owned>(background: T, write: Write<T>, rect: Rect) -> Bool {
   var plane = Plane.new(background)
-  plane.set(0, 0, value)
-  plane.erase(0, 1)
-  grid = plane.cutout(rect)
-  plane.stamp(grid, 1, 1)
-  plane.overlay(grid, 2, 2)
-  plane.copy_rect(rect, 3, 3)
-  plane.clear(rect)
+  make_write(edit plane, write)
   proof count_is_exact(plane)
   plane.is_empty()
     or plane.chunk_count() == 1
     or whole_walk(plane, rect).is_empty()
     or plane.bounds() == rect
-    or plane.get(0, 0) == value
+    or plane.cutout(rect).at(0, 0) == plane.get(0, 0)
+}
+
+pub type Write<T: Copy + Owned> =
+  | set(Int, Int, T)
+  | erase(Int, Int)
+  | stamp(Grid<T>, Int, Int)
+  | overlay(Grid<T>, Int, Int)
+  | copy_rect(Rect, Int, Int)
+  | clear(Rect)
+
+// The exceptions are counters that can't fill up before memory does. This claim isn't on the
+// methods, since it names a private function of `sorted`, and a new name for that mustn't break
+// importers.
+fn make_write<T: Equal + Copy + Owned>(edit plane: Plane<T>, write: Write<T>) {
+  claim never panics except [planes.too_many_cells, sorted.SortedMap.count_one_more]
+
+  match write {
+    :set(x, y, value) => plane.set(x, y, value)
+    :erase(x, y) => plane.erase(x, y)
+    :stamp(grid, x, y) => plane.stamp(grid, x, y)
+    :overlay(grid, x, y) => plane.overlay(grid, x, y)
+    :copy_rect(source, x, y) => plane.copy_rect(source, x, y)
+    :clear(rect) => plane.clear(rect)
+  }
 }
 
 // A loop over a walk ends, having met each filled cell of the rectangle once, with its value, in

@@ -3,11 +3,15 @@
 import ./grids { Grid }
 import ./rects { Rect }
 
-pub type Change<T: Equal + Copy + Owned> = set(Int, Int, T) | clear(Rect) | stamp(Rect, Stamp<T>)
+pub type Change<T: Equal + Copy + Owned> = set(Int, Int, T) | clear(Rect) | stamp(Patch<T>)
 
 // A grid that lies over the rectangle `frame` of a plane.
 pub data Stamp<T: Equal + Copy + Owned> { grid: read Grid<T>, frame: Rect, ink: Ink }
   where grid.width == frame.width() and grid.height == frame.height()
+
+// The part of a stamp that lies over one chunk.
+pub data Patch<T: Equal + Copy + Owned> { part: Rect, stamp: Stamp<T> }
+  where stamp.frame.encloses(part)
 
 // Whether the background in a stamp erases what's under it, or lets that show through.
 pub type Ink = opaque | see_through
@@ -15,7 +19,7 @@ pub type Ink = opaque | see_through
 pub fn Change.part(self) -> Rect {
   match self {
     :set(x, y, _) => Rect { left: x, top: y, right: x, bottom: y }
-    :clear(part) | :stamp(part, _) => part
+    :clear(part) | :stamp(Patch { part, .. }) => part
   }
 }
 
@@ -30,7 +34,7 @@ pub fn Change.is_blank(self, background: T) -> Bool {
   match self {
     :set(_, _, value) => value == background
     :clear(_) => true
-    :stamp(part, stamp) => stamp.is_blank(part, background)
+    :stamp(Patch { part, stamp }) => stamp.is_blank(part, background)
   }
 }
 
@@ -73,7 +77,7 @@ pub spec fn Change.outcome(self, x: Int, y: Int, before: T, background: T) -> T 
       before
     }
     :clear(part) => if part.contains(x, y) { background } else { before }
-    :stamp(part, stamp) => if part.contains(x, y) {
+    :stamp(Patch { part, stamp }) => if part.contains(x, y) {
       stamp.outcome(x, y, before, background)
     } else {
       before

@@ -1,7 +1,7 @@
 // One square of a plane. It's addressed by the plane's coordinates, and counts its filled cells,
 // which are those that differ from the background.
 
-import ./changes { Change, Stamp, stored }
+import ./changes { Change, Patch, Stamp, stored }
 import ./grids { Grid }
 import ../proofs/cell_counts { count_from_corner, count_in }
 import ../proofs/line_counts {
@@ -10,6 +10,7 @@ import ../proofs/line_counts {
 }
 import ./rects { Rect, precedes }
 import ./tallies { Tally }
+import ./tilings { ChunkSize, max_side }
 
 pub type Chunk<T: Equal + Copy + Owned> {
   pub readonly area: Rect,
@@ -19,6 +20,7 @@ pub type Chunk<T: Equal + Copy + Owned> {
   columns: Tally,
   rows: Tally,
 }
+  claim @area.width() <= max_side and @area.height() <= max_side
   claim @grid.width == @area.width() and @grid.height == @area.height()
   claim @columns.counts.size == @grid.width and @rows.counts.size == @grid.height
   claim every column in 0..@grid.width {
@@ -32,13 +34,18 @@ pub type Chunk<T: Equal + Copy + Owned> {
   }
 
 pub fn Chunk.new(area: Rect, background: T) -> Chunk<T> {
-  require background == background
+  require background == background, area.width() <= max_side, area.height() <= max_side
   claim result.area == area and identical(result.background, background) and result.count == 0
   claim every x: Int, y: Int { identical(result.value(x, y), background) }
 
-  grid = Grid.filled(Int(area.width()), Int(area.height()), background)
+  grid = blank_grid(Int(area.width()), Int(area.height()), background)
   (columns, rows) = (Tally.new(grid.width), Tally.new(grid.height))
   Chunk { area, background, count: 0, grid, columns, rows }
+}
+
+// The sides' type keeps the cells within the size of a list.
+fn blank_grid<T: Copy + Owned>(width: ChunkSize, height: ChunkSize, background: T) -> Grid<T> {
+  Grid.filled(width, height, background)
 }
 
 // Returns the smallest rectangle around the filled cells.
@@ -132,7 +139,7 @@ pub fn Chunk.apply(edit self, take change: Change<T>) {
   match take change {
     :set(x, y, value) => @set(x, y, value)
     :clear(part) => @clear(part)
-    :stamp(part, stamp) => @stamp(part, stamp)
+    :stamp(Patch { part, stamp }) => @stamp(part, stamp)
   }
 }
 
@@ -175,6 +182,8 @@ fn Chunk.erase(edit self, x: Int, y: Int) {
   (column, row) = (x - @area.left, y - @area.top)
   @grid.set(column, row, @background)
   proof recount(old @grid, @grid, @background, column, row)
+  prove @rows.counts[row] > 0
+  proof sum_without(@rows.counts, row, count => count)
   @count -= 1
   @columns.remove(column)
   @rows.remove(row)
@@ -279,6 +288,21 @@ fn Chunk.find_filled(self, part: Rect, from_column: Int, from_row: Int) -> (Int,
   }
 
   none
+}
+
+// Returns every cell of a part of the chunk.
+pub fn Chunk.cutout(self, part: Rect) -> Grid<T> {
+  require @area.encloses(part)
+  claim result.width == part.width() and result.height == part.height()
+  claim every x: Int, y: Int {
+    if part.contains(x, y) {
+      identical(result.cell(x - part.left, y - part.top), @value(x, y))
+    }
+  }
+
+  var grid = blank_grid(Int(part.width()), Int(part.height()), @background)
+  @read_into(part, edit grid, part)
+  grid
 }
 
 // Copies a part of the chunk into a grid that lies over the rectangle `frame`.

@@ -15,6 +15,7 @@ RaggedRow is Shown {
 }
 
 pub fn Grid.filled(width: Size, height: Size, value: T) -> Grid<T> {
+  require width * height <= Size.max_items()
   claim result.width == width and result.height == height
   claim every column: Int, row: Int {
     if result.has_cell(column, row) { identical(result.cell(column, row), value) }
@@ -25,6 +26,8 @@ pub fn Grid.filled(width: Size, height: Size, value: T) -> Grid<T> {
 
 // Calls value_at with each cell's column and row.
 pub fn Grid.filled_by(width: Size, height: Size, value_at: fn(Int, Int) -> T) -> Grid<T> {
+  require width * height <= Size.max_items()
+
   Grid { width, height, cells: List.filled_by(width * height, i => value_at(i % width, i / width)) }
 }
 

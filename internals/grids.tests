@@ -1,3 +1,6 @@
+import sim
+import tasks
+
 test "a grid is indexed by column and then row" {
   var grid = Grid<Int>.of_rows([[1, 2, 3], [4, 5, 6]])
   expect grid.width == 3 and grid.height == 2 and grid.at(2, 0) == 3
@@ -13,4 +16,13 @@ test "a grid may have no cells" {
   expect Grid<Int>.of_rows([]).height == 0
   expect Grid<Int>.of_rows([[], []]).rows() == [[], []]
   expect Grid.filled_by(0, 3, (_, _) => 1).cells.is_empty()
+}
+
+test "a grid with more cells than a list can hold is refused, even if their number overflows" {
+  sim.allow_panics(2)
+  side = each((1 << 24) + 1, 1 << 32)
+  expect tasks.isolated(() => Grid.filled(side, side, 0).width) fails tasks.StopReport { .. }
+  expect tasks.isolated(
+    () => Grid.filled_by(side, side, (_, _) => 0).width
+  ) fails tasks.StopReport { .. }
 }

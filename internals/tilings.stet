@@ -2,8 +2,11 @@
 
 import ./rects { Rect, covers, is_point }
 
-// The length of a chunk's side. A chunk's cells are one list, and a list holds at most 2^48 items.
-pub type ChunkSize = Int where 1 <= it <= 1 << 24
+// A chunk's cells are one list, and a list holds at most 2^48 items.
+pub const max_side = 1 << 24
+
+// The length of a chunk's side.
+pub type ChunkSize = Int where 1 <= it <= max_side
 
 // Names a chunk. The one whose top left cell is (0, 0) has column 0 and row 0.
 pub data ChunkKey { column: Int, row: Int }
@@ -31,10 +34,19 @@ pub fn Tiling.key_range(self, rect: Rect) -> Rect {
 // Returns the cells of the chunk that (x, y) is in.
 pub fn Tiling.area_at(self, x: Int, y: Int) -> Rect {
   claim @is_area_of(@key_of(x, y), result)
+  claim result.width() <= @size and result.height() <= @size
 
   (left, right) = @span_at(x)
   (top, bottom) = @span_at(y)
   Rect { left, top, right, bottom }
+}
+
+pub fn Tiling.fits_one_chunk(self, rect: Rect) -> Bool {
+  claim result == @is_in_one_chunk(rect)
+
+  // A write to one cell is spared the divisions.
+  (rect.left == rect.right and rect.top == rect.bottom)
+    or @key_at(rect.left, rect.top) == @key_at(rect.right, rect.bottom)
 }
 
 // Cuts a rectangle along the borders of the chunks.

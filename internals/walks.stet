@@ -52,6 +52,8 @@ pub fn start<T: Equal + Copy + Owned>(take parts: List<Part<T>>) -> Walk<T> {
 
 pub Walk<T> is Iterator {
   fn next(edit self) -> Cell<T>? {
+    claim never panics
+
     // It returns the first of the cells that are left, and ends only when there are none.
     claim if result is some(given) { (old self).will_give(given) }
     claim every cell: Cell<T> {
