@@ -1,0 +1,161 @@
+// Checks that a call's cost doesn't grow with what it's meant to ignore. Each case runs at a small
+// size and at a large one. `stet eval --cost` counts the work, so a busy machine can't change the
+// outcome, as it could with a clock.
+
+import exec
+import plane { Grid, Plane, Rect }
+
+// What the size stands for. The large one may cost max_ratio times as much as the small one.
+table Growth   | small: Int | large: Int | max_ratio: Int {
+  // The chunks that the call has no business with. The ordered index of their edges costs up to
+  // 2.2 times as much with more of them. A look at each would cost 20 times as much, or more.
+  other_chunks | 100        | 10_000     | 4
+  // The empty space between the chunks.
+  distance     | 1000       | 1 << 50    | 2
+  // The side of a chunk, when the call only concerns a few cells.
+  chunk_size   | 8          | 512        | 2
+  // The side of a chunk, when the call passes over its empty rows. It mustn't visit their cells.
+  empty_rows   | 8          | 512        | 64
+  // The chunks that the call works on, of which there are 100 times as many.
+  own_chunks   | 100        | 10_000     | 300
+}
+
+table Case             | growth: Growth {
+  describe             | :other_chunks
+  get                  | :other_chunks
+  add_chunk            | :other_chunks
+  drop_outermost_chunk | :other_chunks
+  small_cutout         | :other_chunks
+  small_walk           | :other_chunks
+  small_clear          | :other_chunks
+  small_copy           | :other_chunks
+  small_stamp          | :other_chunks
+  small_overlay        | :other_chunks
+  walk_across_space    | :distance
+  clear_across_space   | :distance
+  copy_across_space    | :distance
+  set_in_chunk         | :chunk_size
+  write_background     | :chunk_size
+  walk_lone_cells      | :chunk_size
+  copy_lone_cells      | :chunk_size
+  walk_corners         | :empty_rows
+  walk_all             | :own_chunks
+  clear_all            | :own_chunks
+  copy_all             | :own_chunks
+}
+
+fn main() -> u8 {
+  var failures = 0
+  work = measure_all()
+  for i, case in Case.all {
+    (small, large) = (work[4 * i + 1] - work[4 * i], work[4 * i + 3] - work[4 * i + 2])
+    is_fine = small > 0 and large <= small * case.growth.max_ratio
+    Console.print(
+      "{case.name.pad_end(22)} {small} to {large} units{if is_fine { "" } else { ": TOO MANY" }}"
+    )
+    if not is_fine { failures += 1 }
+  }
+
+  u8(min(failures, 1))
+}
+
+// Returns four counts for each case: the small plane without the call and with it, then the large.
+fn measure_all() -> List<Int> {
+  var lines = ""
+  for case in Case.all {
+    for size in [case.growth.small, case.growth.large] {
+      for is_called in [false, true] { lines.add("run(:{case.name}, {size}, {is_called})\n") }
+    }
+  }
+
+  options = exec.Start { input_permit: exec.any_input() }
+  report = exec.output("stet eval test/costs.stet --cost --for 10m", options, input: lines)
+  work =
+    report.lines().filter_map(line => (try line.trim().strip_prefix("cost: ")).cut(' ').0.to_int())
+  if work.size != 4 * Case.all.size or report.count("=> true") != work.size {
+    panic("not every case ran:\n{report}")
+  }
+
+  work
+}
+
+// Returns true if the call did its job, since one that did nothing would be cheap.
+pub fn run(case: Case, size: Int, is_called: Bool) -> Bool {
+  var board = prepare(case.growth, size)
+  not is_called or make_call(case, edit board)
+}
+
+// Each plane has a filled cell at (0, 0), and no other within 8 cells of it.
+fn prepare(growth: Growth, size: Int) -> Plane<Int> {
+  (chunk_size, cells, gap) = match growth {
+    :other_chunks | :own_chunks => (4, size, 100)
+    :distance => (4, 50, size)
+    :chunk_size | :empty_rows => (size, 2, 1024)
+  }
+
+  var board = Plane.new(0, chunk_size)
+  for i in 0..cells { board.set(i * gap, 0, 1) }
+  if growth is :empty_rows { board.set(size - 1, size - 1, 1) }
+  board
+}
+
+fn make_call(case: Case, edit board: Plane<Int>) -> Bool {
+  // This covers nine places for chunks, if their size is 4.
+  near = Rect.between(-4, -4, 4, 4)
+  before = board.count
+  match case {
+    :describe =>
+      board.bounds()?.left == 0 and board.chunk_count() == before and not board.is_empty()
+    :get => board.get(0, 0) == 1 and board.get(-1, 0) == 0
+    :add_chunk => {
+      board.set(-1, 0, 1)
+      board.chunk_count() == before + 1
+    }
+    :drop_outermost_chunk => {
+      board.erase(0, 0)
+      board.bounds()?.left == 100
+    }
+    :small_cutout => board.cutout(near).at(4, 4) == 1
+    :small_walk => board.walk(near).count() == 1
+    :small_clear => {
+      board.clear(near)
+      board.count == before - 1
+    }
+    :small_copy => {
+      board.copy_rect(near, -40, -40)
+      board.count == before + 1
+    }
+    :small_stamp => {
+      board.stamp(Grid.filled(2, 2, 1), -1, -1)
+      board.count == before + 3
+    }
+    :small_overlay => {
+      board.overlay(Grid.filled(2, 2, 1), -1, -1)
+      board.count == before + 3
+    }
+    :walk_across_space | :walk_lone_cells | :walk_corners | :walk_all =>
+      board.walk().count() == before
+    :clear_across_space | :clear_all => {
+      board.clear(bounds_of(board))
+      board.is_empty()
+    }
+    :copy_across_space | :copy_lone_cells | :copy_all => {
+      board.copy_rect(bounds_of(board), 0, 1)
+      board.count == 2 * before
+    }
+    :set_in_chunk => {
+      board.set(1, 1, 1)
+      board.erase(1, 1)
+      board.count == before
+    }
+    :write_background => {
+      // None of these may make a chunk, only to drop it again.
+      board.erase(-1, -1)
+      board.stamp(Grid.filled(2, 2, 0), -2, -2)
+      board.overlay(Grid.filled(2, 2, 0), -2, -2)
+      board.count == before
+    }
+  }
+}
+
+fn bounds_of(board: Plane<Int>) -> Rect { board.bounds() else panic("no case has an empty plane") }
