@@ -39,6 +39,7 @@ table Case             | growth: Growth {
   walk_lone_cells      | :chunk_size
   copy_lone_cells      | :chunk_size
   walk_corners         | :empty_rows
+  clear_corners        | :empty_rows
   walk_all             | :own_chunks
   clear_all            | :own_chunks
   copy_all             | :own_chunks
@@ -50,9 +51,8 @@ fn main() -> u8 {
   for i, case in Case.all {
     (small, large) = (work[4 * i + 1] - work[4 * i], work[4 * i + 3] - work[4 * i + 2])
     is_fine = small > 0 and large <= small * case.growth.max_ratio
-    Console.print(
-      "{case.name.pad_end(22)} {small} to {large} units{if is_fine { "" } else { ": TOO MANY" }}"
-    )
+    verdict = if is_fine { "ok" } else { "FAILED" }
+    Console.print("{case.name.pad_end(22)} {small} to {large} units: {verdict}")
     if not is_fine { failures += 1 }
   }
 
@@ -135,7 +135,7 @@ fn make_call(case: Case, edit board: Plane<Int>) -> Bool {
     }
     :walk_across_space | :walk_lone_cells | :walk_corners | :walk_all =>
       board.walk().count() == before
-    :clear_across_space | :clear_all => {
+    :clear_across_space | :clear_corners | :clear_all => {
       board.clear(bounds_of(board))
       board.is_empty()
     }
