@@ -65,6 +65,7 @@ pub type Plane<T: Equal + Copy + Owned> {
 pub fn Plane.new(take background: T, chunk_size: ChunkSize = 32) -> Plane<T> {
   // With a background of NaN, no cell could ever be found empty.
   require background == background
+  claim never panics
   claim identical(result.background, old background) and result.chunk_size() == chunk_size
   claim every x: Int, y: Int { identical(result.value(x, y), result.background) }
 
@@ -178,6 +179,12 @@ pub fn Plane.walk(self, within: Rect = Rect.everywhere()) -> Walk<T> {
   found = @filled_parts(within)
   parts = found.map(rect => Part { chunk: @chunk_with(rect), rect })
   prove every i, part in parts { part.rect == found[i] }
+  prove every i, part in parts {
+    every x: Int, y: Int {
+      if part.rect.contains(x, y) { @tiling.key_of(x, y) == @key_of_part(found[i]) }
+    }
+  }
+
   prove every i, part in parts {
     every cell: Cell<T> {
       part.has(cell) == (found[i].contains(cell.x, cell.y) and @has(cell))

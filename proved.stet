@@ -26,7 +26,8 @@ fn make_each_call<T: Equal + Copy + Owned>(background: T, write: Write<T>, rect:
     or plane.chunk_count() == 1
     or whole_walk(plane, rect).is_empty()
     or plane.bounds() == rect
-    or plane.cutout(rect).at(0, 0) == plane.get(0, 0)
+    or Grid.of_rows(plane.cutout(rect).rows()).at(0, 0) == plane.get(0, 0)
+    or Grid.filled_by(2, 3, (column, row) => copy plane.get(column, row)).cells.is_empty()
 }
 
 pub type Write<T: Copy + Owned> =
@@ -100,4 +101,24 @@ fn whole_walk<T: Equal + Copy + Owned>(plane: Plane<T>, rect: Rect) -> List<Cell
 
 spec fn is_in_row_order<T: Copy + Owned>(cells: [Cell<T>]) -> Bool {
   every i in 0..cells.size, j in 0..i { precedes(cells[j].x, cells[j].y, cells[i].x, cells[i].y) }
+}
+
+// The plane's claims call these methods, as its code does, so a slip in one would change both.
+pub proof fn rects_are_measured_right(rect: Rect, other: Rect) {
+  spec columns = range_list(rect.left, rect.right + 1)
+  spec rows = range_list(rect.top, rect.bottom + 1)
+  claim rect.width() == columns.size and rect.height() == rows.size
+  claim every x: Int, y: Int { rect.contains(x, y) == (columns.has(x) and rows.has(y)) } by {
+    if rect.contains(x, y) {
+      prove columns[x - rect.left] == x and rows[y - rect.top] == y
+    }
+  }
+
+  claim (rect.area() is none) == (columns.size * rows.size > Int.max_value())
+  claim if rect.area() is some(cells) { cells == columns.size * rows.size }
+  claim rect.encloses(other) == every x: Int, y: Int {
+    if other.contains(x, y) { rect.contains(x, y) }
+  }
+
+  prove other.contains(other.left, other.top) and other.contains(other.right, other.bottom)
 }

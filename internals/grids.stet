@@ -27,13 +27,21 @@ pub fn Grid.filled(width: Size, height: Size, value: T) -> Grid<T> {
 // Calls value_at with each cell's column and row.
 pub fn Grid.filled_by(width: Size, height: Size, value_at: fn(Int, Int) -> T) -> Grid<T> {
   require width * height <= Size.max_items()
+  claim result.width == width and result.height == height
+  claim every column in 0..width, row in 0..height {
+    identical(result.cell(column, row), value_at(column, row))
+  }
 
   Grid { width, height, cells: List.filled_by(width * height, i => value_at(i % width, i / width)) }
 }
 
 pub fn Grid.of_rows(rows: [List<T>]) -> Grid<T> fails RaggedRow {
+  claim fails == any row in rows { row.size != rows[0].size }
+  claim if succeeds { result.has_rows(rows) }
+
   width = if rows.is_empty() { 0 } else { rows[0].size }
   if rows.find_where(row => row.size != width) is some(row) { fail RaggedRow { row } }
+  proof flatten_keeps_rows(rows, width)
   Grid { width, height: rows.size, cells: rows.flatten() }
 }
 
@@ -67,7 +75,11 @@ pub fn Grid.row(self, row: Int) -> [T] {
   @cells[row * @width..(row + 1) * @width]
 }
 
-pub fn Grid.rows(self) -> List<List<T>> { List.filled_by(@height, row => copy @row(row)) }
+pub fn Grid.rows(self) -> List<List<T>> {
+  claim @has_rows(result)
+
+  List.filled_by(@height, row => copy @row(row))
+}
 
 pub spec fn Grid.has_cell(self, column: Int, row: Int) -> Bool {
   0 <= column < @width and 0 <= row < @height
@@ -81,6 +93,26 @@ pub spec fn Grid.cell(self, column: Int, row: Int) -> T {
   @cells[row * @width + column]
 }
 
+// Whether these lists are the grid's rows, from the top down.
+pub spec fn Grid.has_rows(self, rows: [List<T>]) -> Bool {
+  rows.size == @height and every row, cells in rows {
+    cells.size == @width
+      and every column in 0..@width { identical(cells[column], @cell(column, row)) }
+  }
+}
+
 pub spec fn Grid.cell_or(self, column: Int, row: Int, otherwise: T) -> T {
   if @has_cell(column, row) { @cell(column, row) } else { otherwise }
+}
+
+proof fn flatten_keeps_rows<T: Copy + Owned>(rows: [List<T>], width: Int) {
+  require width >= 0, every row in rows { row.size == width }
+
+  spec cells = rows.flat_map(row => row)
+  claim cells.size == rows.size * width
+  claim every row in 0..rows.size, column in 0..width {
+    identical(cells[row * width + column], rows[row][column])
+  }
+
+  if rows.size > 0 { flatten_keeps_rows(rows[..rows.size - 1], width) }
 }

@@ -19,6 +19,7 @@ OutOfRange is Shown {
 
 // Returns the rectangle whose top left cell is (x, y).
 pub fn Rect.sized(x: Int, y: Int, width: Int, height: Int) -> Rect fails EmptyRect | OutOfRange {
+  claim never panics
   claim fails
     == (width < 1
       or height < 1
@@ -34,6 +35,9 @@ pub fn Rect.sized(x: Int, y: Int, width: Int, height: Int) -> Rect fails EmptyRe
 
 // Returns the rectangle that has these two cells as opposite corners, in either order.
 pub fn Rect.between(x1: Int, y1: Int, x2: Int, y2: Int) -> Rect {
+  claim (result.left, result.right) == (x1, x2) or (result.left, result.right) == (x2, x1)
+  claim (result.top, result.bottom) == (y1, y2) or (result.top, result.bottom) == (y2, y1)
+
   Rect { left: min(x1, x2), top: min(y1, y2), right: max(x1, x2), bottom: max(y1, y2) }
 }
 
@@ -73,6 +77,7 @@ pub fn Rect.intersection(self, other: Rect) -> Rect? {
 
 // Returns a rectangle of the same size whose top left cell is (x, y).
 pub fn Rect.moved_to(self, x: Int, y: Int) -> Rect fails OutOfRange {
+  claim never panics
   claim fails == (x + @width() - 1 > Int.max_value() or y + @height() - 1 > Int.max_value())
   claim if succeeds { result.left == x and result.width() == @width() }
   claim if succeeds { result.top == y and result.height() == @height() }
