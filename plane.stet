@@ -494,9 +494,6 @@ fn Plane.apply(edit self, take change: Change<T>) {
   proof empty_cells_are_exact(changed)
   prove @count == @chunks.values().sum(each => each.count)
   prove @edges.records(key, changed.box())
-  prove if chunk.count == 0 {
-    every x: Int, y: Int { not chunk.holds(x, y) }
-  }
 
   if chunk.count == 0 { @chunks.swap_remove(key) }
   prove every other: ChunkKey {

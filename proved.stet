@@ -21,6 +21,8 @@ pub fn prove_for_text(background: Text, write: Write<Text>, rect: Rect) -> Bool 
 fn make_each_call<T: Equal + Copy + Owned>(background: T, write: Write<T>, rect: Rect) -> Bool {
   var plane = Plane.new(background)
   make_write(edit plane, write)
+
+  // Without this call, the lemma would only be proved for Int.
   proof count_is_exact(plane)
   plane.is_empty()
     or plane.chunk_count() == 1
@@ -71,7 +73,6 @@ fn whole_walk<T: Equal + Copy + Owned>(plane: Plane<T>, rect: Rect) -> List<Cell
   spec var last_x = 0
   spec var last_y = Int.min_value() - 1
   for cell in plane.walk(rect) {
-    invariant _rest.is_valid() and is_in_row_order(cells)
     invariant every met in cells {
       rect.contains(met.x, met.y) and plane.has(met) and not precedes(last_x, last_y, met.x, met.y)
     }
@@ -119,6 +120,4 @@ pub proof fn rects_are_measured_right(rect: Rect, other: Rect) {
   claim rect.encloses(other) == every x: Int, y: Int {
     if other.contains(x, y) { rect.contains(x, y) }
   }
-
-  prove other.contains(other.left, other.top) and other.contains(other.right, other.bottom)
 }

@@ -268,6 +268,7 @@ fn Chunk.find_filled(self, part: Rect, from_column: Int, from_row: Int) -> (Int,
   }
 
   for row in from_row..=part.bottom - @area.top {
+    // No filled cell has been passed over.
     invariant every x: Int, y: Int {
       if @holds_from(part, from_x, from_y, x, y) { y >= @area.top + row }
     }

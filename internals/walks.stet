@@ -31,7 +31,6 @@ pub fn start<T: Equal + Copy + Owned>(take parts: List<Part<T>>) -> Walk<T> {
     }
 
     invariant cursors.items().all_distinct(cursor => cursor.part_index)
-    invariant is_heap(cursors.items(), is_earlier)
     invariant every cell: Cell<T> {
       every i in 0..part_index {
         if parts[i].has(cell) {

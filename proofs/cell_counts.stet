@@ -85,6 +85,8 @@ proof fn sum_is_inside(start: Int, from: Int, to: Int, end: Int, term: fn(Int) -
 
   range_list_join(start, from, end)
   range_list_join(from, to, end)
+
+  // The stretches on both sides add nothing.
   sum_bounds(range_list(start, from), term, 0, 0)
   sum_bounds(range_list(to, end), term, 0, 0)
 }
@@ -97,12 +99,6 @@ pub proof fn count_from_corner(rect: Rect, passes: fn(Int, Int) -> Bool, row_cou
   }
 
   claim count_in(rect, passes) == row_counts.sum()
-
-  prove every row, count in row_counts {
-    count == columns_of(rect).count(x => passes(x, rect.top + row))
-  } by {
-    prove columns_of(rect) == range_list(0, rect.width()).map(column => rect.left + column)
-  }
 
   prove row_counts == rows_of(rect).map(y => columns_of(rect).count(x => passes(x, y)))
 }

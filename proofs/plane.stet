@@ -72,7 +72,6 @@ proof fn cells_are_counted<T: Equal + Copy + Owned>(plane: Plane<T>) {
       entry.value.holds(x, y) == (plane.holds(x, y) and entry.key == plane.tiling.key_of(x, y))
     }
 
-    key_is_listed_once(plane, plane.tiling.key_of(x, y))
     if plane.holds(x, y) {
       count_same(
         entries,
@@ -98,15 +97,6 @@ proof fn cells_are_counted<T: Equal + Copy + Owned>(plane: Plane<T>) {
   )
 }
 
-proof fn key_is_listed_once<T: Equal + Copy + Owned>(plane: Plane<T>, key: ChunkKey) {
-  claim plane.chunks.entry_list().count(entry => entry.key == key) == Int(plane.chunks.has(key))
-
-  // Without this step, the search is a long one.
-  if plane.chunks.position(key) is some(at) {
-    count_differs_at(plane.chunks.entry_list(), at, entry => entry.key == key, _ => false)
-  }
-}
-
 proof fn chunks_are_counted<T: Equal + Copy + Owned>(plane: Plane<T>) {
   claim plane.chunks.size
     == count_in(Rect.everywhere(), (column, row) => plane.holds_in_chunk(column, row))
@@ -120,8 +110,6 @@ proof fn chunks_are_counted<T: Equal + Copy + Owned>(plane: Plane<T>) {
   prove every column: Int, row: Int {
     Int(plane.holds_in_chunk(column, row))
       == entries.count(entry => entry.key.column == column and entry.key.row == row)
-  } by {
-    key_is_listed_once(plane, ChunkKey { column, row })
   }
 
   prove every entry in entries {
