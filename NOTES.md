@@ -13,6 +13,9 @@
 5. A clear, a stamp or a copy changes just its rectangle, and a copy behaves as though the whole source had been read first.
 6. A walk gives every filled cell once, row by row, and spends no time on the space between chunks.
 7. A call that's refused changes nothing.
+8. `count` is the number of filled cells, and `chunk_count` is the number of chunks that have one.
+9. No call on a plane panics, short of running out of memory, once the plane has been made.
+10. A call on a small rectangle never searches a large plane's other chunks.
 
 ## Other rules
 - A value that's `==` to the background, as -0.0 is to 0.0, erases the cell, which then reads as the background itself. Otherwise the result would depend on whether the chunk was kept.

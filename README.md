@@ -1,7 +1,7 @@
 # plane
 A grid without edges, for drawing boards, tile worlds and cellular automata. Write any value at any pair of Ints, and the cells that you haven't touched read as a background of your choice. A cell that differs from the background is *filled*. Memory is held in square chunks, each of which exists only while it has a filled cell.
 
-Add the package with `stet add PATH_TO_THIS_FOLDER local/plane`.
+Add the package with `stet add PATH_TO_THIS_FOLDER local/plane`. Your first release with a new cell type takes up to 20 s longer, as Stet checks the package's indexes and arithmetic for that type.
 
 ```stet
 import local/plane { Grid, Plane, Rect }
@@ -45,7 +45,7 @@ x grows to the right, and y grows downward.
 
 A **Rect** includes all four of its edges, `left`, `top`, `right` and `bottom`. Make one with `Rect.sized(x, y, width, height)`, `Rect.between(x1, y1, x2, y2)` or `Rect.everywhere()`. It has `width()`, `height()`, `area()`, `contains(x, y)`, `encloses(other)`, `intersection(other)` and `moved_to(x, y)`.
 
-A **Grid** is a dense block of cells. Make one with `Grid.of_rows(rows)`, `Grid.filled(width, height, value)` or `Grid.filled_by(width, height, (column, row) => value)`. It has `width`, `height`, `cells`, `at(column, row)`, `set(column, row, value)`, `row(row)` and `rows()`.
+A **Grid** is a dense block of cells. Make one with `Grid.of_rows(rows)`, `Grid.filled(width, height, value)` or `Grid.filled_by(width, height, (column, row) => value)`. It has `width`, `height`, `cells`, `at(column, row)`, `set(column, row, value)`, `row(row)` and `rows()`. It panics if you name a cell or a row that it doesn't have, or ask for more than 2^48 cells.
 
 ## Costs
 `get` is one hash lookup. `set` also updates an ordered index when it moves the edge of a chunk's contents, and `bounds` just reads that index's ends. `walk`, `clear` and `copy_rect` never pay for the space between chunks, so their rectangles can be of any size. To find its chunks, a call looks at the places that its rectangle covers, or at every chunk if there are fewer of those.
@@ -53,17 +53,29 @@ A **Grid** is a dense block of cells. Make one with `Grid.of_rows(rows)`, `Grid.
 On a full board of 4096 by 4096 bytes, a cell took about 50 ns to set, 15 ns to get or walk, 10 ns to stamp or copy, and 2 ns to cut out. test/large.stet prints these times.
 
 ## What's proved
-These hold for every chunk size and all coordinates, so the results that they describe depend on neither.
+These hold for every chunk size and all coordinates. So no result depends on either, apart from `chunk_count` and `chunk_size`.
 - A cell reads as the last value written to it, or else as the background. `set` and `erase` change no other cell.
 - Every chunk in memory has a filled cell, and `is_empty` is true exactly when no cell is filled.
+- `count` is the number of filled cells, and `chunk_count` is the number of chunks that have one. The chunk size is the one that you asked for.
 - The bounds contain every filled cell, and have one on each of their four edges.
+- A walk gives each filled cell of its rectangle once, with its value, in row order. It gives nothing else, and it ends.
 - `clear`, `stamp`, `overlay` and `copy_rect` give each cell of their rectangle the value described above, and leave all the others alone. A copy's values are the ones that its source had before the call.
 - A cutout has exactly the cells of its rectangle.
-- Those calls fail exactly when this page says that they do, and then change nothing.
+- `cutout`, `stamp`, `overlay` and `copy_rect` fail exactly when this page says that they do, and then change nothing.
+- A Rect has the corners or the size that it's made with, and its measures, `contains`, `encloses`, `intersection` and `moved_to` are exact. A Grid has the cells that it's made with or set to, and `at`, `row` and `rows` return them.
+- No call on a plane or a walk panics, unless its background doesn't equal itself or it outgrows memory (see below). Nor does an index or a sum in Rect or Grid.
+- `get` and `bounds` take at most a fixed number of steps. Finding a rectangle's chunks takes a few steps for each place that it covers, or for each chunk in memory, whichever is fewer.
 
-The proofs are checked for planes of Int, F64 and Text (proved.stet), and are about calls that return. Indexes and arithmetic that aren't proved safe are checked at run time.
+### Where the proofs stop
+- They're checked for cells of Int, F64 and Text (proved.stet). For `Grid.filled_by`, they cover the closures that this package passes.
+- They say nothing of running out of memory, as a vast cutout or chunk size can. A write would also panic at 2^56 filled cells or 2^48 entries in the index of edges, but memory runs out first.
+- The limits on steps are in Stet's model of them, in which a hash lookup takes a fixed time.
+- `stet add` reports 2 calls of `panic` and 3 unproved guards. The calls are those two limits. The guards are on sums that it doesn't try to prove, and the claims that no call panics rule them out.
+
+## What's checked at run time
+That the background equals itself, that a chunk size is in range, that a Rect built from its fields has a cell, and that a Grid's size and the cell that you name are in range. Each of these panics if it's false.
 
 ## What's only tested
-- The walk's order and contents, `count`, `chunk_count`, and that no call panics. tests/model.tests runs random steps on a plane and on a plain Map, with chunk sizes from 1 to 17, around zero, at negative coordinates and at both ends of Int.
-- `Rect.between`, `Rect.width` and `Rect.height`, and Grid's `of_rows`, `filled_by`, `row` and `rows`.
-- That empty space takes no time.
+- What the other calls cost. test/costs.stet counts each call's work, and fails if it grows with the empty space, with chunks that the call has no business with, or with the chunk size where only a few cells are concerned. It also fails if walking, clearing or copying 100 times the chunks takes over 300 times the work. The times above are only printed.
+- Which of its two failures `Rect.sized` gives, and the row that `RaggedRow` and the limit that `TooLarge` report.
+- Other cell types. tests/model.tests runs random steps on a plain Map and on planes of Int, F64 and a record, around zero, at negative coordinates and at both ends of Int. Its chunk sizes go from 1 to 48 for Int, and it starts the larger ones, and the default, with a full chunk.

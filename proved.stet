@@ -1,6 +1,6 @@
 // A generic function is proved for the types that the package gives it. These calls give it Int,
-// F64, whose NaN and -0.0 make `==` misleading, and Text, which owns memory. Users can't import
-// this file.
+// F64, whose NaN and -0.0 make `==` misleading, and Text, which owns memory. The file also has
+// the claims that span several calls. Users can't import it.
 
 import sorted
 import ./internals/rects { precedes }
