@@ -64,18 +64,16 @@ These hold for every chunk size and all coordinates. So no result depends on eit
 - `cutout`, `stamp`, `overlay` and `copy_rect` fail exactly when this page says that they do, and then change nothing.
 - A Rect has the corners or the size that it's made with, and its measures, `contains`, `encloses`, `intersection` and `moved_to` are exact. A Grid has the cells that it's made with or set to, and `at`, `row` and `rows` return them.
 - No call on a plane or a walk panics, unless its background doesn't equal itself or it outgrows memory (see below). Nor does an index or a sum in Rect or Grid.
-- `get` and `bounds` take at most a fixed number of steps. Finding a rectangle's chunks takes a few steps for each place that it covers, or for each chunk in memory, whichever is fewer.
 
 ### Where the proofs stop
 - They're checked for cells of Int, F64 and Text (proved.stet). For `Grid.filled_by`, they cover the closures that this package passes.
 - They say nothing of running out of memory, as a vast cutout or chunk size can. A write would also panic at 2^56 filled cells or 2^48 entries in the index of edges, but memory runs out first.
-- The limits on steps are in Stet's model of them, in which a hash lookup takes a fixed time.
 - `stet add` reports 2 calls of `panic` and 3 unproved guards. The calls are those two limits. The guards are on sums that it doesn't try to prove, and the claims that no call panics rule them out.
 
 ## What's checked at run time
 That the background equals itself, that a chunk size is in range, that a Rect built from its fields has a cell, and that a Grid's size and the cell that you name are in range. Each of these panics if it's false.
 
 ## What's only tested
-- What the other calls cost. test/costs.stet counts each call's work, and fails if it grows with the empty space, with chunks that the call has no business with, or with the chunk size where only a few cells are concerned. It also fails if walking, clearing or copying 100 times the chunks takes over 300 times the work. The times above are only printed.
+- What the calls cost. test/costs.stet counts each call's work, and fails if it grows with the empty space, with chunks that the call has no business with, or with the chunk size where only a few cells are concerned. It also fails if walking, clearing or copying 100 times the chunks takes over 300 times the work. The times above are only printed.
 - Which of its two failures `Rect.sized` gives, and the row that `RaggedRow` and the limit that `TooLarge` report.
 - Other cell types. tests/model.tests runs random steps on a plain Map and on planes of Int, F64 and a record, around zero, at negative coordinates and at both ends of Int. Its chunk sizes go from 1 to 48 for Int, and it starts the larger ones, and the default, with a full chunk.

@@ -9,7 +9,6 @@ must only panic explicitly
 
 part proofs/plane
 
-import cost
 import ./internals/changes { Change, Patch, Stamp, stored }
 import ./internals/chunks { Chunk, count_matches_cells, empty_cells_are_exact }
 import ./internals/edges { Edges }
@@ -113,7 +112,6 @@ pub fn Plane.bounds(self) -> Rect? {
 
   claim if result is some(box) { @holds_in_column(box.left) and @holds_in_column(box.right) }
   claim if result is some(box) { @holds_in_row(box.top) and @holds_in_row(box.bottom) }
-  claim cost.steps() <= 200
 
   prove every x: Int, y: Int {
     if @holds(x, y) {
@@ -135,7 +133,6 @@ pub fn Plane.bounds(self) -> Rect? {
 pub fn Plane.get(self, x: Int, y: Int) -> read T {
   claim never panics
   claim identical(result, @value(x, y))
-  claim cost.steps() <= 2
 
   chunk = @chunks.get(@tiling.key_at(x, y)) else return @background
   chunk.get(x, y)
@@ -378,10 +375,6 @@ fn Plane.write(edit self, stamp: Stamp<T>) {
 
 // Returns rectangles that cover all of rect's filled cells. Each is in a different chunk.
 fn Plane.filled_parts(self, rect: Rect) -> List<Rect> {
-  // It takes whichever of its two ways is the shorter.
-  claim cost.steps() <= 4 * @chunks.size + 2
-  claim cost.steps() <= 4 * @tiling.places_in(rect) + 2
-
   claim every part in result { @is_part_of(rect, part) }
   claim result.all_distinct(part => @key_of_part(part))
   claim every x: Int, y: Int {

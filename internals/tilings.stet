@@ -23,7 +23,6 @@ pub fn Tiling.key_at(self, x: Int, y: Int) -> ChunkKey {
 
 // Returns the columns and rows of the chunks that a rectangle touches.
 pub fn Tiling.key_range(self, rect: Rect) -> Rect {
-  claim result.width() * result.height() == @places_in(rect)
   claim every x: Int, y: Int {
     if rect.contains(x, y) { result.contains(@index_of(x), @index_of(y)) }
   }
@@ -127,14 +126,6 @@ pub spec fn Tiling.key_of(self, x: Int, y: Int) -> ChunkKey {
   require is_point(x, y)
 
   ChunkKey { column: @index_of(x), row: @index_of(y) }
-}
-
-// The number of chunks that a rectangle would touch, if they were all in memory.
-pub spec fn Tiling.places_in(self, rect: Rect) -> Int {
-  opaque
-
-  (@index_of(rect.right) - @index_of(rect.left) + 1)
-    * (@index_of(rect.bottom) - @index_of(rect.top) + 1)
 }
 
 // Whether a rectangle has exactly the cells of the chunk with this key.

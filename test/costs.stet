@@ -6,18 +6,21 @@ import exec
 import plane { Grid, Plane, Rect }
 
 // What the size stands for. The large one may cost max_ratio times as much as the small one.
-table Growth   | small: Int | large: Int | max_ratio: Int {
+table Growth     | small: Int | large: Int | max_ratio: Int {
   // The chunks that the call has no business with. The ordered index of their edges costs up to
   // 2.2 times as much with more of them. A look at each would cost 20 times as much, or more.
-  other_chunks | 100        | 10_000     | 4
+  other_chunks   | 100        | 10_000     | 4
+  // The same, when there are only just more of them than a wide rectangle has places for.
+  crowd          | 2000       | 20_000     | 2
   // The empty space between the chunks.
-  distance     | 1000       | 1 << 50    | 2
+  short_distance | 12         | 1000       | 2
+  distance       | 1000       | 1 << 50    | 2
   // The side of a chunk, when the call only concerns a few cells.
-  chunk_size   | 8          | 512        | 2
+  chunk_size     | 8          | 512        | 2
   // The side of a chunk, when the call passes over its empty rows. It mustn't visit their cells.
-  empty_rows   | 8          | 512        | 64
+  empty_rows     | 8          | 512        | 64
   // The chunks that the call works on, of which there are 100 times as many.
-  own_chunks   | 100        | 10_000     | 300
+  own_chunks     | 100        | 10_000     | 300
 }
 
 table Case             | growth: Growth {
@@ -31,6 +34,8 @@ table Case             | growth: Growth {
   small_copy           | :other_chunks
   small_stamp          | :other_chunks
   small_overlay        | :other_chunks
+  wide_walk            | :crowd
+  walk_across_gaps     | :short_distance
   walk_across_space    | :distance
   clear_across_space   | :distance
   copy_across_space    | :distance
@@ -88,8 +93,8 @@ pub fn run(case: Case, size: Int, is_called: Bool) -> Bool {
 // Each plane has a filled cell at (0, 0), and no other within 8 cells of it.
 fn prepare(growth: Growth, size: Int) -> Plane<Int> {
   (chunk_size, cells, gap) = match growth {
-    :other_chunks | :own_chunks => (4, size, 100)
-    :distance => (4, 50, size)
+    :other_chunks | :crowd | :own_chunks => (4, size, 100)
+    :short_distance | :distance => (4, 50, size)
     :chunk_size | :empty_rows => (size, 2, 1024)
   }
 
@@ -117,6 +122,8 @@ fn make_call(case: Case, edit board: Plane<Int>) -> Bool {
     }
     :small_cutout => board.cutout(near).at(4, 4) == 1
     :small_walk => board.walk(near).count() == 1
+    :wide_walk => board.walk(Rect.between(-80, -80, 79, 79)).count() == 1
+    :walk_across_gaps => board.walk(bounds_of(board)).count() == before
     :small_clear => {
       board.clear(near)
       board.count == before - 1
