@@ -12,20 +12,70 @@ cd user
 stet add "$package" local/plane
 
 cat > src/main.stet <<'STET'
-import local/plane { Plane }
+import local/plane { Grid, Plane, Rect }
 
-// Its == can overflow.
+// No proof can show that these types' == returns, for a different reason in each.
+
+// It can overflow.
 type Fraction { above: Int, below: Int }
 
 Fraction is Equal {
   fn equals(self, other: Fraction) -> Bool { @above * other.below == other.above * @below }
 }
 
+// It can call panic.
+type Pile { layers: List<Text> }
+
+Pile is Equal {
+  fn equals(self, other: Pile) -> Bool { @top() == other.top() }
+}
+
+fn Pile.top(self) -> Str { @layers.last() else panic("a pile has a layer") }
+
+// It can loop forever.
+type Angle { degrees: F64 }
+
+Angle is Equal {
+  fn equals(self, other: Angle) -> Bool {
+    var gap = (@degrees - other.degrees).abs()
+    while gap >= 360.0 { gap -= 360.0 }
+    gap == 0.0
+  }
+}
+
+// It can run out of stack.
+type Item = nothing | coins(Map<Text, F64>) | bag(Item)
+
 fn main() {
-  var board = Plane.new(Fraction { above: 1, below: 2 })
-  board.set(0, 0, Fraction { above: 2, below: 4 })
-  board.set(1, 0, Fraction { above: 1, below: 3 })
-  if board.count != 1 { panic("the plane has the wrong cells") }
+  try_each_call(
+    Fraction { above: 1, below: 2 },
+    Fraction { above: 2, below: 4 },
+    Fraction { above: 1, below: 3 },
+  )
+
+  try_each_call(Pile { layers: ["a"] }, Pile { layers: ["b", "a"] }, Pile { layers: ["b"] })
+  try_each_call(Angle { degrees: 0.0 }, Angle { degrees: 720.0 }, Angle { degrees: 90.0 })
+  try_each_call(Item.nothing, Item.nothing, Item.bag(:coins(Map.of_pairs([("gold", 1.5)]))))
+}
+
+// `lookalike` equals the background, and `ink` doesn't.
+fn try_each_call<T: Equal + Copy + Owned>(background: T, lookalike: T, ink: T) {
+  var board = Plane.new(background, 2)
+  board.stamp(Grid.filled(4, 1, ink), -2, 0)
+  board.overlay(Grid.filled_by(4, 1, (_, _) => copy lookalike), -2, 0)
+  board.set(-2, 0, lookalike)
+  board.erase(-1, 0)
+  board.copy_rect(Rect.sized(0, 0, 2, 1), 0, 1)
+  board.clear(Rect.sized(1, 1, 1, 1))
+
+  square = Rect.sized(0, 0, 2, 2)
+  is_right = board.cutout(square) == Grid<T>.of_rows([[ink, ink], [ink, background]])
+    and board.bounds() == square
+    and board.walk().map(cell => (cell.x, cell.y)) == [(0, 0), (1, 0), (0, 1)]
+    and board.get(0, 1) == ink
+    and (board.count, board.chunk_count(), board.is_empty()) == (3, 1, false)
+
+  if not is_right { panic("the plane has the wrong cells") }
 }
 STET
 
