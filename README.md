@@ -1,7 +1,7 @@
 # plane
 A grid without edges, for drawing boards, tile worlds and cellular automata. Write any value at any pair of Ints, and the cells that you haven't touched read as a background of your choice. A cell that differs from the background is *filled*. Memory is held in square chunks, each of which exists only while it has a filled cell.
 
-Add the package with `stet add PATH_TO_THIS_FOLDER local/plane`. Your first release with a new cell type takes up to 20 s longer, as Stet checks the package's indexes and arithmetic for that type.
+Add the package with `stet add PATH_TO_THIS_FOLDER local/plane`.
 
 ```stet
 import local/plane { Grid, Plane, Rect }
@@ -68,7 +68,7 @@ These hold for every chunk size and all coordinates. So no result depends on eit
 ### Where the proofs stop
 - They're checked for cells of Int, F64 and Text (proved.stet). For `Grid.filled_by`, they cover the closures that this package passes.
 - They say nothing of running out of memory, as a vast cutout or chunk size can. A write would also panic at 2^56 filled cells or 2^48 entries in the index of edges, but memory runs out first.
-- `stet add` reports 2 calls of `panic` and 3 unproved guards. The calls are those two limits. The guards are on sums that it doesn't try to prove, and the claims that no call panics rule them out.
+- `stet add` reports 2 calls of `panic` and about 60 unproved guards. The calls are those two limits. The guards are ruled out by the proofs here, which your release doesn't repeat for your own cell type, so that any `==` will do.
 
 ## What's checked at run time
 That the background equals itself, that a chunk size is in range, that a Rect built from its fields has a cell, and that a Grid's size and the cell that you name are in range. Each of these panics if it's false.
@@ -76,4 +76,4 @@ That the background equals itself, that a chunk size is in range, that a Rect bu
 ## What's only tested
 - What the calls cost. test/costs.stet counts each call's work, and fails if it grows with the empty space, with chunks that the call has no business with, or with the chunk size where only a few cells are concerned. It also fails if walking, clearing or copying 100 times the chunks takes over 300 times the work. The times above are only printed.
 - Which of its two failures `Rect.sized` gives, and the row that `RaggedRow` and the limit that `TooLarge` report.
-- Other cell types. tests/model.tests runs random steps on a plain Map and on planes of Int, F64 and a record, around zero, at negative coordinates and at both ends of Int. Its chunk sizes go from 1 to 48 for Int, and it starts the larger ones, and the default, with a full chunk.
+- Other cell types. tests/model.tests runs random steps on a plain Map and on planes of Int, F64 and a record, around zero, at negative coordinates and at both ends of Int. Its chunk sizes go from 1 to 48 for Int, and it starts the larger ones, and the default, with a full chunk. test/importer.sh releases and runs a program whose cell types have an `==` that might panic or never return.

@@ -5,8 +5,6 @@
 
 pub module
 
-must only panic explicitly
-
 part proofs/plane
 
 import ./internals/changes { Change, Patch, Stamp, stored }

@@ -2,6 +2,10 @@
 // F64, whose NaN and -0.0 make `==` misleading, and Text, which owns memory. The file also has
 // the claims that span several calls. Users can't import it.
 
+// This covers the whole package. In plane.stet, it would make each user prove the package's claims
+// again for their own cell type, which can't be done if its == might panic.
+must only panic explicitly
+
 import sorted
 import ./internals/rects { precedes }
 import ./plane as planes { Cell, Grid, Plane, Rect, count_is_exact }
@@ -19,6 +23,7 @@ pub fn prove_for_text(background: Text, write: Write<Text>, rect: Rect) -> Bool 
 }
 
 fn make_each_call<T: Equal + Copy + Owned>(background: T, write: Write<T>, rect: Rect) -> Bool {
+  if background != background { return false }
   var plane = Plane.new(background)
   make_write(edit plane, write)
 
