@@ -12,3 +12,47 @@ test "the copies of a plane that was once large are small" {
   limits = tasks.Limits { memory: 1 << 20 }
   expect tasks.isolated(limits, () => List.filled(100, board).sum(each => each.count)) == 100
 }
+
+// Every call that can empty a chunk.
+type Eraser = set | erase | stamp | copy_rect | clear
+
+type Spacing = Int where 2 <= it <= 5000
+
+const length = 5000
+const memory_limit = 8 << 20
+
+// What a plane with chunks of one Int may hold: so much for itself, and so much for each chunk.
+const plane_bytes = 64 << 10
+const chunk_bytes = 2 << 10
+
+test "however chunks are emptied, their memory is free for other uses" (
+  eraser: Eraser,
+  spacing: Spacing,
+) {
+  limits = tasks.Limits { memory: memory_limit }
+  expect tasks.isolated(limits, () => {
+    board = dotted_line(eraser, spacing)
+
+    // The task is stopped if this doesn't fit beside the plane.
+    rest = List.filled(memory_limit - plane_bytes - board.chunk_count() * chunk_bytes, u8(1))
+    rest.last() == 1 and board.walk().count() == length.ceil_div(spacing)
+  })
+}
+
+// Draws a solid line, and then erases all of it but a cell at each multiple of `spacing`.
+fn dotted_line(eraser: Eraser, spacing: Spacing) -> Plane<Int> {
+  var board = Plane.new(0, chunk_size: 1)
+  board.stamp(Grid.filled(length, 1, 1), 0, 0)
+  for dot in 0..length by spacing {
+    gap = Rect.sized(dot + 1, 0, spacing - 1, 1)
+    match eraser {
+      :set => for x in gap.left..=gap.right { board.set(x, 0, 0) }
+      :erase => for x in gap.left..=gap.right { board.erase(x, 0) }
+      :stamp => board.stamp(Grid.filled(spacing - 1, 1, 0), gap.left, 0)
+      :copy_rect => board.copy_rect(gap.moved_to(0, 1), gap.left, 0)
+      :clear => board.clear(gap)
+    }
+  }
+
+  board
+}
