@@ -8,7 +8,7 @@
 ## Rules that must always hold
 1. A cell reads as the last value written to it, or else as the background. A write changes no other cell.
 2. No result depends on the chunk size, or on whether coordinates are negative.
-3. A chunk exists only while it holds something other than the background.
+3. A chunk exists only while it holds something other than the background, and a plane's memory is in proportion to the chunks that it has now.
 4. The bounds are always the smallest box around the contents.
 5. A clear, a stamp or a copy changes just its rectangle, and a copy behaves as though the whole source had been read first.
 6. A walk gives every filled cell once, row by row, and spends no time on the space between chunks.

@@ -48,7 +48,7 @@ A **Rect** includes all four of its edges, `left`, `top`, `right` and `bottom`. 
 A **Grid** is a dense block of cells. Make one with `Grid.of_rows(rows)`, `Grid.filled(width, height, value)` or `Grid.filled_by(width, height, (column, row) => value)`. It has `width`, `height`, `cells`, `at(column, row)`, `set(column, row, value)`, `row(row)` and `rows()`. It panics if you name a cell or a row that it doesn't have, or ask for more than 2^48 cells.
 
 ## Costs
-`get` is one hash lookup. `set` also updates an ordered index when it moves the edge of a chunk's contents, and `bounds` just reads that index's ends. `walk`, `clear` and `copy_rect` never pay for the space between chunks, so their rectangles can be of any size. To find its chunks, a call looks at the places that its rectangle covers, or at every chunk if there are fewer of those.
+`get` is one hash lookup. `set` also updates an ordered index when it moves the edge of a chunk's contents, and `bounds` just reads that index's ends. `walk`, `clear` and `copy_rect` never pay for the space between chunks, so their rectangles can be of any size. To find its chunks, a call looks at the places that its rectangle covers, or at every chunk if there are fewer of those. Now and then a write resizes the table of chunks, which takes time in proportion to their number.
 
 On a full board of 4096 by 4096 bytes, a cell took about 50 ns to set, 15 ns to get or walk, 10 ns to stamp or copy, and 2 ns to cut out. test/large.stet prints these times.
 
@@ -75,5 +75,6 @@ That the background equals itself, that a chunk size is in range, that a Rect bu
 
 ## What's only tested
 - What the calls cost. test/costs.stet counts each call's work, and fails if it grows with the empty space, with chunks that the call has no business with, or with the chunk size where only a few cells are concerned. It also fails if walking, clearing or copying 100 times the chunks takes over 300 times the work. The times above are only printed.
+- That a dropped chunk's memory is freed, and that a copy of the plane doesn't pay for it (tests/memory.tests).
 - Which of its two failures `Rect.sized` gives, and the row that `RaggedRow` and the limit that `TooLarge` report.
 - Other cell types. tests/model.tests runs random steps on a plain Map and on planes of Int, F64 and a record, around zero, at negative coordinates and at both ends of Int. Its chunk sizes go from 1 to 48 for Int, and it starts the larger ones, and the default, with a full chunk. test/importer.sh releases and runs a program whose cell types have an `==` that might panic or never return.

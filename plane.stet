@@ -42,6 +42,7 @@ pub type Plane<T: Equal + Copy + Owned> {
   pub readonly count: Size,  // The number of filled cells.
   tiling: Tiling,
   chunks: Map<ChunkKey, Chunk<T>>,
+  peak_chunks: Size,  // The most that `chunks` had at a removal, since it was last shrunk.
   edges: Edges,
 }
   // Each chunk is stored under the key of its cells, and has something in it.
@@ -71,6 +72,7 @@ pub fn Plane.new(take background: T, chunk_size: ChunkSize = 32) -> Plane<T> {
     count: 0,
     tiling: Tiling { size: chunk_size },
     chunks: Map(),
+    peak_chunks: 0,
     edges: Edges.new(),
   }
 }
@@ -474,7 +476,7 @@ fn Plane.apply(edit self, take change: Change<T>) {
     // There's no need to erase the cells of a chunk that's about to go.
     @count -= old_count
     @edges.update(key, old_box, none)
-    @chunks.swap_remove(key)
+    drop_chunk(edit @chunks, edit @peak_chunks, key)
     return
   }
 
@@ -486,7 +488,7 @@ fn Plane.apply(edit self, take change: Change<T>) {
   prove @count == @chunks.values().sum(each => each.count)
   prove @edges.records(key, changed.box())
 
-  if chunk.count == 0 { @chunks.swap_remove(key) }
+  if chunk.count == 0 { drop_chunk(edit @chunks, edit @peak_chunks, key) }
   prove every other: ChunkKey {
     other == key or identical(@chunks.get(other), (old @chunks).get(other))
   }
@@ -496,6 +498,21 @@ fn Plane.apply(edit self, take change: Change<T>) {
       @value(x, y),
       if @tiling.key_of(x, y) == key { changed.value(x, y) } else { (old self).value(x, y) },
     )
+  }
+}
+
+// A map keeps room for the most entries that it has had, and its copies get a table as large. It's
+// only shrunk once most of them have gone, so that their removal pays for that.
+fn drop_chunk<T: Equal + Copy + Owned>(
+  edit chunks: Map<ChunkKey, Chunk<T>>,
+  edit peak: Size,
+  key: ChunkKey,
+) {
+  peak = max(peak, chunks.size)
+  chunks.swap_remove(key)
+  if chunks.size < peak / 4 {
+    chunks.shrink_to_fit()
+    peak = chunks.size
   }
 }
 
