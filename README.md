@@ -62,6 +62,7 @@ These hold for every chunk size and all coordinates. So no result depends on eit
 - `clear`, `stamp`, `overlay` and `copy_rect` give each cell of their rectangle the value described above, and leave all the others alone. A copy's values are the ones that its source had before the call.
 - A cutout has exactly the cells of its rectangle.
 - `cutout`, `stamp`, `overlay` and `copy_rect` fail exactly when this page says that they do, and then change nothing.
+- `TooLarge` reports the limit that applied, and `RaggedRow` the first row whose length differs. `Rect.sized` fails with `EmptyRect` exactly when a side is below 1.
 - A Rect has the corners or the size that it's made with, and its measures, `contains`, `encloses`, `intersection` and `moved_to` are exact. A Grid has the cells that it's made with or set to, and `at`, `row` and `rows` return them.
 - No call on a plane or a walk panics, unless its background doesn't equal itself or it outgrows memory (see below). Nor does an index or a sum in Rect or Grid.
 
@@ -76,5 +77,4 @@ That the background equals itself, that a chunk size is in range, that a Rect bu
 ## What's only tested
 - What the calls cost. test/costs.stet counts each call's work, and fails if it grows with the empty space, with chunks that the call has no business with, or with the chunk size where only a few cells are concerned. It also fails if walking, clearing or copying 100 times the chunks takes over 300 times the work. The times above are only printed.
 - That a dropped chunk's memory is freed, and that a copy of the plane doesn't pay for it (tests/memory.tests).
-- Which of its two failures `Rect.sized` gives, and the row that `RaggedRow` and the limit that `TooLarge` report.
 - Other cell types. tests/model.tests runs random steps on a plain Map and on planes of Int, F64 and a record, around zero, at negative coordinates and at both ends of Int. Its chunk sizes go from 1 to 48 for Int, and it starts the larger ones, and the default, with a full chunk. test/importer.sh releases and runs a program whose cell types have an `==` that might panic or never return.

@@ -199,7 +199,8 @@ pub fn Plane.walk(self, within: Rect = Rect.everywhere()) -> Walk<T> {
 // bounds whose cutout wouldn't fit in memory, so pass max_cells if the rectangle isn't your choice.
 pub fn Plane.cutout(self, rect: Rect, max_cells: Size = max_list_size) -> Grid<T> fails TooLarge {
   claim never panics
-  claim fails == (rect.width() * rect.height() > min(max_cells, max_list_size))
+  claim fails == (rect.width() * rect.height() > min(max_cells, Size.max_items()))
+  claim if fails TooLarge(refusal) { refusal.max_cells == min(max_cells, Size.max_items()) }
   claim if succeeds { @is_cutout(rect, result) }
 
   limit = min(max_cells, max_list_size)

@@ -33,7 +33,7 @@ fn make_each_call<T: Equal + Copy + Owned>(background: T, write: Write<T>, rect:
     or plane.chunk_count() == 1
     or whole_walk(plane, rect).is_empty()
     or plane.bounds() == rect
-    or Grid.of_rows(plane.cutout(rect).rows()).at(0, 0) == plane.get(0, 0)
+    or Grid.of_rows(default_cutout(plane, rect).rows()).at(0, 0) == plane.get(0, 0)
     or Grid.filled_by(2, 3, (column, row) => copy plane.get(column, row)).cells.is_empty()
 }
 
@@ -59,6 +59,13 @@ fn make_write<T: Equal + Copy + Owned>(edit plane: Plane<T>, write: Write<T>) {
     :copy_rect(source, x, y) => plane.copy_rect(source, x, y)
     :clear(rect) => plane.clear(rect)
   }
+}
+
+// If it isn't given a limit, a cutout is only refused when no list could hold it.
+fn default_cutout<T: Equal + Copy + Owned>(plane: Plane<T>, rect: Rect) -> Grid<T> {
+  claim fails == (rect.width() * rect.height() > 1 << 48)
+
+  plane.cutout(rect)
 }
 
 // A loop over a walk ends, having met each filled cell of the rectangle once, with its value, in

@@ -37,7 +37,14 @@ pub fn Grid.filled_by(width: Size, height: Size, value_at: fn(Int, Int) -> T) ->
 
 pub fn Grid.of_rows(rows: [List<T>]) -> Grid<T> fails RaggedRow {
   claim fails == any row in rows { row.size != rows[0].size }
+  claim if fails RaggedRow { row } {
+    row < rows.size
+      and rows[row].size != rows[0].size
+      and every above in rows[..row] { above.size == rows[0].size }
+  }
+
   claim if succeeds { result.has_rows(rows) }
+  claim if succeeds and rows.is_empty() { result.width == 0 }
 
   width = if rows.is_empty() { 0 } else { rows[0].size }
   if rows.find_where(row => row.size != width) is some(row) { fail RaggedRow { row } }

@@ -26,6 +26,7 @@ pub fn Rect.sized(x: Int, y: Int, width: Int, height: Int) -> Rect fails EmptyRe
       or x + width - 1 > Int.max_value()
       or y + height - 1 > Int.max_value())
 
+  claim (fails EmptyRect) == (width < 1 or height < 1)
   claim if succeeds { result.left == x and result.width() == width }
   claim if succeeds { result.top == y and result.height() == height }
 
