@@ -64,6 +64,7 @@ These hold for every chunk size and all coordinates. So no result depends on eit
 - `cutout`, `stamp`, `overlay` and `copy_rect` fail exactly when this page says that they do, and then change nothing.
 - `TooLarge` reports the limit that applied, and `RaggedRow` the first row whose length differs. `Rect.sized` fails with `EmptyRect` exactly when a side is below 1.
 - A Rect has the corners or the size that it's made with, and its measures, `contains`, `encloses`, `intersection` and `moved_to` are exact. A Grid has the cells that it's made with or set to, and `at`, `row` and `rows` return them.
+- No call on a plane hangs.
 - No call on a plane or a walk panics, unless its background doesn't equal itself or it outgrows memory (see below). Nor does an index or a sum in Rect or Grid.
 
 ### Where the proofs stop

@@ -23,6 +23,9 @@ pub fn prove_for_text(background: Text, write: Write<Text>, rect: Rect) -> Bool 
 }
 
 fn make_each_call<T: Equal + Copy + Owned>(background: T, write: Write<T>, rect: Rect) -> Bool {
+  // The other claims are about calls that return, so one that hung would meet them.
+  claim terminates
+
   if background != background { return false }
   var plane = Plane.new(background)
   make_write(edit plane, write)
