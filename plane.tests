@@ -45,6 +45,13 @@ test "a chunk can be filled to its last cell, and emptied again" {
 }
 
 expect Plane.new(0).chunk_size() == 32
+expect Plane.new(0, 1 << 24).chunk_size() == 1 << 24
+
+test "a chunk size that's out of range is refused" {
+  sim.allow_panics(1)
+  size = each(-1, 0, (1 << 24) + 1)
+  expect tasks.isolated(() => Plane.new(0, size).count) fails tasks.StopReport { .. }
+}
 
 test "the farthest cells can be written" {
   var plane = Plane.new(0, each(1, 3, 10, 32))

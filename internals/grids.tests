@@ -26,3 +26,18 @@ test "a grid with more cells than a list can hold is refused, even if their numb
     () => Grid.filled_by(side, side, (_, _) => 0).width
   ) fails tasks.StopReport { .. }
 }
+
+// In the list of cells, (3, 0) would be (0, 1), and (-1, 1) would be (2, 0).
+test "a cell or a row that the grid doesn't have is refused" {
+  sim.allow_panics(3)
+  grid = Grid.filled(3, 2, 0)
+  (column, row) = each((3, 0), (-1, 1), (0, 2), (0, -1))
+  missing_row = each(-1, 2)
+  expect tasks.isolated(() => grid.at(column, row) == 0) fails tasks.StopReport { .. }
+  expect tasks.isolated(() => grid.row(missing_row).size) fails tasks.StopReport { .. }
+  expect tasks.isolated(() => {
+    var edited = copy grid
+    edited.set(column, row, 1)
+    edited
+  }) fails tasks.StopReport { .. }
+}

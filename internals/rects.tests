@@ -1,3 +1,6 @@
+import sim
+import tasks
+
 const highest = Int.max_value()
 
 expect Rect.sized(-2, 5, 3, 1) == Rect { left: -2, top: 5, right: 0, bottom: 5 }
@@ -28,4 +31,10 @@ test "rectangles meet only if they share a cell" {
   expect square.intersection(Rect.between(0, 0, 5, 5)) == Rect.between(0, 0, 0, 0)
   expect square.intersection(Rect.between(1, 0, 5, 5)) is none
   expect square.encloses(square) and not square.encloses(Rect.between(-1, -1, 0, 1))
+}
+
+test "a rectangle whose edges are crossed is refused" {
+  sim.allow_panics(1)
+  (right, bottom) = each((-1, 0), (0, -1))
+  expect tasks.isolated(() => Rect { left: 0, top: 0, right, bottom }) fails tasks.StopReport { .. }
 }
