@@ -4,6 +4,8 @@
 - **Does a stamp's background erase what's under it?** The spec doesn't say. `stamp` and `copy_rect` replace every cell, so that stamping a cutout restores it exactly. `overlay` is the see-through stamp.
 - **Is a cell that was written and then erased part of "everything written"?** No. The bounds are of the contents, so they shrink, and an empty plane has none.
 - **How far is "without edges"?** Every pair of Ints is a cell. A stamp or a copy that would reach past the largest Int is refused whole, and is never wrapped or clipped.
+- **Should a cutout or a chunk that can't fit in memory be refused?** The spec gives no limit, so there's only a list's, unless the caller passes `max_cells`. A cutout of the bounds of (0, 0) and (1000000, 1000000) ends the program, and so does the first write with a chunk size of 2^24. Lower limits would prevent that, but would refuse some work that fits.
+- **Does a long, thin rectangle have to be quick?** For now it may cost a look at every chunk. An ordered search for its chunks would avoid that.
 
 ## Rules that must always hold
 1. A cell reads as the last value written to it, or else as the background. A write changes no other cell.
@@ -11,11 +13,12 @@
 3. A chunk exists only while it holds something other than the background, and a plane's memory is in proportion to the chunks that it has now.
 4. The bounds are always the smallest box around the contents.
 5. A clear, a stamp or a copy changes just its rectangle, and a copy behaves as though the whole source had been read first.
-6. A walk gives every filled cell once, row by row, and spends no time on the space between chunks.
+6. A walk gives every filled cell once, row by row, and finding its chunks costs at most one look for each chunk of the plane, however far apart they are.
 7. A call that's refused changes nothing.
 8. `count` is the number of filled cells, and `chunk_count` is the number of chunks that have one.
-9. No call on a plane panics, short of running out of memory, once the plane has been made.
+9. No call on a plane hangs or panics, short of running out of memory, once the plane has been made.
 10. A call on a small rectangle never searches a large plane's other chunks.
+11. A program can be released with any cell type that has `==`, even if that might panic.
 
 ## Other rules
 - A value that's `==` to the background, as -0.0 is to 0.0, erases the cell, which then reads as the background itself. Otherwise the result would depend on whether the chunk was kept.

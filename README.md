@@ -48,13 +48,15 @@ A **Rect** includes all four of its edges, `left`, `top`, `right` and `bottom`. 
 A **Grid** is a dense block of cells. Make one with `Grid.of_rows(rows)`, `Grid.filled(width, height, value)` or `Grid.filled_by(width, height, (column, row) => value)`. It has `width`, `height`, `cells`, `at(column, row)`, `set(column, row, value)`, `row(row)` and `rows()`. It panics if you name a cell or a row that it doesn't have, or ask for more than 2^48 cells.
 
 ## Costs
-`get` is one hash lookup. `set` also updates an ordered index when it moves the edge of a chunk's contents, and `bounds` just reads that index's ends. `walk`, `clear` and `copy_rect` never pay for the space between chunks, so their rectangles can be of any size. To find its chunks, a call looks at the places that its rectangle covers, or at every chunk if there are fewer of those. Now and then a write resizes the table of chunks, which takes time in proportion to their number.
+`get` is one hash lookup. `set` also updates an ordered index when it moves the edge of a chunk's contents, and `bounds` just reads that index's ends. Now and then a write resizes the table of chunks, which takes time in proportion to their number.
+
+The rectangles of `walk`, `clear` and `copy_rect` can be of any size. To find its chunks, a call looks at the places that its rectangle covers, or at every chunk if there are fewer of those. So a long, thin rectangle can cost a look at every chunk: walk the plane once, and not once for each row. Inside a chunk, a call may visit the empty cells between the filled ones, though a walk skips empty rows.
 
 On a full board of 4096 by 4096 bytes, a cell took about 50 ns to set, 15 ns to get or walk, 10 ns to stamp or copy, and 2 ns to cut out. test/large.stet prints these times.
 
 ## What's proved
 These hold for every chunk size and all coordinates. So no result depends on either, apart from `chunk_count` and `chunk_size`.
-- A cell reads as the last value written to it, or else as the background. `set` and `erase` change no other cell.
+- A cell reads as the last value written to it, or else as the background. A value that's `==` to the background, as -0.0 is to 0.0, reads as the background itself. `set` and `erase` change no other cell.
 - Every chunk in memory has a filled cell, and `is_empty` is true exactly when no cell is filled.
 - `count` is the number of filled cells, and `chunk_count` is the number of chunks that have one. The chunk size is the one that you asked for.
 - The bounds contain every filled cell, and have one on each of their four edges.
@@ -69,13 +71,13 @@ These hold for every chunk size and all coordinates. So no result depends on eit
 
 ### Where the proofs stop
 - They're checked for cells of Int, F64 and Text (proved.stet). For `Grid.filled_by`, they cover the closures that this package passes.
-- They say nothing of running out of memory, as a vast cutout or chunk size can. A write would also panic at 2^56 filled cells or 2^48 entries in the index of edges, but memory runs out first.
+- They say nothing of running out of memory, which ends the program. A vast cutout or chunk size can do that. A write would also panic at 2^56 filled cells or 2^48 entries in the index of edges, but memory runs out first.
 - `stet add` reports 2 calls of `panic` and about 60 unproved guards. The calls are those two limits. The guards are ruled out by the proofs here, which your release doesn't repeat for your own cell type, so that any `==` will do.
 
 ## What's checked at run time
 That the background equals itself, that a chunk size is in range, that a Rect built from its fields has a cell, and that a Grid's size and the cell that you name are in range. Each of these panics if it's false.
 
 ## What's only tested
-- What the calls cost. test/costs.stet counts each call's work, and fails if it grows with the empty space, with chunks that the call has no business with, or with the chunk size where only a few cells are concerned. It also fails if walking, clearing or copying 100 times the chunks takes over 300 times the work. The times above are only printed.
+- What the calls cost. test/costs.stet counts each call's work, and fails if it grows with the space between chunks, with the chunks outside a small rectangle, or with the chunk size where a chunk's filled cells are few and close together. It also fails if walking, clearing or copying 100 times the chunks takes over 300 times the work. The times above are only printed.
 - That a dropped chunk's memory is freed, and that a copy of the plane doesn't pay for it (tests/memory.tests).
 - Other cell types. tests/model.tests runs random steps on a plain Map and on planes of Int, F64 and a record, around zero, at negative coordinates and at both ends of Int. Its chunk sizes go from 1 to 48 for Int, and it starts the larger ones, and the default, with a full chunk. test/importer.sh releases and runs a program whose cell types have an `==` that might panic or never return.
