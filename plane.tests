@@ -157,6 +157,36 @@ test "a cutout with too many cells is refused" {
   expect plane.cutout(Rect.sized(0, 0, 1 << 25, 1 << 25), 1 << 56) fails TooLarge { .. }
 }
 
+test "a cutout of the bounds is refused if a stray mark makes them vast" {
+  var plane = Plane.new(0)
+  plane.set(0, 0, 1)
+  plane.set(1_000_000, 1_000_000, 1)
+  expect plane.cutout(plane.filled_bounds()) fails TooLarge { max_cells: 67_108_864 }
+  expect plane.count == 2
+}
+
+test "a cutout can have exactly as many cells as the default limit" {
+  var plane = Plane.new(u8(0))
+  plane.set(-4096, -4096, 1)
+  plane.set(4095, 4095, 2)
+  grid = plane.cutout(plane.filled_bounds())
+  expect (grid.width, grid.height) == (8192, 8192)
+  expect grid.at(0, 0) == 1 and grid.at(8191, 8191) == 2
+}
+
+test "a cutout past the default limit needs a max_cells that allows it" {
+  var plane = Plane.new(u8(0))
+  plane.set(-4096, -4096, 1)
+  plane.set(4096, 4095, 2)
+  box = plane.filled_bounds()
+  expect plane.cutout(box) fails TooLarge { max_cells: 67_108_864 }
+  expect plane.cutout(box, max_cells: 67_117_055) fails TooLarge { max_cells: 67_117_055 }
+  grid = plane.cutout(box, max_cells: 67_117_056)
+  expect (grid.width, grid.height) == (8193, 8192)
+}
+
+fn Plane.filled_bounds(self) -> Rect { @bounds() else panic("the test has filled a cell") }
+
 test "a stamp's background erases, and an overlay's doesn't" {
   var plane = Plane.new(0, each(1, 2, 32))
   square = Rect.sized(-1, -1, 2, 2)
