@@ -8,7 +8,7 @@ must only panic explicitly
 
 import sorted
 import ./internals/rects { precedes }
-import ./plane as planes { Cell, Grid, Plane, Rect, count_is_exact }
+import ./plane as planes { Cell, Grid, Plane, Rect, TooLarge, count_is_exact }
 
 pub fn prove_for_ints(background: Int, write: Write<Int>, rect: Rect) -> Bool {
   make_each_call(background, write, rect)
@@ -64,9 +64,13 @@ fn make_write<T: Equal + Copy + Owned>(edit plane: Plane<T>, write: Write<T>) {
   }
 }
 
-// If it isn't given a limit, a cutout is only refused when no list could hold it.
+// If it isn't given a limit, a cutout is refused exactly when it has more than 2^26 cells.
 fn default_cutout<T: Equal + Copy + Owned>(plane: Plane<T>, rect: Rect) -> Grid<T> {
-  claim fails == (rect.width() * rect.height() > 1 << 48)
+  claim fails == (rect.width() * rect.height() > 1 << 26)
+  claim if fails TooLarge(refusal) { refusal.max_cells == 1 << 26 }
+
+  // Wherever the marks are, the caller is never left holding more than a large picture.
+  claim if succeeds { result.cells.size <= 8192 * 8192 }
 
   plane.cutout(rect)
 }

@@ -1,6 +1,7 @@
-// A plane's memory follows what it holds now, and not the most that it ever held.
+// A plane's memory follows what it holds now, and not the most that it ever held. What won't fit
+// is refused before it takes any.
 
-import plane { Grid, Plane, Rect }
+import plane { Grid, Plane, Rect, TooLarge }
 import tasks
 
 test "the copies of a plane that was once large are small" {
@@ -55,4 +56,22 @@ fn dotted_line(eraser: Eraser, spacing: Spacing) -> Plane<Int> {
   }
 
   board
+}
+
+type Width = Int where 1 <= it <= 1 << 27
+
+test "a cutout of any shape past the default limit is refused before it takes memory" (
+  x: i32,
+  y: i32,
+  width: Width,
+  extra_rows: Size,
+) {
+  rect = Rect.sized(x, y, width, (1 << 26) / width + 1 + extra_rows)
+  limits = tasks.Limits { memory: 1 << 20 }
+  expect tasks.isolated(limits, () => {
+    var board = Plane.new(0)
+    board.set(rect.left, rect.top, 1)
+    board.set(rect.right, rect.bottom, 1)
+    board.cutout(rect).cells.size
+  }) fails TooLarge { max_cells: 67_108_864 }
 }
