@@ -4,7 +4,7 @@
 - **Does a stamp's background erase what's under it?** The spec doesn't say. `stamp` and `copy_rect` replace every cell, so that stamping a cutout restores it exactly. `overlay` is the see-through stamp.
 - **Is a cell that was written and then erased part of "everything written"?** No. The bounds are of the contents, so they shrink, and an empty plane has none.
 - **How far is "without edges"?** Every pair of Ints is a cell. A stamp or a copy that would reach past the largest Int is refused whole, and is never wrapped or clipped.
-- **Should a cutout or a chunk that can't fit in memory be refused?** The spec gives no limit, so there's only a list's, unless the caller passes `max_cells`. A cutout of the bounds of (0, 0) and (1000000, 1000000) ends the program, and so does the first write with a chunk size of 2^24. Lower limits would prevent that, but would refuse some work that fits.
+- **Should a chunk that can't fit in memory be refused?** The first write with a chunk size of 2^24 ends the program.
 - **Does a long, thin rectangle have to be quick?** For now it may cost a look at every chunk. An ordered search for its chunks would avoid that.
 
 ## Rules that must always hold
@@ -19,6 +19,7 @@
 9. No call on a plane hangs or panics, short of running out of memory, once the plane has been made.
 10. A call on a small rectangle never searches a large plane's other chunks.
 11. A program can be released with any cell type that has `==`, even if that might panic.
+12. A cutout with no limit given is refused exactly when it has more than 2^26 cells, and before it takes memory for them.
 
 ## Other rules
 - A value that's `==` to the background, as -0.0 is to 0.0, erases the cell, which then reads as the background itself. Otherwise the result would depend on whether the chunk was kept.

@@ -34,7 +34,7 @@ x grows to the right, and y grows downward.
 | `get(x, y)`, `set(x, y, value)`, `erase(x, y)` | Read and write one cell. Writing the background erases it. |
 | `bounds()` | Returns the smallest Rect around the filled cells, or none if there are none. |
 | `walk()`, `walk(rect)` | Iterates over the filled cells, as `Cell { x, y, value }`, from the top row down and from left to right. |
-| `cutout(rect, max_cells)` | Returns every cell of the rectangle as a Grid. It fails with `TooLarge` beyond `max_cells`. That's 2^48 if you leave it out, so pass one if the rectangle might not fit in memory. |
+| `cutout(rect, max_cells)` | Returns every cell of the rectangle as a Grid. Beyond `max_cells`, it fails with `TooLarge` before it takes memory for them. If you leave that out, it's 2^26 (67,108,864, or 8192 by 8192), for every cell type. You can pass a lower or a higher one, though any above 2^48 counts as 2^48. |
 | `stamp(grid, x, y)` | Writes a Grid with its top left at (x, y). Its background cells erase what's under them. |
 | `overlay(grid, x, y)` | The same, but its background cells let what's under them show through. |
 | `copy_rect(source, x, y)` | Copies a rectangle, background and all, so that its top left lands on (x, y). |
@@ -80,4 +80,5 @@ That the background equals itself, that a chunk size is in range, that a Rect bu
 ## What's only tested
 - What the calls cost. test/costs.stet counts each call's work, and fails if it grows with the space between chunks, with the chunks outside a small rectangle, or with the chunk size where a chunk's filled cells are few and close together. It also fails if walking, clearing or copying 100 times the chunks takes over 300 times the work. The times above are only printed.
 - That a dropped chunk's memory is freed, and that a copy of the plane doesn't pay for it (tests/memory.tests).
+- That a refused cutout takes no memory for its cells (tests/memory.tests).
 - Other cell types. tests/model.tests runs random steps on a plain Map and on planes of Int, F64 and a record, around zero, at negative coordinates and at both ends of Int. Its chunk sizes go from 1 to 48 for Int, and it starts the larger ones, and the default, with a full chunk. test/importer.sh releases and runs a program whose cell types have an `==` that might panic or never return.

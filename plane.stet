@@ -28,6 +28,9 @@ pub type Walk<T: Equal + Copy + Owned> = walks.Walk<T>
 // No list can hold more items than this.
 const max_list_size = 1 << 48
 
+// Two distant cells are enough to make bounds whose cutout wouldn't fit in memory.
+const default_max_cells = 1 << 26
+
 // A cutout would have had more cells than this.
 pub data TooLarge { max_cells: Size }
 
@@ -195,9 +198,10 @@ pub fn Plane.walk(self, within: Rect = Rect.everywhere()) -> Walk<T> {
   walks.start(parts)
 }
 
-// Returns every cell of a rectangle, whether filled or not. Two distant cells are enough to make
-// bounds whose cutout wouldn't fit in memory, so pass max_cells if the rectangle isn't your choice.
-pub fn Plane.cutout(self, rect: Rect, max_cells: Size = max_list_size) -> Grid<T> fails TooLarge {
+// Returns every cell of a rectangle, whether filled or not. If there are more than max_cells,
+// which is 2^26 (8192 by 8192) unless you pass it, it fails before it takes memory for them.
+pub fn Plane.cutout(self, rect: Rect, max_cells: Size = default_max_cells) -> Grid<T>
+    fails TooLarge {
   claim never panics
   claim fails == (rect.width() * rect.height() > min(max_cells, Size.max_items()))
   claim if fails TooLarge(refusal) { refusal.max_cells == min(max_cells, Size.max_items()) }
