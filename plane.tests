@@ -241,6 +241,20 @@ test "a copy can be longer than any Int, and go farther" {
     == [(lowest, 0), (highest, 0), (lowest, highest), (highest, highest)]
 }
 
+test "an endless row or column can be copied among many chunks" {
+  var plane = Plane.new(0, chunk_size: 4)
+  for i in 0..40_000 { plane.set(100 * i, 100 * i, i + 1) }
+
+  plane.copy_rect(Rect.between(lowest, 100, highest, 100), lowest, -7)
+  expect plane.get(100, -7) == 2 and plane.count == 40_001
+  expect plane.bounds() == Rect.between(0, -7, 3_999_900, 3_999_900)
+
+  plane.copy_rect(Rect.between(200, lowest, 200, highest), 100, lowest)
+  expect plane.walk(Rect.between(100, lowest, 100, highest)).list()
+    == [Cell { x: 100, y: 200, value: 3 }]
+  expect plane.count == 40_000 and plane.bounds() == Rect.between(0, 0, 3_999_900, 3_999_900)
+}
+
 test "a copy that would pass the last coordinate changes nothing" {
   var plane = Plane.new(0)
   plane.set(0, 0, 1)

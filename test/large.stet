@@ -1,7 +1,7 @@
 // Runs each call on millions of cells, and prints how long it took. The shapes are chosen so that
 // a call that searched the whole plane, or the space between chunks, would take hours.
 
-import plane { Grid, Plane, Rect }
+import plane { Cell, Grid, Plane, Rect }
 import random
 
 const side = 4096
@@ -13,6 +13,10 @@ fn main() {
     scattered_cells(chunk_size)
     shrinking_line(chunk_size)
   }
+
+  Console.print("chunks of 4")
+  lines_across_diagonal()
+  gaps_in_row()
 }
 
 fn dense_board(chunk_size: Int) {
@@ -96,6 +100,47 @@ fn shrinking_line(chunk_size: Int) {
 
     board.is_empty()
   })
+}
+
+fn lines_across_diagonal() {
+  cells = 40_000
+  var board = Plane.new(0, chunk_size: 4)
+  diagonal = List.filled_by(cells, i => Cell { x: 100 * i, y: 100 * i, value: i + 1 })
+  for cell in diagonal { board.set(cell.x, cell.y, cell.value) }
+
+  within_a_second("walk each row", cells, () => {
+    diagonal.all(cell => board.walk(endless_row(cell.y)).list() == [cell])
+  })
+
+  within_a_second("walk each column", cells, () => {
+    diagonal.all(cell => board.walk(endless_column(cell.x)).list() == [cell])
+  })
+
+  within_a_second("clear each row", cells, () => {
+    for cell in diagonal { board.clear(endless_row(cell.y)) }
+    board.chunk_count() == 0 and board.bounds() is none
+  })
+}
+
+fn gaps_in_row() {
+  (cells, gap) = (40_000, 1_000_000_000)
+  var board = Plane.new(0, chunk_size: 4)
+  xs = List.filled_by(cells, i => i * gap)
+  for x in xs { board.set(x, 0, 1) }
+
+  within_a_second("walk each gap", cells, () => {
+    xs.all(x => board.walk(Rect.between(x + 1, 0, x + gap - 1, 0)).first() is none)
+  })
+}
+
+fn endless_row(y: Int) -> Rect { Rect { ..Rect.everywhere(), top: y, bottom: y } }
+
+fn endless_column(x: Int) -> Rect { Rect { ..Rect.everywhere(), left: x, right: x } }
+
+fn within_a_second(name: Str, cells: Int, work: fn() -> Bool) {
+  start = Clock.monotonic()
+  timed(name, cells, work)
+  if Clock.monotonic() - start > 1s { panic("{name} took over a second") }
 }
 
 // The work returns whether its outcome was right.
