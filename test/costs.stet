@@ -12,6 +12,16 @@ table Growth     | small: Int | large: Int | max_ratio: Int {
   other_chunks   | 100        | 10_000     | 4
   // The same, when there are only just more of them than a wide rectangle has places for.
   crowd          | 2000       | 20_000     | 2
+  // The chunks in the arms of a cross, which lie off to the sides of a thin rectangle, or beyond
+  // its ends.
+  arms           | 500        | 20_000     | 2
+  // The same, when the rectangle has a few dozen chunks of its own.
+  arms_and_bar   | 2000       | 20_000     | 2
+  // The same chunks, which all share a row or a column with a small rectangle at the middle. It
+  // mustn't even pay for an ordered search among them.
+  crossing       | 100        | 10_000     | 1
+  // The same, when there are only just more of them than a wide rectangle has places for.
+  busy_crossing  | 2000       | 20_000     | 2
   // The empty space between the chunks.
   short_distance | 12         | 1000       | 2
   distance       | 1000       | 1 << 50    | 2
@@ -35,6 +45,15 @@ table Case             | growth: Growth {
   small_stamp          | :other_chunks
   small_overlay        | :other_chunks
   wide_walk            | :crowd
+  thin_cutout          | :arms
+  thin_walk            | :arms
+  thin_clear           | :arms
+  thin_copy_from       | :arms
+  thin_copy_onto       | :arms
+  walk_along_bar       | :arms_and_bar
+  crossing_cutout      | :crossing
+  crossing_walk        | :crossing
+  wide_crossing_walk   | :busy_crossing
   walk_across_gaps     | :short_distance
   walk_across_space    | :distance
   clear_across_space   | :distance
@@ -94,6 +113,7 @@ pub fn run(case: Case, size: Int, is_called: Bool) -> Bool {
 fn prepare(growth: Growth, size: Int) -> Plane<Int> {
   (chunk_size, cells, gap) = match growth {
     :other_chunks | :crowd | :own_chunks => (4, size, 100)
+    :arms | :arms_and_bar | :crossing | :busy_crossing => return cross(growth, size)
     :short_distance | :distance => (4, 50, size)
     :chunk_size | :empty_rows => (size, 2, 1024)
   }
@@ -102,6 +122,35 @@ fn prepare(growth: Growth, size: Int) -> Plane<Int> {
   for i in 0..cells { board.set(i * gap, 0, 1) }
   if growth is :empty_rows { board.set(size - 1, size - 1, 1) }
   board
+}
+
+const cross_gap = 1 << 45
+const bar_cells = 40
+
+// Half of the cells are on row 0, and half on column 0. The bar is on row 1000.
+fn cross(growth: Growth, cells: Int) -> Plane<Int> {
+  var board = Plane.new(0, chunk_size: 4)
+  for i in -cells / 4..=cells / 4 {
+    board.set(i * cross_gap, 0, 1)
+    board.set(0, i * cross_gap, 1)
+  }
+
+  if growth is :arms_and_bar {
+    for i in 0..bar_cells { board.set(i * 100, 1000, 1) }
+  }
+
+  board
+}
+
+// A row and a column across an arm of the cross, and two along one. Each starts at a filled cell,
+// and has no other.
+fn strips(length: Int) -> List<Rect> {
+  [
+    Rect.sized(0, cross_gap, length, 1),
+    Rect.sized(cross_gap, 0, 1, length),
+    Rect.sized(-cross_gap, 0, length, 1),
+    Rect.sized(0, -cross_gap, 1, length),
+  ]
 }
 
 fn make_call(case: Case, edit board: Plane<Int>) -> Bool {
@@ -120,9 +169,9 @@ fn make_call(case: Case, edit board: Plane<Int>) -> Bool {
       board.erase(0, 0)
       board.bounds()?.left == 100
     }
-    :small_cutout => board.cutout(near).at(4, 4) == 1
-    :small_walk => board.walk(near).count() == 1
-    :wide_walk => board.walk(Rect.between(-80, -80, 79, 79)).count() == 1
+    :small_cutout | :crossing_cutout => board.cutout(near).at(4, 4) == 1
+    :small_walk | :crossing_walk => board.walk(near).count() == 1
+    :wide_walk | :wide_crossing_walk => board.walk(Rect.between(-80, -80, 79, 79)).count() == 1
     :walk_across_gaps => board.walk(bounds_of(board)).count() == before
     :small_clear => {
       board.clear(near)
@@ -140,6 +189,25 @@ fn make_call(case: Case, edit board: Plane<Int>) -> Bool {
       board.overlay(Grid.filled(2, 2, 1), -1, -1)
       board.count == before + 3
     }
+    :thin_cutout => strips(80_000).all(strip => board.cutout(strip).at(0, 0) == 1)
+    :thin_walk => strips(cross_gap).all(strip => board.walk(strip).count() == 1)
+    :thin_clear => {
+      for strip in strips(cross_gap) { board.clear(strip) }
+      board.count == before - 4
+    }
+    :thin_copy_from => {
+      for strip in strips(cross_gap) { board.copy_rect(strip, 100, 100) }
+      board.count == before + 1
+    }
+    :thin_copy_onto => {
+      for strip in strips(cross_gap) {
+        board.copy_rect(strip.moved_to(100, 100), strip.left, strip.top)
+      }
+
+      board.count == before - 4
+    }
+    :walk_along_bar =>
+      board.walk(Rect { ..Rect.everywhere(), top: 1000, bottom: 1000 }).count() == bar_cells
     :walk_across_space | :walk_lone_cells | :walk_corners | :walk_all =>
       board.walk().count() == before
     :clear_across_space | :clear_corners | :clear_all => {
