@@ -5,7 +5,6 @@
 - **Is a cell that was written and then erased part of "everything written"?** No. The bounds are of the contents, so they shrink, and an empty plane has none.
 - **How far is "without edges"?** Every pair of Ints is a cell. A stamp or a copy that would reach past the largest Int is refused whole, and is never wrapped or clipped.
 - **Should a chunk that can't fit in memory be refused?** The first write with a chunk size of 2^24 ends the program.
-- **Does a long, thin rectangle have to be quick?** For now it may cost a look at every chunk. An ordered search for its chunks would avoid that.
 
 ## Rules that must always hold
 1. A cell reads as the last value written to it, or else as the background. A write changes no other cell.
@@ -13,11 +12,11 @@
 3. A chunk exists only while it holds something other than the background, and a plane's memory is in proportion to the chunks that it has now.
 4. The bounds are always the smallest box around the contents.
 5. A clear, a stamp or a copy changes just its rectangle, and a copy behaves as though the whole source had been read first.
-6. A walk gives every filled cell once, row by row, and finding its chunks costs at most one look for each chunk of the plane, however far apart they are.
+6. A walk gives every filled cell once, row by row. For `walk`, `cutout`, `clear` and both rectangles of `copy_rect`, count the chunks that share a row of cells with the rectangle, and those that share a column. Finding its chunks costs no more than the smaller count, apart from a constant factor and the logarithm of an ordered search.
 7. A call that's refused changes nothing.
 8. `count` is the number of filled cells, and `chunk_count` is the number of chunks that have one.
 9. No call on a plane hangs or panics, short of running out of memory, once the plane has been made.
-10. A call on a small rectangle never searches a large plane's other chunks.
+10. A call on a small rectangle never searches a large plane's other chunks, however many share its rows and columns.
 11. A program can be released with any cell type that has `==`, even if that might panic.
 12. A cutout with no limit given is refused exactly when it has more than 2^26 cells, and before it takes memory for them.
 

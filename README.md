@@ -50,9 +50,11 @@ A **Grid** is a dense block of cells. Make one with `Grid.of_rows(rows)`, `Grid.
 ## Costs
 `get` is one hash lookup. `set` also updates an ordered index when it moves the edge of a chunk's contents, and `bounds` just reads that index's ends. Now and then a write resizes the table of chunks, which takes time in proportion to their number.
 
-The rectangles of `walk`, `clear` and `copy_rect` can be of any size. To find its chunks, a call looks at the places that its rectangle covers, or at every chunk if there are fewer of those. So a long, thin rectangle can cost a look at every chunk: walk the plane once, and not once for each row. Inside a chunk, a call may visit the empty cells between the filled ones, though a walk skips empty rows.
+The rectangles of `walk`, `clear` and `copy_rect` can be of any size. Count the chunks that share a row of cells with a rectangle, and those that share a column. Finding the rectangle's chunks costs no more than the smaller count, apart from a constant factor and the logarithm of an ordered search. That goes for `cutout` too, and for both the source and the target of a copy. So a long, thin rectangle pays neither for empty space nor for the chunks off to its sides. A small one just looks at the places that it covers, however many chunks share its rows and columns.
 
-On a full board of 4096 by 4096 bytes, a cell took about 50 ns to set, 15 ns to get or walk, 10 ns to stamp or copy, and 2 ns to cut out. test/large.stet prints these times.
+Inside a chunk, a call may visit the empty cells between the filled ones, though a walk skips empty rows.
+
+On a full board of 4096 by 4096 bytes, a cell took about 50 ns to set, 15 ns to get or walk, 10 ns to stamp or copy, and 2 ns to cut out. Among 40,000 chunks down a diagonal, an endless row took under 1 us to walk or clear. test/large.stet prints these times.
 
 ## What's proved
 These hold for every chunk size and all coordinates. So no result depends on either, apart from `chunk_count` and `chunk_size`.
@@ -78,7 +80,7 @@ These hold for every chunk size and all coordinates. So no result depends on eit
 That the background equals itself, that a chunk size is in range, that a Rect built from its fields has a cell, and that a Grid's size and the cell that you name are in range. Each of these panics if it's false.
 
 ## What's only tested
-- What the calls cost. test/costs.stet counts each call's work, and fails if it grows with the space between chunks, with the chunks outside a small rectangle, or with the chunk size where a chunk's filled cells are few and close together. It also fails if walking, clearing or copying 100 times the chunks takes over 300 times the work. The times above are only printed.
+- What the calls cost. test/costs.stet counts each call's work, and fails if it grows with the space between chunks, with the chunks outside a small rectangle, with those beside a thin one or beyond its ends, or with the chunk size where a chunk's filled cells are few and close together. It also fails if walking, clearing or copying 100 times the chunks takes over 300 times the work. The times above are only printed, though test/large.stet fails if its 40,000 rows, columns or gaps take over a second.
 - That a dropped chunk's memory is freed, and that a copy of the plane doesn't pay for it (tests/memory.tests).
 - That a refused cutout takes no memory for its cells (tests/memory.tests).
 - Other cell types. tests/model.tests runs random steps on a plain Map and on planes of Int, F64 and a record, around zero, at negative coordinates and at both ends of Int. Its chunk sizes go from 1 to 48 for Int, and it starts the larger ones, and the default, with a full chunk. test/importer.sh releases and runs a program whose cell types have an `==` that might panic or never return.

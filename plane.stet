@@ -31,6 +31,12 @@ const max_list_size = 1 << 48
 // Two distant cells are enough to make bounds whose cutout wouldn't fit in memory.
 const default_max_cells = 1 << 26
 
+// Finding a chunk by one of its edges costs less than this many looks at a place or a chunk.
+const looks_per_edge = 16
+
+// A search of the edges may turn out not to help. Beside fewer looks than this, that would show.
+const min_looks_to_search = 256
+
 // A cutout would have had more cells than this.
 pub data TooLarge { max_cells: Size }
 
@@ -389,8 +395,36 @@ fn Plane.filled_parts(self, rect: Rect) -> List<Rect> {
   range = @tiling.key_range(rect)
   var parts = List<Rect>()
 
-  // A vast rectangle costs no more than a look at every chunk, and a small one doesn't need that.
-  if range.area() is some(keys) and keys < @chunks.size {
+  // A small rectangle takes a look at each of its places, and a vast one at every chunk, unless
+  // far fewer chunks than that share its rows or its columns.
+  looks = if range.area() is some(places) { min(places, @chunks.size) } else { @chunks.size }
+  if looks >= min_looks_to_search
+      and @edges.chunks_in_line_with(@tiling.area_around(rect), looks / looks_per_edge)
+        is some(keys) {
+    prove every x: Int, y: Int {
+      if rect.contains(x, y) and @holds(x, y) {
+        key = @tiling.key_of(x, y)
+        @chunks[key].box() is some(box)
+          and @chunks[key].area.encloses(box)
+          and @edges.records(key, box)
+          and keys.has(key)
+      }
+    }
+
+    for key in keys {
+      invariant every part in parts {
+        @is_part_of(rect, part) and not _rest.has(@key_of_part(part))
+      }
+
+      invariant parts.all_distinct(part => @key_of_part(part))
+      invariant every x: Int, y: Int {
+        is_done = not _rest.has(@tiling.key_of(x, y))
+        if rect.contains(x, y) and @holds(x, y) and is_done { covers(parts, x, y) }
+      }
+
+      if @chunks[key].box_within(rect) is some(part) { parts.push(part) }
+    }
+  } else if looks < @chunks.size {
     for row in range.top..=range.bottom {
       invariant every part in parts { @is_part_of(rect, part) and @key_of_part(part).row < row }
       invariant parts.all_distinct(part => @key_of_part(part))

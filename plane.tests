@@ -140,6 +140,29 @@ test "a walk crosses any amount of empty space" {
   expect plane.walk().map(cell => (cell.x, cell.y)) == corners
 }
 
+// With a size of 5 or 32, a block can be inside one chunk, whose box has no edge on the line.
+test "a line through the middle of a block finds it among many chunks" {
+  var plane = Plane.new(0, each(1, 3, 5, 32))
+  for i in 1..=300 { plane.set(i << 20, i << 20, 1) }
+  (x, y) = (each(lowest + 1, -2, 0, highest - 1), each(lowest + 1, 2, highest - 1))
+  plane.stamp(Grid<Int>.of_rows([[1, 2, 3], [4, 5, 6], [7, 8, 9]]), x - 1, y - 1)
+
+  expect plane.walk(Rect.between(lowest, y, highest, y)).map(cell => cell.value) == [4, 5, 6]
+  expect plane.walk(Rect.between(x, lowest, x, highest)).map(cell => cell.value) == [2, 5, 8]
+}
+
+test "a line along the edge of the plane finds its corners among many chunks" {
+  var plane = Plane.new(0, each(1, 3, 32))
+  for i in 1..=300 { plane.set(i << 20, i << 20, 1) }
+  for x in [lowest, highest] {
+    for y in [lowest, highest] { plane.set(x, y, 1) }
+  }
+
+  at = each(lowest, highest)
+  expect plane.walk(Rect.between(lowest, at, highest, at)).map(cell => cell.x) == [lowest, highest]
+  expect plane.walk(Rect.between(at, lowest, at, highest)).map(cell => cell.y) == [lowest, highest]
+}
+
 test "a cutout has the background wherever nothing was written" {
   var plane = Plane.new(9, each(1, 2, 32))
   plane.set(-1, -1, 1)

@@ -1,5 +1,6 @@
 // Keeps the edges of the chunks' boxes in order. The plane's bounds are the outermost of them, so
-// no erasure has to search the other chunks for the new ones.
+// no erasure has to search the other chunks for the new ones. The order also finds the chunks in a
+// few rows or columns, without a look at those on either side.
 
 import sorted { SortedMap }
 import ./rects { Rect }
@@ -7,6 +8,10 @@ import ./tilings { ChunkKey }
 
 // Each entry is an edge's coordinate and the chunk that it belongs to.
 type Marks = SortedMap<(Int, ChunkKey), ()>
+
+// The marks at one coordinate are all between these keys.
+const first_key = ChunkKey { column: Int.min_value(), row: Int.min_value() }
+const last_key = ChunkKey { column: Int.max_value(), row: Int.max_value() }
 
 // The lowest and highest coordinates along one axis.
 type Span = (Int, Int)
@@ -56,6 +61,35 @@ pub fn Edges.outermost(self) -> Rect? {
   Rect { left, top, right, bottom }
 }
 
+// Returns the chunks with an edge in a rectangle's columns, or those with one in its rows,
+// whichever has fewer edges. If both have `limit` or more, it returns none.
+pub fn Edges.chunks_in_line_with(self, rect: Rect, limit: Int) -> Set<ChunkKey>? {
+  claim if result is some(keys) {
+    every key: ChunkKey, box: Rect {
+      if @records(key, box) and rect.encloses(box) { keys.has(key) }
+    }
+  }
+
+  claim if result is some(keys) {
+    every key in keys { not @records(key, none) }
+  }
+
+  // They're counted in step, since counting the larger number to its end could take much longer.
+  var xs = @xs.iter().at_least((rect.left, first_key))
+  var ys = @ys.iter().at_least((rect.top, first_key))
+  for _ in 0..limit {
+    if not (xs.next() is some(mark) and mark.key.0 <= rect.right) {
+      return chunks_between(@xs, rect.left, rect.right)
+    }
+
+    if not (ys.next() is some(mark) and mark.key.0 <= rect.bottom) {
+      return chunks_between(@ys, rect.top, rect.bottom)
+    }
+  }
+
+  none
+}
+
 // Records a change to a chunk's box, which is none while the chunk is empty.
 pub fn Edges.update(edit self, key: ChunkKey, before: Rect?, after: Rect?) {
   claim if (old self).records(key, before) { @records(key, after) }
@@ -84,6 +118,37 @@ fn ends(marks: Marks) -> Span? {
 
   (first, last) = ((try marks.first()).key, (try marks.last()).key)
   (first.0, last.0)
+}
+
+fn chunks_between(marks: Marks, low: Int, high: Int) -> Set<ChunkKey> {
+  claim if marks.is_valid() {
+    every at in low..=high, key: ChunkKey {
+      if marks.has((at, key)) { result.has(key) }
+    }
+  }
+
+  claim if marks.is_valid() {
+    every key in result {
+      any at: Int { marks.has((at, key)) }
+    }
+  }
+
+  between = marks.iter().at_least((low, first_key)).at_most((high, last_key))
+  prove if marks.is_valid() {
+    every at in low..=high, key: ChunkKey {
+      if marks.has((at, key)) {
+        any entry in between.entries() { entry.key.1 == key }
+      }
+    }
+  }
+
+  prove if marks.is_valid() {
+    every entry in between.entries() { marks.has((entry.key.0, entry.key.1)) }
+  }
+
+  keys = between.map((mark, _) => mark.1)
+  prove if marks.is_valid() { keys == between.entries().map(entry => entry.key.1) }
+  Set.of(keys)
 }
 
 fn move_marks(edit marks: Marks, key: ChunkKey, before: Span?, after: Span?) {

@@ -41,6 +41,16 @@ pub fn Tiling.area_at(self, x: Int, y: Int) -> Rect {
   Rect { left, top, right, bottom }
 }
 
+// Returns the cells of all the chunks that a rectangle touches.
+pub fn Tiling.area_around(self, rect: Rect) -> Rect {
+  claim every x: Int, y: Int, area: Rect {
+    if rect.contains(x, y) and @is_area_of(@key_of(x, y), area) { result.encloses(area) }
+  }
+
+  (first, last) = (@area_at(rect.left, rect.top), @area_at(rect.right, rect.bottom))
+  Rect { left: first.left, top: first.top, right: last.right, bottom: last.bottom }
+}
+
 pub fn Tiling.fits_one_chunk(self, rect: Rect) -> Bool {
   claim result == @is_in_one_chunk(rect)
 

@@ -120,6 +120,38 @@ test "full chunks of other sizes agree with the model" (
   compare_from_full(Plane.new(background, size), World { scale: :large, x, y }, seed)
 }
 
+// It takes hundreds of chunks, few of which share a row or a column, for a plane to search by them.
+test "thin rectangles among many chunks agree with the model" (size: SmallSize, seed: u32) {
+  var actual = Plane.new(background, size), model = Model(), rng = random.new(seed)
+  lines = [Int.min_value(), -9, Int.max_value() - 19] + List.filled_by(97, i => (i - 50) << 40)
+  for _ in 0..400 {
+    (left, top) = (lines[rng.below(lines.size)], lines[rng.below(lines.size)])
+    for _ in 0..2 {
+      (x, y) = (left + rng.below(20), top + rng.below(20))
+      actual.set(x, y, 2)
+      write_cell(edit model, x, y, 2)
+    }
+  }
+
+  for _ in 0..12 {
+    [from, to, at, other] = List.filled_by(4, _ => lines[rng.below(lines.size)] + rng.below(18))
+      else panic("there are four")
+    thickness = rng.below(3)
+    (rect, x, y) = if rng.below(2) == 0 {
+      (Rect.between(from, at, to, at + thickness), min(from, to), other)
+    } else {
+      (Rect.between(at, from, at + thickness, to), other, min(from, to))
+    }
+
+    expect actual.walk(rect).list() == cells_in(model, rect)
+    copy_in_both(edit actual, edit model, rect, x, y)
+    actual.clear(rect)
+    clear_cells(edit model, rect)
+  }
+
+  expect_same_summary(actual, model)
+}
+
 // Begins with a solid block that covers a whole chunk, and crosses its borders.
 fn compare_from_full<T: Sample>(take actual: Plane<T>, world: World, seed: u32) {
   size = actual.chunk_size()
