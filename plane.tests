@@ -45,11 +45,16 @@ test "a chunk can be filled to its last cell, and emptied again" {
 }
 
 expect Plane.new(0).chunk_size() == 32
-expect Plane.new(0, 1 << 24).chunk_size() == 1 << 24
+
+test "a chunk of the largest size can be written" {
+  var plane = Plane.new(0, chunk_size: 4096)
+  plane.set(-1, -1, 7)
+  expect plane.get(-1, -1) == 7 and plane.chunk_count() == 1 and plane.chunk_size() == 4096
+}
 
 test "a chunk size that's out of range is refused" {
   sim.allow_panics(1)
-  size = each(-1, 0, (1 << 24) + 1)
+  size = each(-1, 0, 4097, 1 << 24, (1 << 24) + 1)
   expect tasks.isolated(() => Plane.new(0, size).count) fails tasks.StopReport { .. }
 }
 
