@@ -1,7 +1,7 @@
 // A plane's memory follows what it holds now, and not the most that it ever held. What won't fit
 // is refused before it takes any.
 
-import plane { Grid, Plane, Rect, TooLarge }
+import plane { ChunkSize, Grid, Plane, Rect, TooLarge }
 import tasks
 
 test "the copies of a plane that was once large are small" {
@@ -74,4 +74,17 @@ test "a cutout of any shape past the default limit is refused before it takes me
     board.set(rect.right, rect.bottom, 1)
     board.cutout(rect).cells.size
   }) fails TooLarge { max_cells: 67_108_864 }
+}
+
+test "every chunk size that's accepted leaves room for a first write" (
+  size: ChunkSize,
+  x: Int,
+  y: Int,
+) {
+  limits = tasks.Limits { memory: 256 << 20 }
+  expect tasks.isolated(limits, () => {
+    var board = Plane.new(0, size)
+    board.set(x, y, 7)
+    board.get(x, y) == 7
+  })
 }
