@@ -4,7 +4,6 @@
 - **Does a stamp's background erase what's under it?** The spec doesn't say. `stamp` and `copy_rect` replace every cell, so that stamping a cutout restores it exactly. `overlay` is the see-through stamp.
 - **Is a cell that was written and then erased part of "everything written"?** No. The bounds are of the contents, so they shrink, and an empty plane has none.
 - **How far is "without edges"?** Every pair of Ints is a cell. A stamp or a copy that would reach past the largest Int is refused whole, and is never wrapped or clipped.
-- **Should a chunk that can't fit in memory be refused?** The first write with a chunk size of 2^24 ends the program.
 
 ## Rules that must always hold
 1. A cell reads as the last value written to it, or else as the background. A write changes no other cell.
@@ -19,10 +18,11 @@
 10. A call on a small rectangle never searches a large plane's other chunks, however many share its rows and columns.
 11. A program can be released with any cell type that has `==`, even if that might panic.
 12. A cutout with no limit given is refused exactly when it has more than 2^26 cells, and before it takes memory for them.
+13. A chunk size is from 1 to 4096. Any other is refused where it's chosen, and no plane is made.
 
 ## Other rules
 - A value that's `==` to the background, as -0.0 is to 0.0, erases the cell, which then reads as the background itself. Otherwise the result would depend on whether the chunk was kept.
-- A chunk's side is from 1 to 2^24 cells, since its cells are one list. Chunks are aligned so that (0, 0) is the top left cell of one.
+- Chunks are aligned so that (0, 0) is the top left cell of one.
 - A Rect always has a cell. `Rect.sized` fails with `EmptyRect` for a side below 1, and with `OutOfRange` past the largest Int.
 - A Grid may have no cells, and stamping it does nothing. `Grid.of_rows` fails with `RaggedRow` if the rows differ in length.
 - A walk borrows its plane. To edit the plane as you go, loop over `walk().list()`.

@@ -30,7 +30,7 @@ x grows to the right, and y grows downward.
 
 | Call | What it does |
 |-|-|
-| `Plane.new(background, chunk_size = 32)` | Makes an empty plane. The chunk size needn't be a power of two. A chunk takes memory for all of its cells, so choose a small size if the filled ones are far apart. |
+| `Plane.new(background, chunk_size = 32)` | Makes an empty plane. The chunk size is from 1 to 4096, and needn't be a power of two. A chunk takes memory for all of its cells, so choose a small size if the filled ones are far apart. |
 | `get(x, y)`, `set(x, y, value)`, `erase(x, y)` | Read and write one cell. Writing the background erases it. |
 | `bounds()` | Returns the smallest Rect around the filled cells, or none if there are none. |
 | `walk()`, `walk(rect)` | Iterates over the filled cells, as `Cell { x, y, value }`, from the top row down and from left to right. |
@@ -73,14 +73,14 @@ These hold for every chunk size and all coordinates. So no result depends on eit
 
 ### Where the proofs stop
 - They're checked for cells of Int, F64 and Text (proved.stet). For `Grid.filled_by`, they cover the closures that this package passes.
-- They say nothing of running out of memory, which ends the program. A vast cutout or chunk size can do that. A write would also panic at 2^56 filled cells or 2^48 entries in the index of edges, but memory runs out first.
+- They say nothing of running out of memory, which ends the program. That can happen within the limits: for Ints, a cutout of 2^26 cells takes 512 MB, and each chunk of size 4096 takes 128 MB. A write would also panic at 2^56 filled cells or 2^48 entries in the index of edges, but memory runs out first.
 - `stet add` reports 2 calls of `panic` and about 60 unproved guards. The calls are those two limits. The guards are ruled out by the proofs here, which your release doesn't repeat for your own cell type, so that any `==` will do.
 
 ## What's checked at run time
-That the background equals itself, that a chunk size is in range, that a Rect built from its fields has a cell, and that a Grid's size and the cell that you name are in range. Each of these panics if it's false.
+That the background equals itself, that a chunk size is from 1 to 4096, that a Rect built from its fields has a cell, and that a Grid's size and the cell that you name are in range. Each of these panics if it's false.
 
 ## What's only tested
 - What the calls cost. test/costs.stet counts each call's work, and fails if it grows with the space between chunks, with the chunks outside a small rectangle, with those beside a thin one or beyond its ends, or with the chunk size where a chunk's filled cells are few and close together. It also fails if walking, clearing or copying 100 times the chunks takes over 300 times the work. The times above are only printed, though test/large.stet fails if its 40,000 rows, columns or gaps take over a second.
 - That a dropped chunk's memory is freed, and that a copy of the plane doesn't pay for it (tests/memory.tests).
-- That a refused cutout takes no memory for its cells (tests/memory.tests).
+- That a refused cutout takes no memory for its cells, and that a first write of an Int fits in 256 MB at any chunk size (tests/memory.tests).
 - Other cell types. tests/model.tests runs random steps on a plain Map and on planes of Int, F64 and a record, around zero, at negative coordinates and at both ends of Int. Its chunk sizes go from 1 to 48 for Int, and it starts the larger ones, and the default, with a full chunk. test/importer.sh releases and runs a program whose cell types have an `==` that might panic or never return.

@@ -67,8 +67,8 @@ pub type Plane<T: Equal + Copy + Owned> {
   claim every key: ChunkKey { @chunks.has(key) or @edges.records(key, none) }
   claim every pub method { @chunk_size() == (old self).chunk_size() }
 
-// Returns a plane whose cells all hold the background. The chunk size only affects speed and
-// memory.
+// Returns a plane whose cells all hold the background. The chunk size, which is from 1 to 4096,
+// only affects speed and memory.
 pub fn Plane.new(take background: T, chunk_size: ChunkSize = 32) -> Plane<T> {
   // With a background of NaN, no cell could ever be found empty.
   require background == background

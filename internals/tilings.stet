@@ -2,8 +2,8 @@
 
 import ./rects { Rect, covers, is_point }
 
-// A chunk's cells are one list, and a list holds at most 2^48 items.
-pub const max_side = 1 << 24
+// A chunk's first write takes memory for all of its cells. At this size, that's 128 MB of Ints.
+pub const max_side = 4096
 
 // The length of a chunk's side.
 pub type ChunkSize = Int where 1 <= it <= max_side
