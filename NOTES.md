@@ -1,10 +1,5 @@
 # Notes
 
-## Open questions about the spec
-- **Does a stamp's background erase what's under it?** The spec doesn't say. `stamp` and `copy_rect` replace every cell, so that stamping a cutout restores it exactly. `overlay` is the see-through stamp.
-- **Is a cell that was written and then erased part of "everything written"?** No. The bounds are of the contents, so they shrink, and an empty plane has none.
-- **How far is "without edges"?** Every pair of Ints is a cell. A stamp or a copy that would reach past the largest Int is refused whole, and is never wrapped or clipped.
-
 ## Rules that must always hold
 1. A cell reads as the last value written to it, or else as the background. A write changes no other cell.
 2. No result depends on the chunk size, or on whether coordinates are negative.
@@ -21,6 +16,10 @@
 13. A chunk size is from 1 to 4096. Any other is refused where it's chosen, and no plane is made.
 
 ## Other rules
+- A stamp's background erases what's under it, as a copy's does, so stamping a cutout restores it exactly. `overlay` is the see-through stamp.
+- The bounds shrink when cells are erased, and an empty plane has none.
+- Every pair of Ints is a cell. A stamp or a copy that would pass the largest Int is refused whole, and is never wrapped or clipped.
+- Inside a chunk, a call may visit empty cells.
 - A value that's `==` to the background, as -0.0 is to 0.0, erases the cell, which then reads as the background itself. Otherwise the result would depend on whether the chunk was kept.
 - Chunks are aligned so that (0, 0) is the top left cell of one.
 - A Rect always has a cell. `Rect.sized` fails with `EmptyRect` for a side below 1, and with `OutOfRange` past the largest Int.
