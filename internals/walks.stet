@@ -40,10 +40,7 @@ pub fn start<T: Equal + Copy + Owned>(take parts: List<Part<T>>) -> Walk<T> {
     }
 
     (x, y) = part.chunk.first_filled(part.rect) else continue
-    spec pushed = cursors.items() + [Cursor { part_index, x, y }]
     cursors.push(Cursor { part_index, x, y }, is_earlier)
-    proof permutation_has_same_items(cursors.items(), pushed)
-    proof permutation_distinct(cursors.items(), pushed, cursor => cursor.part_index)
   }
 
   Walk { parts, cursors }

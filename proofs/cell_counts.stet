@@ -86,8 +86,10 @@ proof fn sum_is_inside(start: Int, from: Int, to: Int, end: Int, term: fn(Int) -
   range_list_join(start, from, end)
   range_list_join(from, to, end)
 
-  // The stretches on both sides add nothing.
+  // The stretch before adds nothing.
   sum_bounds(range_list(start, from), term, 0, 0)
+
+  // Nor does the one after.
   sum_bounds(range_list(to, end), term, 0, 0)
 }
 
@@ -99,6 +101,4 @@ pub proof fn count_from_corner(rect: Rect, passes: fn(Int, Int) -> Bool, row_cou
   }
 
   claim count_in(rect, passes) == row_counts.sum()
-
-  prove row_counts == rows_of(rect).map(y => columns_of(rect).count(x => passes(x, y)))
 }

@@ -71,14 +71,6 @@ proof fn cells_are_counted<T: Equal + Copy + Owned>(plane: Plane<T>) {
     prove every entry in entries {
       entry.value.holds(x, y) == (plane.holds(x, y) and entry.key == plane.tiling.key_of(x, y))
     }
-
-    if plane.holds(x, y) {
-      count_same(
-        entries,
-        entry => entry.value.holds(x, y),
-        entry => entry.key == plane.tiling.key_of(x, y),
-      )
-    }
   }
 
   prove every entry in entries {
