@@ -11,7 +11,9 @@ import ./internals/changes { Change, Patch, Stamp, stored }
 import ./internals/chunks { Chunk, count_matches_cells, empty_cells_are_exact }
 import ./internals/edges { Edges }
 import ./internals/grids
+import ./internals/histories { History }
 import ./internals/rects { covers, is_point, precedes }
+import ./internals/steps { OpenStep, Side, Step }
 import ./internals/tilings { ChunkKey, Tiling }
 import ./internals/walks { Part }
 import ./proofs/cell_counts { count_by_owner, count_in, count_is_inside }
@@ -22,6 +24,7 @@ pub type OutOfRange = rects.OutOfRange
 pub type Grid<T: Copy + Owned> = grids.Grid<T>
 pub type RaggedRow = grids.RaggedRow
 pub type ChunkSize = tilings.ChunkSize
+pub type StepLimit = histories.StepLimit
 pub type Cell<T: Copy + Owned> = walks.Cell<T>
 pub type Walk<T: Equal + Copy + Owned> = walks.Walk<T>
 
@@ -53,6 +56,7 @@ pub type Plane<T: Equal + Copy + Owned> {
   chunks: Map<ChunkKey, Chunk<T>>,
   peak_chunks: Size,  // The most that `chunks` had at a removal, since it was last shrunk.
   edges: Edges,
+  history: Box<History<T>>?,  // It's boxed to keep a plane that has none small.
 }
   // Each chunk is stored under the key of its cells, and has something in it.
   claim every key, chunk in @chunks {
@@ -83,6 +87,7 @@ pub fn Plane.new(take background: T, chunk_size: ChunkSize = 32) -> Plane<T> {
     chunks: Map(),
     peak_chunks: 0,
     edges: Edges.new(),
+    history: none,
   }
 }
 
@@ -329,6 +334,46 @@ pub fn Plane.copy_rect(edit self, source: Rect, x: Int, y: Int) fails OutOfRange
   }
 }
 
+// Starts a history that keeps up to `limit` finished steps, or turns it off if that's 0. Any steps
+// so far are forgotten, including the open one, and no cell changes.
+pub fn Plane.start_history(edit self, limit: StepLimit) {
+  @history = if limit == 0 { none } else { Box.of(History.new(limit)) }
+}
+
+// Takes back the open step, and returns the smallest rectangle around the cells that it had
+// changed.
+pub fn Plane.cancel_step(edit self) -> ignorable Rect? {
+  step = try @close_step()
+  history = @history.take()
+  @restore(step, :start)
+  @history = history
+  step.box
+}
+
+// Begins a new open step, and returns what the last one changed, if anything.
+fn Plane.close_step(edit self) -> Step<T>? {
+  edit history = @history else return none
+  open = replace(edit history.open, OpenStep.new())
+  open.changes((x, y) => copy @get(x, y))
+}
+
+// Gives a step's changed cells their values from its start or its end. The caller sets the history
+// aside meanwhile, so that these writes aren't recorded.
+fn Plane.restore(edit self, step: Step<T>, side: Side) {
+  // The erasures come last, or they could drop a chunk that then had to be made again.
+  @restore_some(step, side, is_erasing: false)
+  @restore_some(step, side, is_erasing: true)
+}
+
+fn Plane.restore_some(edit self, step: Step<T>, side: Side, is_erasing: Bool) {
+  for strip in step.strips {
+    for cell in strip.cells {
+      value = cell.value_at(side)
+      if (value == @background) == is_erasing { @set(strip.left + cell.offset, strip.y, value) }
+    }
+  }
+}
+
 // Some cells that a copy has read, and where they're to go.
 type Piece<T: Copy + Owned> { grid: Grid<T>, frame: Rect }
 
@@ -481,9 +526,25 @@ fn Plane.chunk_with(self, part: Rect) -> read Chunk<T> {
   @chunks[@tiling.key_at(part.left, part.top)]
 }
 
-// Makes a change that's inside one chunk. Every write comes through here, so this is the only place
-// where chunks come and go.
+// Makes a change that's inside one chunk. Every write comes through here, so the history misses
+// none.
 fn Plane.apply(edit self, take change: Change<T>) {
+  require @tiling.fits_one_chunk(change.part())
+  claim identical(@background, old @background) and @tiling == old @tiling
+  claim every x: Int, y: Int {
+    identical(@value(x, y), (old change).outcome(x, y, (old self).value(x, y), @background))
+  }
+
+  if edit @history is some(history) {
+    part = change.part()
+    history.open.record(change, @chunks.get(@tiling.key_at(part.left, part.top)), @background)
+  }
+
+  @apply_unrecorded(change)
+}
+
+// This is the only place where chunks come and go.
+fn Plane.apply_unrecorded(edit self, take change: Change<T>) {
   require @tiling.fits_one_chunk(change.part())
   claim identical(@background, old @background) and @tiling == old @tiling
   claim every x: Int, y: Int {

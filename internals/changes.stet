@@ -38,6 +38,18 @@ pub fn Change.is_blank(self, background: T) -> Bool {
   }
 }
 
+// Whether the change writes this cell of its part, other than to leave an empty one empty.
+pub fn Change.may_alter(self, x: Int, y: Int, before: T, background: T) -> Bool {
+  require @part().contains(x, y)
+
+  match self {
+    :set(_, _, value) => value != background or before != background
+    :clear(_) => before != background
+    :stamp(Patch { stamp, .. }) =>
+      stamp.at(x, y) != background or (stamp.ink is :opaque and before != background)
+  }
+}
+
 pub fn Stamp.at(self, x: Int, y: Int) -> read T {
   require @frame.contains(x, y)
   claim every background: T { identical(result, @value(x, y, background)) }

@@ -129,6 +129,12 @@ fn Chunk.is_filled(self, x: Int, y: Int) -> Bool {
   @get(x, y) != @background
 }
 
+pub fn Chunk.is_row_empty(self, y: Int) -> Bool {
+  require @area.top <= y <= @area.bottom
+
+  @rows.counts[y - @area.top] == 0
+}
+
 pub fn Chunk.apply(edit self, take change: Change<T>) {
   require @area.encloses(change.part())
   claim @area == old @area and identical(@background, old @background)

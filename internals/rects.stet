@@ -101,6 +101,12 @@ pub fn carried(part: Rect, source: Rect, target: Rect) -> Rect {
   }
 }
 
+// Returns the smallest rectangle around a cell and, if there is one, another rectangle.
+pub fn stretched_to(rect: Rect?, x: Int, y: Int) -> Rect {
+  Rect { left, top, right, bottom } = rect else return Rect.between(x, y, x, y)
+  Rect { left: min(left, x), top: min(top, y), right: max(right, x), bottom: max(bottom, y) }
+}
+
 // Returns the last coordinate of a run of cells.
 fn last_of(first: Int, length: i128) -> Int fails OutOfRange {
   Int.of(first + length - 1) else fail OutOfRange {}
