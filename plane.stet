@@ -340,14 +340,57 @@ pub fn Plane.start_history(edit self, limit: StepLimit) {
   @history = if limit == 0 { none } else { Box.of(History.new(limit)) }
 }
 
+// Closes the open step. If that has changed any cells, it becomes the newest step to undo, and the
+// smallest rectangle around them is returned. Otherwise no step is kept, and none is forgotten.
+pub fn Plane.finish_step(edit self) -> ignorable Rect? {
+  step = try @close_step()
+  box = step.box
+  if edit @history is some(history) { history.keep(step) }
+  box
+}
+
 // Takes back the open step, and returns the smallest rectangle around the cells that it had
 // changed.
 pub fn Plane.cancel_step(edit self) -> ignorable Rect? {
   step = try @close_step()
-  history = @history.take()
   @restore(step, :start)
-  @history = history
   step.box
+}
+
+// Finishes the open step, and then takes back the newest step. Returns the smallest rectangle
+// around that one's changed cells, or none if there's no step to undo.
+pub fn Plane.undo(edit self) -> ignorable Rect? { @travel(:start) }
+
+// Finishes the open step, and then makes the step that was undone last again. Returns the smallest
+// rectangle around that one's changed cells, or none if there's no step to redo.
+pub fn Plane.redo(edit self) -> ignorable Rect? { @travel(:end) }
+
+// Returns the number of finished steps that there are to undo. The open step isn't one of them.
+pub fn Plane.undo_count(self) -> Size {
+  history = @history else return 0
+  history.done
+}
+
+pub fn Plane.redo_count(self) -> Size {
+  history = @history else return 0
+  history.steps.size - history.done
+}
+
+// Goes to the start of the step to undo, or to the end of the step to redo.
+fn Plane.travel(edit self, side: Side) -> Rect? {
+  @finish_step()
+
+  // The history is set aside, since a step that was still part of the plane would have to be
+  // copied.
+  var history = try @history.take(), box: Rect? = none
+  if history.move_to(side) is some(position) {
+    step = history.steps[position]
+    @restore(step, side)
+    box = step.box
+  }
+
+  @history = history
+  box
 }
 
 // Begins a new open step, and returns what the last one changed, if anything.
@@ -357,8 +400,7 @@ fn Plane.close_step(edit self) -> Step<T>? {
   open.changes((x, y) => copy @get(x, y))
 }
 
-// Gives a step's changed cells their values from its start or its end. The caller sets the history
-// aside meanwhile, so that these writes aren't recorded.
+// Gives a step's changed cells their values from its start or its end.
 fn Plane.restore(edit self, step: Step<T>, side: Side) {
   // The erasures come last, or they could drop a chunk that then had to be made again.
   @restore_some(step, side, is_erasing: false)
@@ -369,7 +411,9 @@ fn Plane.restore_some(edit self, step: Step<T>, side: Side, is_erasing: Bool) {
   for strip in step.strips {
     for cell in strip.cells {
       value = cell.value_at(side)
-      if (value == @background) == is_erasing { @set(strip.left + cell.offset, strip.y, value) }
+      if (value == @background) == is_erasing {
+        @apply_unrecorded(:set(strip.left + cell.offset, strip.y, value))
+      }
     }
   }
 }

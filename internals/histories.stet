@@ -1,10 +1,51 @@
 // The steps that a plane remembers.
 
-import ./steps { OpenStep }
+import ./steps { OpenStep, Side, Step }
 
 // The most finished steps that a history keeps.
 pub type StepLimit = Int where it >= 0
 
-pub type History<T: Equal + Copy + Owned> { pub open: OpenStep<T>, pub readonly limit: StepLimit }
+pub type History<T: Equal + Copy + Owned> {
+  pub open: OpenStep<T>,
+  pub readonly limit: StepLimit,
+  pub readonly steps: Deque<Step<T>>,  // The finished steps, from the oldest to the newest.
+  pub readonly done: Size,  // This many of them can be undone, and the rest wait to be redone.
+  peak_steps: Size,  // The most that `steps` has had since it was last shrunk.
+}
+  claim @done <= @steps.size <= @limit
 
-pub fn History.new(limit: StepLimit) -> History<T> { History { open: OpenStep.new(), limit } }
+pub fn History.new(limit: StepLimit) -> History<T> {
+  History { open: OpenStep.new(), limit, steps: Deque(), done: 0, peak_steps: 0 }
+}
+
+// Makes a step the newest to undo. Those that were waiting to be redone are forgotten, and so is
+// the oldest if the limit would be passed.
+pub fn History.keep(edit self, take step: Step<T>) {
+  while @steps.size > @done { @steps.pop_back() }
+  @steps.push_back(step)
+  if @steps.size > @limit { @steps.pop_front() }
+  @done = @steps.size
+
+  // The deque is only shrunk once most of its steps have gone, so that their removal pays for that.
+  @peak_steps = max(@peak_steps, @steps.size)
+  if @steps.size < @peak_steps / 4 {
+    @steps.shrink_to_fit()
+    @peak_steps = @steps.size
+  }
+}
+
+// Goes back to the start of the step to undo, or on to the end of the step to redo. Returns that
+// step's position, or none if there's no such step.
+pub fn History.move_to(edit self, side: Side) -> Size? {
+  match side {
+    :start if @done > 0 => {
+      @done -= 1
+      @done
+    }
+    :end if @done < @steps.size => {
+      @done += 1
+      @done - 1
+    }
+    else => none
+  }
+}
