@@ -43,6 +43,19 @@ Tile is Sample {
   fn code(self) -> Int { @loot[0] }
 }
 
+// Its two filled values are == without being the same, so it shows which of them a history
+// restores.
+type Parity { number: Int }
+
+Parity is Equal {
+  fn equals(self, other: Parity) -> Bool { @number % 2 == other.number % 2 }
+}
+
+Parity is Sample {
+  fn from_code(code: Code) -> Parity { Parity { number: code } }
+  fn code(self) -> Int { @number }
+}
+
 // Steps keep to two stretches of each axis, so that they often meet. A stretch has `length` cells,
 // and a pattern's sides have at most `max_side`.
 table Scale | length: Int | max_side: Int {
@@ -370,4 +383,166 @@ fn random_spot(edit rng: random.Rng) -> Spot {
 fn random_pattern(edit rng: random.Rng) -> Pattern {
   texture = Texture.all[rng.below(3)]
   Pattern { width: rng.below(70), height: rng.below(70), texture, seed: u32(rng.below(1 << 32)) }
+}
+
+// The model's history copies all of the cells for each of its steps, which it calls strokes.
+
+type Limit = Int where 0 <= it <= 6
+type Action = call(Step) | start(Limit) | finish | cancel | undo | redo
+
+type Stroke { start: Model, end: Model, changed: List<(Int, Int)> }
+
+type ModelHistory {
+  limit: Int = 0,
+  start: Model = Model(),
+  written: List<Rect> = [],
+  to_undo: List<Stroke> = [],
+  to_redo: List<Stroke> = [],
+}
+
+test "a history agrees with the model" (size: SmallSize, x: Axis, y: Axis, actions: List<Action>) {
+  world = World { scale: :small, x, y }
+  compare_histories(Plane.new(background, size), world, [Action.start(3)] + actions)
+}
+
+test "histories of each type agree with the model over a long run" (
+  size: SmallSize,
+  x: Axis,
+  y: Axis,
+  seed: u32,
+) {
+  (world, actions) = (World { scale: :small, x, y }, random_actions(100, seed))
+  compare_histories(Plane.new(background, size), world, actions)
+  compare_histories(Plane.new(F64.from_code(background), size), world, actions)
+  compare_histories(Plane.new(Tile.from_code(background), size), world, actions)
+  compare_histories(Plane.new(Parity.from_code(background), size), world, actions)
+}
+
+test "a history of large strokes agrees with the model" (
+  size: LargeSize,
+  x: Axis,
+  y: Axis,
+  seed: u32,
+) {
+  world = World { scale: :large, x, y }
+  compare_histories(Plane.new(F64.from_code(background), size), world, random_actions(25, seed))
+}
+
+fn compare_histories<T: Sample>(take actual: Plane<T>, world: World, actions: [Action]) {
+  var model = Model(), history = ModelHistory {}
+  for action in actions {
+    stroke = history.open_stroke(model, (a, b) => T.from_code(a) == T.from_code(b))
+    match action {
+      :call(step) => {
+        take_step(world, step, edit actual, edit model)
+        if history.limit > 0 { history.written.append(written_by(world, step)) }
+      }
+      :start(limit) => {
+        actual.start_history(limit)
+        history = ModelHistory { limit }
+      }
+      :finish => {
+        history.finish(stroke)
+        expect actual.finish_step() == stroke.report()
+      }
+      :cancel => expect actual.cancel_step() == stroke.restore(stroke.start, edit model)
+      :undo => {
+        history.finish(stroke)
+        expect actual.undo() == history.undo(edit model)
+      }
+      :redo => {
+        history.finish(stroke)
+        expect actual.redo() == history.redo(edit model)
+      }
+    }
+
+    if action is not :call(_) {
+      history.start = model
+      history.written = []
+    }
+
+    expect actual.undo_count() == history.to_undo.size
+    expect actual.redo_count() == history.to_redo.size
+    expect_same_summary(actual, model)
+  }
+}
+
+// Returns the cells that a call writes, whether or not it changes them. A refused one writes none.
+fn written_by(world: World, step: Step) -> List<Rect> {
+  match step {
+    :walk(_, _) | :cutout(_, _) => []
+    :set(spot, _) | :erase(spot) => [world.rect(spot, spot)]
+    :clear(from, to) => [world.rect(from, to)]
+    :copy_rect(from, to, destination) => {
+      (x, y) = world.point(destination)
+      [world.rect(from, to).moved_to(x, y) catch _ { return [] }]
+    }
+    :stamp(spot, pattern) | :overlay(spot, pattern) => {
+      ((x, y), codes) = (world.point(spot), pattern.codes(world.scale))
+      var cells = List<Rect>()
+      if not (fits(x, codes.width) and fits(y, codes.height)) { return cells }
+      for row, values in codes.rows() {
+        for column, code in values {
+          if step is :stamp(_, _) or not is_blank(code) {
+            cells.push(Rect.sized(x + column, y + row, 1, 1))
+          }
+        }
+      }
+
+      cells
+    }
+  }
+}
+
+fn ModelHistory.open_stroke(self, model: Model, are_equal: fn(Int, Int) -> Bool) -> Stroke {
+  changed = Set.of(@start.keys() + model.keys()).keys().filter(((x, y)) => {
+    not are_equal(read_cell(model, x, y), read_cell(@start, x, y))
+      and @written.any(rect => rect.contains(x, y))
+  })
+
+  Stroke { start: @start, end: model, changed }
+}
+
+fn ModelHistory.finish(edit self, stroke: Stroke) {
+  if stroke.changed.is_empty() { return }
+  @to_undo.push(stroke)
+  @to_redo = []
+  if @to_undo.size > @limit { @to_undo.remove(0) }
+}
+
+fn ModelHistory.undo(edit self, edit model: Model) -> Rect? {
+  stroke = try @to_undo.pop()
+  @to_redo.push(stroke)
+  stroke.restore(stroke.start, edit model)
+}
+
+fn ModelHistory.redo(edit self, edit model: Model) -> Rect? {
+  stroke = try @to_redo.pop()
+  @to_undo.push(stroke)
+  stroke.restore(stroke.end, edit model)
+}
+
+fn Stroke.restore(self, values: Model, edit model: Model) -> Rect? {
+  for (x, y) in @changed { write_cell(edit model, x, y, read_cell(values, x, y)) }
+  @report()
+}
+
+fn Stroke.report(self) -> Rect? { box_around(Map.of(@changed, at => (at, 0))) }
+
+// Undos and redos come in runs, so that they reach both ends of the history.
+fn random_actions(count: Int, seed: u32) -> List<Action> {
+  var rng = random.new(seed)
+  var actions: List<Action> = [:call(random_step(edit rng)), :start(1 + rng.below(6))]
+  while actions.size < count {
+    match rng.below(60) {
+      0 => actions.push(:start(rng.below(7)))
+      1..=12 => actions.push(:finish)
+      13..=15 => actions.push(:cancel)
+      16..=21 => actions.grow_by(1 + rng.below(4), :undo)
+      22..=29 => actions.grow_by(1 + rng.below(3), :redo)
+      else => actions.push(:call(random_step(edit rng)))
+    }
+  }
+
+  actions
 }
