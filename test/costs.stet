@@ -31,6 +31,8 @@ table Growth     | small: Int | large: Int | max_ratio: Int {
   empty_rows     | 8          | 512        | 64
   // The chunks that the call works on, of which there are 100 times as many.
   own_chunks     | 100        | 10_000     | 300
+  // The finished steps that stay kept.
+  other_steps    | 10         | 10_000     | 1
 }
 
 table Case             | growth: Growth {
@@ -67,6 +69,13 @@ table Case             | growth: Growth {
   walk_all             | :own_chunks
   clear_all            | :own_chunks
   copy_all             | :own_chunks
+  small_step           | :other_chunks
+  thin_step            | :arms
+  step_across_space    | :distance
+  step_moves_lone_cell | :chunk_size
+  step_clears_corners  | :empty_rows
+  step_clears_all      | :own_chunks
+  step_at_limit        | :other_steps
 }
 
 fn main() -> u8 {
@@ -116,11 +125,23 @@ fn prepare(growth: Growth, size: Int) -> Plane<Int> {
     :arms | :arms_and_bar | :crossing | :busy_crossing => return cross(growth, size)
     :short_distance | :distance => (4, 50, size)
     :chunk_size | :empty_rows => (size, 2, 1024)
+    :other_steps => return full_history(size)
   }
 
   var board = Plane.new(0, chunk_size)
   for i in 0..cells { board.set(i * gap, 0, 1) }
   if growth is :empty_rows { board.set(size - 1, size - 1, 1) }
+  board
+}
+
+fn full_history(steps: Int) -> Plane<Int> {
+  var board = Plane.new(0)
+  board.start_history(steps)
+  for value in reverse 1..steps + 1 {
+    board.set(0, 0, value)
+    board.finish_step()
+  }
+
   board
 }
 
@@ -230,7 +251,34 @@ fn make_call(case: Case, edit board: Plane<Int>) -> Bool {
       board.overlay(Grid.filled(2, 2, 0), -2, -2)
       board.count == before
     }
+    :small_step => take_each_action(edit board, (edit plane) => plane.copy_rect(near, -40, -40))
+    :thin_step => take_each_action(edit board, (edit plane) => {
+      for strip in strips(cross_gap) { plane.clear(strip) }
+    })
+    :step_across_space | :step_clears_all =>
+      take_each_action(edit board, (edit plane) => plane.clear(Rect.everywhere()))
+    // No action may drop the cell's chunk, only to make it again.
+    :step_moves_lone_cell => take_each_action(edit board, (edit plane) => {
+      plane.set(1, 1, 1)
+      plane.erase(0, 0)
+    })
+    // An undo would have to make the chunks again, which does take time for all of their cells.
+    :step_clears_corners => {
+      board.start_history(1)
+      board.clear(bounds_of(board))
+      board.finish_step() is not none
+    }
+    :step_at_limit => take_each_action(edit board, (edit plane) => plane.set(0, 0, -1))
   }
+}
+
+// Records the writes and cancels them, and then makes them again to be finished, undone and redone.
+fn take_each_action<E>(edit board: Plane<Int>, write: fn(edit Plane<Int>) fails E) -> Bool fails E {
+  if board.undo_count() == 0 { board.start_history(10) }
+  write(edit board)
+  box = board.cancel_step() else return false
+  write(edit board)
+  board.finish_step() == box and board.undo() == box and board.redo() == box
 }
 
 fn bounds_of(board: Plane<Int>) -> Rect { board.bounds() else panic("no case has an empty plane") }

@@ -61,6 +61,7 @@ fn main() {
 // `lookalike` equals the background, and `ink` doesn't.
 fn try_each_call<T: Equal + Copy + Owned>(background: T, lookalike: T, ink: T) {
   var board = Plane.new(background, 2)
+  board.start_history(2)
   board.stamp(Grid.filled(4, 1, ink), -2, 0)
   board.overlay(Grid.filled_by(4, 1, (_, _) => copy lookalike), -2, 0)
   board.set(-2, 0, lookalike)
@@ -76,6 +77,15 @@ fn try_each_call<T: Equal + Copy + Owned>(background: T, lookalike: T, ink: T) {
     and (board.count, board.chunk_count(), board.is_empty()) == (3, 1, false)
 
   if not is_right { panic("the plane has the wrong cells") }
+
+  _ = board.finish_step() else panic("the step changed nothing")
+  board.set(0, 0, lookalike)
+  is_remembered = board.cancel_step() == Rect.sized(0, 0, 1, 1)
+    and board.undo() == square
+    and (board.count, board.undo_count(), board.redo_count()) == (0, 0, 1)
+    and board.redo() == square
+
+  if not is_remembered { panic("the plane has the wrong history") }
 }
 STET
 

@@ -88,3 +88,71 @@ test "every chunk size that's accepted leaves room for a first write" (
     board.get(x, y) == 7
   })
 }
+
+// Whether a plane takes no more than this many bytes, once it has been made.
+fn fits_in<E: Copy>(bytes: Int, make: fn() -> Plane<Int> fails E) -> Bool {
+  tasks.isolated(tasks.Limits { memory: memory_limit }, () => {
+    board = make()
+    rest = List.filled(memory_limit - bytes, u8(1))
+    rest.last() == 1 and board.walk().count() == board.count
+  })
+}
+
+test "a finished step only holds the cells that it changed, whatever the chunk size" {
+  size = each(64, 512)
+  expect fits_in(plane_bytes + size * size * 8, () => {
+    var board = Plane.new(0, size)
+    board.stamp(Grid.filled(64, 64, 1), 0, 0)
+    board.start_history(50)
+    for i in 0..50 {
+      board.stamp(Grid.filled(64, 64, 1), 0, 0)
+      board.set(i, i, 2)
+      board.finish_step()
+    }
+
+    board
+  })
+}
+
+test "writing the same cells over and over doesn't grow the open step" {
+  expect fits_in(plane_bytes, () => {
+    var board = Plane.new(0, chunk_size: 4)
+    board.start_history(1)
+    for i in 1..=5000 {
+      board.stamp(Grid.filled(3, 3, i), -1, -1)
+      board.copy_rect(Rect.sized(-1, -1, 3, 3), 0, 0)
+      board.clear(Rect.everywhere())
+    }
+
+    board
+  })
+}
+
+// Every way for a history to forget what it held.
+type Forgetting = cancel | pass_limit | replace_redos | start_again | turn_off
+
+test "however steps are forgotten, their memory is free for other uses" {
+  way = each(Forgetting.all)
+  expect fits_in(plane_bytes, () => {
+    var board = Plane.new(0, chunk_size: 4)
+    board.start_history(if way is :pass_limit { 1 } else { 2 * length })
+    for x in 0..2 * length {
+      board.set(x, 0, 1)
+      if way is not (:cancel | :pass_limit) { board.finish_step() }
+    }
+
+    match way {
+      :cancel => board.cancel_step()
+      :pass_limit => board.finish_step()
+      :replace_redos => while board.undo() is not none {}
+      :start_again => board.start_history(1)
+      :turn_off => board.start_history(0)
+    }
+
+    board.clear(Rect.everywhere())
+    board.finish_step()
+    board.set(0, 0, 2)
+    board.finish_step()
+    board
+  })
+}
