@@ -1,7 +1,7 @@
 // The writes that can be made to a chunk. Each stays inside one part of it.
 
 import ./grids { Grid }
-import ./rects { Rect }
+import ./rects { Rect, is_point }
 
 pub type Change<T: Equal + Copy + Owned> = set(Int, Int, T) | clear(Rect) | stamp(Patch<T>)
 
@@ -40,7 +40,8 @@ pub fn Change.is_blank(self, background: T) -> Bool {
 
 // Whether the change writes this cell of its part, other than to leave an empty one empty.
 pub fn Change.may_alter(self, x: Int, y: Int, before: T, background: T) -> Bool {
-  require @part().contains(x, y)
+  require @part().contains(x, y), background == background
+  claim result == @touches(x, y, before, background)
 
   match self {
     :set(_, _, value) => value != background or before != background
@@ -95,6 +96,25 @@ pub spec fn Change.outcome(self, x: Int, y: Int, before: T, background: T) -> T 
       before
     }
   }
+}
+
+// Whether the change writes the cell at (x, y), even if that's with the value that it has.
+pub spec fn Change.writes(self, x: Int, y: Int, background: T) -> Bool {
+  require is_point(x, y)
+
+  @part().contains(x, y) and if self is :stamp(patch) { patch.stamp.writes(x, y, background) }
+}
+
+// Whether it writes a cell that's filled before it or after it.
+pub spec fn Change.touches(self, x: Int, y: Int, before: T, background: T) -> Bool {
+  require is_point(x, y)
+
+  @writes(x, y, background)
+    and (before != background or @outcome(x, y, before, background) != background)
+}
+
+pub spec fn Stamp.writes(self, x: Int, y: Int, background: T) -> Bool {
+  @frame.contains(x, y) and (@ink is :opaque or @value(x, y, background) != background)
 }
 
 pub spec fn Stamp.outcome(self, x: Int, y: Int, before: T, background: T) -> T {

@@ -131,6 +131,15 @@ fn Chunk.is_filled(self, x: Int, y: Int) -> Bool {
 
 pub fn Chunk.is_row_empty(self, y: Int) -> Bool {
   require @area.top <= y <= @area.bottom
+  claim if result {
+    every x: Int { not @holds(x, y) }
+  }
+
+  prove every x: Int {
+    if @holds(x, y) { @rows.counts[y - @area.top] > 0 }
+  } by {
+    cell_is_counted(@grid, @background, x - @area.left, y - @area.top)
+  }
 
   @rows.counts[y - @area.top] == 0
 }

@@ -21,7 +21,17 @@ pub fn History.new(limit: StepLimit) -> History<T> {
 // Makes a step the newest to undo. Those that were waiting to be redone are forgotten, and so is
 // the oldest if the limit would be passed.
 pub fn History.keep(edit self, take step: Step<T>) {
-  while @steps.size > @done { @steps.pop_back() }
+  spec all = (old @steps).items()[..old @done] + [old step]
+  claim identical(@steps.items(), all[max(all.size - @limit, 0)..]) and @done == @steps.size
+  claim identical(@open, old @open) and @limit == old @limit
+
+  while @steps.size > @done {
+    invariant @done <= @steps.size <= old @steps.size
+    invariant identical(@steps.items(), (old @steps).items()[..@steps.size])
+
+    @steps.pop_back()
+  }
+
   @steps.push_back(step)
   if @steps.size > @limit { @steps.pop_front() }
   @done = @steps.size

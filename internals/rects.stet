@@ -129,6 +129,34 @@ pub spec fn covers(rects: [Rect], x: Int, y: Int) -> Bool {
   }
 }
 
+// Whether `box` is the smallest rectangle around some cells, or none if there are none.
+pub spec fn is_box_around(box: Rect?, has: fn(Int, Int) -> Bool) -> Bool {
+  (every x: Int, y: Int {
+    if has(x, y) { box is some(rect) and rect.contains(x, y) }
+  })
+    and if box is some(rect) {
+      (any y: Int { has(rect.left, y) })
+        and (any y: Int { has(rect.right, y) })
+        and (any x: Int { has(x, rect.top) })
+        and any x: Int { has(x, rect.bottom) }
+    }
+}
+
+// Adding the cell (x, y) to some cells stretches their box to it.
+pub proof fn box_is_stretched(
+  box: Rect?,
+  x: Int,
+  y: Int,
+  had: fn(Int, Int) -> Bool,
+  has: fn(Int, Int) -> Bool,
+) {
+  require is_point(x, y), is_box_around(box, had)
+  require every cx: Int, cy: Int { has(cx, cy) == (had(cx, cy) or (cx == x and cy == y)) }
+  claim is_box_around(stretched_to(box, x, y), has)
+
+  prove has(x, y)
+}
+
 // A proof's numbers have no limit, and a plane's coordinates do.
 pub spec fn is_point(x: Int, y: Int) -> Bool {
   Int.min_value() <= x <= Int.max_value() and Int.min_value() <= y <= Int.max_value()
