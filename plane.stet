@@ -12,8 +12,8 @@ import ./internals/chunks { Chunk, count_matches_cells, empty_cells_are_exact }
 import ./internals/edges { Edges }
 import ./internals/grids
 import ./internals/histories { History }
-import ./internals/rects { covers, is_point, precedes }
-import ./internals/steps { OpenStep, Side, Step }
+import ./internals/rects { covers, is_box_around, is_point, precedes }
+import ./internals/steps { OpenStep, Side, Step, is_listed_before }
 import ./internals/tilings { ChunkKey, Tiling }
 import ./internals/walks { Part }
 import ./proofs/cell_counts { count_by_owner, count_in, count_is_inside }
@@ -24,9 +24,11 @@ pub type OutOfRange = rects.OutOfRange
 pub type Grid<T: Copy + Owned> = grids.Grid<T>
 pub type RaggedRow = grids.RaggedRow
 pub type ChunkSize = tilings.ChunkSize
-pub type StepLimit = histories.StepLimit
 pub type Cell<T: Copy + Owned> = walks.Cell<T>
 pub type Walk<T: Equal + Copy + Owned> = walks.Walk<T>
+
+// The most finished steps that a plane keeps, to undo and to redo together.
+pub type StepLimit = Int where it >= 0
 
 // No list can hold more items than this.
 const max_list_size = 1 << 48
@@ -79,6 +81,7 @@ pub fn Plane.new(take background: T, chunk_size: ChunkSize = 32) -> Plane<T> {
   claim never panics
   claim identical(result.background, old background) and result.chunk_size() == chunk_size
   claim every x: Int, y: Int { identical(result.value(x, y), result.background) }
+  claim result.step_limit() == 0
 
   Plane {
     background,
@@ -162,6 +165,8 @@ pub fn Plane.set(edit self, x: Int, y: Int, take value: T) {
     )
   }
 
+  claim @has_recorded(old self, (cx, cy) => cx == x and cy == y)
+
   @apply(:set(x, y, value))
 }
 
@@ -173,6 +178,8 @@ pub fn Plane.erase(edit self, x: Int, y: Int) {
       if cx == x and cy == y { @background } else { (old self).value(cx, cy) },
     )
   }
+
+  claim @has_recorded(old self, (cx, cy) => cx == x and cy == y)
 
   @set(x, y, @background)
 }
@@ -254,6 +261,10 @@ pub fn Plane.stamp(edit self, grid: Grid<T>, x: Int, y: Int) fails OutOfRange {
     }
   }
 
+  claim if succeeds {
+    @has_recorded(old self, (cx, cy) => grid.has_cell(cx - x, cy - y))
+  }
+
   if frame_of(grid, x, y) is some(frame) { @write(Stamp { grid, frame, ink: :opaque }) }
 }
 
@@ -269,6 +280,10 @@ pub fn Plane.overlay(edit self, grid: Grid<T>, x: Int, y: Int) fails OutOfRange 
     }
   }
 
+  claim if succeeds {
+    @has_recorded(old self, (cx, cy) => grid.cell_or(cx - x, cy - y, @background) != @background)
+  }
+
   if frame_of(grid, x, y) is some(frame) { @write(Stamp { grid, frame, ink: :see_through }) }
 }
 
@@ -278,6 +293,8 @@ pub fn Plane.clear(edit self, rect: Rect) {
   claim every x: Int, y: Int {
     identical(@value(x, y), if rect.contains(x, y) { @background } else { (old self).value(x, y) })
   }
+
+  claim @has_recorded(old self, (x, y) => rect.contains(x, y))
 
   proof background_is_exact(self)
   parts = @filled_parts(rect)
@@ -289,6 +306,8 @@ pub fn Plane.clear(edit self, rect: Rect) {
         if covers(parts[..i], x, y) { @background } else { (old self).value(x, y) },
       )
     }
+
+    invariant @has_recorded(old self, (x, y) => covers(parts[..i], x, y))
 
     @apply(:clear(part))
   }
@@ -311,6 +330,13 @@ pub fn Plane.copy_rect(edit self, source: Rect, x: Int, y: Int) fails OutOfRange
     }
   }
 
+  claim if succeeds {
+    @has_recorded(
+      old self,
+      (cx, cy) => x <= cx < x + source.width() and y <= cy < y + source.height(),
+    )
+  }
+
   proof background_is_exact(self)
   target = source.moved_to(x, y)
   pieces = @read_pieces(source, target)
@@ -330,6 +356,8 @@ pub fn Plane.copy_rect(edit self, source: Rect, x: Int, y: Int) fails OutOfRange
       )
     }
 
+    invariant @has_recorded(old self, (cx, cy) => target.contains(cx, cy))
+
     @write(Stamp { grid: piece.grid, frame: piece.frame, ink: :opaque })
   }
 }
@@ -337,12 +365,19 @@ pub fn Plane.copy_rect(edit self, source: Rect, x: Int, y: Int) fails OutOfRange
 // Starts a history that keeps up to `limit` finished steps, or turns it off if that's 0. Any steps
 // so far are forgotten, including the open one, and no cell changes.
 pub fn Plane.start_history(edit self, limit: StepLimit) {
+  claim @has_cells_of(old self) and @is_between_steps()
+  claim @step_limit() == limit and @undo_count() == 0 and @redo_count() == 0
+
   @history = if limit == 0 { none } else { Box.of(History.new(limit)) }
 }
 
 // Closes the open step. If that has changed any cells, it becomes the newest step to undo, and the
 // smallest rectangle around them is returned. Otherwise no step is kept, and none is forgotten.
 pub fn Plane.finish_step(edit self) -> ignorable Rect? {
+  claim is_box_around(result, (x, y) => (old self).has_changed(x, y))
+  claim @has_cells_of(old self) and @is_between_steps()
+  claim if result is none { @has_steps_of(old self) } else { @has_finished(old self) }
+
   step = try @close_step()
   box = step.box
   if edit @history is some(history) { history.keep(step) }
@@ -352,6 +387,23 @@ pub fn Plane.finish_step(edit self) -> ignorable Rect? {
 // Takes back the open step, and returns the smallest rectangle around the cells that it had
 // changed.
 pub fn Plane.cancel_step(edit self) -> ignorable Rect? {
+  claim is_box_around(result, (x, y) => (old self).has_changed(x, y))
+  claim identical(@background, old @background)
+  claim every x: Int, y: Int {
+    before = old self
+    identical(
+      @value(x, y),
+      if before.has_changed(x, y) {
+        stored(before.start_value(x, y), @background)
+      } else {
+        before.value(x, y)
+      },
+    )
+  }
+
+  claim @has_steps_of(old self) and @is_between_steps()
+
+  proof background_is_exact(self)
   step = try @close_step()
   @restore(step, :start)
   step.box
@@ -359,26 +411,56 @@ pub fn Plane.cancel_step(edit self) -> ignorable Rect? {
 
 // Finishes the open step, and then takes back the newest step. Returns the smallest rectangle
 // around that one's changed cells, or none if there's no step to undo.
-pub fn Plane.undo(edit self) -> ignorable Rect? { @travel(:start) }
+pub fn Plane.undo(edit self) -> ignorable Rect? {
+  @finish_step()
+  @travel(:start)
+}
 
 // Finishes the open step, and then makes the step that was undone last again. Returns the smallest
 // rectangle around that one's changed cells, or none if there's no step to redo.
-pub fn Plane.redo(edit self) -> ignorable Rect? { @travel(:end) }
+pub fn Plane.redo(edit self) -> ignorable Rect? {
+  @finish_step()
+  @travel(:end)
+}
 
 // Returns the number of finished steps that there are to undo. The open step isn't one of them.
 pub fn Plane.undo_count(self) -> Size {
+  claim never panics
+
   history = @history else return 0
   history.done
 }
 
 pub fn Plane.redo_count(self) -> Size {
+  claim never panics
+  claim @undo_count() + result <= @step_limit()
+
   history = @history else return 0
   history.steps.size - history.done
 }
 
 // Goes to the start of the step to undo, or to the end of the step to redo.
 fn Plane.travel(edit self, side: Side) -> Rect? {
-  @finish_step()
+  spec done = (old self).undo_count()
+  spec next = (old self).kept_steps().get(if side is :start { done - 1 } else { done })
+  claim result == next?.box
+  claim @undo_count()
+    == if next is none { done } else if side is :start { done - 1 } else { done + 1 }
+  claim identical(@kept_steps(), (old self).kept_steps())
+    and @step_limit() == (old self).step_limit()
+  claim every x: Int, y: Int { identical(@saved(x, y), (old self).saved(x, y)) }
+  claim identical(@background, old @background)
+  claim every x: Int, y: Int {
+    before = (old self).value(x, y)
+    identical(
+      @value(x, y),
+      if next is some(step) {
+        stored(step.outcome(side, x, y, before), @background)
+      } else {
+        before
+      },
+    )
+  }
 
   // The history is set aside, since a step that was still part of the plane would have to be
   // copied.
@@ -395,6 +477,9 @@ fn Plane.travel(edit self, side: Side) -> Rect? {
 
 // Begins a new open step, and returns what the last one changed, if anything.
 fn Plane.close_step(edit self) -> Step<T>? {
+  claim (old self).is_open_step(result)
+  claim @has_cells_of(old self) and @has_steps_of(old self) and @is_between_steps()
+
   edit history = @history else return none
   open = replace(edit history.open, OpenStep.new())
   open.changes((x, y) => copy @get(x, y))
@@ -402,14 +487,44 @@ fn Plane.close_step(edit self) -> Step<T>? {
 
 // Gives a step's changed cells their values from its start or its end.
 fn Plane.restore(edit self, step: Step<T>, side: Side) {
+  claim identical(@background, old @background) and identical(@history, old @history)
+  claim every x: Int, y: Int {
+    identical(@value(x, y), stored(step.outcome(side, x, y, (old self).value(x, y)), @background))
+  }
+
+  proof background_is_exact(self)
+
   // The erasures come last, or they could drop a chunk that then had to be made again.
   @restore_some(step, side, is_erasing: false)
   @restore_some(step, side, is_erasing: true)
 }
 
 fn Plane.restore_some(edit self, step: Step<T>, side: Side, is_erasing: Bool) {
-  for strip in step.strips {
-    for cell in strip.cells {
+  claim identical(@background, old @background) and identical(@history, old @history)
+  claim every x: Int, y: Int {
+    identical(@value(x, y), (old self).partly_restored(step, side, is_erasing, x, y))
+  }
+
+  for i, strip in step.strips {
+    invariant identical(@background, old @background) and identical(@history, old @history)
+    invariant every x: Int, y: Int {
+      after = (old self).partly_restored(step, side, is_erasing, x, y)
+      identical(
+        @value(x, y),
+        if is_listed_before(step.strips, i, 0, x, y) { after } else { (old self).value(x, y) },
+      )
+    }
+
+    for j, cell in strip.cells {
+      invariant identical(@background, old @background) and identical(@history, old @history)
+      invariant every x: Int, y: Int {
+        after = (old self).partly_restored(step, side, is_erasing, x, y)
+        identical(
+          @value(x, y),
+          if is_listed_before(step.strips, i, j, x, y) { after } else { (old self).value(x, y) },
+        )
+      }
+
       value = cell.value_at(side)
       if (value == @background) == is_erasing {
         @apply_unrecorded(:set(strip.left + cell.offset, strip.y, value))
@@ -459,6 +574,8 @@ fn Plane.write(edit self, stamp: Stamp<T>) {
     identical(@value(x, y), stamp.outcome(x, y, (old self).value(x, y), @background))
   }
 
+  claim @has_recorded(old self, (x, y) => stamp.writes(x, y, @background))
+
   parts = @tiling.split(stamp.frame)
   for i, part in parts {
     invariant every x: Int, y: Int {
@@ -468,6 +585,11 @@ fn Plane.write(edit self, stamp: Stamp<T>) {
         if covers(parts[..i], x, y) { stamp.outcome(x, y, before, @background) } else { before },
       )
     }
+
+    invariant @has_recorded(
+      old self,
+      (x, y) => covers(parts[..i], x, y) and stamp.writes(x, y, @background),
+    )
 
     @apply(:stamp(Patch { part, stamp }))
   }
@@ -579,9 +701,24 @@ fn Plane.apply(edit self, take change: Change<T>) {
     identical(@value(x, y), (old change).outcome(x, y, (old self).value(x, y), @background))
   }
 
+  claim @has_recorded(old self, (x, y) => (old change).writes(x, y, @background))
+
+  proof background_is_exact(self)
+  prove every x: Int, y: Int {
+    if change.part().contains(x, y) { @tiling.key_of(x, y) == @key_of_part(change.part()) }
+  }
+
   if edit @history is some(history) {
     part = change.part()
     history.open.record(change, @chunks.get(@tiling.key_at(part.left, part.top)), @background)
+  }
+
+  prove every x: Int, y: Int {
+    before = (old self).value(x, y)
+    is_new = @step_limit() > 0
+      and (old self).saved(x, y) is none
+      and change.touches(x, y, before, @background)
+    identical(@saved(x, y), if is_new { some(before) } else { (old self).saved(x, y) })
   }
 
   @apply_unrecorded(change)
@@ -590,6 +727,7 @@ fn Plane.apply(edit self, take change: Change<T>) {
 // This is the only place where chunks come and go.
 fn Plane.apply_unrecorded(edit self, take change: Change<T>) {
   require @tiling.fits_one_chunk(change.part())
+  claim identical(@history, old @history)
   claim identical(@background, old @background) and @tiling == old @tiling
   claim every x: Int, y: Int {
     identical(@value(x, y), (old change).outcome(x, y, (old self).value(x, y), @background))
@@ -708,4 +846,94 @@ pub spec fn Plane.is_cutout(self, rect: Rect, grid: Grid<T>) -> Bool {
 // Whether a grid that's placed at (x, y) has a cell beyond the last coordinate.
 pub spec fn overhangs<T: Copy + Owned>(grid: Grid<T>, x: Int, y: Int) -> Bool {
   grid.width > 0 and grid.height > 0 and not is_point(x + grid.width - 1, y + grid.height - 1)
+}
+
+// The most finished steps that are kept, which is 0 while history is off.
+pub spec fn Plane.step_limit(self) -> Int {
+  if @history is some(history) { history.limit } else { 0 }
+}
+
+// The finished steps, from the oldest. Those to undo come before those to redo.
+spec fn Plane.kept_steps(self) -> List<Step<T>> {
+  if @history is some(history) { history.steps.items() } else { [] }
+}
+
+pub spec fn Plane.has_steps_of(self, other: Plane<T>) -> Bool {
+  @step_limit() == other.step_limit()
+    and identical(@kept_steps(), other.kept_steps())
+    and @undo_count() == other.undo_count()
+}
+
+spec fn Plane.saved(self, x: Int, y: Int) -> T? {
+  require is_point(x, y)
+
+  if @history is some(history) { history.open.saved(x, y) } else { none }
+}
+
+// What a cell held when the open step began.
+pub spec fn Plane.start_value(self, x: Int, y: Int) -> T {
+  require is_point(x, y)
+
+  @saved(x, y) else @value(x, y)
+}
+
+// Whether a cell is one of the open step's changed cells.
+pub spec fn Plane.has_changed(self, x: Int, y: Int) -> Bool {
+  is_point(x, y) and @saved(x, y) is some(start) and @value(x, y) != start
+}
+
+// Whether the history differs from an earlier one just in that its open step wrote these cells.
+pub spec fn Plane.has_recorded(self, before: Plane<T>, wrote: fn(Int, Int) -> Bool) -> Bool {
+  @has_steps_of(before)
+    and if @step_limit() > 0 {
+      every x: Int, y: Int {
+        identical(@start_value(x, y), before.start_value(x, y))
+          and @has_changed(x, y)
+            == if wrote(x, y) {
+              @value(x, y) != @start_value(x, y)
+            } else {
+              before.has_changed(x, y)
+            }
+      }
+    }
+}
+
+pub spec fn Plane.has_cells_of(self, other: Plane<T>) -> Bool {
+  identical(@background, other.background)
+    and every x: Int, y: Int { identical(@value(x, y), other.value(x, y)) }
+}
+
+// Whether the open step has only just begun.
+pub spec fn Plane.is_between_steps(self) -> Bool {
+  every x: Int, y: Int { @saved(x, y) is none }
+}
+
+// Whether the step at this position is the one that was open in `ending`.
+pub spec fn Plane.keeps(self, position: Int, ending: Plane<T>) -> Bool {
+  @kept_steps().get(position) is some(step) and ending.is_open_step(step)
+}
+
+// Whether the steps are those that `before` had to undo, and then its open one, up to the limit.
+pub spec fn Plane.has_finished(self, before: Plane<T>) -> Bool {
+  forgotten = before.undo_count() + 1 - @undo_count()
+  @step_limit() == before.step_limit()
+    and @undo_count() == min(before.undo_count() + 1, @step_limit())
+    and @redo_count() == 0
+    and @keeps(@undo_count() - 1, before)
+    and every i in 0..@undo_count() - 1 {
+      identical(@kept_steps().get(i), before.kept_steps().get(i + forgotten))
+    }
+}
+
+// Whether a step has exactly the open step's changed cells, or is none if there are none.
+spec fn Plane.is_open_step(self, step: Step<T>?) -> Bool {
+  opaque
+
+  is_box_around(step?.box, (x, y) => @has_changed(x, y)) and every x: Int, y: Int {
+    if step is some(cells) and cells.cell_at(x, y) is some(cell) {
+      cell.goes(@saved(x, y), @value(x, y))
+    } else {
+      not @has_changed(x, y)
+    }
+  }
 }

@@ -8,7 +8,7 @@ must only panic explicitly
 
 import sorted
 import ./internals/rects { precedes }
-import ./plane as planes { Cell, Grid, Plane, Rect, TooLarge, count_is_exact }
+import ./plane as planes { Cell, Grid, Plane, Rect, StepLimit, TooLarge, count_is_exact }
 
 pub fn prove_for_ints(background: Int, write: Write<Int>, rect: Rect) -> Bool {
   make_each_call(background, write, rect)
@@ -28,12 +28,14 @@ fn make_each_call<T: Equal + Copy + Owned>(background: T, write: Write<T>, rect:
 
   if background != background { return false }
   var plane = Plane.new(background)
+  plane.start_history(3)
   make_write(edit plane, write)
 
   // Without this call, the lemma would only be proved for Int.
   proof count_is_exact(plane)
   plane.is_empty()
     or plane.chunk_count() == 1
+    or plane.undo_count() == plane.redo_count()
     or whole_walk(plane, rect).is_empty()
     or plane.bounds() == rect
     or Grid.of_rows(default_cutout(plane, rect).rows()).at(0, 0) == plane.get(0, 0)
@@ -47,6 +49,11 @@ pub type Write<T: Copy + Owned> =
   | overlay(Grid<T>, Int, Int)
   | copy_rect(Rect, Int, Int)
   | clear(Rect)
+  | start_history(StepLimit)
+  | finish_step
+  | cancel_step
+  | undo
+  | redo
 
 // The exceptions are counters that can't fill up before memory does. This claim isn't on the
 // methods, since it names a private function of `sorted`, and a new name for that mustn't break
@@ -61,6 +68,11 @@ fn make_write<T: Equal + Copy + Owned>(edit plane: Plane<T>, write: Write<T>) {
     :overlay(grid, x, y) => plane.overlay(grid, x, y)
     :copy_rect(source, x, y) => plane.copy_rect(source, x, y)
     :clear(rect) => plane.clear(rect)
+    :start_history(limit) => plane.start_history(limit)
+    :finish_step => plane.finish_step()
+    :cancel_step => plane.cancel_step()
+    :undo => plane.undo()
+    :redo => plane.redo()
   }
 }
 
@@ -68,6 +80,8 @@ fn make_write<T: Equal + Copy + Owned>(edit plane: Plane<T>, write: Write<T>) {
 fn default_cutout<T: Equal + Copy + Owned>(plane: Plane<T>, rect: Rect) -> Grid<T> {
   claim fails == (rect.width() * rect.height() > 1 << 26)
   claim if fails TooLarge(refusal) { refusal.max_cells == 1 << 26 }
+
+  claim if succeeds { result.width > 0 and result.height > 0 }
 
   // Wherever the marks are, the caller is never left holding more than a large picture.
   claim if succeeds { result.cells.size <= 8192 * 8192 }

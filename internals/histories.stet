@@ -2,19 +2,19 @@
 
 import ./steps { OpenStep, Side, Step }
 
-// The most finished steps that a history keeps.
-pub type StepLimit = Int where it >= 0
+// The most finished steps that a history keeps. With a limit of 0, a plane has no history at all.
+pub type Limit = Int where it >= 1
 
 pub type History<T: Equal + Copy + Owned> {
   pub open: OpenStep<T>,
-  pub readonly limit: StepLimit,
+  pub readonly limit: Limit,
   pub readonly steps: Deque<Step<T>>,  // The finished steps, from the oldest to the newest.
   pub readonly done: Size,  // This many of them can be undone, and the rest wait to be redone.
   peak_steps: Size,  // The most that `steps` has had since it was last shrunk.
 }
   claim @done <= @steps.size <= @limit
 
-pub fn History.new(limit: StepLimit) -> History<T> {
+pub fn History.new(limit: Limit) -> History<T> {
   History { open: OpenStep.new(), limit, steps: Deque(), done: 0, peak_steps: 0 }
 }
 

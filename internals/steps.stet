@@ -86,17 +86,17 @@ fn OpenStep.save(edit self, x: Int, y: Int, value: T) {
 
 // Returns what the step has changed, given what each cell holds now, or none if that's nothing.
 pub fn OpenStep.changes(self, value_at: fn(Int, Int) -> T) -> Step<T>? {
-  claim every x: Int, y: Int {
-    (result is some(step) and step.cell_at(x, y) is not none) == @has_changed(x, y, value_at(x, y))
-  }
-
-  claim every x: Int, y: Int {
-    if result is some(step) and step.cell_at(x, y) is some(cell) {
-      cell.goes(@saved(x, y), value_at(x, y))
-    }
-  }
+  claim if result is some(step) { @is_listed_by(step.strips, value_at) }
 
   claim is_box_around(result?.box, (x, y) => @has_changed(x, y, value_at(x, y)))
+
+  strips = @changed_strips(value_at)
+  box = try box_around(strips)
+  Step { strips, box }
+}
+
+fn OpenStep.changed_strips(self, value_at: fn(Int, Int) -> T) -> List<Strip<T>> {
+  claim @is_listed_by(result, value_at) and is_consistent(result)
 
   var strips = List<Strip<T>>()
   for key, saved in @strips {
@@ -120,12 +120,7 @@ pub fn OpenStep.changes(self, value_at: fn(Int, Int) -> T) -> Step<T>? {
     if find_cell(strips, x, y) is some(cell) { cell.goes(@saved(x, y), value_at(x, y)) }
   }
 
-  prove every x: Int, y: Int {
-    strips_have(strips, x, y) == @has_changed(x, y, value_at(x, y))
-  }
-
-  box = try box_around(strips)
-  Step { strips, box }
+  strips
 }
 
 fn changes_in<T: Equal + Copy + Owned>(
@@ -232,8 +227,23 @@ pub spec fn OpenStep.has_changed(self, x: Int, y: Int, value: T) -> Bool {
   is_point(x, y) and @saved(x, y) is some(start) and value != start
 }
 
+// Whether the strips have exactly the changed cells, with their values, given what each holds now.
+pub spec fn OpenStep.is_listed_by(self, strips: [Strip<T>], value_at: fn(Int, Int) -> T) -> Bool {
+  (every x: Int, y: Int {
+    strips_have(strips, x, y) == @has_changed(x, y, value_at(x, y))
+  })
+    and every x: Int, y: Int {
+      if find_cell(strips, x, y) is some(cell) { cell.goes(@saved(x, y), value_at(x, y)) }
+    }
+}
+
 // What the step did to a cell, or none if it didn't change it.
 pub spec fn Step.cell_at(self, x: Int, y: Int) -> ChangedCell<T>? { find_cell(@strips, x, y) }
+
+// What a cell holds once the step's changed cells have been restored, given what it held before.
+pub spec fn Step.outcome(self, side: Side, x: Int, y: Int, before: T) -> T {
+  if @cell_at(x, y) is some(cell) { cell.value_at(side) } else { before }
+}
 
 // Whether this is a change from the one value to the other.
 pub spec fn ChangedCell.goes<T: Equal + Copy + Owned>(self, start: T?, end: T) -> Bool {
@@ -249,7 +259,7 @@ pub spec fn strips_have<T: Copy + Owned>(strips: [Strip<T>], x: Int, y: Int) -> 
 }
 
 // Whether a cell is in one of the first i strips, or is one of the next strip's first j.
-spec fn is_listed_before<T: Copy + Owned>(
+pub spec fn is_listed_before<T: Copy + Owned>(
   strips: [Strip<T>],
   i: Int,
   j: Int,

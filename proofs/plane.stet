@@ -10,14 +10,17 @@ spec fn Plane.copied_value(self, source: Rect, target: Rect, x: Int, y: Int) -> 
 
 spec fn Plane.is_piece_of(self, source: Rect, target: Rect, piece: Piece<T>) -> Bool {
   Piece { grid, frame } = piece
-  target.encloses(frame) and every x: Int, y: Int {
-    if frame.contains(x, y) {
-      identical(
-        grid.cell_or(x - frame.left, y - frame.top, @background),
-        @copied_value(source, target, x, y),
-      )
+  target.encloses(frame)
+    and grid.width == frame.width()
+    and grid.height == frame.height()
+    and every x: Int, y: Int {
+      if frame.contains(x, y) {
+        identical(
+          grid.cell_or(x - frame.left, y - frame.top, @background),
+          @copied_value(source, target, x, y),
+        )
+      }
     }
-  }
 }
 
 spec fn pieces_cover<T: Copy + Owned>(pieces: [Piece<T>], x: Int, y: Int) -> Bool {
@@ -125,4 +128,22 @@ proof fn chunks_are_counted<T: Equal + Copy + Owned>(plane: Plane<T>) {
     (entry, column, row) => entry.key.column == column and entry.key.row == row,
     _ => 1,
   )
+}
+
+// What a cell holds after one of the two passes that restore a step.
+spec fn Plane.partly_restored(
+  self,
+  step: Step<T>,
+  side: Side,
+  is_erasing: Bool,
+  x: Int,
+  y: Int,
+) -> T {
+  require is_point(x, y)
+
+  if step.cell_at(x, y) is some(cell) and (cell.value_at(side) == @background) == is_erasing {
+    stored(cell.value_at(side), @background)
+  } else {
+    @value(x, y)
+  }
 }
