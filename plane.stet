@@ -388,19 +388,7 @@ pub fn Plane.finish_step(edit self) -> ignorable Rect? {
 // changed.
 pub fn Plane.cancel_step(edit self) -> ignorable Rect? {
   claim is_box_around(result, (x, y) => (old self).has_changed(x, y))
-  claim identical(@background, old @background)
-  claim every x: Int, y: Int {
-    before = old self
-    identical(
-      @value(x, y),
-      if before.has_changed(x, y) {
-        stored(before.start_value(x, y), @background)
-      } else {
-        before.value(x, y)
-      },
-    )
-  }
-
+  claim @has_restored(old self, old self, (x, y) => (old self).start_value(x, y))
   claim @has_steps_of(old self) and @is_between_steps()
 
   proof background_is_exact(self)
@@ -412,6 +400,14 @@ pub fn Plane.cancel_step(edit self) -> ignorable Rect? {
 // Finishes the open step, and then takes back the newest step. Returns the smallest rectangle
 // around that one's changed cells, or none if there's no step to undo.
 pub fn Plane.undo(edit self) -> ignorable Rect? {
+  claim @is_between_steps() and if result is none { @has_cells_of(old self) }
+  claim every ending: Plane<T> {
+    if result is not none and @keeps(@undo_count(), ending) {
+      is_box_around(result, (x, y) => ending.has_changed(x, y))
+        and @has_restored(old self, ending, (x, y) => ending.start_value(x, y))
+    }
+  }
+
   @finish_step()
   @travel(:start)
 }
@@ -419,6 +415,14 @@ pub fn Plane.undo(edit self) -> ignorable Rect? {
 // Finishes the open step, and then makes the step that was undone last again. Returns the smallest
 // rectangle around that one's changed cells, or none if there's no step to redo.
 pub fn Plane.redo(edit self) -> ignorable Rect? {
+  claim @is_between_steps() and if result is none { @has_cells_of(old self) }
+  claim every ending: Plane<T> {
+    if result is not none and @keeps(@undo_count() - 1, ending) {
+      is_box_around(result, (x, y) => ending.has_changed(x, y))
+        and @has_restored(old self, ending, (x, y) => ending.value(x, y))
+    }
+  }
+
   @finish_step()
   @travel(:end)
 }
@@ -454,11 +458,7 @@ fn Plane.travel(edit self, side: Side) -> Rect? {
     before = (old self).value(x, y)
     identical(
       @value(x, y),
-      if next is some(step) {
-        stored(step.outcome(side, x, y, before), @background)
-      } else {
-        before
-      },
+      if next is some(step) { step.outcome(side, x, y, before, @background) } else { before },
     )
   }
 
@@ -489,7 +489,7 @@ fn Plane.close_step(edit self) -> Step<T>? {
 fn Plane.restore(edit self, step: Step<T>, side: Side) {
   claim identical(@background, old @background) and identical(@history, old @history)
   claim every x: Int, y: Int {
-    identical(@value(x, y), stored(step.outcome(side, x, y, (old self).value(x, y)), @background))
+    identical(@value(x, y), step.outcome(side, x, y, (old self).value(x, y), @background))
   }
 
   proof background_is_exact(self)
@@ -923,6 +923,26 @@ pub spec fn Plane.has_finished(self, before: Plane<T>) -> Bool {
     and every i in 0..@undo_count() - 1 {
       identical(@kept_steps().get(i), before.kept_steps().get(i + forgotten))
     }
+}
+
+// Whether the changed cells of the step that was open in `ending` have been given these values, and
+// every other cell is as it was before.
+pub spec fn Plane.has_restored(
+  self,
+  before: Plane<T>,
+  ending: Plane<T>,
+  value_at: fn(Int, Int) -> T,
+) -> Bool {
+  identical(@background, before.background) and every x: Int, y: Int {
+    identical(
+      @value(x, y),
+      if ending.has_changed(x, y) {
+        stored(value_at(x, y), @background)
+      } else {
+        before.value(x, y)
+      },
+    )
+  }
 }
 
 // Whether a step has exactly the open step's changed cells, or is none if there are none.

@@ -9,6 +9,7 @@ must only panic explicitly
 import sorted
 import ./internals/rects { precedes }
 import ./plane as planes { Cell, Grid, Plane, Rect, StepLimit, TooLarge, count_is_exact }
+import ./proofs/timelines { Timeline }
 
 pub fn prove_for_ints(background: Int, write: Write<Int>, rect: Rect) -> Bool {
   make_each_call(background, write, rect)
@@ -28,14 +29,18 @@ fn make_each_call<T: Equal + Copy + Owned>(background: T, write: Write<T>, rect:
 
   if background != background { return false }
   var plane = Plane.new(background)
-  plane.start_history(3)
+  take_action(edit plane, :start(3))
   make_write(edit plane, write)
+  var timeline = Timeline.new(plane, 3, rect.left, rect.top)
+  timeline.write(write)
 
   // Without this call, the lemma would only be proved for Int.
   proof count_is_exact(plane)
   plane.is_empty()
     or plane.chunk_count() == 1
     or plane.undo_count() == plane.redo_count()
+    or timeline.finish() == timeline.cancel()
+    or timeline.undo() == timeline.redo()
     or whole_walk(plane, rect).is_empty()
     or plane.bounds() == rect
     or Grid.of_rows(default_cutout(plane, rect).rows()).at(0, 0) == plane.get(0, 0)
@@ -49,16 +54,11 @@ pub type Write<T: Copy + Owned> =
   | overlay(Grid<T>, Int, Int)
   | copy_rect(Rect, Int, Int)
   | clear(Rect)
-  | start_history(StepLimit)
-  | finish_step
-  | cancel_step
-  | undo
-  | redo
 
 // The exceptions are counters that can't fill up before memory does. This claim isn't on the
 // methods, since it names a private function of `sorted`, and a new name for that mustn't break
 // importers.
-fn make_write<T: Equal + Copy + Owned>(edit plane: Plane<T>, write: Write<T>) {
+pub fn make_write<T: Equal + Copy + Owned>(edit plane: Plane<T>, write: Write<T>) {
   claim never panics except [planes.too_many_cells, sorted.SortedMap.count_one_more]
 
   match write {
@@ -68,9 +68,18 @@ fn make_write<T: Equal + Copy + Owned>(edit plane: Plane<T>, write: Write<T>) {
     :overlay(grid, x, y) => plane.overlay(grid, x, y)
     :copy_rect(source, x, y) => plane.copy_rect(source, x, y)
     :clear(rect) => plane.clear(rect)
-    :start_history(limit) => plane.start_history(limit)
-    :finish_step => plane.finish_step()
-    :cancel_step => plane.cancel_step()
+  }
+}
+
+type Action = start(StepLimit) | finish | cancel | undo | redo
+
+fn take_action<T: Equal + Copy + Owned>(edit plane: Plane<T>, action: Action) {
+  claim never panics except [planes.too_many_cells, sorted.SortedMap.count_one_more]
+
+  match action {
+    :start(limit) => plane.start_history(limit)
+    :finish => plane.finish_step()
+    :cancel => plane.cancel_step()
     :undo => plane.undo()
     :redo => plane.redo()
   }

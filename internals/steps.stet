@@ -1,7 +1,7 @@
 // The steps of a plane's history. They hold their cells in short strips of a row, which have
 // nothing to do with chunks, so a step's size doesn't depend on theirs.
 
-import ./changes { Change }
+import ./changes { Change, stored }
 import ./chunks { Chunk }
 import ./rects { Rect, box_is_stretched, is_box_around, is_point, precedes, stretched_to }
 
@@ -241,8 +241,8 @@ pub spec fn OpenStep.is_listed_by(self, strips: [Strip<T>], value_at: fn(Int, In
 pub spec fn Step.cell_at(self, x: Int, y: Int) -> ChangedCell<T>? { find_cell(@strips, x, y) }
 
 // What a cell holds once the step's changed cells have been restored, given what it held before.
-pub spec fn Step.outcome(self, side: Side, x: Int, y: Int, before: T) -> T {
-  if @cell_at(x, y) is some(cell) { cell.value_at(side) } else { before }
+pub spec fn Step.outcome(self, side: Side, x: Int, y: Int, before: T, background: T) -> T {
+  if @cell_at(x, y) is some(cell) { stored(cell.value_at(side), background) } else { before }
 }
 
 // Whether this is a change from the one value to the other.
