@@ -7,6 +7,7 @@ pub module
 
 part proofs/plane
 
+import hint
 import ./internals/changes { Change, Patch, Stamp, stored }
 import ./internals/chunks { Chunk, count_matches_cells, empty_cells_are_exact }
 import ./internals/edges { Edges }
@@ -694,7 +695,7 @@ fn Plane.chunk_with(self, part: Rect) -> read Chunk<T> {
 
 // Makes a change that's inside one chunk. Every write comes through here, so the history misses
 // none.
-fn Plane.apply(edit self, take change: Change<T>) {
+inline fn Plane.apply(edit self, take change: Change<T>) {
   require @tiling.fits_one_chunk(change.part())
   claim identical(@background, old @background) and @tiling == old @tiling
   claim every x: Int, y: Int {
@@ -704,16 +705,15 @@ fn Plane.apply(edit self, take change: Change<T>) {
   claim @has_recorded(old self, (x, y) => (old change).writes(x, y, @background))
 
   proof background_is_exact(self)
-  prove every x: Int, y: Int {
-    if change.part().contains(x, y) { @tiling.key_of(x, y) == @key_of_part(change.part()) }
-  }
+  if @history is not none { @record(change) }
+  @apply_unrecorded(change)
+}
 
-  if edit @history is some(history) {
-    part = change.part()
-    history.open.record(change, @chunks.get(@tiling.key_at(part.left, part.top)), @background)
-  }
-
-  prove every x: Int, y: Int {
+// Has the open step save the cells that a change is about to write.
+fn Plane.record(edit self, change: Change<T>) {
+  require @tiling.fits_one_chunk(change.part())
+  claim identical(self, Plane { ..old self, history: @history }) and @has_steps_of(old self)
+  claim every x: Int, y: Int {
     before = (old self).value(x, y)
     is_new = @step_limit() > 0
       and (old self).saved(x, y) is none
@@ -721,7 +721,15 @@ fn Plane.apply(edit self, take change: Change<T>) {
     identical(@saved(x, y), if is_new { some(before) } else { (old self).saved(x, y) })
   }
 
-  @apply_unrecorded(change)
+  // Inside `set`, this code would slow it down even while history was off.
+  hint.no_inline()
+  part = change.part()
+  key = @tiling.key_at(part.left, part.top)
+  prove every x: Int, y: Int {
+    if part.contains(x, y) { @tiling.key_of(x, y) == key }
+  }
+
+  if edit @history is some(history) { history.open.record(change, @chunks.get(key), @background) }
 }
 
 // This is the only place where chunks come and go.
