@@ -47,6 +47,35 @@ A **Rect** includes all four of its edges, `left`, `top`, `right` and `bottom`. 
 
 A **Grid** is a dense block of cells. Make one with `Grid.of_rows(rows)`, `Grid.filled(width, height, value)` or `Grid.filled_by(width, height, (column, row) => value)`. It has `width`, `height`, `cells`, `at(column, row)`, `set(column, row, value)`, `row(row)` and `rows()`. It panics if you name a cell or a row that it doesn't have, or ask for more than 2^48 cells.
 
+## Undo and redo
+A new plane keeps no history. Once you start one, every write joins the *open step*. A step's *changed cells* are those that it wrote, and whose value at its end isn't `==` to their value at its start. So painting a cell and painting it back changes nothing, but writing NaN over NaN is a change.
+
+```stet
+test "a stroke is undone" {
+  var board = Plane<Char>.new('.')
+  board.start_history(limit: 100)
+  for x in 0..5 { board.set(x, 2, '#') }
+  board.finish_step()  // The pen is lifted.
+
+  expect board.undo() == Rect.between(0, 2, 4, 2)  // This is all that needs repainting.
+  expect board.is_empty() and board.redo_count() == 1
+
+  board.redo()
+  expect board.get(4, 2) == '#' and board.undo_count() == 1
+}
+```
+
+| Call | What it does |
+|-|-|
+| `start_history(limit)` | Starts a history that keeps up to `limit` finished steps, or turns it off if that's 0. It forgets every step so far, including the open one, and changes no cell. A negative limit panics. |
+| `finish_step()` | Closes the open step. If that has changed cells, it becomes the newest step to undo, the steps to redo are forgotten, and so is the oldest step if the limit would be passed. Otherwise nothing is kept or forgotten. |
+| `cancel_step()` | Gives the open step's changed cells their values from its start, and forgets that step alone. |
+| `undo()` | Finishes the open step, and then gives the newest step's changed cells their values from its start. |
+| `redo()` | Finishes the open step, and then gives the changed cells of the step that was undone last their values from its end. |
+| `undo_count()`, `redo_count()` | Return how many finished steps there are to undo and to redo. They don't finish the open step. |
+
+The four actions never fail. Each returns the smallest Rect around the changed cells of the step that it finished, cancelled, undid or redid, or none if there are none or history is off. A copy of a plane has the same history, including the open step, and is independent from then on.
+
 ## Costs
 `get` is one hash lookup. `set` also updates an ordered index when it moves the edge of a chunk's contents, and `bounds` just reads that index's ends. Now and then a write resizes the table of chunks, which takes time in proportion to their number.
 
@@ -55,6 +84,15 @@ The rectangles of `walk`, `clear` and `copy_rect` can be of any size. Count the 
 Inside a chunk, a call may visit the empty cells between the filled ones, though a walk skips empty rows.
 
 On a full board of 4096 by 4096 bytes, a cell took about 50 ns to set, 15 ns to get or walk, 10 ns to stamp or copy, and 2 ns to cut out. Among 40,000 chunks down a diagonal, an endless row took under 1 us to walk or clear. test/large.stet prints these times.
+
+### With a history
+- A finished step's memory is in proportion to its changed cells, whatever the chunk size, and is freed when the step is forgotten. It holds two values for each. A step that changes one Int takes about 140 bytes, and a solid area of bytes about 6 for each cell.
+- The open step holds one value for each cell that it has written, however often it did so, in strips of 16 cells. It holds nothing for the empty cells that a write leaves empty.
+- Finishing takes time for the open step's cells, and a cancel, an undo or a redo also costs about a `set` for each changed cell. Neither these nor recording pay for the space between chunks, the chunks that the step didn't touch, or the other steps that stay kept. Now and then a finish resizes the list of steps, which averages out to a constant for each.
+- Copying a plane copies its history too.
+- With history off, a plane is 8 bytes larger for it, and a write makes one more test in each chunk.
+
+On that full board, a step of one cell took about 200 ns to make and finish, and 100 ns to undo. Clearing the board and finishing took about 20 ns a cell, and undoing that 40 ns, with a peak of about 240 MB.
 
 ## What's proved
 These hold for every chunk size and all coordinates. So no result depends on either, apart from `chunk_count` and `chunk_size`.
@@ -68,19 +106,24 @@ These hold for every chunk size and all coordinates. So no result depends on eit
 - `cutout`, `stamp`, `overlay` and `copy_rect` fail exactly when this page says that they do, and then change nothing.
 - `TooLarge` reports the limit that applied, and `RaggedRow` the first row whose length differs. `Rect.sized` fails with `EmptyRect` exactly when a side is below 1.
 - A Rect has the corners or the size that it's made with, and its measures, `contains`, `encloses`, `intersection` and `moved_to` are exact. A Grid has the cells that it's made with or set to, and `at`, `row` and `rows` return them.
+- While history is on, a step's changed cells are exactly as described above, for every kind of write. A write leaves the finished steps alone, and a refused one leaves the open step alone too.
+- After an undo or a cancel, every cell reads as it did when that step began, and after a redo, as when it ended, or as a value `==` to that. This holds after any sequence of writes and actions.
+- Each report is the smallest rectangle around its step's changed cells, and an action changes no other cell. Finishing a step or starting a history changes no cell at all.
+- Steps are kept and forgotten as described above. They never exceed the limit, and a step that changed nothing costs none of them.
 - No call on a plane hangs.
 - No call on a plane or a walk panics, unless its background doesn't equal itself or it outgrows memory (see below). Nor does an index or a sum in Rect or Grid.
 
 ### Where the proofs stop
-- They're checked for cells of Int, F64 and Text (proved.stet). For `Grid.filled_by`, they cover the closures that this package passes.
+- They're checked for cells of Int, F64 and Text (proved.stet). For `Grid.filled_by`, they cover the closures that this package passes. That an undo or a redo leaves every cell `==` to what it was relies on `==` being symmetric and transitive, as it is for those types.
 - They say nothing of running out of memory, which ends the program. That can happen within the limits: for Ints, a cutout of 2^26 cells takes 512 MB, and each chunk of size 4096 takes 128 MB. A write would also panic at 2^56 filled cells or 2^48 entries in the index of edges, but memory runs out first.
 - `stet add` reports 2 calls of `panic` and about 60 unproved guards. The calls are those two limits. The guards are ruled out by the proofs here, which your release doesn't repeat for your own cell type, so that any `==` will do.
 
 ## What's checked at run time
-That the background equals itself, that a chunk size is from 1 to 4096, that a Rect built from its fields has a cell, and that a Grid's size and the cell that you name are in range. Each of these panics if it's false.
+That the background equals itself, that a chunk size is from 1 to 4096, that a history's limit isn't negative, that a Rect built from its fields has a cell, and that a Grid's size and the cell that you name are in range. Each of these panics if it's false.
 
 ## What's only tested
 - What the calls cost. test/costs.stet counts each call's work, and fails if it grows with the space between chunks, with the chunks outside a small rectangle, with those beside a thin one or beyond its ends, or with the chunk size where a chunk's filled cells are few and close together. It also fails if walking, clearing or copying 100 times the chunks takes over 300 times the work. The times above are only printed, though test/large.stet fails if its 40,000 rows, columns or gaps take over a second.
 - That a dropped chunk's memory is freed, and that a copy of the plane doesn't pay for it (tests/memory.tests).
+- What a history costs. test/costs.stet fails if the work of recording and the four actions grows with the space between chunks, the other chunks or the other steps. tests/memory.tests checks the memory of open, finished and forgotten steps, and test/large_history.stet holds long histories and a step of 16 million cells to limits of time and memory. The cost with history off was only measured by hand.
 - That a refused cutout takes no memory for its cells, and that a first write of an Int fits in 256 MB at any chunk size (tests/memory.tests).
-- Other cell types. tests/model.tests runs random steps on a plain Map and on planes of Int, F64 and a record, around zero, at negative coordinates and at both ends of Int. Its chunk sizes go from 1 to 48 for Int, and it starts the larger ones, and the default, with a full chunk. test/importer.sh releases and runs a program whose cell types have an `==` that might panic or never return.
+- Other cell types. tests/model.tests runs random steps on a plain Map and on planes of Int, F64 and a record, around zero, at negative coordinates and at both ends of Int. Its chunk sizes go from 1 to 48 for Int, and it starts the larger ones, and the default, with a full chunk. It also compares histories with a model that copies every cell for each step, for those types and one whose values can be `==` without being the same. test/importer.sh releases and runs a program whose cell types have an `==` that might panic or never return.

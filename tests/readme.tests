@@ -1,4 +1,4 @@
-// The example in README.md.
+// The examples in README.md.
 
 import plane { Grid, Plane, Rect }
 
@@ -16,4 +16,17 @@ test "a first plane" {
 
   board.clear(Rect.everywhere())
   expect board.chunk_count() == 0 and board.bounds() is none
+}
+
+test "a stroke is undone" {
+  var board = Plane<Char>.new('.')
+  board.start_history(limit: 100)
+  for x in 0..5 { board.set(x, 2, '#') }
+  board.finish_step()  // The pen is lifted.
+
+  expect board.undo() == Rect.between(0, 2, 4, 2)  // This is all that needs repainting.
+  expect board.is_empty() and board.redo_count() == 1
+
+  board.redo()
+  expect board.get(4, 2) == '#' and board.undo_count() == 1
 }
