@@ -343,7 +343,6 @@ pub fn Plane.copy_rect(edit self, source: Rect, x: Int, y: Int) fails OutOfRange
   pieces = @read_pieces(source, target)
   @clear(target)
   for i, piece in pieces {
-    invariant identical(@background, old @background)
     invariant every cx: Int, cy: Int {
       identical(
         @value(cx, cy),
@@ -725,10 +724,6 @@ fn Plane.record(edit self, change: Change<T>) {
   hint.no_inline()
   part = change.part()
   key = @tiling.key_at(part.left, part.top)
-  prove every x: Int, y: Int {
-    if part.contains(x, y) { @tiling.key_of(x, y) == key }
-  }
-
   if edit @history is some(history) { history.open.record(change, @chunks.get(key), @background) }
 }
 

@@ -83,9 +83,6 @@ proof fn sum_is_inside(start: Int, from: Int, to: Int, end: Int, term: fn(Int) -
   require every at in start..end { from <= at < to or term(at) == 0 }
   claim range_list(start, end).sum(term) == range_list(from, to).sum(term)
 
-  range_list_join(start, from, end)
-  range_list_join(from, to, end)
-
   // The stretch before adds nothing.
   sum_bounds(range_list(start, from), term, 0, 0)
 
