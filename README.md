@@ -109,14 +109,14 @@ These hold for every chunk size and all coordinates. So no result depends on eit
 - While history is on, a step's changed cells are exactly as described above, for every kind of write. A write leaves the finished steps alone, and a refused one leaves the open step alone too.
 - After an undo or a cancel, every cell reads as it did when that step began, and after a redo, as when it ended, or as a value `==` to that. This holds after any sequence of writes and actions.
 - Each report is the smallest rectangle around its step's changed cells, and an action changes no other cell. Finishing a step or starting a history changes no cell at all.
-- Steps are kept and forgotten as described above. They never exceed the limit, and a step that changed nothing costs none of them.
+- Steps are kept and forgotten as described above. They never exceed the limit that you asked for, and a step that changed nothing costs none of them.
 - No call on a plane hangs.
 - No call on a plane or a walk panics, unless its background doesn't equal itself or it outgrows memory (see below). Nor does an index or a sum in Rect or Grid.
 
 ### Where the proofs stop
 - They're checked for cells of Int, F64 and Text (proved.stet). For `Grid.filled_by`, they cover the closures that this package passes. That an undo or a redo leaves every cell `==` to what it was relies on `==` being symmetric and transitive, as it is for those types.
 - They say nothing of running out of memory, which ends the program. That can happen within the limits: for Ints, a cutout of 2^26 cells takes 512 MB, and each chunk of size 4096 takes 128 MB. A write would also panic at 2^56 filled cells or 2^48 entries in the index of edges, but memory runs out first.
-- `stet add` reports 2 calls of `panic` and about 60 unproved guards. The calls are those two limits. The guards are ruled out by the proofs here, which your release doesn't repeat for your own cell type, so that any `==` will do.
+- `stet add` reports 2 calls of `panic` and about 65 unproved guards. The calls are those two limits. The guards are ruled out by the proofs here, which your release doesn't repeat for your own cell type, so that any `==` will do.
 
 ## What's checked at run time
 That the background equals itself, that a chunk size is from 1 to 4096, that a history's limit isn't negative, that a Rect built from its fields has a cell, and that a Grid's size and the cell that you name are in range. Each of these panics if it's false.

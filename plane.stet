@@ -73,6 +73,7 @@ pub type Plane<T: Equal + Copy + Owned> {
   claim every key, chunk in @chunks { @edges.records(key, chunk.box()) }
   claim every key: ChunkKey { @chunks.has(key) or @edges.records(key, none) }
   claim every pub method { @chunk_size() == (old self).chunk_size() }
+  claim every pub method except [start_history] { @step_limit() == (old self).step_limit() }
 
 // Returns a plane whose cells all hold the background. The chunk size, which is from 1 to 4096,
 // only affects speed and memory.
