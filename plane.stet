@@ -7,7 +7,6 @@ pub module
 
 part proofs/plane
 
-import hint
 import ./internals/changes { Change, Patch, Stamp, stored }
 import ./internals/chunks { Chunk, count_matches_cells, empty_cells_are_exact }
 import ./internals/edges { Edges }
@@ -709,7 +708,8 @@ inline fn Plane.apply(edit self, take change: Change<T>) {
   @apply_unrecorded(change)
 }
 
-// Has the open step save the cells that a change is about to write.
+// Has the open step save the cells that a change is about to write. It's apart from `apply` to keep
+// that small enough to inline, so that a `set` hardly pays for it while history is off.
 fn Plane.record(edit self, change: Change<T>) {
   require @tiling.fits_one_chunk(change.part())
   claim identical(self, Plane { ..old self, history: @history }) and @has_steps_of(old self)
@@ -721,8 +721,6 @@ fn Plane.record(edit self, change: Change<T>) {
     identical(@saved(x, y), if is_new { some(before) } else { (old self).saved(x, y) })
   }
 
-  // Inside `set`, this code would slow it down even while history was off.
-  hint.no_inline()
   part = change.part()
   key = @tiling.key_at(part.left, part.top)
   if edit @history is some(history) { history.open.record(change, @chunks.get(key), @background) }
