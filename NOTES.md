@@ -1,12 +1,16 @@
 # Notes
 
+## Open questions about the spec
+- **What should replacing the background do in a vast rectangle?** Empty cells read as the background, so they match it, and are filled and counted. But the whole plane has 2^128 cells, which can be neither filled nor counted in an Int. There rules 8 and 9 outrank "a rectangle of any size", and the call is refused (rule 22).
+- **Should such a fill have a lower limit, as a cutout does?** The ticket gives none, so there's none. Filling the bounds of (0, 0) and (1000000, 1000000) is therefore attempted, and ends the program, out of memory.
+
 ## Rules that must always hold
 1. A cell reads as the last value written to it, or else as the background. A write changes no other cell.
 2. No result depends on the chunk size, or on whether coordinates are negative.
 3. A chunk exists only while it holds something other than the background, and a plane's memory, apart from its history, is in proportion to the chunks that it has now.
 4. The bounds are always the smallest box around the contents.
 5. A clear, a stamp or a copy changes just its rectangle, and a copy behaves as though the whole source had been read first.
-6. A walk gives every filled cell once, row by row. For `walk`, `cutout`, `clear` and both rectangles of `copy_rect`, count the chunks that share a row of cells with the rectangle, and those that share a column. Finding its chunks costs no more than the smaller count, apart from a constant factor and the logarithm of an ordered search.
+6. A walk gives every filled cell once, row by row. For `walk`, `cutout`, `clear`, `replace` and both rectangles of `copy_rect`, count the chunks that share a row of cells with the rectangle, and those that share a column. Finding its chunks costs no more than the smaller count, apart from a constant factor and the logarithm of an ordered search. A replace that fills empty cells also pays for the chunks that it makes.
 7. A call that's refused changes nothing, in the cells or in the history.
 8. `count` is the number of filled cells, and `chunk_count` is the number of chunks that have one.
 9. No call on a plane hangs or panics, short of running out of memory, once the plane has been made.
@@ -20,6 +24,10 @@
 17. The steps kept, to undo and to redo together, never exceed the limit. A step that changed nothing never costs one that could be undone or redone.
 18. A finished step's memory is in proportion to its changed cells, whatever the chunk size, and is freed when the step is forgotten. Writing the same cells again doesn't grow the open step.
 19. Neither recording nor any of the four actions pays for the space between chunks, the chunks that the step didn't touch, or the other steps that stay kept. With history off, no call is noticeably slower for it, and no plane noticeably larger.
+20. A replace's matches are the cells of its rectangle, filled or empty, that read as `==` to the old value. Each then reads as if it had been set to the new value, even if the two are equal. No other cell is written.
+21. A replace reports the number of its matches.
+22. A replace is refused exactly when that number is too much for an Int, or it would leave more than the 2^56 filled cells that `count` can hold. So one whose old value isn't the background is never refused.
+23. With history off, a replace needs no extra memory for each cell that it recolors.
 
 ## Other rules
 - A stamp's background erases what's under it, as a copy's does, so stamping a cutout restores it exactly. `overlay` is the see-through stamp.
