@@ -7,7 +7,7 @@ pub module
 
 part proofs/plane
 
-import ./internals/changes { Change, Patch, Stamp, stored }
+import ./internals/changes { Change, Patch, Replacement, Stamp, stored }
 import ./internals/chunks { Chunk, count_matches_cells, empty_cells_are_exact }
 import ./internals/edges { Edges }
 import ./internals/grids
@@ -33,6 +33,9 @@ pub type StepLimit = Int where it >= 0
 // No list can hold more items than this.
 const max_list_size = 1 << 48
 
+// `count` is a Size, which can be no more than this.
+const max_filled_cells = 1 << 56
+
 // Two distant cells are enough to make bounds whose cutout wouldn't fit in memory.
 const default_max_cells = 1 << 26
 
@@ -49,6 +52,14 @@ TooLarge is Shown {
   fn text(self) -> Text {
     "the cutout would have more cells than max_cells, which is {@max_cells}"
   }
+}
+
+// A replace of the background would have matched more cells than an Int can count, or filled more
+// than a plane can have.
+pub data TooManyMatches {}
+
+TooManyMatches is Shown {
+  fn text(self) -> Text { "the rectangle has too many empty cells to replace them all" }
 }
 
 pub type Plane<T: Equal + Copy + Owned> {
@@ -362,6 +373,27 @@ pub fn Plane.copy_rect(edit self, source: Rect, x: Int, y: Int) fails OutOfRange
   }
 }
 
+// Gives a new value to every cell that's == to an old one, in a rectangle of any size or in the
+// whole plane, and returns how many did match. Empty cells match the background, and only they can
+// be too many: it fails if the number isn't an Int, or `count` would pass 2^56.
+pub fn Plane.replace(
+  edit self,
+  old_value: T,
+  new_value: T,
+  within: Rect = Rect.everywhere(),
+) -> ignorable Int fails TooManyMatches {
+  replacement = Replacement { old_value, new_value }
+  matches = @find_matches(old_value, within) else fail TooManyMatches {}
+  if replacement.fills_space(@background) {
+    if matches.count > max_filled_cells - @count { fail TooManyMatches {} }
+    @replace_in(@tiling.split(within), replacement)
+  } else {
+    @replace_in(matches.filled_parts, replacement)
+  }
+
+  matches.count
+}
+
 // Starts a history that keeps up to `limit` finished steps, or turns it off if that's 0. Any steps
 // so far are forgotten, including the open one, and no cell changes.
 pub fn Plane.start_history(edit self, limit: StepLimit) {
@@ -595,6 +627,29 @@ fn Plane.write(edit self, stamp: Stamp<T>) {
   }
 }
 
+// How many of a rectangle's cells are == to a value, and the parts that have those that are filled.
+type Matches { count: Int, filled_parts: List<Rect> }
+
+// Returns none if there are too many for an Int.
+fn Plane.find_matches(self, wanted: T, rect: Rect) -> Matches? {
+  parts = @filled_parts(rect)
+  standing_out = parts.sum(part => @chunk_with(part).count_standing_out(part, wanted))
+  count = if @background == wanted {
+    area = try rect.width().checked_mul(rect.height())
+    try Int.of(area - standing_out)
+  } else {
+    standing_out
+  }
+
+  Matches { count, filled_parts: parts }
+}
+
+fn Plane.replace_in(edit self, parts: [Rect], replacement: Replacement<T>) {
+  require every part in parts { @tiling.fits_one_chunk(part) }
+
+  for part in parts { @apply(:replace(part, replacement)) }
+}
+
 // Returns rectangles that cover all of rect's filled cells. Each is in a different chunk.
 fn Plane.filled_parts(self, rect: Rect) -> List<Rect> {
   claim every part in result { @is_part_of(rect, part) }
@@ -701,7 +756,10 @@ inline fn Plane.apply(edit self, take change: Change<T>) {
     identical(@value(x, y), (old change).outcome(x, y, (old self).value(x, y), @background))
   }
 
-  claim @has_recorded(old self, (x, y) => (old change).writes(x, y, @background))
+  claim @has_recorded(
+    old self,
+    (x, y) => (old change).writes(x, y, (old self).value(x, y), @background),
+  )
 
   proof background_is_exact(self)
   if @history is not none { @record(change) }

@@ -3,7 +3,11 @@
 import ./grids { Grid }
 import ./rects { Rect, is_point }
 
-pub type Change<T: Equal + Copy + Owned> = set(Int, Int, T) | clear(Rect) | stamp(Patch<T>)
+pub type Change<T: Equal + Copy + Owned> =
+  | set(Int, Int, T)
+  | clear(Rect)
+  | stamp(Patch<T>)
+  | replace(Rect, Replacement<T>)
 
 // A grid that lies over the rectangle `frame` of a plane.
 pub data Stamp<T: Equal + Copy + Owned> { grid: read Grid<T>, frame: Rect, ink: Ink }
@@ -16,14 +20,17 @@ pub data Patch<T: Equal + Copy + Owned> { part: Rect, stamp: Stamp<T> }
 // Whether the background in a stamp erases what's under it, or lets that show through.
 pub type Ink = opaque | see_through
 
+// Gives a new value to each cell that's == to an old one.
+pub data Replacement<T: Equal + Copy + Owned> { old_value: read T, new_value: read T }
+
 pub fn Change.part(self) -> Rect {
   match self {
     :set(x, y, _) => Rect { left: x, top: y, right: x, bottom: y }
-    :clear(part) | :stamp(Patch { part, .. }) => part
+    :clear(part) | :stamp(Patch { part, .. }) | :replace(part, _) => part
   }
 }
 
-// Whether the change writes nothing but the background.
+// Whether the change leaves every empty cell empty.
 pub fn Change.is_blank(self, background: T) -> Bool {
   claim if result {
     every x: Int, y: Int {
@@ -35,6 +42,7 @@ pub fn Change.is_blank(self, background: T) -> Bool {
     :set(_, _, value) => value == background
     :clear(_) => true
     :stamp(Patch { part, stamp }) => stamp.is_blank(part, background)
+    :replace(_, replacement) => not replacement.fills_space(background)
   }
 }
 
@@ -48,7 +56,14 @@ pub fn Change.may_alter(self, x: Int, y: Int, before: T, background: T) -> Bool 
     :clear(_) => before != background
     :stamp(Patch { stamp, .. }) =>
       stamp.at(x, y) != background or (stamp.ink is :opaque and before != background)
+    :replace(_, Replacement { old_value, new_value }) =>
+      before == old_value and (new_value != background or before != background)
   }
+}
+
+// Whether it fills the empty cells.
+pub fn Replacement.fills_space(self, background: T) -> Bool {
+  background == @old_value and @new_value != background
 }
 
 pub fn Stamp.at(self, x: Int, y: Int) -> read T {
@@ -95,21 +110,30 @@ pub spec fn Change.outcome(self, x: Int, y: Int, before: T, background: T) -> T 
     } else {
       before
     }
+    :replace(part, replacement) => if part.contains(x, y) {
+      replacement.outcome(before, background)
+    } else {
+      before
+    }
   }
 }
 
 // Whether the change writes the cell at (x, y), even if that's with the value that it has.
-pub spec fn Change.writes(self, x: Int, y: Int, background: T) -> Bool {
+pub spec fn Change.writes(self, x: Int, y: Int, before: T, background: T) -> Bool {
   require is_point(x, y)
 
-  @part().contains(x, y) and if self is :stamp(patch) { patch.stamp.writes(x, y, background) }
+  @part().contains(x, y) and match self {
+    :set(_, _, _) | :clear(_) => true
+    :stamp(patch) => patch.stamp.writes(x, y, background)
+    :replace(_, replacement) => before == replacement.old_value
+  }
 }
 
 // Whether it writes a cell that's filled before it or after it.
 pub spec fn Change.touches(self, x: Int, y: Int, before: T, background: T) -> Bool {
   require is_point(x, y)
 
-  @writes(x, y, background)
+  @writes(x, y, before, background)
     and (before != background or @outcome(x, y, before, background) != background)
 }
 
@@ -129,6 +153,10 @@ pub spec fn Stamp.outcome(self, x: Int, y: Int, before: T, background: T) -> T {
 // The value at any coordinates, taking those outside the frame to hold the background.
 pub spec fn Stamp.value(self, x: Int, y: Int, background: T) -> T {
   @grid.cell_or(x - @frame.left, y - @frame.top, background)
+}
+
+pub spec fn Replacement.outcome(self, before: T, background: T) -> T {
+  if before == @old_value { stored(@new_value, background) } else { before }
 }
 
 // What a cell holds once a value is written to it. This only differs from the value if that equals

@@ -1,7 +1,7 @@
 // One square of a plane. It's addressed by the plane's coordinates, and counts its filled cells,
 // which are those that differ from the background.
 
-import ./changes { Change, Patch, Stamp, stored }
+import ./changes { Change, Patch, Replacement, Stamp, stored }
 import ./grids { Grid }
 import ../proofs/cell_counts { count_from_corner, count_in }
 import ../proofs/line_counts {
@@ -155,6 +155,7 @@ pub fn Chunk.apply(edit self, take change: Change<T>) {
     :set(x, y, value) => @set(x, y, value)
     :clear(part) => @clear(part)
     :stamp(Patch { part, stamp }) => @stamp(part, stamp)
+    :replace(part, replacement) => @replace(part, replacement)
   }
 }
 
@@ -251,6 +252,39 @@ fn Chunk.stamp(edit self, part: Rect, stamp: Stamp<T>) {
       if stamp.ink is :opaque or value != @background { @set(x, y, value) }
     }
   }
+}
+
+fn Chunk.replace(edit self, part: Rect, replacement: Replacement<T>) {
+  require @area.encloses(part)
+
+  fills_space = replacement.fills_space(@background)
+  for y in part.top..=part.bottom {
+    if not fills_space and @is_row_empty(y) { continue }
+    for x in part.left..=part.right {
+      if @get(x, y) == replacement.old_value { @set(x, y, replacement.new_value) }
+    }
+  }
+}
+
+// Counts the cells in a part of the chunk that stand out from the empty ones, in a search for a
+// value.
+pub fn Chunk.count_standing_out(self, part: Rect, wanted: T) -> Int {
+  require @area.encloses(part)
+
+  var total = 0
+  for y in part.top..=part.bottom {
+    if @is_row_empty(y) { continue }
+    cells = @grid.row(y - @area.top)[part.left - @area.left..part.right - @area.left + 1]
+    total += cells.count(cell => stands_out(cell, wanted, @background))
+  }
+
+  total
+}
+
+// Whether a cell matches where the background doesn't, or the other way around. Only a filled cell
+// can, so the matches in any rectangle can be counted without a look at its empty space.
+pub fn stands_out<T: Equal + Copy + Owned>(cell: T, wanted: T, background: T) -> Bool {
+  (cell == wanted) != (background == wanted)
 }
 
 // Returns the first filled cell in a part of the chunk, going row by row.

@@ -49,13 +49,14 @@ pub fn OpenStep.record(edit self, change: Change<T>, chunk: read Chunk<T>?, back
   }
 
   part = change.part()
+  skips_empty_rows = change is (:clear(_) | :replace(_, _)) and change.is_blank(background)
   for y in part.top..=part.bottom {
     invariant every cx: Int, cy: Int {
       after = (old self).saved_after(change, chunk, background, cx, cy)
       identical(@saved(cx, cy), if cy < y { after } else { (old self).saved(cx, cy) })
     }
 
-    if change is :clear(_) and chunk is some(cells) and cells.is_row_empty(y) { continue }
+    if skips_empty_rows and chunk is some(cells) and cells.is_row_empty(y) { continue }
     for x in part.left..=part.right {
       invariant every cx: Int, cy: Int {
         after = (old self).saved_after(change, chunk, background, cx, cy)
