@@ -15,7 +15,7 @@ test "the copies of a plane that was once large are small" {
 }
 
 // Every call that can empty a chunk.
-type Eraser = set | erase | stamp | copy_rect | clear
+type Eraser = set | erase | stamp | copy_rect | clear | replace
 
 type Spacing = Int where 2 <= it <= 5000
 
@@ -52,6 +52,7 @@ fn dotted_line(eraser: Eraser, spacing: Spacing) -> Plane<Int> {
       :stamp => board.stamp(Grid.filled(spacing - 1, 1, 0), gap.left, 0)
       :copy_rect => board.copy_rect(gap.moved_to(0, 1), gap.left, 0)
       :clear => board.clear(gap)
+      :replace => board.replace(1, 0, gap)
     }
   }
 
@@ -121,6 +122,7 @@ test "writing the same cells over and over doesn't grow the open step" {
     for i in 1..=5000 {
       board.stamp(Grid.filled(3, 3, i), -1, -1)
       board.copy_rect(Rect.sized(-1, -1, 3, 3), 0, 0)
+      board.replace(i, -i)
       board.clear(Rect.everywhere())
     }
 

@@ -1,6 +1,6 @@
 // Runs the same steps on a plane and on a Map of its filled cells, which knows nothing of chunks.
 
-import plane { Cell, Grid, OutOfRange, Plane, Rect, TooLarge }
+import plane { Cell, Grid, OutOfRange, Plane, Rect, TooLarge, TooManyMatches }
 import random
 
 // The model holds codes, which stand for values of the plane's type. The background's isn't 0, so
@@ -90,6 +90,7 @@ type Step =
   | overlay(Spot, Pattern)
   | clear(Spot, Spot)
   | copy_rect(Spot, Spot, Spot)
+  | replace(Code, Code, Spot, Spot)
 
 type Model = Map<(Int, Int), Int>
 
@@ -158,6 +159,8 @@ test "thin rectangles among many chunks agree with the model" (size: SmallSize, 
 
     expect actual.walk(rect).list() == cells_in(model, rect)
     copy_in_both(edit actual, edit model, rect, x, y)
+    replace_in_both(edit actual, edit model, 2, 0, rect)
+    expect actual.walk(rect).list() == cells_in(model, rect)
     actual.clear(rect)
     clear_cells(edit model, rect)
   }
@@ -213,6 +216,10 @@ fn take_step<T: Sample>(world: World, step: Step, edit actual: Plane<T>, edit mo
       (x, y) = world.point(destination)
       copy_in_both(edit actual, edit model, world.rect(from, to), x, y)
     }
+    :replace(old_code, new_code, from, to) => {
+      rect = world.replaced_rect(old_code, new_code, from, to)
+      replace_in_both(edit actual, edit model, old_code, new_code, rect)
+    }
     :stamp(spot, pattern) | :overlay(spot, pattern) => {
       (x, y) = world.point(spot)
       codes = pattern.codes(world.scale)
@@ -251,6 +258,50 @@ fn copy_in_both<T: Sample>(edit actual: Plane<T>, edit model: Model, source: Rec
   for cell in cells {
     write_cell(edit model, Int(cell.x + dx), Int(cell.y + dy), cell.value)
   }
+}
+
+fn replace_in_both<T: Sample>(
+  edit actual: Plane<T>,
+  edit model: Model,
+  old_code: Code,
+  new_code: Code,
+  rect: Rect,
+) {
+  (old_value, new_value) = (T.from_code(old_code), T.from_code(new_code))
+  (count, cells) = matches_in(model, old_value, new_value, rect) else {
+    expect actual.replace(old_value, new_value, rect) fails TooManyMatches {}
+    return
+  }
+
+  expect actual.replace(old_value, new_value, rect) == count
+  for (x, y) in cells { write_cell(edit model, x, y, new_code) }
+}
+
+// Returns how many cells match, and those that are filled before the replace or after it. Returns
+// none if it's refused.
+fn matches_in<T: Sample>(
+  model: Model,
+  old_value: T,
+  new_value: T,
+  rect: Rect,
+) -> (Int, List<(Int, Int)>)? {
+  filled = cells_in(model, rect)
+  if not is_blank(old_value.code()) {
+    cells = filled.filter(cell => T.from_code(cell.value) == old_value)
+    return (cells.size, cells.map(cell => (cell.x, cell.y)))
+  }
+
+  count = try Int.of((try rect.width().checked_mul(rect.height())) - filled.size)
+  var empty = List<(Int, Int)>()
+  if is_blank(new_value.code()) { return (count, empty) }
+  if i128(model.size) + count > 1 << 56 { return none }
+  for y in rect.top..=rect.bottom {
+    for x in rect.left..=rect.right {
+      if not model.has((x, y)) { empty.push((x, y)) }
+    }
+  }
+
+  (empty.size, empty)
 }
 
 fn expect_same_summary<T: Sample>(actual: Plane<T>, model: Model) {
@@ -355,6 +406,17 @@ fn World.rect(self, from: Spot, to: Spot) -> Rect {
   Rect.between(x1, y1, x2, y2)
 }
 
+// A fill that joins two stretches has a million cells or more. Unless it's so vast that it has to
+// be refused, it's kept to the first stretch, since neither side has the memory for most of those.
+fn World.replaced_rect(self, old_code: Code, new_code: Code, from: Spot, to: Spot) -> Rect {
+  rect = @rect(from, to)
+  is_fill = is_blank(old_code) and not is_blank(new_code)
+  if not (is_fill and rect.area() is some(cells) and cells < 1 << 57) { return rect }
+  x = Coordinate { ..from.x, offset: to.x.offset }
+  y = Coordinate { ..from.y, offset: to.y.offset }
+  @rect(from, Spot { x, y })
+}
+
 fn random_steps(count: Int, seed: u32) -> List<Step> {
   var rng = random.new(seed)
   List.filled_by(count, _ => random_step(edit rng))
@@ -362,7 +424,7 @@ fn random_steps(count: Int, seed: u32) -> List<Step> {
 
 fn random_step(edit rng: random.Rng) -> Step {
   spot = random_spot(edit rng)
-  match rng.below(12) {
+  match rng.below(14) {
     0 => :erase(spot)
     1 => :walk(spot, random_spot(edit rng))
     2 => :cutout(spot, random_spot(edit rng))
@@ -370,6 +432,7 @@ fn random_step(edit rng: random.Rng) -> Step {
     4 => :overlay(spot, random_pattern(edit rng))
     5 => :clear(spot, random_spot(edit rng))
     6 | 7 => :copy_rect(spot, random_spot(edit rng), random_spot(edit rng))
+    8 | 9 => :replace(rng.below(4), rng.below(4), spot, random_spot(edit rng))
     else => :set(spot, rng.below(4))
   }
 }
@@ -434,8 +497,8 @@ fn compare_histories<T: Sample>(take actual: Plane<T>, world: World, actions: [A
     stroke = history.open_stroke(model, (a, b) => T.from_code(a) == T.from_code(b))
     match action {
       :call(step) => {
+        if history.limit > 0 { history.written.append(written_by<T>(world, step, model)) }
         take_step(world, step, edit actual, edit model)
-        if history.limit > 0 { history.written.append(written_by(world, step)) }
       }
       :start(limit) => {
         actual.start_history(limit)
@@ -468,7 +531,8 @@ fn compare_histories<T: Sample>(take actual: Plane<T>, world: World, actions: [A
 }
 
 // Returns the cells that a call writes, whether or not it changes them. A refused one writes none.
-fn written_by(world: World, step: Step) -> List<Rect> {
+// A replace's are given without the empty ones that stay empty.
+fn written_by<T: Sample>(world: World, step: Step, model: Model) -> List<Rect> {
   match step {
     :walk(_, _) | :cutout(_, _) => []
     :set(spot, _) | :erase(spot) => [world.rect(spot, spot)]
@@ -476,6 +540,12 @@ fn written_by(world: World, step: Step) -> List<Rect> {
     :copy_rect(from, to, destination) => {
       (x, y) = world.point(destination)
       [world.rect(from, to).moved_to(x, y) catch _ { return [] }]
+    }
+    :replace(old_code, new_code, from, to) => {
+      rect = world.replaced_rect(old_code, new_code, from, to)
+      (old_value, new_value) = (T.from_code(old_code), T.from_code(new_code))
+      (_, cells) = matches_in(model, old_value, new_value, rect) else return []
+      cells.map(((x, y)) => Rect.between(x, y, x, y))
     }
     :stamp(spot, pattern) | :overlay(spot, pattern) => {
       ((x, y), codes) = (world.point(spot), pattern.codes(world.scale))
