@@ -46,34 +46,44 @@ table Case             | growth: Growth {
   small_copy           | :other_chunks
   small_stamp          | :other_chunks
   small_overlay        | :other_chunks
+  small_replace        | :other_chunks
+  small_fill           | :other_chunks
   wide_walk            | :crowd
   thin_cutout          | :arms
   thin_walk            | :arms
   thin_clear           | :arms
   thin_copy_from       | :arms
   thin_copy_onto       | :arms
+  thin_replace         | :arms
   walk_along_bar       | :arms_and_bar
   crossing_cutout      | :crossing
   crossing_walk        | :crossing
+  crossing_replace     | :crossing
   wide_crossing_walk   | :busy_crossing
   walk_across_gaps     | :short_distance
   walk_across_space    | :distance
   clear_across_space   | :distance
   copy_across_space    | :distance
+  replace_across_space | :distance
+  count_empty_space    | :distance
   set_in_chunk         | :chunk_size
   write_background     | :chunk_size
   walk_lone_cells      | :chunk_size
   copy_lone_cells      | :chunk_size
+  replace_lone_cells   | :chunk_size
   walk_corners         | :empty_rows
   clear_corners        | :empty_rows
+  replace_corners      | :empty_rows
   walk_all             | :own_chunks
   clear_all            | :own_chunks
   copy_all             | :own_chunks
+  replace_all          | :own_chunks
   small_step           | :other_chunks
   thin_step            | :arms
   step_across_space    | :distance
   step_moves_lone_cell | :chunk_size
   step_clears_corners  | :empty_rows
+  step_paints_corners  | :empty_rows
   step_clears_all      | :own_chunks
   step_at_limit        | :other_steps
 }
@@ -210,6 +220,8 @@ fn make_call(case: Case, edit board: Plane<Int>) -> Bool {
       board.overlay(Grid.filled(2, 2, 1), -1, -1)
       board.count == before + 3
     }
+    :small_replace | :crossing_replace => board.replace(1, 2, near) == 1 and board.get(0, 0) == 2
+    :small_fill => board.replace(0, 2, near) == 80 and board.count == before + 80
     :thin_cutout => strips(80_000).all(strip => board.cutout(strip).at(0, 0) == 1)
     :thin_walk => strips(cross_gap).all(strip => board.walk(strip).count() == 1)
     :thin_clear => {
@@ -227,6 +239,7 @@ fn make_call(case: Case, edit board: Plane<Int>) -> Bool {
 
       board.count == before - 4
     }
+    :thin_replace => strips(cross_gap).all(strip => board.replace(1, 2, strip) == 1)
     :walk_along_bar =>
       board.walk(Rect { ..Rect.everywhere(), top: 1000, bottom: 1000 }).count() == bar_cells
     :walk_across_space | :walk_lone_cells | :walk_corners | :walk_all =>
@@ -239,6 +252,9 @@ fn make_call(case: Case, edit board: Plane<Int>) -> Bool {
       board.copy_rect(bounds_of(board), 0, 1)
       board.count == 2 * before
     }
+    :replace_across_space | :replace_lone_cells | :replace_corners | :replace_all =>
+      board.replace(1, 2) == before and board.get(0, 0) == 2
+    :count_empty_space => board.replace(0, 0, bounds_of(board)) + before == bounds_of(board).area()
     :set_in_chunk => {
       board.set(1, 1, 1)
       board.erase(1, 1)
@@ -268,6 +284,7 @@ fn make_call(case: Case, edit board: Plane<Int>) -> Bool {
       board.clear(bounds_of(board))
       board.finish_step() is not none
     }
+    :step_paints_corners => take_each_action(edit board, (edit plane) => { plane.replace(1, 2) })
     :step_at_limit => take_each_action(edit board, (edit plane) => plane.set(0, 0, -1))
   }
 }

@@ -86,6 +86,12 @@ fn try_each_call<T: Equal + Copy + Owned>(background: T, lookalike: T, ink: T) {
     and board.redo() == square
 
   if not is_remembered { panic("the plane has the wrong history") }
+
+  is_replaced = board.replace(lookalike, ink, square) == 1
+    and board.replace(ink, lookalike) == 4
+    and board.is_empty()
+
+  if not is_replaced { panic("the wrong cells were replaced") }
 }
 STET
 

@@ -3,6 +3,7 @@
 
 import plane { Cell, Grid, Plane, Rect }
 import random
+import tasks
 
 const side = 4096
 
@@ -10,12 +11,14 @@ fn main() {
   for chunk_size in [32, 50] {
     Console.print("chunks of {chunk_size}")
     dense_board(chunk_size)
+    tasks.isolated(tasks.Limits { memory: 128_000_000 }, () => recolored_board(chunk_size))
     scattered_cells(chunk_size)
     shrinking_line(chunk_size)
   }
 
   Console.print("chunks of 4")
   lines_across_diagonal()
+  recolored_diagonal()
   gaps_in_row()
 }
 
@@ -60,6 +63,23 @@ fn dense_board(chunk_size: Int) {
 
   timed("cutout", cells, () => {
     board.cutout(area.moved_to(area.left + 3, area.top + 5)).cells == picture.cells
+  })
+}
+
+fn recolored_board(chunk_size: Int) {
+  var board = Plane.new(u8(0), chunk_size)
+  area = Rect.sized(-side / 2, -side / 2, side, side)
+  cells = side * side
+  board.stamp(Grid.filled(side, side, u8(1)), area.left, area.top)
+  board.set(0, 0, 3)
+
+  within_a_second("replace", cells, () => {
+    board.replace(1, 2) == 16_777_215 and board.get(0, 0) == 3 and board.get(1, 0) == 2
+  })
+
+  timed("replace, erasing", cells, () => board.replace(2, 0) == cells - 1 and board.count == 1)
+  timed("replace, filling", cells, () => {
+    board.replace(0, 1, area) == cells - 1 and board.count == cells
   })
 }
 
@@ -122,6 +142,17 @@ fn lines_across_diagonal() {
   })
 }
 
+fn recolored_diagonal() {
+  cells = 40_000
+  var board = Plane.new(0, chunk_size: 4)
+  diagonal = List.filled_by(cells, i => 100 * i)
+  for at in diagonal { board.set(at, at, 1) }
+
+  within_a_second("replace in each row", cells, () => {
+    diagonal.all(y => board.replace(1, 2, endless_row(y)) == 1)
+  })
+}
+
 fn gaps_in_row() {
   (cells, gap) = (40_000, 1_000_000_000)
   var board = Plane.new(0, chunk_size: 4)
@@ -137,7 +168,7 @@ fn endless_row(y: Int) -> Rect { Rect { ..Rect.everywhere(), top: y, bottom: y }
 
 fn endless_column(x: Int) -> Rect { Rect { ..Rect.everywhere(), left: x, right: x } }
 
-fn within_a_second(name: Str, cells: Int, work: fn() -> Bool) {
+fn within_a_second<E>(name: Str, cells: Int, work: fn() -> Bool fails E) fails E {
   start = Clock.monotonic()
   timed(name, cells, work)
   if Clock.monotonic() - start > 1s { panic("{name} took over a second") }

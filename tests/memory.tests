@@ -90,6 +90,16 @@ test "every chunk size that's accepted leaves room for a first write" (
   })
 }
 
+test "with history off, a replace takes no memory for the cells that it recolors" {
+  size = 512
+  limits = tasks.Limits { memory: plane_bytes + size * size * 8 }
+  expect tasks.isolated(limits, () => {
+    var board = Plane.new(0, size)
+    board.replace(0, 1, Rect.sized(0, 0, size, size))
+    board.replace(1, 2)
+  }) == size * size
+}
+
 // Whether a plane takes no more than this many bytes, once it has been made.
 fn fits_in<E: Copy>(bytes: Int, make: fn() -> Plane<Int> fails E) -> Bool {
   tasks.isolated(tasks.Limits { memory: memory_limit }, () => {
