@@ -8,7 +8,7 @@ pub module
 part proofs/plane
 
 import ./internals/changes { Change, Patch, Replacement, Stamp, stored }
-import ./internals/chunks { Chunk, count_matches_cells, empty_cells_are_exact }
+import ./internals/chunks { Chunk, count_matches_cells, empty_cells_are_exact, stands_out }
 import ./internals/edges { Edges }
 import ./internals/grids
 import ./internals/histories { History }
@@ -16,7 +16,10 @@ import ./internals/rects { covers, is_box_around, is_point, precedes }
 import ./internals/steps { OpenStep, Side, Step, is_listed_before }
 import ./internals/tilings { ChunkKey, Tiling }
 import ./internals/walks { Part }
-import ./proofs/cell_counts { count_by_owner, count_in, count_is_inside }
+import ./proofs/cell_counts {
+  count_by_owner, count_in, count_is_at_most, count_is_clipped, count_is_inside, counts_agree,
+  counts_fill_area, is_in,
+}
 
 pub type Rect = rects.Rect
 pub type EmptyRect = rects.EmptyRect
@@ -382,13 +385,38 @@ pub fn Plane.replace(
   new_value: T,
   within: Rect = Rect.everywhere(),
 ) -> ignorable Int fails TooManyMatches {
+  spec matched = (old self).count_of(old_value, within)
+  spec is_fill = old @background == old_value and new_value != old @background
+  claim fails == (matched > Int.max_value() or (is_fill and old @count + matched > 1 << 56))
+  claim if fails { identical(self, old self) }
+  claim identical(@background, old @background)
+  claim if succeeds { result == matched }
+  claim if succeeds {
+    every x: Int, y: Int {
+      before = (old self).value(x, y)
+      is_match = within.contains(x, y) and before == old_value
+      identical(@value(x, y), if is_match { stored(new_value, @background) } else { before })
+    }
+  }
+
+  claim if succeeds {
+    @has_recorded(old self, (x, y) => within.contains(x, y) and (old self).value(x, y) == old_value)
+  }
+
+  // Recoloring a drawing is never refused, and never reports more cells than were drawn.
+  claim if @background != old_value { succeeds and 0 <= result <= old @count }
+
+  proof background_is_exact(self)
   replacement = Replacement { old_value, new_value }
   matches = @find_matches(old_value, within) else fail TooManyMatches {}
-  if replacement.fills_space(@background) {
-    if matches.count > max_filled_cells - @count { fail TooManyMatches {} }
-    @replace_in(@tiling.split(within), replacement)
-  } else {
-    @replace_in(matches.filled_parts, replacement)
+  fills_space = replacement.fills_space(@background)
+  if fills_space and matches.count > max_filled_cells - @count { fail TooManyMatches {} }
+
+  parts = if fills_space { @tiling.split(within) } else { take matches.filled_parts }
+  for i, part in parts {
+    invariant @tiling == old @tiling and @has_replaced(old self, parts[..i], replacement)
+
+    @apply(:replace(part, replacement))
   }
 
   matches.count
@@ -632,22 +660,36 @@ type Matches { count: Int, filled_parts: List<Rect> }
 
 // Returns none if there are too many for an Int.
 fn Plane.find_matches(self, wanted: T, rect: Rect) -> Matches? {
+  claim (result is none) == (@count_of(wanted, rect) > Int.max_value())
+  claim if @background != wanted { 0 <= @count_of(wanted, rect) <= @count }
+  claim if result is some(matches) {
+    matches.count == @count_of(wanted, rect) and @are_filled_parts(rect, matches.filled_parts)
+  }
+
   parts = @filled_parts(rect)
-  standing_out = parts.sum(part => @chunk_with(part).count_standing_out(part, wanted))
+  proof matches_are_counted(self, wanted, rect, parts)
+  var standing_out = i128(0)
+  for i, part in parts {
+    invariant standing_out == parts[..i].sum(each => @standing_out_in(wanted, each))
+    invariant 0 <= standing_out <= i * Int.max_value()
+
+    chunk = @chunk_with(part)
+    proof counts_agree(
+      part,
+      (x, y) => chunk.stands_out_at(wanted, x, y),
+      (x, y) => @stands_out_at(wanted, x, y),
+    )
+    standing_out += chunk.count_standing_out(part, wanted)
+  }
+
+  prove standing_out == parts.sum(each => @standing_out_in(wanted, each))
   count = if @background == wanted {
-    area = try rect.width().checked_mul(rect.height())
-    try Int.of(area - standing_out)
+    (try rect.width().checked_mul(rect.height())) - standing_out
   } else {
     standing_out
   }
 
-  Matches { count, filled_parts: parts }
-}
-
-fn Plane.replace_in(edit self, parts: [Rect], replacement: Replacement<T>) {
-  require every part in parts { @tiling.fits_one_chunk(part) }
-
-  for part in parts { @apply(:replace(part, replacement)) }
+  Matches { count: try Int.of(count), filled_parts: parts }
 }
 
 // Returns rectangles that cover all of rect's filled cells. Each is in a different chunk.
@@ -892,6 +934,15 @@ pub spec fn Plane.holds_in_chunk(self, column: Int, row: Int) -> Bool {
   any x: Int, y: Int {
     @holds(x, y) and x.floor_div(@chunk_size()) == column and y.floor_div(@chunk_size()) == row
   }
+}
+
+pub spec fn Plane.reads_as(self, wanted: T, x: Int, y: Int) -> Bool {
+  is_point(x, y) and @value(x, y) == wanted
+}
+
+// How many of a rectangle's cells are == to a value, if you were to look at every one.
+pub spec fn Plane.count_of(self, wanted: T, rect: Rect) -> Int {
+  count_in(rect, (x, y) => @reads_as(wanted, x, y))
 }
 
 // Whether a grid has exactly the cells of a rectangle.

@@ -43,8 +43,13 @@ fn make_each_call<T: Equal + Copy + Owned>(background: T, write: Write<T>, rect:
     or timeline.undo() == timeline.redo()
     or whole_walk(plane, rect).is_empty()
     or plane.bounds() == rect
-    or Grid.of_rows(default_cutout(plane, rect).rows()).at(0, 0) == plane.get(0, 0)
+    or corner_of_cutout(plane, rect) == plane.get(0, 0)
     or Grid.filled_by(2, 3, (column, row) => copy plane.get(column, row)).cells.is_empty()
+}
+
+// Among all of those calls, it takes a long search to prove that the grid has this cell.
+fn corner_of_cutout<T: Equal + Copy + Owned>(plane: Plane<T>, rect: Rect) -> T {
+  Grid.of_rows(default_cutout(plane, rect).rows()).at(0, 0)
 }
 
 pub type Write<T: Copy + Owned> =
@@ -54,6 +59,7 @@ pub type Write<T: Copy + Owned> =
   | overlay(Grid<T>, Int, Int)
   | copy_rect(Rect, Int, Int)
   | clear(Rect)
+  | replace(T, T, Rect)
 
 // The exceptions are counters that can't fill up before memory does. This claim isn't on the
 // methods, since it names a private function of `sorted`, and a new name for that mustn't break
@@ -68,6 +74,7 @@ pub fn make_write<T: Equal + Copy + Owned>(edit plane: Plane<T>, write: Write<T>
     :overlay(grid, x, y) => plane.overlay(grid, x, y)
     :copy_rect(source, x, y) => plane.copy_rect(source, x, y)
     :clear(rect) => plane.clear(rect)
+    :replace(old_value, new_value, rect) => plane.replace(old_value, new_value, rect)
   }
 }
 

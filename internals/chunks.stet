@@ -3,7 +3,9 @@
 
 import ./changes { Change, Patch, Replacement, Stamp, stored }
 import ./grids { Grid }
-import ../proofs/cell_counts { count_from_corner, count_in }
+import ../proofs/cell_counts {
+  count_above, count_by_rows, count_from_corner, count_in, count_next_row,
+}
 import ../proofs/line_counts {
   is_filled_at, cell_is_counted, column_filled_in, filled_in_column, filled_in_row, recount,
   row_filled_in,
@@ -256,11 +258,38 @@ fn Chunk.stamp(edit self, part: Rect, stamp: Stamp<T>) {
 
 fn Chunk.replace(edit self, part: Rect, replacement: Replacement<T>) {
   require @area.encloses(part)
+  claim @area == old @area and identical(@background, old @background)
+  claim every x: Int, y: Int {
+    before = (old self).value(x, y)
+    identical(
+      @value(x, y),
+      if part.contains(x, y) { replacement.outcome(before, @background) } else { before },
+    )
+  }
 
+  proof empty_cells_are_exact(self)
   fills_space = replacement.fills_space(@background)
   for y in part.top..=part.bottom {
+    invariant every cx: Int, cy: Int {
+      before = (old self).value(cx, cy)
+      is_done = part.has_before(cx, cy, part.left, y)
+      identical(
+        @value(cx, cy),
+        if is_done { replacement.outcome(before, @background) } else { before },
+      )
+    }
+
     if not fills_space and @is_row_empty(y) { continue }
     for x in part.left..=part.right {
+      invariant every cx: Int, cy: Int {
+        before = (old self).value(cx, cy)
+        is_done = part.has_before(cx, cy, x, y)
+        identical(
+          @value(cx, cy),
+          if is_done { replacement.outcome(before, @background) } else { before },
+        )
+      }
+
       if @get(x, y) == replacement.old_value { @set(x, y, replacement.new_value) }
     }
   }
@@ -270,11 +299,26 @@ fn Chunk.replace(edit self, part: Rect, replacement: Replacement<T>) {
 // value.
 pub fn Chunk.count_standing_out(self, part: Rect, wanted: T) -> Int {
   require @area.encloses(part)
+  claim result == count_in(part, (x, y) => @stands_out_at(wanted, x, y))
 
+  proof empty_cells_are_exact(self)
+  proof count_by_rows(part, (x, y) => @stands_out_at(wanted, x, y))
   var total = 0
   for y in part.top..=part.bottom {
-    if @is_row_empty(y) { continue }
+    invariant total == count_above(part, y, (cx, cy) => @stands_out_at(wanted, cx, cy))
+    invariant 0 <= total <= (y - part.top) * max_side
+
     cells = @grid.row(y - @area.top)[part.left - @area.left..part.right - @area.left + 1]
+    prove every i, cell in cells { identical(cell, @value(part.left + i, y)) }
+    proof count_next_row(
+      part,
+      y,
+      (cx, cy) => @stands_out_at(wanted, cx, cy),
+      cells,
+      cell => stands_out(cell, wanted, @background),
+    )
+
+    if @is_row_empty(y) { continue }
     total += cells.count(cell => stands_out(cell, wanted, @background))
   }
 
@@ -392,6 +436,12 @@ pub spec fn Chunk.value(self, x: Int, y: Int) -> T {
 }
 
 pub spec fn Chunk.holds(self, x: Int, y: Int) -> Bool { @value(x, y) != @background }
+
+pub spec fn Chunk.stands_out_at(self, wanted: T, x: Int, y: Int) -> Bool {
+  opaque
+
+  stands_out(@value(x, y), wanted, @background)
+}
 
 // Whether (x, y) is a filled cell in a part of the chunk, at or after (from_x, from_y).
 pub spec fn Chunk.holds_from(self, part: Rect, from_x: Int, from_y: Int, x: Int, y: Int) -> Bool {

@@ -8,6 +8,18 @@ pub spec fn count_in(rect: Rect, passes: fn(Int, Int) -> Bool) -> Int {
   rows_of(rect).sum(y => columns_of(rect).count(x => passes(x, y)))
 }
 
+// The same, for just the rows above y.
+pub spec fn count_above(rect: Rect, y: Int, passes: fn(Int, Int) -> Bool) -> Int {
+  require y <= rect.bottom + 1
+
+  range_list(rect.top, y).sum(row => columns_of(rect).count(x => passes(x, row)))
+}
+
+// Unlike `contains`, this takes a proof's numbers, which have no limit.
+pub spec fn is_in(rect: Rect, x: Int, y: Int) -> Bool {
+  rect.left <= x <= rect.right and rect.top <= y <= rect.bottom
+}
+
 spec fn rows_of(rect: Rect) -> List<Int> { range_list(rect.top, rect.bottom + 1) }
 
 spec fn columns_of(rect: Rect) -> List<Int> { range_list(rect.left, rect.right + 1) }
@@ -98,4 +110,98 @@ pub proof fn count_from_corner(rect: Rect, passes: fn(Int, Int) -> Bool, row_cou
   }
 
   claim count_in(rect, passes) == row_counts.sum()
+}
+
+pub proof fn count_by_rows(rect: Rect, passes: fn(Int, Int) -> Bool) {
+  claim count_in(rect, passes) == count_above(rect, rect.bottom + 1, passes)
+}
+
+// A row's cells can be counted from a list of them.
+pub proof fn count_next_row<Item: Exact>(
+  rect: Rect,
+  y: Int,
+  passes: fn(Int, Int) -> Bool,
+  row: [Item],
+  item_passes: fn(Item) -> Bool,
+) {
+  require rect.top <= y <= rect.bottom, row.size == rect.width()
+  require every i, item in row { item_passes(item) == passes(rect.left + i, y) }
+  claim count_above(rect, y + 1, passes) == count_above(rect, y, passes) + row.count(item_passes)
+
+  prove columns_of(rect).count(x => passes(x, y)) == row.count(item_passes)
+}
+
+// If each cell passes just one of two tests, their counts add up to the area.
+pub proof fn counts_fill_area(rect: Rect, one: fn(Int, Int) -> Bool, other: fn(Int, Int) -> Bool) {
+  require every x in rect.left..=rect.right, y in rect.top..=rect.bottom {
+    one(x, y) != other(x, y)
+  }
+
+  claim count_in(rect, one) + count_in(rect, other) == rect.width() * rect.height()
+
+  prove every y in rows_of(rect) {
+    columns_of(rect).count(x => one(x, y)) + columns_of(rect).count(x => other(x, y))
+      == rect.width()
+  } by {
+    sums_add_up(columns_of(rect), x => Int(one(x, y)), x => Int(other(x, y)), 1)
+  }
+
+  sums_add_up(
+    rows_of(rect),
+    y => columns_of(rect).count(x => one(x, y)),
+    y => columns_of(rect).count(x => other(x, y)),
+    rect.width(),
+  )
+}
+
+proof fn sums_add_up(lines: [Int], one: fn(Int) -> Int, other: fn(Int) -> Int, both: Int) {
+  require every at in lines { one(at) + other(at) == both }
+  claim lines.sum(one) + lines.sum(other) == both * lines.size
+
+  if lines.size > 0 { sums_add_up(lines[..lines.size - 1], one, other, both) }
+}
+
+// A stricter test passes no more cells.
+pub proof fn count_is_at_most(
+  rect: Rect,
+  strict: fn(Int, Int) -> Bool,
+  loose: fn(Int, Int) -> Bool,
+) {
+  require every x in rect.left..=rect.right, y in rect.top..=rect.bottom {
+    if strict(x, y) { loose(x, y) }
+  }
+
+  claim 0 <= count_in(rect, strict) <= count_in(rect, loose)
+
+  prove every y in rows_of(rect) {
+    columns_of(rect).count(x => strict(x, y)) <= columns_of(rect).count(x => loose(x, y))
+  } by {
+    sum_le(columns_of(rect), x => Int(strict(x, y)), x => Int(loose(x, y)))
+  }
+
+  sum_le(
+    rows_of(rect),
+    y => columns_of(rect).count(x => strict(x, y)),
+    y => columns_of(rect).count(x => loose(x, y)),
+  )
+}
+
+pub proof fn counts_agree(rect: Rect, one: fn(Int, Int) -> Bool, other: fn(Int, Int) -> Bool) {
+  require every x in rect.left..=rect.right, y in rect.top..=rect.bottom {
+    one(x, y) == other(x, y)
+  }
+
+  claim count_in(rect, one) == count_in(rect, other) >= 0
+
+  count_is_at_most(rect, one, other)
+  count_is_at_most(rect, other, one)
+}
+
+// A rectangle's cells can be counted as some of a larger one's.
+pub proof fn count_is_clipped(outer: Rect, inner: Rect, passes: fn(Int, Int) -> Bool) {
+  require outer.encloses(inner)
+  claim count_in(inner, passes) == count_in(outer, (x, y) => is_in(inner, x, y) and passes(x, y))
+
+  count_is_inside(outer, inner, (x, y) => is_in(inner, x, y) and passes(x, y))
+  counts_agree(inner, passes, (x, y) => is_in(inner, x, y) and passes(x, y))
 }

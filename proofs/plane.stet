@@ -31,6 +31,14 @@ spec fn Plane.is_part_of(self, rect: Rect, part: Rect) -> Bool {
   rect.encloses(part) and @tiling.is_in_one_chunk(part) and @chunks.has(@key_of_part(part))
 }
 
+spec fn Plane.are_filled_parts(self, rect: Rect, parts: [Rect]) -> Bool {
+  (every part in parts { @is_part_of(rect, part) })
+    and parts.all_distinct(part => @key_of_part(part))
+    and every x: Int, y: Int {
+      if rect.contains(x, y) and @holds(x, y) { covers(parts, x, y) }
+    }
+}
+
 spec fn Plane.key_of_part(self, part: Rect) -> ChunkKey { @tiling.key_of(part.left, part.top) }
 
 proof fn chunk_is_seen<T: Equal + Copy + Owned>(plane: Plane<T>, key: ChunkKey) {
@@ -145,5 +153,100 @@ spec fn Plane.partly_restored(
     stored(cell.value_at(side), @background)
   } else {
     @value(x, y)
+  }
+}
+
+// Whether a replacement has been made, and recorded, in just these parts.
+spec fn Plane.has_replaced(
+  self,
+  before: Plane<T>,
+  parts: [Rect],
+  replacement: Replacement<T>,
+) -> Bool {
+  identical(@background, before.background)
+    and @has_recorded(
+      before,
+      (x, y) => covers(parts, x, y) and before.value(x, y) == replacement.old_value,
+    )
+    and every x: Int, y: Int {
+      value = before.value(x, y)
+      identical(
+        @value(x, y),
+        if covers(parts, x, y) { replacement.outcome(value, @background) } else { value },
+      )
+    }
+}
+
+spec fn Plane.stands_out_at(self, wanted: T, x: Int, y: Int) -> Bool {
+  opaque
+
+  is_point(x, y) and stands_out(@value(x, y), wanted, @background)
+}
+
+spec fn Plane.standing_out_in(self, wanted: T, rect: Rect) -> Int {
+  count_in(rect, (x, y) => @stands_out_at(wanted, x, y))
+}
+
+// A rectangle's matches can be counted from the cells that stand out in its filled parts.
+proof fn matches_are_counted<T: Equal + Copy + Owned>(
+  plane: Plane<T>,
+  wanted: T,
+  rect: Rect,
+  parts: [Rect],
+) {
+  require plane.are_filled_parts(rect, parts)
+
+  spec total = parts.sum(part => plane.standing_out_in(wanted, part))
+  claim 0 <= total <= plane.count
+  claim plane.count_of(wanted, rect)
+    == if plane.background == wanted { rect.width() * rect.height() - total } else { total }
+
+  // Each cell that stands out is filled, so it's in exactly one part.
+  background_is_exact(plane)
+  prove every x in rect.left..=rect.right, y in rect.top..=rect.bottom {
+    Int(plane.stands_out_at(wanted, x, y))
+      == parts.count(part => is_in(part, x, y) and plane.stands_out_at(wanted, x, y))
+  } by {
+    prove every part in parts {
+      if part.contains(x, y) { plane.key_of_part(part) == plane.tiling.key_of(x, y) }
+    }
+  }
+
+  prove every part in parts {
+    plane.standing_out_in(wanted, part)
+      == count_in(rect, (x, y) => is_in(part, x, y) and plane.stands_out_at(wanted, x, y))
+  } by {
+    count_is_clipped(rect, part, (x, y) => plane.stands_out_at(wanted, x, y))
+  }
+
+  count_by_owner(
+    rect,
+    (x, y) => plane.stands_out_at(wanted, x, y),
+    parts,
+    (part, x, y) => is_in(part, x, y) and plane.stands_out_at(wanted, x, y),
+    part => plane.standing_out_in(wanted, part),
+  )
+
+  // And it's one of those that `count` counts.
+  cells_are_counted(plane)
+  count_is_clipped(Rect.everywhere(), rect, (x, y) => plane.stands_out_at(wanted, x, y))
+  count_is_at_most(
+    Rect.everywhere(),
+    (x, y) => is_in(rect, x, y) and plane.stands_out_at(wanted, x, y),
+    (x, y) => plane.holds(x, y),
+  )
+
+  if plane.background == wanted {
+    counts_fill_area(
+      rect,
+      (x, y) => plane.reads_as(wanted, x, y),
+      (x, y) => plane.stands_out_at(wanted, x, y),
+    )
+  } else {
+    counts_agree(
+      rect,
+      (x, y) => plane.reads_as(wanted, x, y),
+      (x, y) => plane.stands_out_at(wanted, x, y),
+    )
   }
 }
