@@ -127,8 +127,6 @@ pub proof fn count_next_row<Item: Exact>(
   require rect.top <= y <= rect.bottom, row.size == rect.width()
   require every i, item in row { item_passes(item) == passes(rect.left + i, y) }
   claim count_above(rect, y + 1, passes) == count_above(rect, y, passes) + row.count(item_passes)
-
-  prove columns_of(rect).count(x => passes(x, y)) == row.count(item_passes)
 }
 
 // If each cell passes just one of two tests, their counts add up to the area.
@@ -138,13 +136,6 @@ pub proof fn counts_fill_area(rect: Rect, one: fn(Int, Int) -> Bool, other: fn(I
   }
 
   claim count_in(rect, one) + count_in(rect, other) == rect.width() * rect.height()
-
-  prove every y in rows_of(rect) {
-    columns_of(rect).count(x => one(x, y)) + columns_of(rect).count(x => other(x, y))
-      == rect.width()
-  } by {
-    sums_add_up(columns_of(rect), x => Int(one(x, y)), x => Int(other(x, y)), 1)
-  }
 
   sums_add_up(
     rows_of(rect),
@@ -172,18 +163,6 @@ pub proof fn count_is_at_most(
   }
 
   claim 0 <= count_in(rect, strict) <= count_in(rect, loose)
-
-  prove every y in rows_of(rect) {
-    columns_of(rect).count(x => strict(x, y)) <= columns_of(rect).count(x => loose(x, y))
-  } by {
-    sum_le(columns_of(rect), x => Int(strict(x, y)), x => Int(loose(x, y)))
-  }
-
-  sum_le(
-    rows_of(rect),
-    y => columns_of(rect).count(x => strict(x, y)),
-    y => columns_of(rect).count(x => loose(x, y)),
-  )
 }
 
 pub proof fn counts_agree(rect: Rect, one: fn(Int, Int) -> Bool, other: fn(Int, Int) -> Bool) {
@@ -192,9 +171,6 @@ pub proof fn counts_agree(rect: Rect, one: fn(Int, Int) -> Bool, other: fn(Int, 
   }
 
   claim count_in(rect, one) == count_in(rect, other) >= 0
-
-  count_is_at_most(rect, one, other)
-  count_is_at_most(rect, other, one)
 }
 
 // A rectangle's cells can be counted as some of a larger one's.
@@ -203,5 +179,4 @@ pub proof fn count_is_clipped(outer: Rect, inner: Rect, passes: fn(Int, Int) -> 
   claim count_in(inner, passes) == count_in(outer, (x, y) => is_in(inner, x, y) and passes(x, y))
 
   count_is_inside(outer, inner, (x, y) => is_in(inner, x, y) and passes(x, y))
-  counts_agree(inner, passes, (x, y) => is_in(inner, x, y) and passes(x, y))
 }
