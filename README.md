@@ -39,6 +39,7 @@ x grows to the right, and y grows downward.
 | `overlay(grid, x, y)` | The same, but its background cells let what's under them show through. |
 | `copy_rect(source, x, y)` | Copies a rectangle, background and all, so that its top left lands on (x, y). |
 | `clear(rect)` | Erases a rectangle. |
+| `replace(old_value, new_value)`, `replace(old_value, new_value, rect)` | Gives the new value to each cell of the plane, or of the rectangle, that reads as the old one. Returns how many matched, which you may ignore. |
 | `count`, `is_empty()`, `background`, `chunk_count()`, `chunk_size()` | Describe the plane. `count` is the number of filled cells. |
 
 `stamp`, `overlay` and `copy_rect` fail with `OutOfRange` if they would reach past the largest Int. The background has to equal itself, so NaN panics: use `Plane<F64?>.new(none)` instead.
@@ -46,6 +47,23 @@ x grows to the right, and y grows downward.
 A **Rect** includes all four of its edges, `left`, `top`, `right` and `bottom`. Make one with `Rect.sized(x, y, width, height)`, `Rect.between(x1, y1, x2, y2)` or `Rect.everywhere()`. It has `width()`, `height()`, `area()`, `contains(x, y)`, `encloses(other)`, `intersection(other)` and `moved_to(x, y)`.
 
 A **Grid** is a dense block of cells. Make one with `Grid.of_rows(rows)`, `Grid.filled(width, height, value)` or `Grid.filled_by(width, height, (column, row) => value)`. It has `width`, `height`, `cells`, `at(column, row)`, `set(column, row, value)`, `row(row)` and `rows()`. It panics if you name a cell or a row that it doesn't have, or ask for more than 2^48 cells.
+
+## Replacing a value
+A cell matches by its type's `==`, so 0.0 matches -0.0, and NaN matches nothing. Each match is written as by `set`, and counted, even if the two values are equal. No other cell is written.
+
+```stet
+test "red turns blue, and grass turns to snow" {
+  var world = Plane<Text>.new("grass")
+  world.set(1, 1, "red")
+  world.set(5_000_000_000, -7, "red")
+
+  expect world.replace("red", "blue") == 2
+  world.replace("grass", "snow", Rect.sized(0, 0, 3, 3))  // The background needs a rectangle.
+  expect world.cutout(Rect.sized(0, 1, 4, 1)).cells == ["snow", "blue", "snow", "grass"]
+}
+```
+
+Empty cells read as the background, so replacing that fills them, and takes as much memory as stamping them would. **Check the rectangle's `area()` first if it could be vast,** as the bounds of two distant cells are. `replace` only fails, with `TooManyMatches`, if the number of matches is too much for an Int, or it would leave more than 2^56 filled cells. That always happens if you replace the background in the whole plane, and never if you replace another value.
 
 ## Undo and redo
 A new plane keeps no history. Once you start one, every write joins the *open step*. A step's *changed cells* are those that it wrote, and whose value at its end isn't `==` to their value at its start. So painting a cell and painting it back changes nothing, but writing NaN over NaN is a change.
@@ -79,11 +97,13 @@ The four actions never fail. Each returns the smallest Rect around the changed c
 ## Costs
 `get` is one hash lookup. `set` also updates an ordered index when it moves the edge of a chunk's contents, and `bounds` just reads that index's ends. Now and then a write resizes the table of chunks, which takes time in proportion to their number.
 
-The rectangles of `walk`, `clear` and `copy_rect` can be of any size. Count the chunks that share a row of cells with a rectangle, and those that share a column. Finding the rectangle's chunks costs no more than the smaller count, apart from a constant factor and the logarithm of an ordered search. That goes for `cutout` too, and for both the source and the target of a copy. So a long, thin rectangle pays neither for empty space nor for the chunks off to its sides. A small one just looks at the places that it covers, however many chunks share its rows and columns.
+The rectangles of `walk`, `clear`, `replace` and `copy_rect` can be of any size. Count the chunks that share a row of cells with a rectangle, and those that share a column. Finding the rectangle's chunks costs no more than the smaller count, apart from a constant factor and the logarithm of an ordered search. That goes for `cutout` too, and for both the source and the target of a copy. So a long, thin rectangle pays neither for empty space nor for the chunks off to its sides. A small one just looks at the places that it covers, however many chunks share its rows and columns.
 
-Inside a chunk, a call may visit the empty cells between the filled ones, though a walk skips empty rows.
+Inside a chunk, a call may visit the empty cells between the filled ones, though a walk skips empty rows. So does a replace, unless it fills the empty cells, when it pays for its whole rectangle.
 
-On a full board of 4096 by 4096 bytes, a cell took about 50 ns to set, 15 ns to get or walk, 10 ns to stamp or copy, and 2 ns to cut out. Among 40,000 chunks down a diagonal, an endless row took under 1 us to walk or clear. test/large.stet prints these times.
+With history off, a replace works in place. Like a clear, it only lists a Rect for each of its chunks.
+
+On a full board of 4096 by 4096 bytes, a cell took about 50 ns to set, 15 ns to get or walk, 10 ns to stamp or copy, 3 ns to recolor by `replace` (15 ns if that fills or erases it), and 2 ns to cut out. Among 40,000 chunks down a diagonal, an endless row took under 1 us to walk, clear or replace in. test/large.stet prints these times.
 
 ### With a history
 - A finished step's memory is in proportion to its changed cells, whatever the chunk size, and is freed when the step is forgotten. It holds two values for each. A step that changes one Int takes about 140 bytes, and a solid area of bytes about 6 for each cell.
@@ -102,8 +122,9 @@ These hold for every chunk size and all coordinates. So no result depends on eit
 - The bounds contain every filled cell, and have one on each of their four edges.
 - A walk gives each filled cell of its rectangle once, with its value, in row order. It gives nothing else, and it ends.
 - `clear`, `stamp`, `overlay` and `copy_rect` give each cell of their rectangle the value described above, and leave all the others alone. A copy's values are the ones that its source had before the call.
+- After a replace, each cell of its rectangle that matched reads as if it had been set to the new value, and every other cell reads exactly as before. It returns the number of cells that matched, including empty ones.
 - A cutout has exactly the cells of its rectangle.
-- `cutout`, `stamp`, `overlay` and `copy_rect` fail exactly when this page says that they do, and then change nothing.
+- `cutout`, `stamp`, `overlay`, `copy_rect` and `replace` fail exactly when this page says that they do, and then change nothing.
 - `TooLarge` reports the limit that applied, and `RaggedRow` the first row whose length differs. `Rect.sized` fails with `EmptyRect` exactly when a side is below 1.
 - A Rect has the corners or the size that it's made with, and its measures, `contains`, `encloses`, `intersection` and `moved_to` are exact. A Grid has the cells that it's made with or set to, and `at`, `row` and `rows` return them.
 - While history is on, a step's changed cells are exactly as described above, for every kind of write. A write leaves the finished steps alone, and a refused one leaves the open step alone too.
@@ -115,14 +136,15 @@ These hold for every chunk size and all coordinates. So no result depends on eit
 
 ### Where the proofs stop
 - They're checked for cells of Int, F64 and Text (proved.stet). For `Grid.filled_by`, they cover the closures that this package passes. That an undo or a redo leaves every cell `==` to what it was relies on `==` being symmetric and transitive, as it is for those types.
-- They say nothing of running out of memory, which ends the program. That can happen within the limits: for Ints, a cutout of 2^26 cells takes 512 MB, and each chunk of size 4096 takes 128 MB. A write would also panic at 2^56 filled cells or 2^48 entries in the index of edges, but memory runs out first.
-- `stet add` reports 2 calls of `panic` and about 65 unproved guards. The calls are those two limits. The guards are ruled out by the proofs here, which your release doesn't repeat for your own cell type, so that any `==` will do.
+- They say nothing of running out of memory, which ends the program. That can happen within the limits: for Ints, a cutout of 2^26 cells takes 512 MB, each chunk of size 4096 takes 128 MB, and replacing the background of a square with a side of a million would take 8 TB. A write would also panic at 2^56 filled cells or 2^48 entries in the index of edges, but memory runs out first.
+- `stet add` reports 2 calls of `panic` and about 75 unproved guards. The calls are those two limits. The guards are ruled out by the proofs here, which your release doesn't repeat for your own cell type, so that any `==` will do.
 
 ## What's checked at run time
 That the background equals itself, that a chunk size is from 1 to 4096, that a history's limit isn't negative, that a Rect built from its fields has a cell, and that a Grid's size and the cell that you name are in range. Each of these panics if it's false.
 
 ## What's only tested
-- What the calls cost. test/costs.stet counts each call's work, and fails if it grows with the space between chunks, with the chunks outside a small rectangle, with those beside a thin one or beyond its ends, or with the chunk size where a chunk's filled cells are few and close together. It also fails if walking, clearing or copying 100 times the chunks takes over 300 times the work. The times above are only printed, though test/large.stet fails if its 40,000 rows, columns or gaps take over a second.
+- What the calls cost. test/costs.stet counts each call's work, and fails if it grows with the space between chunks, with the chunks outside a small rectangle, with those beside a thin one or beyond its ends, or with the chunk size where a chunk's filled cells are few and close together. It also fails if walking, clearing, copying or replacing in 100 times the chunks takes over 300 times the work. The times above are only printed, though test/large.stet fails if its 40,000 rows, columns or gaps take over a second, or if recoloring its full board takes over a second or 128 MB.
+- That a replace takes no memory for each cell that it recolors, while history is off (tests/memory.tests).
 - That a dropped chunk's memory is freed, and that a copy of the plane doesn't pay for it (tests/memory.tests).
 - What a history costs. test/costs.stet fails if the work of recording and the four actions grows with the space between chunks, the other chunks or the other steps. tests/memory.tests checks the memory of open, finished and forgotten steps, and test/large_history.stet holds long histories and a step of 16 million cells to limits of time and memory. The cost with history off was only measured by hand.
 - That a refused cutout takes no memory for its cells, and that a first write of an Int fits in 256 MB at any chunk size (tests/memory.tests).

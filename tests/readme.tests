@@ -18,6 +18,16 @@ test "a first plane" {
   expect board.chunk_count() == 0 and board.bounds() is none
 }
 
+test "red turns blue, and grass turns to snow" {
+  var world = Plane<Text>.new("grass")
+  world.set(1, 1, "red")
+  world.set(5_000_000_000, -7, "red")
+
+  expect world.replace("red", "blue") == 2
+  world.replace("grass", "snow", Rect.sized(0, 0, 3, 3))  // The background needs a rectangle.
+  expect world.cutout(Rect.sized(0, 1, 4, 1)).cells == ["snow", "blue", "snow", "grass"]
+}
+
 test "a stroke is undone" {
   var board = Plane<Char>.new('.')
   board.start_history(limit: 100)
