@@ -125,24 +125,36 @@ These hold for every chunk size and all coordinates. So no result depends on eit
 - After a replace, each cell of its rectangle that matched reads as if it had been set to the new value, and every other cell reads exactly as before. It returns the number of cells that matched, including empty ones.
 - A cutout has exactly the cells of its rectangle.
 - `cutout`, `stamp`, `overlay`, `copy_rect` and `replace` fail exactly when this page says that they do, and then change nothing.
-- `TooLarge` reports the limit that applied, and `RaggedRow` the first row whose length differs. `Rect.sized` fails with `EmptyRect` exactly when a side is below 1.
-- A Rect has the corners or the size that it's made with, and its measures, `contains`, `encloses`, `intersection` and `moved_to` are exact. A Grid has the cells that it's made with or set to, and `at`, `row` and `rows` return them.
-- While history is on, a step's changed cells are exactly as described above, for every kind of write. A write leaves the finished steps alone, and a refused one leaves the open step alone too.
-- After an undo or a cancel, every cell reads as it did when that step began, and after a redo, as when it ended, or as a value `==` to that. This holds after any sequence of writes and actions.
-- Each report is the smallest rectangle around its step's changed cells, and an action changes no other cell. Finishing a step or starting a history changes no cell at all.
-- Steps are kept and forgotten as described above. They never exceed the limit that you asked for, and a step that changed nothing costs none of them.
+- `TooLarge` reports the limit that applied, and `RaggedRow` reports the first row whose length differs. `Rect.sized` fails with `EmptyRect` exactly when a side is below 1.
+- A Rect has the corners or the size that it's made with, and its measures, `contains`, `encloses`, `intersection` and `moved_to` are exact.
+- A Grid has the cells that it's made with or set to, and `at`, `row` and `rows` return them.
 - No call on a plane hangs.
-- No call on a plane or a walk panics, unless its background doesn't equal itself or it outgrows memory (see below). Nor does an index or a sum in Rect or Grid.
+- No call on a plane or a walk panics, unless an argument is out of range (see "What's checked at run time") or memory runs out. Rect and Grid never overflow or read outside their cells.
+
+While history is on, these hold after any sequence of writes, finishes, cancels, undos and redos:
+- A step's changed cells are exactly as described above, for every kind of write. A write leaves the finished steps alone, and a refused one leaves the open step alone too.
+- After an undo or a cancel, every cell reads as it did when that step began. After a redo, it reads as it did when the step ended. In both cases it may hold another value that's `==` to that one, such as -0.0 for 0.0.
+- A finish, a cancel, an undo or a redo returns the smallest rectangle around its step's changed cells, and changes no other cell. Finishing a step or starting a history changes no cell at all.
+- Steps are kept and forgotten as described above. They never exceed the limit that you asked for, and a step that changed nothing never makes the plane forget another.
 
 ### Where the proofs stop
-- They're checked for cells of Int, F64 and Text (proved.stet). For `Grid.filled_by`, they cover the closures that this package passes. That an undo or a redo leaves every cell `==` to what it was relies on `==` being symmetric and transitive, as it is for those types.
+- They're for cells of Int, F64 and Text (proved.stet). If you write your own `==`, undo and redo need it to be symmetric and transitive, as it is for those types.
+- `Grid.filled_by` is only proved for the closures that this package gives it.
 - They say nothing of running out of memory, which ends the program. That can happen within the limits: for Ints, a cutout of 2^26 cells takes 512 MB, each chunk of size 4096 takes 128 MB, and replacing the background of a square with a side of a million would take 8 TB. A write would also panic at 2^56 filled cells or 2^48 entries in the index of edges, but memory runs out first.
-- `stet add` reports 2 calls of `panic` and about 75 unproved guards. The calls are those two limits. The guards are ruled out by the proofs here, which your release doesn't repeat for your own cell type, so that any `==` will do.
+- `stet add` reports 2 calls of `panic` and about 75 unproved guards. The calls are those two limits. The proofs here show that the guards never fail for those three types. Your release doesn't repeat them for your own cell type, so it can have any `==`.
 
 ## What's checked at run time
-That the background equals itself, that a chunk size is from 1 to 4096, that a history's limit isn't negative, that a Rect built from its fields has a cell, and that a Grid's size and the cell that you name are in range. Each of these panics if it's false.
+A call panics if one of these is false:
+- The background equals itself.
+- A chunk size is from 1 to 4096.
+- A history's limit isn't negative.
+- A cutout's `max_cells` is from 0 to 2^56. So for no limit, pass `1 << 48`, and not `Int.max_value()`.
+- A Rect that's built from its fields has a cell.
+- A Grid's size, and the cell or the row that you name, are in range.
 
 ## What's only tested
+- That `undo` and `redo` change nothing and return none while history is off (tests/history.tests).
+- That `walk` and `replace` cover the whole plane if you leave out the rectangle (plane.tests and tests/replace.tests).
 - What the calls cost. test/costs.stet counts each call's work, and fails if it grows with the space between chunks, with the chunks outside a small rectangle, with those beside a thin one or beyond its ends, or with the chunk size where a chunk's filled cells are few and close together. It also fails if walking, clearing, copying or replacing in 100 times the chunks takes over 300 times the work. The times above are only printed, though test/large.stet fails if its 40,000 rows, columns or gaps take over a second, or if recoloring its full board takes over a second or 128 MB.
 - That a replace takes no memory for each cell that it recolors, while history is off (tests/memory.tests).
 - That a dropped chunk's memory is freed, and that a copy of the plane doesn't pay for it (tests/memory.tests).
