@@ -1,4 +1,5 @@
 import plane { Grid, Plane, Rect, TooManyMatches }
+import tasks
 
 const lowest = Int.min_value()
 const highest = Int.max_value()
@@ -105,6 +106,22 @@ test "a fill that no plane could hold is refused, and changes nothing" {
   rect = each(Rect.everywhere(), Rect.between(lowest, 0, highest, 0), square)
   expect board.replace(0, 2, rect) fails TooManyMatches {}
   expect board.count == 1 and board.get(-1, 0) == 1 and board.finish_step() is none
+}
+
+test "a fill of the bounds is refused if a stray mark makes them vast" {
+  tasks.isolated(tasks.Limits { memory: 64_000_000, cpu: :total(1s) }, () => {
+    var board = Plane.new(0)
+    board.set(0, 0, 1)
+    board.set(1_000_000, 1_000_000, 1)
+    board.start_history(10)
+    board.set(5, 5, 3)
+
+    bounds = board.bounds() else panic("three cells are filled")
+    expect board.replace(0, 2, bounds) fails TooManyMatches {}
+    expect board.count == 3
+    expect board.undo() == Rect.between(5, 5, 5, 5)
+    expect board.count == 2
+  })
 }
 
 test "the values can be read from cells that the replace goes on to write" {
