@@ -43,6 +43,7 @@ fn make_each_call<T: Equal + Copy + Owned>(background: T, write: Write<T>, rect:
     or timeline.undo() == timeline.redo()
     or whole_walk(plane, rect).is_empty()
     or plane.bounds() == rect
+    or default_replace(edit plane, background, background, rect) == 0
     or corner_of_cutout(plane, rect) == plane.get(0, 0)
     or Grid.filled_by(2, 3, (column, row) => copy plane.get(column, row)).cells.is_empty()
 }
@@ -103,6 +104,18 @@ fn default_cutout<T: Equal + Copy + Owned>(plane: Plane<T>, rect: Rect) -> Grid<
   claim if succeeds { result.cells.size <= 8192 * 8192 }
 
   plane.cutout(rect)
+}
+
+// Wherever the marks are, a replace that isn't given a limit adds no more than a large picture.
+fn default_replace<T: Equal + Copy + Owned>(
+  edit plane: Plane<T>,
+  old_value: T,
+  new_value: T,
+  rect: Rect,
+) -> Int {
+  claim plane.count <= old plane.count + 8192 * 8192
+
+  plane.replace(old_value, new_value, rect)
 }
 
 // A loop over a walk ends, having met each filled cell of the rectangle once, with its value, in

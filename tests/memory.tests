@@ -1,7 +1,7 @@
 // A plane's memory follows what it holds now, and not the most that it ever held. What won't fit
 // is refused before it takes any.
 
-import plane { ChunkSize, Grid, Plane, Rect, TooLarge }
+import plane { ChunkSize, Grid, Plane, Rect, TooLarge, TooManyMatches }
 import tasks
 
 test "the copies of a plane that was once large are small" {
@@ -75,6 +75,26 @@ test "a cutout of any shape past the default limit is refused before it takes me
     board.set(rect.right, rect.bottom, 1)
     board.cutout(rect).cells.size
   }) fails TooLarge { max_cells: 67_108_864 }
+}
+
+test "a fill of any shape past the default limit is refused before it takes memory" (
+  x: i32,
+  y: i32,
+  width: Width,
+  extra_rows: Size,
+  history_limit: u8,
+) {
+  // The two filled corners don't count.
+  rect = Rect.sized(x, y, width, ((1 << 26) + 2) / width + 1 + extra_rows)
+  tasks.isolated(tasks.Limits { memory: 1 << 20 }, () => {
+    var board = Plane.new(0)
+    board.start_history(history_limit)
+    board.set(rect.left, rect.top, 1)
+    board.set(rect.right, rect.bottom, 1)
+    expect board.replace(0, 2, rect) fails TooManyMatches {}
+    expect board.count == 2 and board.bounds() == rect
+    expect board.finish_step() == if history_limit > 0 { some(rect) } else { none }
+  })
 }
 
 test "every chunk size that's accepted leaves room for a first write" (
