@@ -1,8 +1,7 @@
 # Notes
 
 ## Open questions about the spec
-- **What should replacing the background do in a vast rectangle?** Empty cells read as the background, so they match it, and are filled and counted. But the whole plane has 2^128 cells, which can be neither filled nor counted in an Int. There rules 8 and 9 outrank "a rectangle of any size", and the call is refused (rule 22).
-- **Should such a fill have a lower limit, as a cutout does?** The ticket gives none, so there's none. Filling the bounds of (0, 0) and (1000000, 1000000) is therefore attempted, and ends the program, out of memory.
+None.
 
 ## Rules that must always hold
 1. A cell reads as the last value written to it, or else as the background. A write changes no other cell.
@@ -26,7 +25,7 @@
 19. Neither recording nor any of the four actions pays for the space between chunks, the chunks that the step didn't touch, or the other steps that stay kept. With history off, no call is noticeably slower for it, and no plane noticeably larger.
 20. A replace's matches are the cells of its rectangle, filled or empty, that read as `==` to the old value. Each then reads as if it had been set to the new value, even if the two are equal. No other cell is written.
 21. A replace reports the number of its matches.
-22. A replace is refused exactly when that number is too much for an Int, or it would leave more than the 2^56 filled cells that `count` can hold. So one whose old value isn't the background is never refused.
+22. A replace is refused exactly when that number is too much for an Int, or it's a fill that would fill more empty cells than its limit, or leave more than the 2^56 filled cells that `count` can hold. A fill is a replace whose old value is `==` to the background, and whose new value isn't. Its limit is 2^26 unless another is given, and it's refused before it takes memory for the cells.
 23. With history off, a replace needs no extra memory for each cell that it recolors.
 
 ## Other rules

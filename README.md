@@ -39,7 +39,7 @@ x grows to the right, and y grows downward.
 | `overlay(grid, x, y)` | The same, but its background cells let what's under them show through. |
 | `copy_rect(source, x, y)` | Copies a rectangle, background and all, so that its top left lands on (x, y). |
 | `clear(rect)` | Erases a rectangle. |
-| `replace(old_value, new_value)`, `replace(old_value, new_value, rect)` | Gives the new value to each cell of the plane, or of the rectangle, that reads as the old one. Returns how many matched, which you may ignore. |
+| `replace(old_value, new_value)`, `replace(old_value, new_value, rect, max_cells)` | Gives the new value to each cell of the plane, or of the rectangle, that reads as the old one. Returns how many matched, which you may ignore. It won't fill more than `max_cells` empty cells, which is 2^26 if you leave it out. |
 | `count`, `is_empty()`, `background`, `chunk_count()`, `chunk_size()` | Describe the plane. `count` is the number of filled cells. |
 
 `stamp`, `overlay` and `copy_rect` fail with `OutOfRange` if they would reach past the largest Int. The background has to equal itself, so NaN panics: use `Plane<F64?>.new(none)` instead.
@@ -63,7 +63,11 @@ test "red turns blue, and grass turns to snow" {
 }
 ```
 
-Empty cells read as the background, so replacing that fills them, and takes as much memory as stamping them would. **Check the rectangle's `area()` first if it could be vast,** as the bounds of two distant cells are. `replace` only fails, with `TooManyMatches`, if the number of matches is too much for an Int, or it would leave more than 2^56 filled cells. That always happens if you replace the background in the whole plane, and never if you replace another value.
+Empty cells read as the background, so they match it. A replace whose old value equals the background, and whose new value doesn't, is a *fill*. A fill fails with `TooManyMatches` if it would fill more than `max_cells` cells, as it would in the bounds of two distant marks. It does so before it takes memory for them, and changes nothing. Cells that are filled already don't count, a negative limit counts as 0, and any other replace ignores the limit.
+
+**A long, thin fill still takes memory for whole chunks.** The limit counts cells, and not the chunks that they're in. At the default chunk size, a row of a million Ints takes about 290 MB, and one of 2^26, which the default limit allows, would take about 19 GB. So pass a lower limit if the rectangle could be thin.
+
+Whatever the limit, `replace` also fails with `TooManyMatches` if the number of matches is too much for an Int, or it would leave more than 2^56 filled cells. That always happens if you replace the background in the whole plane. A replace of any other value never fails.
 
 ## Undo and redo
 A new plane keeps no history. Once you start one, every write joins the *open step*. A step's *changed cells* are those that it wrote, and whose value at its end isn't `==` to their value at its start. So painting a cell and painting it back changes nothing, but writing NaN over NaN is a change.
@@ -123,6 +127,7 @@ These hold for every chunk size and all coordinates. So no result depends on eit
 - A walk gives each filled cell of its rectangle once, with its value, in row order. It gives nothing else, and it ends.
 - `clear`, `stamp`, `overlay` and `copy_rect` give each cell of their rectangle the value described above, and leave all the others alone. A copy's values are the ones that its source had before the call.
 - After a replace, each cell of its rectangle that matched reads as if it had been set to the new value, and every other cell reads exactly as before. It returns the number of cells that matched, including empty ones.
+- A replace never adds more filled cells than its limit, which is 2^26 if you give none.
 - A cutout has exactly the cells of its rectangle.
 - `cutout`, `stamp`, `overlay`, `copy_rect` and `replace` fail exactly when this page says that they do, and then change nothing.
 - `TooLarge` reports the limit that applied, and `RaggedRow` reports the first row whose length differs. `Rect.sized` fails with `EmptyRect` exactly when a side is below 1.
@@ -140,7 +145,7 @@ While history is on, these hold after any sequence of writes, finishes, cancels,
 ### Where the proofs stop
 - They're for cells of Int, F64 and Text (proved.stet). If you write your own `==`, undo and redo need it to be symmetric and transitive, as it is for those types.
 - `Grid.filled_by` is only proved for the closures that this package gives it.
-- They say nothing of running out of memory, which ends the program. That can happen within the limits: for Ints, a cutout of 2^26 cells takes 512 MB, each chunk of size 4096 takes 128 MB, and replacing the background of a square with a side of a million would take 8 TB. A write would also panic at 2^56 filled cells or 2^48 entries in the index of edges, but memory runs out first.
+- They say nothing of running out of memory, which ends the program. That can happen within the limits: for Ints, a cutout of 2^26 cells takes 512 MB, each chunk of size 4096 takes 128 MB, and a fill of 2^26 cells takes from about 600 MB as a square to 19 GB as a row. A write would also panic at 2^56 filled cells or 2^48 entries in the index of edges, but memory runs out first.
 - `stet add` reports 2 calls of `panic` and about 75 unproved guards. The calls are those two limits. The proofs here show that the guards never fail for those three types. Your release doesn't repeat them for your own cell type, so it can have any `==`.
 
 ## What's checked at run time
@@ -159,5 +164,5 @@ A call panics if one of these is false:
 - That a replace takes no memory for each cell that it recolors, while history is off (tests/memory.tests).
 - That a dropped chunk's memory is freed, and that a copy of the plane doesn't pay for it (tests/memory.tests).
 - What a history costs. test/costs.stet fails if the work of recording and the four actions grows with the space between chunks, the other chunks or the other steps. tests/memory.tests checks the memory of open, finished and forgotten steps, and test/large_history.stet holds long histories and a step of 16 million cells to limits of time and memory. The cost with history off was only measured by hand.
-- That a refused cutout takes no memory for its cells, and that a first write of an Int fits in 256 MB at any chunk size (tests/memory.tests).
+- That a refused cutout or fill takes no memory for its cells, and that a first write of an Int fits in 256 MB at any chunk size (tests/memory.tests).
 - Other cell types. tests/model.tests runs random steps on a plain Map and on planes of Int, F64 and a record, around zero, at negative coordinates and at both ends of Int. Its chunk sizes go from 1 to 48 for Int, and it starts the larger ones, and the default, with a full chunk. It also compares histories with a model that copies every cell for each step, for those types and one whose values can be `==` without being the same. test/importer.sh releases and runs a program whose cell types have an `==` that might panic or never return.

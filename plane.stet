@@ -39,7 +39,7 @@ const max_list_size = 1 << 48
 // `count` is a Size, which can be no more than this.
 const max_filled_cells = 1 << 56
 
-// Two distant cells are enough to make bounds whose cutout wouldn't fit in memory.
+// Two distant cells are enough to make bounds whose cutout or fill wouldn't fit in memory.
 const default_max_cells = 1 << 26
 
 // Finding a chunk by one of its edges costs less than this many looks at a place or a chunk.
@@ -58,11 +58,13 @@ TooLarge is Shown {
 }
 
 // A replace of the background would have matched more cells than an Int can count, or filled more
-// than a plane can have.
+// than its max_cells or a plane allows.
 pub data TooManyMatches {}
 
 TooManyMatches is Shown {
-  fn text(self) -> Text { "the rectangle has too many empty cells to replace them all" }
+  fn text(self) -> Text {
+    "the rectangle has more empty cells than max_cells, or too many to replace them all"
+  }
 }
 
 pub type Plane<T: Equal + Copy + Owned> {
@@ -378,16 +380,22 @@ pub fn Plane.copy_rect(edit self, source: Rect, x: Int, y: Int) fails OutOfRange
 
 // Gives a new value to every cell that's == to an old one, in a rectangle of any size or in the
 // whole plane, and returns how many did match. Empty cells match the background, and only they can
-// be too many: it fails if the number isn't an Int, or `count` would pass 2^56.
+// be too many: it fails if it would fill more than max_cells of them, which is 2^26 unless you pass
+// it, or if the number of matches isn't an Int, or `count` would pass 2^56.
 pub fn Plane.replace(
   edit self,
   old_value: T,
   new_value: T,
   within: Rect = Rect.everywhere(),
+  max_cells: Int = default_max_cells,
 ) -> ignorable Int fails TooManyMatches {
   spec matched = (old self).count_of(old_value, within)
   spec is_fill = old @background == old_value and new_value != old @background
-  claim fails == (matched > Int.max_value() or (is_fill and old @count + matched > 1 << 56))
+  spec empty = (old self).count_of(old @background, within)
+  claim fails
+    == (matched > Int.max_value()
+      or (is_fill and (empty > max(max_cells, 0) or old @count + matched > 1 << 56)))
+
   claim if fails { identical(self, old self) }
   claim identical(@background, old @background)
   claim if succeeds { result == matched }
@@ -406,11 +414,20 @@ pub fn Plane.replace(
   // Recoloring a drawing is never refused, and never reports more cells than were drawn.
   claim if @background != old_value { succeeds and 0 <= result <= old @count }
 
+  // No replace adds more cells than its caller allowed.
+  claim @count <= old @count + max(max_cells, 0)
+
   proof background_is_exact(self)
   replacement = Replacement { old_value, new_value }
   matches = @find_matches(old_value, within) else fail TooManyMatches {}
   fills_space = replacement.fills_space(@background)
-  if fills_space and matches.count > max_filled_cells - @count { fail TooManyMatches {} }
+  if fills_space {
+    if matches.count > max_filled_cells - @count { fail TooManyMatches {} }
+
+    // If == has a tolerance, some of the matches may be filled already.
+    limit = max(max_cells, 0)
+    if matches.count > limit and @has_more_empty_cells(within, limit) { fail TooManyMatches {} }
+  }
 
   parts = if fills_space { @tiling.split(within) } else { take matches.filled_parts }
   for i, part in parts {
@@ -690,6 +707,13 @@ fn Plane.find_matches(self, wanted: T, rect: Rect) -> Matches? {
   }
 
   Matches { count: try Int.of(count), filled_parts: parts }
+}
+
+fn Plane.has_more_empty_cells(self, rect: Rect, limit: Int) -> Bool {
+  claim result == (@count_of(@background, rect) > limit)
+
+  empty = @find_matches(@background, rect) else return true
+  empty.count > limit
 }
 
 // Returns rectangles that cover all of rect's filled cells. Each is in a different chunk.

@@ -60,7 +60,7 @@ pub type Write<T: Copy + Owned> =
   | overlay(Grid<T>, Int, Int)
   | copy_rect(Rect, Int, Int)
   | clear(Rect)
-  | replace(T, T, Rect)
+  | replace(T, T, Rect, Int)
 
 // The exceptions are counters that can't fill up before memory does. This claim isn't on the
 // methods, since it names a private function of `sorted`, and a new name for that mustn't break
@@ -75,7 +75,7 @@ pub fn make_write<T: Equal + Copy + Owned>(edit plane: Plane<T>, write: Write<T>
     :overlay(grid, x, y) => plane.overlay(grid, x, y)
     :copy_rect(source, x, y) => plane.copy_rect(source, x, y)
     :clear(rect) => plane.clear(rect)
-    :replace(old_value, new_value, rect) => plane.replace(old_value, new_value, rect)
+    :replace(old_value, new_value, rect, limit) => plane.replace(old_value, new_value, rect, limit)
   }
 }
 
@@ -106,13 +106,21 @@ fn default_cutout<T: Equal + Copy + Owned>(plane: Plane<T>, rect: Rect) -> Grid<
   plane.cutout(rect)
 }
 
-// Wherever the marks are, a replace that isn't given a limit adds no more than a large picture.
+// If it isn't given a limit, a fill is refused exactly when it would fill more than 2^26 cells, or
+// more than any limit allows.
 fn default_replace<T: Equal + Copy + Owned>(
   edit plane: Plane<T>,
   old_value: T,
   new_value: T,
   rect: Rect,
 ) -> Int {
+  spec matched = (old plane).count_of(old_value, rect)
+  spec empty = (old plane).count_of(old plane.background, rect)
+  claim if old plane.background == old_value and new_value != old plane.background {
+    fails == (empty > 1 << 26 or old plane.count + matched > 1 << 56)
+  }
+
+  // Wherever the marks are, the plane never gains more than a large picture.
   claim plane.count <= old plane.count + 8192 * 8192
 
   plane.replace(old_value, new_value, rect)

@@ -1,7 +1,7 @@
 // Runs each call on millions of cells, and prints how long it took. The shapes are chosen so that
 // a call that searched the whole plane, or the space between chunks, would take hours.
 
-import plane { Cell, Grid, Plane, Rect }
+import plane { Cell, Grid, Plane, Rect, TooManyMatches }
 import random
 import tasks
 
@@ -15,6 +15,10 @@ fn main() {
     scattered_cells(chunk_size)
     shrinking_line(chunk_size)
   }
+
+  Console.print("the largest fills")
+  fill_at_default_limit()
+  fill_past_default_limit()
 
   Console.print("chunks of 4")
   lines_across_diagonal()
@@ -81,6 +85,40 @@ fn recolored_board(chunk_size: Int) {
   timed("replace, filling", cells, () => {
     board.replace(0, 1, area) == cells - 1 and board.count == cells
   })
+}
+
+// It has one row more than a fill may have by default.
+const tall_square = Rect.between(0, 0, 8191, 8192)
+
+fn fill_at_default_limit() {
+  var board = Plane.new(u8(0))
+  for x in 0..=8190 { board.set(x, 0, 1) }
+  if not is_refused(() => board.replace(0, 2, tall_square)) {
+    panic("one cell too many was filled")
+  }
+
+  board.set(8191, 0, 1)
+  timed("at the default limit", 1 << 26, () => {
+    board.replace(0, 2, tall_square) == 67_108_864 and board.count == 67_117_056
+  })
+}
+
+fn fill_past_default_limit() {
+  var board = Plane.new(u8(0))
+  max_cells = Int.max_value()
+  timed(
+    "with no limit",
+    67_117_056,
+    () => board.replace(0, 2, tall_square, max_cells) == 67_117_056,
+  )
+  if not is_refused(() => board.replace(0, 2, max_cells: max_cells)) {
+    panic("the whole plane was filled")
+  }
+}
+
+fn is_refused(fill: fn() -> Int fails TooManyMatches) -> Bool {
+  _ = fill() catch _ { return true }
+  false
 }
 
 fn scattered_cells(chunk_size: Int) {

@@ -81,6 +81,9 @@ type LargeSize = Int where 18 <= it <= 48
 type Texture = mixed | solid | sparse
 type Pattern { width: Side, height: Side, texture: Texture, seed: u32 }
 
+// A fill's limit. It's often close to the number of cells that a small rectangle has.
+type Allowance = by_default | few(i8) | any_number(Int)
+
 type Step =
   | set(Spot, Code)
   | erase(Spot)
@@ -90,7 +93,7 @@ type Step =
   | overlay(Spot, Pattern)
   | clear(Spot, Spot)
   | copy_rect(Spot, Spot, Spot)
-  | replace(Code, Code, Spot, Spot)
+  | replace(Code, Code, Spot, Spot, Allowance)
 
 type Model = Map<(Int, Int), Int>
 
@@ -159,7 +162,7 @@ test "thin rectangles among many chunks agree with the model" (size: SmallSize, 
 
     expect actual.walk(rect).list() == cells_in(model, rect)
     copy_in_both(edit actual, edit model, rect, x, y)
-    replace_in_both(edit actual, edit model, 2, 0, rect)
+    replace_in_both(edit actual, edit model, 2, 0, rect, :by_default)
     expect actual.walk(rect).list() == cells_in(model, rect)
     actual.clear(rect)
     clear_cells(edit model, rect)
@@ -216,9 +219,9 @@ fn take_step<T: Sample>(world: World, step: Step, edit actual: Plane<T>, edit mo
       (x, y) = world.point(destination)
       copy_in_both(edit actual, edit model, world.rect(from, to), x, y)
     }
-    :replace(old_code, new_code, from, to) => {
-      rect = world.replaced_rect(old_code, new_code, from, to)
-      replace_in_both(edit actual, edit model, old_code, new_code, rect)
+    :replace(old_code, new_code, from, to, allowance) => {
+      rect = world.replaced_rect(old_code, new_code, from, to, allowance)
+      replace_in_both(edit actual, edit model, old_code, new_code, rect, allowance)
     }
     :stamp(spot, pattern) | :overlay(spot, pattern) => {
       (x, y) = world.point(spot)
@@ -266,15 +269,31 @@ fn replace_in_both<T: Sample>(
   old_code: Code,
   new_code: Code,
   rect: Rect,
+  allowance: Allowance,
 ) {
   (old_value, new_value) = (T.from_code(old_code), T.from_code(new_code))
-  (count, cells) = matches_in(model, old_value, new_value, rect) else {
-    expect actual.replace(old_value, new_value, rect) fails TooManyMatches {}
+  reported = some(match allowance {
+    :by_default => actual.replace(old_value, new_value, rect)
+    else => actual.replace(old_value, new_value, rect, allowance.cells())
+  }) catch TooManyMatches(_) {
+    none
+  }
+
+  (count, cells) = matches_in(model, old_value, new_value, rect, allowance) else {
+    expect reported is none
     return
   }
 
-  expect actual.replace(old_value, new_value, rect) == count
+  expect reported == count
   for (x, y) in cells { write_cell(edit model, x, y, new_code) }
+}
+
+fn Allowance.cells(self) -> Int {
+  match self {
+    :by_default => 1 << 26
+    :few(cells) => cells
+    :any_number(cells) => cells
+  }
 }
 
 // Returns how many cells match, and those that are filled before the replace or after it. Returns
@@ -284,6 +303,7 @@ fn matches_in<T: Sample>(
   old_value: T,
   new_value: T,
   rect: Rect,
+  allowance: Allowance,
 ) -> (Int, List<(Int, Int)>)? {
   filled = cells_in(model, rect)
   if not is_blank(old_value.code()) {
@@ -295,6 +315,7 @@ fn matches_in<T: Sample>(
   var empty = List<(Int, Int)>()
   if is_blank(new_value.code()) { return (count, empty) }
   if i128(model.size) + count > 1 << 56 { return none }
+  if count > 0 and count > allowance.cells() { return none }
   for y in rect.top..=rect.bottom {
     for x in rect.left..=rect.right {
       if not model.has((x, y)) { empty.push((x, y)) }
@@ -408,10 +429,18 @@ fn World.rect(self, from: Spot, to: Spot) -> Rect {
 
 // A fill that joins two stretches has a million cells or more. Unless it's so vast that it has to
 // be refused, it's kept to the first stretch, since neither side has the memory for most of those.
-fn World.replaced_rect(self, old_code: Code, new_code: Code, from: Spot, to: Spot) -> Rect {
+fn World.replaced_rect(
+  self,
+  old_code: Code,
+  new_code: Code,
+  from: Spot,
+  to: Spot,
+  allowance: Allowance,
+) -> Rect {
   rect = @rect(from, to)
   is_fill = is_blank(old_code) and not is_blank(new_code)
-  if not (is_fill and rect.area() is some(cells) and cells < 1 << 57) { return rect }
+  could_fit = rect.area() is some(cells) and cells < 1 << 57 and cells / 2 <= allowance.cells()
+  if not (is_fill and could_fit) { return rect }
   x = Coordinate { ..from.x, offset: to.x.offset }
   y = Coordinate { ..from.y, offset: to.y.offset }
   @rect(from, Spot { x, y })
@@ -432,7 +461,8 @@ fn random_step(edit rng: random.Rng) -> Step {
     4 => :overlay(spot, random_pattern(edit rng))
     5 => :clear(spot, random_spot(edit rng))
     6 | 7 => :copy_rect(spot, random_spot(edit rng), random_spot(edit rng))
-    8 | 9 => :replace(rng.below(4), rng.below(4), spot, random_spot(edit rng))
+    8 | 9 =>
+      :replace(rng.below(4), rng.below(4), spot, random_spot(edit rng), random_allowance(edit rng))
     else => :set(spot, rng.below(4))
   }
 }
@@ -441,6 +471,14 @@ fn random_spot(edit rng: random.Rng) -> Spot {
   x = Coordinate { is_away: rng.below(8) == 0, offset: rng.below(96) }
   y = Coordinate { is_away: rng.below(8) == 0, offset: rng.below(96) }
   Spot { x, y }
+}
+
+fn random_allowance(edit rng: random.Rng) -> Allowance {
+  match rng.below(4) {
+    0 => :few(i8(rng.below(40) - 2))
+    1 => :any_number(Int.max_value())
+    else => :by_default
+  }
 }
 
 fn random_pattern(edit rng: random.Rng) -> Pattern {
@@ -541,10 +579,10 @@ fn written_by<T: Sample>(world: World, step: Step, model: Model) -> List<Rect> {
       (x, y) = world.point(destination)
       [world.rect(from, to).moved_to(x, y) catch _ { return [] }]
     }
-    :replace(old_code, new_code, from, to) => {
-      rect = world.replaced_rect(old_code, new_code, from, to)
+    :replace(old_code, new_code, from, to, allowance) => {
+      rect = world.replaced_rect(old_code, new_code, from, to, allowance)
       (old_value, new_value) = (T.from_code(old_code), T.from_code(new_code))
-      (_, cells) = matches_in(model, old_value, new_value, rect) else return []
+      (_, cells) = matches_in(model, old_value, new_value, rect, allowance) else return []
       cells.map(((x, y)) => Rect.between(x, y, x, y))
     }
     :stamp(spot, pattern) | :overlay(spot, pattern) => {

@@ -96,7 +96,7 @@ test "replacing the background with itself counts the empty cells, as far as an 
   expect board.count == 1 and board.chunk_count() == 1 and board.get(8, 0).bits() == 0
 }
 
-test "a fill that no plane could hold is refused, and changes nothing" {
+test "a fill that no plane could hold is refused whatever its limit, and changes nothing" {
   var board = Plane.new(0, each(1, 3, 32))
   board.set(-1, 0, 1)
   board.start_history(10)
@@ -105,6 +105,7 @@ test "a fill that no plane could hold is refused, and changes nothing" {
   square = Rect.sized(0, 0, 1 << 28, 1 << 28)
   rect = each(Rect.everywhere(), Rect.between(lowest, 0, highest, 0), square)
   expect board.replace(0, 2, rect) fails TooManyMatches {}
+  expect board.replace(0, 2, rect, max_cells: highest) fails TooManyMatches {}
   expect board.count == 1 and board.get(-1, 0) == 1 and board.finish_step() is none
 }
 
@@ -122,6 +123,43 @@ test "a fill of the bounds is refused if a stray mark makes them vast" {
     expect board.undo() == Rect.between(5, 5, 5, 5)
     expect board.count == 2
   })
+}
+
+test "a limit counts the empty cells that are filled, and other replaces ignore it" {
+  var board = Plane.new(0, each(1, 2, 32))
+  board.set(1, 1, 1)
+  square = Rect.between(0, 0, 2, 2)
+  for limit in [lowest, -1, 0, 7] {
+    expect board.replace(0, 2, square, limit) fails TooManyMatches {}
+  }
+
+  expect board.replace(0, 2, square, max_cells: 8) == 8
+  expect board.replace(0, 2, square, max_cells: -1) == 0
+  expect board.replace(2, 3, max_cells: 0) == 8
+  expect board.replace(0, 0, Rect.between(0, 0, 999_999, 999_999), max_cells: 0) == 999_999_999_991
+}
+
+test "a refused fill keeps the step to redo" {
+  var board = Plane.new(0)
+  board.start_history(10)
+  board.set(1, 1, 1)
+  board.undo()
+  expect board.replace(0, 2, Rect.sized(0, 0, 3, 3), max_cells: 8) fails TooManyMatches {}
+  expect board.is_empty() and board.redo() == Rect.sized(1, 1, 1, 1)
+}
+
+type Height { meters: F64 }
+
+Height is Equal {
+  fn equals(self, other: Height) -> Bool { (@meters - other.meters).abs() <= 0.01 }
+}
+
+test "a filled cell doesn't count toward a fill's limit, even if it matches" {
+  var land = Plane.new(Height { meters: 0.0 })
+  land.set(0, 0, Height { meters: 0.015 })
+  (low, high, row) = (Height { meters: 0.008 }, Height { meters: 5.0 }, Rect.sized(0, 0, 3, 1))
+  expect land.replace(low, high, row, max_cells: 1) fails TooManyMatches {}
+  expect land.replace(low, high, row, max_cells: 2) == 3
 }
 
 test "the values can be read from cells that the replace goes on to write" {
