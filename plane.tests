@@ -185,6 +185,23 @@ test "a cutout with too many cells is refused" {
   expect plane.cutout(Rect.sized(0, 0, 1 << 25, 1 << 25), 1 << 56) fails TooLarge { .. }
 }
 
+test "a cutout's limit counts as 0 if it's negative, and as 2^48 if it's above that" {
+  var plane = Plane.new(0)
+  plane.set(0, 0, 1)
+  square = Rect.between(0, 0, 1, 1)
+  for limit in [4, (1 << 56) + 1, highest] {
+    expect plane.cutout(square, limit).cells == [1, 0, 0, 0]
+  }
+
+  for (limit, max_cells) in [(3, 3), (-1, 0), (lowest, 0)] {
+    expect plane.cutout(square, limit) fails TooLarge { max_cells }
+  }
+
+  for limit in [1 << 48, (1 << 48) + 1, highest] {
+    expect plane.cutout(Rect.everywhere(), limit) fails TooLarge { max_cells: 281_474_976_710_656 }
+  }
+}
+
 test "a cutout of the bounds is refused if a stray mark makes them vast" {
   var plane = Plane.new(0)
   plane.set(0, 0, 1)
