@@ -202,6 +202,18 @@ test "a cutout's limit counts as 0 if it's negative, and as 2^48 if it's above t
   }
 }
 
+test "any Int is a limit for a cutout and for a fill" (max_cells: Int) {
+  var plane = Plane.new(0)
+  square = Rect.sized(0, 0, 2, 2)
+  if max_cells >= 4 {
+    expect plane.cutout(square, max_cells).cells.size == 4
+    expect plane.replace(0, 1, square, max_cells) == 4
+  } else {
+    expect plane.cutout(square, max_cells) fails TooLarge { .. }
+    expect plane.replace(0, 1, square, max_cells) fails TooManyMatches {}
+  }
+}
+
 test "a cutout of the bounds is refused if a stray mark makes them vast" {
   var plane = Plane.new(0)
   plane.set(0, 0, 1)

@@ -44,6 +44,7 @@ fn make_each_call<T: Equal + Copy + Owned>(background: T, write: Write<T>, rect:
     or whole_walk(plane, rect).is_empty()
     or plane.bounds() == rect
     or default_replace(edit plane, background, background, rect) == 0
+    or limited_cutout(plane, rect, rect.left).cells.is_empty()
     or corner_of_cutout(plane, rect) == plane.get(0, 0)
     or Grid.filled_by(2, 3, (column, row) => copy plane.get(column, row)).cells.is_empty()
 }
@@ -91,6 +92,14 @@ fn take_action<T: Equal + Copy + Owned>(edit plane: Plane<T>, action: Action) {
     :undo => plane.undo()
     :redo => plane.redo()
   }
+}
+
+// Any Int will do as a cutout's limit. A parameter's range is tested in the caller, so the claim
+// on `cutout` itself says nothing of a limit that's outside it.
+pub fn limited_cutout<T: Equal + Copy + Owned>(plane: Plane<T>, rect: Rect, limit: Int) -> Grid<T> {
+  claim never panics
+
+  plane.cutout(rect, limit)
 }
 
 // If it isn't given a limit, a cutout is refused exactly when it has more than 2^26 cells.
