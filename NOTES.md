@@ -12,7 +12,7 @@ None.
 6. A walk gives every filled cell once, row by row. For `walk`, `cutout`, `clear`, `replace` and both rectangles of `copy_rect`, count the chunks that share a row of cells with the rectangle, and those that share a column. Finding its chunks costs no more than the smaller count, apart from a constant factor and the logarithm of an ordered search. A replace that fills empty cells also pays for the chunks that it makes.
 7. A call that's refused changes nothing, in the cells or in the history.
 8. `count` is the number of filled cells, and `chunk_count` is the number of chunks that have one.
-9. No call on a plane hangs or panics, short of running out of memory, once the plane has been made.
+9. No call on a plane hangs or panics, short of running out of memory, once the plane has been made. Every Int is a valid limit for a cutout or a fill.
 10. A call on a small rectangle never searches a large plane's other chunks, however many share its rows and columns.
 11. A program can be released with any cell type that has `==`, even if that might panic.
 12. A cutout with no limit given is refused exactly when it has more than 2^26 cells, and before it takes memory for them.

@@ -34,7 +34,7 @@ x grows to the right, and y grows downward.
 | `get(x, y)`, `set(x, y, value)`, `erase(x, y)` | Read and write one cell. Writing the background erases it. |
 | `bounds()` | Returns the smallest Rect around the filled cells, or none if there are none. |
 | `walk()`, `walk(rect)` | Iterates over the filled cells, as `Cell { x, y, value }`, from the top row down and from left to right. |
-| `cutout(rect, max_cells)` | Returns every cell of the rectangle as a Grid. Beyond `max_cells`, it fails with `TooLarge` before it takes memory for them. If you leave that out, it's 2^26 (67,108,864, or 8192 by 8192), for every cell type. You can pass a lower or a higher one, though any above 2^48 counts as 2^48. |
+| `cutout(rect, max_cells)` | Returns every cell of the rectangle as a Grid. Beyond `max_cells`, it fails with `TooLarge` before it takes memory for them. If you leave that out, it's 2^26 (67,108,864, or 8192 by 8192), for every cell type. You can pass any Int. A negative one counts as 0, and one above 2^48 counts as 2^48. |
 | `stamp(grid, x, y)` | Writes a Grid with its top left at (x, y). Its background cells erase what's under them. |
 | `overlay(grid, x, y)` | The same, but its background cells let what's under them show through. |
 | `copy_rect(source, x, y)` | Copies a rectangle, background and all, so that its top left lands on (x, y). |
@@ -63,7 +63,7 @@ test "red turns blue, and grass turns to snow" {
 }
 ```
 
-Empty cells read as the background, so they match it. A replace whose old value equals the background, and whose new value doesn't, is a *fill*. A fill fails with `TooManyMatches` if it would fill more than `max_cells` cells, as it would in the bounds of two distant marks. It does so before it takes memory for them, and changes nothing. Cells that are filled already don't count, a negative limit counts as 0, and any other replace ignores the limit.
+Empty cells read as the background, so they match it. A replace whose old value equals the background, and whose new value doesn't, is a *fill*. A fill fails with `TooManyMatches` if it would fill more than `max_cells` cells, as it would in the bounds of two distant marks. It does so before it takes memory for them, and changes nothing. Cells that are filled already don't count. The limit can be any Int, and a negative one counts as 0. Any other replace ignores it.
 
 **A long, thin fill still takes memory for whole chunks.** The limit counts cells, and not the chunks that they're in. At the default chunk size, a row of a million Ints takes about 290 MB, and one of 2^26, which the default limit allows, would take about 19 GB. So pass a lower limit if the rectangle could be thin.
 
@@ -134,7 +134,7 @@ These hold for every chunk size and all coordinates. So no result depends on eit
 - A Rect has the corners or the size that it's made with, and its measures, `contains`, `encloses`, `intersection` and `moved_to` are exact.
 - A Grid has the cells that it's made with or set to, and `at`, `row` and `rows` return them.
 - No call on a plane hangs.
-- No call on a plane or a walk panics, unless an argument is out of range (see "What's checked at run time") or memory runs out. Rect and Grid never overflow or read outside their cells.
+- No call on a plane or a walk panics, unless an argument is out of range (see "What's checked at run time") or memory runs out. No `max_cells` is out of range. Rect and Grid never overflow or read outside their cells.
 
 While history is on, these hold after any sequence of writes, finishes, cancels, undos and redos:
 - A step's changed cells are exactly as described above, for every kind of write. A write leaves the finished steps alone, and a refused one leaves the open step alone too.
@@ -153,7 +153,6 @@ A call panics if one of these is false:
 - The background equals itself.
 - A chunk size is from 1 to 4096.
 - A history's limit isn't negative.
-- A cutout's `max_cells` is from 0 to 2^56. So for no limit, pass `1 << 48`, and not `Int.max_value()`.
 - A Rect that's built from its fields has a cell.
 - A Grid's size, and the cell or the row that you name, are in range.
 

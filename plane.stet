@@ -234,15 +234,17 @@ pub fn Plane.walk(self, within: Rect = Rect.everywhere()) -> Walk<T> {
 }
 
 // Returns every cell of a rectangle, whether filled or not. If there are more than max_cells,
-// which is 2^26 (8192 by 8192) unless you pass it, it fails before it takes memory for them.
-pub fn Plane.cutout(self, rect: Rect, max_cells: Size = default_max_cells) -> Grid<T>
+// which is 2^26 (8192 by 8192) unless you pass it, it fails before it takes memory for them. A
+// negative limit counts as 0, and one above 2^48 as 2^48.
+pub fn Plane.cutout(self, rect: Rect, max_cells: Int = default_max_cells) -> Grid<T>
     fails TooLarge {
+  spec allowed = max(0, min(max_cells, Size.max_items()))
   claim never panics
-  claim fails == (rect.width() * rect.height() > min(max_cells, Size.max_items()))
-  claim if fails TooLarge(refusal) { refusal.max_cells == min(max_cells, Size.max_items()) }
+  claim fails == (rect.width() * rect.height() > allowed)
+  claim if fails TooLarge(refusal) { refusal.max_cells == allowed }
   claim if succeeds { @is_cutout(rect, result) }
 
-  limit = min(max_cells, max_list_size)
+  limit = max_cells.clamp(0, max_list_size)
   if not (rect.area() is some(cells) and cells <= limit) { fail TooLarge { max_cells: limit } }
   proof background_is_exact(self)
   var grid = Grid.filled(Int(rect.width()), Int(rect.height()), @background)
