@@ -138,6 +138,22 @@ test "a walk finishes each row before the next, across chunks" {
   expect plane.walk(Rect.between(2, 0, 39, 1)).first() is none
 }
 
+test "the first cells of new walks come in the order of one whole walk" {
+  var plane = Plane.new(0, each(1, 3, 32))
+  for (x, y) in [(5, 31), (40, 0), (41, 31), (-1, 31), (0, 32), (highest, lowest)] {
+    plane.set(x, y, 1)
+  }
+
+  in_order = [(highest, lowest), (40, 0), (-1, 31), (5, 31), (41, 31), (0, 32)]
+  expect plane.walk().map(cell => (cell.x, cell.y)) == in_order
+  for (x, y) in in_order {
+    expect plane.walk().first() == Cell { x, y, value: 1 }
+    plane.erase(x, y)
+  }
+
+  expect plane.walk().first() is none
+}
+
 test "a walk crosses any amount of empty space" {
   var plane = Plane.new(0, each(1, 3, 32))
   corners = [(lowest, lowest), (highest, lowest), (lowest, highest), (highest, highest)]

@@ -16,6 +16,9 @@ fn main() {
     shrinking_line(chunk_size)
   }
 
+  Console.print("first cells")
+  emptied_from_the_top()
+
   Console.print("the largest fills")
   fill_at_default_limit()
   fill_past_default_limit()
@@ -84,6 +87,25 @@ fn recolored_board(chunk_size: Int) {
   timed("replace, erasing", cells, () => board.replace(2, 0) == cells - 1 and board.count == 1)
   timed("replace, filling", cells, () => {
     board.replace(0, 1, area) == cells - 1 and board.count == cells
+  })
+}
+
+fn emptied_from_the_top() {
+  cells = 40_000
+  var board = Plane.new(0)
+  for i in 0..cells { board.set(100 * i, 100 * i, 1) }
+
+  start = Clock.monotonic()
+  timed("erase the first cell", cells, () => {
+    var erased = 0
+    while board.walk().first() is some(cell) {
+      if (cell.x, cell.y) != (100 * erased, 100 * erased) { return false }
+      if Clock.monotonic() - start > 2s { panic("{erased} first cells took over two seconds") }
+      board.erase(cell.x, cell.y)
+      erased += 1
+    }
+
+    erased == cells
   })
 }
 
