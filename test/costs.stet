@@ -4,6 +4,7 @@
 
 import exec
 import plane { Grid, Plane, Rect }
+import random
 
 // What the size stands for. The large one may cost max_ratio times as much as the small one.
 table Growth     | small: Int | large: Int | max_ratio: Int {
@@ -22,6 +23,8 @@ table Growth     | small: Int | large: Int | max_ratio: Int {
   crossing       | 100        | 10_000     | 1
   // The same, when there are only just more of them than a wide rectangle has places for.
   busy_crossing  | 2000       | 20_000     | 2
+  // The chunks whose filled cells are all below the row where a walk is stopped.
+  chunks_below   | 300        | 30_000     | 2
   // The empty space between the chunks.
   short_distance | 12         | 1000       | 2
   distance       | 1000       | 1 << 50    | 2
@@ -60,6 +63,8 @@ table Case             | growth: Growth {
   crossing_walk        | :crossing
   crossing_replace     | :crossing
   wide_crossing_walk   | :busy_crossing
+  first_cell           | :chunks_below
+  stopped_walks        | :chunks_below
   walk_across_gaps     | :short_distance
   walk_across_space    | :distance
   clear_across_space   | :distance
@@ -135,6 +140,7 @@ fn prepare(growth: Growth, size: Int) -> Plane<Int> {
     :arms | :arms_and_bar | :crossing | :busy_crossing => return cross(growth, size)
     :short_distance | :distance => (4, 50, size)
     :chunk_size | :empty_rows => (size, 2, 1024)
+    :chunks_below => return iceberg(size)
     :other_steps => return full_history(size)
   }
 
@@ -173,6 +179,22 @@ fn cross(growth: Growth, cells: Int) -> Plane<Int> {
   board
 }
 
+const tip_cells = 20
+
+// The tip ends at (0, 0). A third of the other cells are on row 1, so their chunks share rows with
+// that cell's. A third are down column 0, and the rest are scattered.
+fn iceberg(cells_below: Int) -> Plane<Int> {
+  var board = Plane.new(0, chunk_size: 4), rng = random.new(1)
+  for i in 1..=cells_below / 3 {
+    board.set(i * 100, 1, 1)
+    board.set(0, i * 100, 1)
+    board.set(rng.below(cross_gap) - cross_gap, 1 + rng.below(cross_gap), 1)
+  }
+
+  for i in 0..tip_cells { board.set(-10 * i, -i / 2, 1) }
+  board
+}
+
 // A row and a column across an arm of the cross, and two along one. Each starts at a filled cell,
 // and has no other.
 fn strips(length: Int) -> List<Rect> {
@@ -203,6 +225,14 @@ fn make_call(case: Case, edit board: Plane<Int>) -> Bool {
     :small_cutout | :crossing_cutout => board.cutout(near).at(4, 4) == 1
     :small_walk | :crossing_walk => board.walk(near).count() == 1
     :wide_walk | :wide_crossing_walk => board.walk(Rect.between(-80, -80, 79, 79)).count() == 1
+    :first_cell => board.walk().first()?.y == bounds_of(board).top
+    :stopped_walks => {
+      for stop in 0..tip_cells {
+        if not (board.walk().get(stop) is some(cell) and cell.y <= 0) { return false }
+      }
+
+      true
+    }
     :walk_across_gaps => board.walk(bounds_of(board)).count() == before
     :small_clear => {
       board.clear(near)
