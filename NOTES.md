@@ -9,7 +9,7 @@ None.
 3. A chunk exists only while it holds something other than the background, and a plane's memory, apart from its history, is in proportion to the chunks that it has now.
 4. The bounds are always the smallest box around the contents.
 5. A clear, a stamp or a copy changes just its rectangle, and a copy behaves as though the whole source had been read first.
-6. A walk gives every filled cell once, row by row. For `walk`, `cutout`, `clear`, `replace` and both rectangles of `copy_rect`, count the chunks that share a row of cells with the rectangle, and those that share a column. Finding its chunks costs no more than the smaller count, apart from a constant factor and the logarithm of an ordered search. A replace that fills empty cells also pays for the chunks that it makes.
+6. A walk gives every filled cell once, row by row. A walk of the whole plane that's stopped early pays only for the chunks with a filled cell in or above the last row that it reached, apart from a constant factor and a logarithm. For `walk`, `cutout`, `clear`, `replace` and both rectangles of `copy_rect`, count the chunks that share a row of cells with the rectangle, and those that share a column. Finding its chunks costs no more than the smaller count, apart from a constant factor and the logarithm of an ordered search. A replace that fills empty cells also pays for the chunks that it makes.
 7. A call that's refused changes nothing, in the cells or in the history.
 8. `count` is the number of filled cells, and `chunk_count` is the number of chunks that have one.
 9. No call on a plane hangs or panics, short of running out of memory, once the plane has been made. Every Int is a valid limit for a cutout or a fill.

@@ -103,6 +103,8 @@ The four actions never fail. Each returns the smallest Rect around the changed c
 
 The rectangles of `walk`, `clear`, `replace` and `copy_rect` can be of any size. Count the chunks that share a row of cells with a rectangle, and those that share a column. Finding the rectangle's chunks costs no more than the smaller count, apart from a constant factor and the logarithm of an ordered search. That goes for `cutout` too, and for both the source and the target of a copy. So a long, thin rectangle pays neither for empty space nor for the chunks off to its sides. A small one just looks at the places that it covers, however many chunks share its rows and columns.
 
+A walk of the whole plane takes up its chunks as it reaches them. If you stop it early, as `walk().first()` does, it pays only for the chunks with a filled cell in or above the last row that it reached, apart from a constant factor and a logarithm. A walk of any smaller rectangle pays for all of that rectangle's chunks at the start, however soon you stop it.
+
 Inside a chunk, a call may visit the empty cells between the filled ones, though a walk skips empty rows. So does a replace, unless it fills the empty cells, when it pays for its whole rectangle.
 
 With history off, a replace works in place. Like a clear, it only lists a Rect for each of its chunks.
@@ -159,7 +161,7 @@ A call panics if one of these is false:
 ## What's only tested
 - That `undo` and `redo` change nothing and return none while history is off (tests/history.tests).
 - That `walk` and `replace` cover the whole plane if you leave out the rectangle (plane.tests and tests/replace.tests).
-- What the calls cost. test/costs.stet counts each call's work, and fails if it grows with the space between chunks, with the chunks outside a small rectangle, with those beside a thin one or beyond its ends, or with the chunk size where a chunk's filled cells are few and close together. It also fails if walking, clearing, copying or replacing in 100 times the chunks takes over 300 times the work. The times above are only printed, though test/large.stet fails if its 40,000 rows, columns or gaps take over a second, or if recoloring its full board takes over a second or 128 MB.
+- What the calls cost. test/costs.stet counts each call's work, and fails if it grows with the space between chunks, with the chunks outside a small rectangle, with those beside a thin one or beyond its ends, with those below where a walk of the whole plane is stopped, or with the chunk size where a chunk's filled cells are few and close together. It also fails if walking, clearing, copying or replacing in 100 times the chunks takes over 300 times the work. The times above are only printed, though test/large.stet fails if its 40,000 rows, columns or gaps take over a second, if erasing the first cell of 40,000 new walks takes over two, or if recoloring its full board takes over a second or 128 MB.
 - That a replace takes no memory for each cell that it recolors, while history is off (tests/memory.tests).
 - That a dropped chunk's memory is freed, and that a copy of the plane doesn't pay for it (tests/memory.tests).
 - What a history costs. test/costs.stet fails if the work of recording and the four actions grows with the space between chunks, the other chunks or the other steps. tests/memory.tests checks the memory of open, finished and forgotten steps, and test/large_history.stet holds long histories and a step of 16 million cells to limits of time and memory. The cost with history off was only measured by hand.

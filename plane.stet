@@ -202,7 +202,8 @@ pub fn Plane.erase(edit self, x: Int, y: Int) {
 }
 
 // Returns an iterator over the filled cells of a rectangle, or of the whole plane. It goes from the
-// top row down, and along each row from the left.
+// top row down, and along each row from the left. A walk of the whole plane pays for its chunks as
+// it reaches them, and any other pays for them all at the start.
 pub fn Plane.walk(self, within: Rect = Rect.everywhere()) -> Walk<T> {
   from self
   claim never panics
@@ -211,6 +212,7 @@ pub fn Plane.walk(self, within: Rect = Rect.everywhere()) -> Walk<T> {
     result.will_give(cell) == (within.contains(cell.x, cell.y) and @has(cell))
   }
 
+  if within == Rect.everywhere() { return walks.start_at_top(@chunks, @edges) }
   found = @filled_parts(within)
   parts = found.map(rect => Part { chunk: @chunk_with(rect), rect })
   prove every i, part in parts { part.rect == found[i] }

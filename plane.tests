@@ -154,6 +154,16 @@ test "the first cells of new walks come in the order of one whole walk" {
   expect plane.walk().first() is none
 }
 
+test "a copy of a half-used walk goes on from the same cell" {
+  var plane = Plane.new(0, each(1, 3, 32))
+  for i in 0..4 { plane.set(-20 * i, 20 * i, i + 1) }
+  var walk = plane.walk()
+  expect walk.next()?.value == 1
+  rest = copy walk
+  expect walk.next()?.value == 2
+  expect rest.map(cell => cell.value) == [2, 3, 4]
+}
+
 test "a walk crosses any amount of empty space" {
   var plane = Plane.new(0, each(1, 3, 32))
   corners = [(lowest, lowest), (highest, lowest), (lowest, highest), (highest, highest)]

@@ -1,6 +1,7 @@
 // Keeps the edges of the chunks' boxes in order. The plane's bounds are the outermost of them, so
 // no erasure has to search the other chunks for the new ones. The order also finds the chunks in a
-// few rows or columns, without a look at those on either side.
+// few rows or columns, without a look at those on either side, and gives a walk its chunks from the
+// top down.
 
 import sorted { SortedMap }
 import ./rects { Rect }
@@ -88,6 +89,30 @@ pub fn Edges.chunks_in_line_with(self, rect: Rect, limit: Int) -> Set<ChunkKey>?
   }
 
   none
+}
+
+// The top and bottom edges that are left, on a way down the plane.
+pub type Sweep { marks: sorted.Iter<(Int, ChunkKey), ()> }
+  claim @marks.is_valid() and not @marks.is_reversed()
+
+pub fn Edges.sweep(self) -> Sweep {
+  claim every y: Int, key: ChunkKey { result.will_meet(y, key) == @has_y(y, key) }
+
+  Sweep { marks: @ys.iter() }
+}
+
+// Returns the highest edge that's left, and its chunk.
+pub fn Sweep.next(edit self) -> (Int, ChunkKey)? {
+  claim if result is some((y, key)) { (old self).will_meet(y, key) }
+  claim every y: Int, key: ChunkKey {
+    if (old self).will_meet(y, key) { result is some((highest, _)) and highest <= y }
+  }
+
+  claim every y: Int, key: ChunkKey {
+    @will_meet(y, key) == ((old self).will_meet(y, key) and result != (y, key))
+  }
+
+  (try @marks.next()).key
 }
 
 // Records a change to a chunk's box, which is none while the chunk is empty.
@@ -178,6 +203,12 @@ fn move_marks(edit marks: Marks, key: ChunkKey, before: Span?, after: Span?) {
 pub spec fn Edges.has_x(self, x: Int, key: ChunkKey) -> Bool { @xs.has((x, key)) }
 
 pub spec fn Edges.has_y(self, y: Int, key: ChunkKey) -> Bool { @ys.has((y, key)) }
+
+pub spec fn Sweep.will_meet(self, y: Int, key: ChunkKey) -> Bool {
+  opaque
+
+  any mark in @marks.entries() { mark.key == (y, key) }
+}
 
 // Whether a chunk's marks are exactly the edges of this box.
 pub spec fn Edges.records(self, key: ChunkKey, box: Rect?) -> Bool {

@@ -1,7 +1,9 @@
 // Walks over the filled cells of several chunks, row by row.
 
 import ./chunks { Chunk }
+import ./edges { Edges, Sweep }
 import ./rects { Rect, precedes }
+import ./tilings { ChunkKey }
 
 pub data Cell<T: Copy + Owned> { x: Int, y: Int, value: T }
 
@@ -11,12 +13,24 @@ pub data Part<T: Equal + Copy + Owned> { chunk: read Chunk<T>, rect: Rect }
 
 // Each part has a cursor at its next filled cell, and the earliest cursor goes first. A walk
 // borrows its plane, so the plane can't change under it.
-pub type Walk<T: Equal + Copy + Owned> { parts: List<Part<T>>, cursors: Heap<Cursor> }
+pub type Walk<T: Equal + Copy + Owned> {
+  parts: List<Part<T>>,
+  cursors: Heap<Cursor>,
+  backlog: Backlog<T>?,
+}
   claim every cursor in @cursors.items() { cursor.is_on_a_cell(@parts) }
   claim @cursors.items().all_distinct(cursor => cursor.part_index)
   claim is_heap(@cursors.items(), is_earlier)
 
 type Cursor { part_index: Size, x: Int, y: Int }
+
+// The chunks that a walk of the whole plane has no part for yet. None has a filled cell above
+// `top`.
+type Backlog<T: Equal + Copy + Owned> {
+  chunks: read Map<ChunkKey, Chunk<T>>,
+  edges: Sweep,
+  top: Int,
+}
 
 pub fn start<T: Equal + Copy + Owned>(take parts: List<Part<T>>) -> Walk<T> {
   claim if are_apart(old parts) { result.is_valid() }
@@ -43,11 +57,21 @@ pub fn start<T: Equal + Copy + Owned>(take parts: List<Part<T>>) -> Walk<T> {
     cursors.push(Cursor { part_index, x, y }, is_earlier)
   }
 
-  Walk { parts, cursors }
+  Walk { parts, cursors, backlog: none }
+}
+
+// Starts a walk of every chunk, which only looks at each when it gets near.
+pub fn start_at_top<T: Equal + Copy + Owned>(
+  chunks: Map<ChunkKey, Chunk<T>>,
+  edges: Edges,
+) -> Walk<T> {
+  backlog = Backlog { chunks, edges: edges.sweep(), top: Int.min_value() }
+  Walk { parts: [], cursors: Heap(), backlog }
 }
 
 pub Walk<T> is Iterator {
-  fn next(edit self) -> Cell<T>? {
+  // As a call, it would make a walk over full chunks a fifth slower.
+  inline fn next(edit self) -> Cell<T>? {
     claim never panics
 
     // It returns the first of the cells that are left, and ends only when there are none.
@@ -68,6 +92,7 @@ pub Walk<T> is Iterator {
       }
     }
 
+    while @is_behind() { @take_chunk() }
     spec before = @cursors.items()
     proof heap_root_is_minimum(before, is_earlier)
     Cursor { part_index, x, y } = try @cursors.peek()
@@ -103,6 +128,38 @@ pub Walk<T> is Iterator {
 
     Cell { x, y, value: chunk.get(x, y) }
   }
+}
+
+// Whether the backlog may have a cell that comes before the earliest cursor. If chunks are only
+// taken while it may, at most one of them starts below the row that the walk reaches.
+fn Walk.is_behind(self) -> Bool {
+  backlog = @backlog else return false
+  earliest = @cursors.peek() else return true
+  backlog.top <= earliest.y
+}
+
+fn Walk.take_chunk(edit self) {
+  edit backlog = @backlog else return
+  part = backlog.take_highest() else {
+    @backlog = none
+    return
+  }
+
+  (x, y) = part.chunk.first_filled(part.rect) else return
+  @cursors.push(Cursor { part_index: @parts.size, x, y }, is_earlier)
+  @parts.push(part)
+}
+
+fn Backlog.take_highest(edit self) -> Part<T>? {
+  while @edges.next() is some((y, key)) {
+    chunk = @chunks[key]
+    if chunk.box() is some(rect) and rect.top == y {
+      @top = y
+      return Part { chunk, rect }
+    }
+  }
+
+  none
 }
 
 fn is_earlier(a: Cursor, b: Cursor) -> Bool { (a.y, a.x) < (b.y, b.x) }
