@@ -17,8 +17,8 @@ import ./internals/steps { OpenStep, Side, Step, is_listed_before }
 import ./internals/tilings { ChunkKey, Tiling }
 import ./internals/walks { Part }
 import ./proofs/cell_counts {
-  count_by_owner, count_in, count_is_at_most, count_is_clipped, count_is_inside, counts_agree,
-  counts_fill_area, is_in,
+  count_by_owner, count_in, count_is_at_most, count_is_clipped, count_is_covered, count_is_inside,
+  counts_agree, counts_fill_area, is_in,
 }
 
 pub type Rect = rects.Rect
@@ -422,6 +422,7 @@ pub fn Plane.replace(
   claim @count <= old @count + max(max_cells, 0)
 
   proof background_is_exact(self)
+  proof empty_cells_match(self, old_value, within)
   replacement = Replacement { old_value, new_value }
   matches = @find_matches(old_value, within) else fail TooManyMatches {}
   fills_space = replacement.fills_space(@background)
@@ -440,6 +441,7 @@ pub fn Plane.replace(
     @apply(:replace(part, replacement))
   }
 
+  proof growth_is_limited(old self, self, within, fills_space)
   matches.count
 }
 

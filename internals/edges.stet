@@ -112,6 +112,8 @@ pub fn Sweep.next(edit self) -> (Int, ChunkKey)? {
     @will_meet(y, key) == ((old self).will_meet(y, key) and result != (y, key))
   }
 
+  claim result is none or 0 <= @edges_left() < (old self).edges_left()
+
   (try @marks.next()).key
 }
 
@@ -209,6 +211,8 @@ pub spec fn Sweep.will_meet(self, y: Int, key: ChunkKey) -> Bool {
 
   any mark in @marks.entries() { mark.key == (y, key) }
 }
+
+pub spec fn Sweep.edges_left(self) -> Int { @marks.entries().size }
 
 // Whether a chunk's marks are exactly the edges of this box.
 pub spec fn Edges.records(self, key: ChunkKey, box: Rect?) -> Bool {

@@ -31,6 +31,9 @@ type Backlog<T: Equal + Copy + Owned> {
   edges: Sweep,
   top: Int,
 }
+  claim every y: Int, key: ChunkKey {
+    if @edges.will_meet(y, key) { @top <= y }
+  }
 
 pub fn start<T: Equal + Copy + Owned>(take parts: List<Part<T>>) -> Walk<T> {
   claim if are_apart(old parts) { result.is_valid() }
@@ -65,6 +68,14 @@ pub fn start_at_top<T: Equal + Copy + Owned>(
   chunks: Map<ChunkKey, Chunk<T>>,
   edges: Edges,
 ) -> Walk<T> {
+  claim if have_own_areas(chunks) { result.is_valid() }
+  claim if every key, chunk in chunks { edges.records(key, chunk.box()) } {
+    every cell: Cell<T> {
+      result.will_give(cell)
+        == any key: ChunkKey { chunks.has(key) and is_cell_of(chunks[key], cell) }
+    }
+  }
+
   backlog = Backlog { chunks, edges: edges.sweep(), top: Int.min_value() }
   Walk { parts: [], cursors: Heap(), backlog }
 }
@@ -92,15 +103,32 @@ pub Walk<T> is Iterator {
       }
     }
 
-    while @is_behind() { @take_chunk() }
+    while @is_behind() {
+      invariant if (old self).is_valid() { @is_valid() }
+      invariant every cell: Cell<T> { @will_give(cell) == (old self).will_give(cell) }
+      decreases @backlog_size()
+
+      @take_chunk()
+    }
+
+    // All of the backlog's cells are below the earliest cursor.
+    prove every cell: Cell<T> {
+      if @backlog is some(backlog) and backlog.has(cell) {
+        @cursors.items().size > 0 and @cursors.items()[0].y < cell.y
+      }
+    }
+
     spec before = @cursors.items()
     proof heap_root_is_minimum(before, is_earlier)
     Cursor { part_index, x, y } = try @cursors.peek()
     Part { chunk, rect } = @parts[part_index]
 
     // No other part has this cell, so the other cursors are all past it.
-    prove if @is_valid() {
-      every i in 1..before.size { precedes(x, y, before[i].x, before[i].y) }
+    prove every i in 1..before.size {
+      if are_apart(@parts) { precedes(x, y, before[i].x, before[i].y) }
+    } by {
+      prove before[i].is_on_a_cell(@parts) and before[i].part_index != part_index
+      prove not is_earlier(before[i], before[0])
     }
 
     if chunk.filled_after(rect, x, y) is some((next_x, next_y)) {
@@ -139,6 +167,10 @@ fn Walk.is_behind(self) -> Bool {
 }
 
 fn Walk.take_chunk(edit self) {
+  claim if (old self).is_valid() { @is_valid() }
+  claim every cell: Cell<T> { @will_give(cell) == (old self).will_give(cell) }
+  claim old @backlog is none or 0 <= @backlog_size() < (old self).backlog_size()
+
   edit backlog = @backlog else return
   part = backlog.take_highest() else {
     @backlog = none
@@ -151,26 +183,93 @@ fn Walk.take_chunk(edit self) {
 }
 
 fn Backlog.take_highest(edit self) -> Part<T>? {
-  while @edges.next() is some((y, key)) {
-    chunk = @chunks[key]
-    if chunk.box() is some(rect) and rect.top == y {
+  claim every cell: Cell<T> {
+    (old self).has(cell) == (@has(cell) or (result is some(part) and part.has(cell)))
+  }
+
+  claim if result is none {
+    every cell: Cell<T> { not @has(cell) }
+  }
+
+  claim identical(@chunks, old @chunks)
+  claim every x: Int, y: Int {
+    if @spans(x, y) { (old self).spans(x, y) }
+  }
+
+  claim every x: Int, y: Int {
+    if result is some(part) and part.rect.contains(x, y) {
+      (old self).spans(x, y) and not (have_own_areas(@chunks) and @spans(x, y))
+    }
+  }
+
+  claim result is none or @edges.edges_left() < (old @edges).edges_left()
+
+  loop {
+    invariant every key: ChunkKey { @is_waiting(key) == (old self).is_waiting(key) }
+    invariant @edges.edges_left() <= (old @edges).edges_left()
+    decreases @edges.edges_left()
+
+    (y, key) = try @edges.next()
+    if @chunks.get(key) is some(chunk) and chunk.box() is some(rect) and rect.top == y {
       @top = y
       return Part { chunk, rect }
     }
   }
-
-  none
 }
 
 fn is_earlier(a: Cursor, b: Cursor) -> Bool { (a.y, a.x) < (b.y, b.x) }
 
 // Whether a cell, with this value, is among those that the walk has yet to give.
 pub spec fn Walk.will_give(self, cell: Cell<T>) -> Bool {
-  any cursor in @cursors.items() { cursor.will_reach(@parts, cell) }
+  (any cursor in @cursors.items() { cursor.will_reach(@parts, cell) })
+    or (@backlog is some(backlog) and backlog.has(cell))
 }
 
 // True of every walk that a plane returns.
-pub spec fn Walk.is_valid(self) -> Bool { are_apart(@parts) }
+pub spec fn Walk.is_valid(self) -> Bool {
+  are_apart(@parts)
+    and if @backlog is some(backlog) {
+      have_own_areas(backlog.chunks) and every part in @parts, x: Int, y: Int {
+        if part.rect.contains(x, y) { not backlog.spans(x, y) }
+      }
+    }
+}
+
+spec fn Walk.backlog_size(self) -> Int {
+  if @backlog is some(backlog) { 1 + backlog.edges.edges_left() } else { 0 }
+}
+
+spec fn Backlog.is_waiting(self, key: ChunkKey) -> Bool {
+  @chunks.has(key) and @chunks[key].box() is some(box) and @edges.will_meet(box.top, key)
+}
+
+spec fn Backlog.has(self, cell: Cell<T>) -> Bool {
+  any key: ChunkKey { @is_waiting(key) and is_cell_of(@chunks[key], cell) }
+}
+
+// Whether (x, y) is in one of the backlog's chunks, filled or not.
+spec fn Backlog.spans(self, x: Int, y: Int) -> Bool {
+  any key: ChunkKey { @is_waiting(key) and @chunks[key].area.contains(x, y) }
+}
+
+// Whether no two chunks share a cell.
+pub spec fn have_own_areas<T: Equal + Copy + Owned>(chunks: Map<ChunkKey, Chunk<T>>) -> Bool {
+  opaque
+
+  every key: ChunkKey, other: ChunkKey, x: Int, y: Int {
+    if chunks.has(key)
+        and chunks.has(other)
+        and chunks[key].area.contains(x, y)
+        and chunks[other].area.contains(x, y) {
+      key == other
+    }
+  }
+}
+
+// Whether a cell is filled in a chunk, and has this value there.
+pub spec fn is_cell_of<T: Equal + Copy + Owned>(chunk: Chunk<T>, cell: Cell<T>) -> Bool {
+  chunk.holds(cell.x, cell.y) and identical(cell.value, chunk.value(cell.x, cell.y))
+}
 
 // Whether no two parts share a cell.
 pub spec fn are_apart<T: Equal + Copy + Owned>(parts: [Part<T>]) -> Bool {
@@ -181,9 +280,7 @@ pub spec fn are_apart<T: Equal + Copy + Owned>(parts: [Part<T>]) -> Bool {
 
 // Whether a cell is filled, is in the part, and has this value there.
 pub spec fn Part.has(self, cell: Cell<T>) -> Bool {
-  @rect.contains(cell.x, cell.y)
-    and @chunk.holds(cell.x, cell.y)
-    and identical(cell.value, @chunk.value(cell.x, cell.y))
+  @rect.contains(cell.x, cell.y) and is_cell_of(@chunk, cell)
 }
 
 spec fn Cursor.is_on_a_cell<T: Equal + Copy + Owned>(self, parts: [Part<T>]) -> Bool {

@@ -250,3 +250,48 @@ proof fn matches_are_counted<T: Equal + Copy + Owned>(
     )
   }
 }
+
+// Each empty cell is among the matches of a value that's == to the background.
+proof fn empty_cells_match<T: Equal + Copy + Owned>(plane: Plane<T>, wanted: T, rect: Rect) {
+  claim if plane.background == wanted {
+    plane.count_of(plane.background, rect) <= plane.count_of(wanted, rect)
+  }
+
+  background_is_exact(plane)
+  if plane.background == wanted {
+    count_is_at_most(
+      rect,
+      (x, y) => plane.reads_as(plane.background, x, y),
+      (x, y) => plane.reads_as(wanted, x, y),
+    )
+  }
+}
+
+// A write adds no cells unless it's a fill, and then no more than its rectangle has empty.
+proof fn growth_is_limited<T: Equal + Copy + Owned>(
+  before: Plane<T>,
+  after: Plane<T>,
+  rect: Rect,
+  is_fill: Bool,
+) {
+  require every x: Int, y: Int {
+    if after.holds(x, y) { before.holds(x, y) or (is_fill and is_in(rect, x, y)) }
+  }
+
+  claim after.count
+    <= before.count + if is_fill { before.count_of(before.background, rect) } else { 0 }
+
+  cells_are_counted(before)
+  cells_are_counted(after)
+  if is_fill {
+    count_is_clipped(Rect.everywhere(), rect, (x, y) => before.reads_as(before.background, x, y))
+    count_is_covered(
+      Rect.everywhere(),
+      (x, y) => after.holds(x, y),
+      (x, y) => before.holds(x, y),
+      (x, y) => is_in(rect, x, y) and before.reads_as(before.background, x, y),
+    )
+  } else {
+    count_is_at_most(Rect.everywhere(), (x, y) => after.holds(x, y), (x, y) => before.holds(x, y))
+  }
+}
