@@ -23,6 +23,12 @@ test "a first plane" {
 }
 ```
 
+Any type with `==` will do for the cells, and the plane trusts that `==`. **An `==` with a tolerance loses edits,** in two ways. Say that heights are equal within 0.01, and the background is 0.
+- A value that's close to the background erases the cell, even with history off. So adding 0.005 to an empty cell 1000 times leaves 0.
+- A history doesn't record a cell that ends a step close to where it began. So raising a cell from 1 to 6 in 1000 finished steps leaves none to undo.
+
+To keep every edit, give the cell type an exact `==`, and apply the tolerance in your own code.
+
 demo/main.stet is a whole program, which plays Life.
 
 ## Calls
@@ -166,4 +172,5 @@ A call panics if one of these is false:
 - That a dropped chunk's memory is freed, and that a copy of the plane doesn't pay for it (tests/memory.tests).
 - What a history costs. test/costs.stet fails if the work of recording and the four actions grows with the space between chunks, the other chunks or the other steps. tests/memory.tests checks the memory of open, finished and forgotten steps, and test/large_history.stet holds long histories and a step of 16 million cells to limits of time and memory. The cost with history off was only measured by hand.
 - That a refused cutout or fill takes no memory for its cells, and that a first write of an Int fits in 256 MB at any chunk size (tests/memory.tests).
+- What an `==` with a tolerance loses, and that a fill's limit still counts only the empty cells (tests/tolerance.tests).
 - Other cell types. tests/model.tests runs random steps on a plain Map and on planes of Int, F64 and a record, around zero, at negative coordinates and at both ends of Int. Its chunk sizes go from 1 to 48 for Int, and it starts the larger ones, and the default, with a full chunk. It also compares histories with a model that copies every cell for each step, for those types and one whose values can be `==` without being the same. test/importer.sh releases and runs a program whose cell types have an `==` that might panic or never return.

@@ -148,20 +148,6 @@ test "a refused fill keeps the step to redo" {
   expect board.is_empty() and board.redo() == Rect.sized(1, 1, 1, 1)
 }
 
-type Height { meters: F64 }
-
-Height is Equal {
-  fn equals(self, other: Height) -> Bool { (@meters - other.meters).abs() <= 0.01 }
-}
-
-test "a filled cell doesn't count toward a fill's limit, even if it matches" {
-  var land = Plane.new(Height { meters: 0.0 })
-  land.set(0, 0, Height { meters: 0.015 })
-  (low, high, row) = (Height { meters: 0.008 }, Height { meters: 5.0 }, Rect.sized(0, 0, 3, 1))
-  expect land.replace(low, high, row, max_cells: 1) fails TooManyMatches {}
-  expect land.replace(low, high, row, max_cells: 2) == 3
-}
-
 test "the values can be read from cells that the replace goes on to write" {
   var world = Plane<Text>.new("grass", each(1, 32))
   world.stamp(Grid<Text>.of_rows([["red", "blue", "red"]]), 0, 0)
