@@ -36,7 +36,7 @@ x grows to the right, and y grows downward.
 
 | Call | What it does |
 |-|-|
-| `Plane.new(background, chunk_size = 32)` | Makes an empty plane. The chunk size is from 1 to 4096, and needn't be a power of two. A chunk takes memory for all of its cells, so choose a small size if the filled ones are far apart. |
+| `Plane.new(background, chunk_size = 32)` | Makes an empty plane. The chunk size is from 1 to 4096, and needn't be a power of two. A chunk takes time and memory for all of its cells, so choose a small size if the filled ones are far apart (see "Making a chunk"). |
 | `get(x, y)`, `set(x, y, value)`, `erase(x, y)` | Read and write one cell. Writing the background erases it. |
 | `bounds()` | Returns the smallest Rect around the filled cells, or none if there are none. |
 | `walk()`, `walk(rect)` | Iterates over the filled cells, as `Cell { x, y, value }`, from the top row down and from left to right. |
@@ -117,6 +117,12 @@ With history off, a replace works in place. Like a clear, it only lists a Rect f
 
 On a full board of 4096 by 4096 bytes, a cell took about 50 ns to set, 15 ns to get or walk, 10 ns to stamp or copy, 3 ns to recolor by `replace` (15 ns if that fills or erases it), and 2 ns to cut out. Among 40,000 chunks down a diagonal, an endless row took under 1 us to walk, clear or replace in. test/large.stet prints these times.
 
+### Making a chunk
+A write that fills a cell where there's no chunk makes one, which takes time for all of its cells. Each of those holds its own copy of the background, with any memory that it owns. To keep both costs down:
+- **Choose a small chunk size** if the filled cells are far apart, or chunks often empty and fill again.
+- **Move a lone cell by setting the new one before you erase the old,** so that its chunk stays. `copy_rect` clears its target first, which can drop a chunk and make it again. With a background of -1 and a chunk size of 4096, 200 moves took 5 s by copying, and 30 ms this way.
+- **Give the plane a background that owns no memory,** as in `Plane<List<u8>?>.new(none)`, **or share one,** as in `Plane.new(Frozen.of(bytes))`. With a list of 10,000 bytes as the background, 100 scattered cells took about 1 GB, and under 15 MB in either of these ways.
+
 ### With a history
 - A finished step's memory is in proportion to its changed cells, whatever the chunk size, and is freed when the step is forgotten. It holds two values for each. A step that changes one Int takes about 140 bytes, and a solid area of bytes about 6 for each cell.
 - The open step holds one value for each cell that it has written, however often it did so, in strips of 16 cells. It holds nothing for the empty cells that a write leaves empty.
@@ -169,6 +175,7 @@ A call panics if one of these is false:
 - That `walk` and `replace` cover the whole plane if you leave out the rectangle (plane.tests and tests/replace.tests).
 - What the calls cost. test/costs.stet counts each call's work, and fails if it grows with the space between chunks, with the chunks outside a small rectangle, with those beside a thin one or beyond its ends, with those below where a walk of the whole plane is stopped, or with the chunk size where a chunk's filled cells are few and close together. It also fails if walking, clearing, copying or replacing in 100 times the chunks takes over 300 times the work. The times above are only printed, though test/large.stet fails if its 40,000 rows, columns or gaps take over a second, if erasing the first cell of 40,000 new walks takes over two, or if recoloring its full board takes over a second or 128 MB.
 - That a replace takes no memory for each cell that it recolors, while history is off (tests/memory.tests).
+- That a chunk's cells share a `Frozen` background (tests/memory.tests).
 - That a dropped chunk's memory is freed, and that a copy of the plane doesn't pay for it (tests/memory.tests).
 - What a history costs. test/costs.stet fails if the work of recording and the four actions grows with the space between chunks, the other chunks or the other steps. tests/memory.tests checks the memory of open, finished and forgotten steps, and test/large_history.stet holds long histories and a step of 16 million cells to limits of time and memory. The cost with history off was only measured by hand.
 - That a refused cutout or fill takes no memory for its cells, and that a first write of an Int fits in 256 MB at any chunk size (tests/memory.tests).

@@ -110,6 +110,14 @@ test "every chunk size that's accepted leaves room for a first write" (
   })
 }
 
+test "the cells of a chunk share a large background if it's Frozen" {
+  expect tasks.isolated(tasks.Limits { memory: 2 << 20 }, () => {
+    var board = Plane.new(Frozen.of(List.filled(10_000, u8(1))))
+    for i in 0..100 { board.set(100 * i, 100 * i, Frozen.of([2])) }
+    board.chunk_count()
+  }) == 100
+}
+
 test "with history off, a replace takes no memory for the cells that it recolors" {
   size = 512
   limits = tasks.Limits { memory: plane_bytes + size * size * 8 }
