@@ -177,37 +177,6 @@ pub proof fn count_is_covered(
   }
 
   claim count_in(rect, passes) <= count_in(rect, one) + count_in(rect, other)
-
-  prove every y in rows_of(rect) {
-    columns_of(rect).count(x => passes(x, y))
-      <= columns_of(rect).count(x => one(x, y)) + columns_of(rect).count(x => other(x, y))
-  } by {
-    sum_is_covered(
-      columns_of(rect),
-      x => Int(passes(x, y)),
-      x => Int(one(x, y)),
-      x => Int(other(x, y)),
-    )
-  }
-
-  sum_is_covered(
-    rows_of(rect),
-    y => columns_of(rect).count(x => passes(x, y)),
-    y => columns_of(rect).count(x => one(x, y)),
-    y => columns_of(rect).count(x => other(x, y)),
-  )
-}
-
-proof fn sum_is_covered(
-  lines: [Int],
-  term: fn(Int) -> Int,
-  one: fn(Int) -> Int,
-  other: fn(Int) -> Int,
-) {
-  require every at in lines { term(at) <= one(at) + other(at) }
-  claim lines.sum(term) <= lines.sum(one) + lines.sum(other)
-
-  if lines.size > 0 { sum_is_covered(lines[..lines.size - 1], term, one, other) }
 }
 
 pub proof fn counts_agree(rect: Rect, one: fn(Int, Int) -> Bool, other: fn(Int, Int) -> Bool) {

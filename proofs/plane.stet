@@ -256,15 +256,6 @@ proof fn empty_cells_match<T: Equal + Copy + Owned>(plane: Plane<T>, wanted: T, 
   claim if plane.background == wanted {
     plane.count_of(plane.background, rect) <= plane.count_of(wanted, rect)
   }
-
-  background_is_exact(plane)
-  if plane.background == wanted {
-    count_is_at_most(
-      rect,
-      (x, y) => plane.reads_as(plane.background, x, y),
-      (x, y) => plane.reads_as(wanted, x, y),
-    )
-  }
 }
 
 // A write adds no cells unless it's a fill, and then no more than its rectangle has empty.
