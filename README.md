@@ -160,7 +160,7 @@ While history is on, these hold after any sequence of writes, finishes, cancels,
 - They're for cells of Int, F64 and Text (proved.stet). If you write your own `==`, undo and redo need it to be symmetric and transitive, as it is for those types.
 - `Grid.filled_by` is only proved for the closures that this package gives it.
 - They say nothing of running out of memory, which ends the program. That can happen within the limits: for Ints, a cutout of 2^26 cells takes 512 MB, each chunk of size 4096 takes 128 MB, and a fill of 2^26 cells takes from about 600 MB as a square to 19 GB as a row. A write would also panic at 2^56 filled cells or 2^48 entries in the index of edges, but memory runs out first.
-- `stet add` reports 2 calls of `panic` and about 75 unproved guards. The calls are those two limits. The proofs here show that the guards never fail for those three types. Your release doesn't repeat them for your own cell type, so it can have any `==`.
+- `stet add` reports 2 calls of `panic`, about 75 unproved guards and 2 loops that may not terminate. The calls are those two limits. The proofs here show that the guards never fail, and that the loops end, for those three types. Your release doesn't repeat them for your own cell type, so it can have any `==`.
 
 ## What's checked at run time
 A call panics if one of these is false:

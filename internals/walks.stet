@@ -182,6 +182,8 @@ fn Walk.take_chunk(edit self) {
   @parts.push(part)
 }
 
+// Removes the chunk whose filled cells start highest. The edges that it passes over are the bottoms
+// of chunks that were taken before.
 fn Backlog.take_highest(edit self) -> Part<T>? {
   claim every cell: Cell<T> {
     (old self).has(cell) == (@has(cell) or (result is some(part) and part.has(cell)))
