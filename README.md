@@ -115,7 +115,7 @@ Inside a chunk, a call may visit the empty cells between the filled ones, though
 
 With history off, a replace works in place. Like a clear, it only lists a Rect for each of its chunks.
 
-On a full board of 4096 by 4096 bytes, a cell took about 50 ns to set, 15 ns to get or walk, 10 ns to stamp or copy, 3 ns to recolor by `replace` (15 ns if that fills or erases it), and 2 ns to cut out. Among 40,000 chunks down a diagonal, an endless row took under 1 us to walk, clear or replace in. test/large.stet prints these times.
+On a full board of 4096 by 4096 bytes, a cell took about 50 ns to set, 15 ns to get or walk, 10 ns to stamp or copy, 3 ns to recolor by `replace` (15 ns if that fills or erases it), and 2 ns to cut out. Among 40,000 chunks down a diagonal, an endless row took under 1 us to walk, clear or replace in. bench/large.stet prints these times.
 
 ### Making a chunk
 A write that fills a cell where there's no chunk makes one, which takes time for all of its cells. Each of those holds its own copy of the background, with any memory that it owns. To keep both costs down:
@@ -173,11 +173,11 @@ A call panics if one of these is false:
 ## What's only tested
 - That `undo` and `redo` change nothing and return none while history is off (tests/history.tests).
 - That `walk` and `replace` cover the whole plane if you leave out the rectangle (plane.tests and tests/replace.tests).
-- What the calls cost. test/costs.stet counts each call's work, and fails if it grows with the space between chunks, with the chunks outside a small rectangle, with those beside a thin one or beyond its ends, with those below where a walk of the whole plane is stopped, or with the chunk size where a chunk's filled cells are few and close together. It also fails if walking, clearing, copying or replacing in 100 times the chunks takes over 300 times the work. The times above are only printed, though test/large.stet fails if its 40,000 rows, columns or gaps take over a second, if erasing the first cell of 40,000 new walks takes over two, or if recoloring its full board takes over a second or 128 MB.
+- What the calls cost. test/costs.stet counts each call's work, and fails if it grows with the space between chunks, with the chunks outside a small rectangle, with those beside a thin one or beyond its ends, with those below where a walk of the whole plane is stopped, or with the chunk size where a chunk's filled cells are few and close together. It also fails if walking, clearing, copying or replacing in 100 times the chunks takes over 300 times the work. The times above are only printed, though bench/large.stet fails if its 40,000 rows, columns or gaps take over a second, if erasing the first cell of 40,000 new walks takes over two, or if recoloring its full board takes over a second or 128 MB.
 - That a replace takes no memory for each cell that it recolors, while history is off (tests/memory.tests).
 - That a chunk's cells share a `Frozen` background (tests/memory.tests).
 - That a dropped chunk's memory is freed, and that a copy of the plane doesn't pay for it (tests/memory.tests).
-- What a history costs. test/costs.stet fails if the work of recording and the four actions grows with the space between chunks, the other chunks or the other steps. tests/memory.tests checks the memory of open, finished and forgotten steps, and test/large_history.stet holds long histories and a step of 16 million cells to limits of time and memory. The cost with history off was only measured by hand.
+- What a history costs. test/costs.stet fails if the work of recording and the four actions grows with the space between chunks, the other chunks or the other steps. tests/memory.tests checks the memory of open, finished and forgotten steps, and bench/large_history.stet holds long histories and a step of 16 million cells to limits of time and memory. The cost with history off was only measured by hand.
 - That a refused cutout or fill takes no memory for its cells, and that a first write of an Int fits in 256 MB at any chunk size (tests/memory.tests).
 - What an `==` with a tolerance loses, and that a fill's limit still counts only the empty cells (tests/tolerance.tests).
 - Other cell types. tests/model.tests runs random steps on a plain Map and on planes of Int, F64 and a record, around zero, at negative coordinates and at both ends of Int. Its chunk sizes go from 1 to 48 for Int, and it starts the larger ones, and the default, with a full chunk. It also compares histories with a model that copies every cell for each step, for those types and one whose values can be `==` without being the same. test/importer.sh releases and runs a program whose cell types have an `==` that might panic or never return.
