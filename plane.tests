@@ -1,8 +1,6 @@
 import sim
 import tasks
-
-const lowest = Int.min_value()
-const highest = Int.max_value()
+import ./tests/helpers { filled_bounds, highest, lowest, nan }
 
 test "untouched cells read as the background" {
   var plane = Plane<Text>.new("grass")
@@ -75,7 +73,7 @@ test "a value that equals the background reads as the background, whatever share
 
 test "NaN is a value like any other" {
   var plane = Plane.new(0.0)
-  plane.set(0, 0, 0.0 / 0.0)
+  plane.set(0, 0, nan)
   expect plane.get(0, 0).is_nan() and plane.count == 1
   plane.erase(0, 0)
   expect plane.is_empty()
@@ -83,7 +81,7 @@ test "NaN is a value like any other" {
 
 test "a background that doesn't equal itself is refused, and none can stand in for it" {
   sim.allow_panics(1)
-  expect tasks.isolated(() => Plane.new(0.0 / 0.0).count) fails tasks.StopReport { .. }
+  expect tasks.isolated(() => Plane.new(nan).count) fails tasks.StopReport { .. }
   var heights = Plane<F64?>.new(none)
   heights.set(0, 0, 0.0)
   expect heights.count == 1 and heights.get(1, 0) is none
@@ -244,7 +242,7 @@ test "a cutout of the bounds is refused if a stray mark makes them vast" {
   var plane = Plane.new(0)
   plane.set(0, 0, 1)
   plane.set(1_000_000, 1_000_000, 1)
-  expect plane.cutout(plane.filled_bounds()) fails TooLarge { max_cells: 67_108_864 }
+  expect plane.cutout(filled_bounds(plane)) fails TooLarge { max_cells: 67_108_864 }
   expect plane.count == 2
 }
 
@@ -252,7 +250,7 @@ test "a cutout can have exactly as many cells as the default limit" {
   var plane = Plane.new(u8(0))
   plane.set(-4096, -4096, 1)
   plane.set(4095, 4095, 2)
-  grid = plane.cutout(plane.filled_bounds())
+  grid = plane.cutout(filled_bounds(plane))
   expect (grid.width, grid.height) == (8192, 8192)
   expect grid.at(0, 0) == 1 and grid.at(8191, 8191) == 2
 }
@@ -261,14 +259,12 @@ test "a cutout past the default limit needs a max_cells that allows it" {
   var plane = Plane.new(u8(0))
   plane.set(-4096, -4096, 1)
   plane.set(4096, 4095, 2)
-  box = plane.filled_bounds()
+  box = filled_bounds(plane)
   expect plane.cutout(box) fails TooLarge { max_cells: 67_108_864 }
   expect plane.cutout(box, max_cells: 67_117_055) fails TooLarge { max_cells: 67_117_055 }
   grid = plane.cutout(box, max_cells: 67_117_056)
   expect (grid.width, grid.height) == (8193, 8192)
 }
-
-fn Plane.filled_bounds(self) -> Rect { @bounds() else panic("the test has filled a cell") }
 
 test "a stamp's background erases, and an overlay's doesn't" {
   var plane = Plane.new(0, each(1, 2, 32))

@@ -1,7 +1,6 @@
 import sim
 import tasks
-
-const highest = Int.max_value()
+import ../tests/helpers { highest }
 
 expect Rect.sized(-2, 5, 3, 1) == Rect { left: -2, top: 5, right: 0, bottom: 5 }
 expect Rect.between(4, -1, -3, 2) == Rect { left: -3, top: -1, right: 4, bottom: 2 }

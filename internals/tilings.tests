@@ -1,3 +1,5 @@
+import ../tests/helpers { highest, lowest }
+
 test "negative coordinates don't share a chunk with zero" {
   tiling = Tiling { size: 4 }
   expect tiling.key_at(-1, 3) == ChunkKey { column: -1, row: 0 }
@@ -6,7 +8,6 @@ test "negative coordinates don't share a chunk with zero" {
 }
 
 test "the outermost chunks stop at the ends of Int" {
-  (lowest, highest) = (Int.min_value(), Int.max_value())
   area = Tiling { size: 10 }.area_at(lowest, highest)
   expect area == Rect.between(lowest, highest - 7, lowest + 7, highest)
 }

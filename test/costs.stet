@@ -5,6 +5,7 @@
 import exec
 import plane { Grid, Plane, Rect }
 import random
+import ../tests/helpers { filled_bounds }
 
 // What the size stands for. The large one may cost max_ratio times as much as the small one.
 table Growth     | small: Int | large: Int | max_ratio: Int {
@@ -225,7 +226,7 @@ fn make_call(case: Case, edit board: Plane<Int>) -> Bool {
     :small_cutout | :crossing_cutout => board.cutout(near).at(4, 4) == 1
     :small_walk | :crossing_walk => board.walk(near).count() == 1
     :wide_walk | :wide_crossing_walk => board.walk(Rect.between(-80, -80, 79, 79)).count() == 1
-    :first_cell => board.walk().first()?.y == bounds_of(board).top
+    :first_cell => board.walk().first()?.y == filled_bounds(board).top
     :stopped_walks => {
       for stop in 0..tip_cells {
         if not (board.walk().get(stop) is some(cell) and cell.y <= 0) { return false }
@@ -233,7 +234,7 @@ fn make_call(case: Case, edit board: Plane<Int>) -> Bool {
 
       true
     }
-    :walk_across_gaps => board.walk(bounds_of(board)).count() == before
+    :walk_across_gaps => board.walk(filled_bounds(board)).count() == before
     :small_clear => {
       board.clear(near)
       board.count == before - 1
@@ -275,16 +276,17 @@ fn make_call(case: Case, edit board: Plane<Int>) -> Bool {
     :walk_across_space | :walk_lone_cells | :walk_corners | :walk_all =>
       board.walk().count() == before
     :clear_across_space | :clear_corners | :clear_all => {
-      board.clear(bounds_of(board))
+      board.clear(filled_bounds(board))
       board.is_empty()
     }
     :copy_across_space | :copy_lone_cells | :copy_all => {
-      board.copy_rect(bounds_of(board), 0, 1)
+      board.copy_rect(filled_bounds(board), 0, 1)
       board.count == 2 * before
     }
     :replace_across_space | :replace_lone_cells | :replace_corners | :replace_all =>
       board.replace(1, 2) == before and board.get(0, 0) == 2
-    :count_empty_space => board.replace(0, 0, bounds_of(board)) + before == bounds_of(board).area()
+    :count_empty_space =>
+      board.replace(0, 0, filled_bounds(board)) + before == filled_bounds(board).area()
     :set_in_chunk => {
       board.set(1, 1, 1)
       board.erase(1, 1)
@@ -311,7 +313,7 @@ fn make_call(case: Case, edit board: Plane<Int>) -> Bool {
     // An undo would have to make the chunks again, which does take time for all of their cells.
     :step_clears_corners => {
       board.start_history(1)
-      board.clear(bounds_of(board))
+      board.clear(filled_bounds(board))
       board.finish_step() is not none
     }
     :step_paints_corners => take_each_action(edit board, (edit plane) => { plane.replace(1, 2) })
@@ -327,5 +329,3 @@ fn take_each_action<E>(edit board: Plane<Int>, write: fn(edit Plane<Int>) fails 
   write(edit board)
   board.finish_step() == box and board.undo() == box and board.redo() == box
 }
-
-fn bounds_of(board: Plane<Int>) -> Rect { board.bounds() else panic("no case has an empty plane") }

@@ -1,10 +1,7 @@
 import plane { Grid, OutOfRange, Plane, Rect }
 import sim
 import tasks
-
-const lowest = Int.min_value()
-const highest = Int.max_value()
-const nan = 0.0 / 0.0
+import ./helpers { highest, lowest, nan, read_row }
 
 fn with_history(limit: Int = 10, chunk_size: Int = 32) -> Plane<Int> {
   var board = Plane.new(0, chunk_size)
@@ -13,10 +10,6 @@ fn with_history(limit: Int = 10, chunk_size: Int = 32) -> Plane<Int> {
 }
 
 fn row_of(values: List<Int>) -> Grid<Int> { Grid.of_rows([values]) }
-
-fn read_row(board: Plane<Int>, x: Int, length: Int) -> List<Int> {
-  board.cutout(Rect.sized(x, 0, length, 1)).cells
-}
 
 fn steps_of(board: Plane<Int>) -> (Int, Int) { (board.undo_count(), board.redo_count()) }
 

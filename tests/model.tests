@@ -2,6 +2,7 @@
 
 import plane { Cell, Grid, OutOfRange, Plane, Rect, TooLarge, TooManyMatches }
 import random
+import ./helpers { nan }
 
 // The model holds codes, which stand for values of the plane's type. The background's isn't 0, so
 // that a cell that was merely zeroed is noticed.
@@ -26,7 +27,7 @@ Int is Sample {
 }
 
 // NaN differs from itself, and -0.0 equals the background without being it.
-const floats: List<F64> = [0.0 / 0.0, 0.0, 2.5, -0.0]
+const floats: List<F64> = [nan, 0.0, 2.5, -0.0]
 
 F64 is Sample {
   fn from_code(code: Code) -> F64 { floats[code] }

@@ -1,13 +1,6 @@
 import plane { Grid, Plane, Rect, TooManyMatches }
 import tasks
-
-const lowest = Int.min_value()
-const highest = Int.max_value()
-const nan = 0.0 / 0.0
-
-fn read_row(board: Plane<Int>, x: Int, length: Int) -> List<Int> {
-  board.cutout(Rect.sized(x, 0, length, 1)).cells
-}
+import ./helpers { highest, lowest, nan, read_row }
 
 test "a replace recolors the cells that match, and counts them" {
   var board = Plane.new(0, each(1, 3, 32))
