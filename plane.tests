@@ -162,6 +162,20 @@ test "a copy of a half-used walk goes on from the same cell" {
   expect rest.map(cell => cell.value) == [2, 3, 4]
 }
 
+test "a copy of a half-used walk of a rectangle gives the rest of it, and ends" {
+  var plane = Plane.new(0, each(1, 3, 32))
+  for (x, y, value) in [(0, 0, 1), (40, 0, 2), (-40, 1, 3), (0, 40, 4), (41, 40, 5)] {
+    plane.set(x, y, value)
+  }
+
+  var walk = plane.walk(Rect.between(-40, 0, 40, 40))
+  expect walk.next()?.value == 1
+  var twin = copy walk
+  for value in [2, 3, 4] { expect walk.next()?.value == value }
+  for value in [2, 3, 4] { expect twin.next()?.value == value }
+  expect walk.next() is none and twin.next() is none
+}
+
 test "a walk crosses any amount of empty space" {
   var plane = Plane.new(0, each(1, 3, 32))
   corners = [(lowest, lowest), (highest, lowest), (lowest, highest), (highest, highest)]
@@ -340,4 +354,23 @@ test "a copy that would pass the last coordinate changes nothing" {
   plane.set(highest, 0, 2)
   expect plane.copy_rect(Rect.sized(0, 0, 2, 1), highest, 0) fails OutOfRange {}
   expect plane.walk().map(cell => cell.value) == [1, 2]
+}
+
+test "each refusal says what was wrong" {
+  var plane = Plane.new(0)
+  square = Rect.between(0, 0, 1, 1)
+  expect refusal_of(() => plane.cutout(square, 3))
+    == "the cutout would have more cells than max_cells, which is 3"
+  expect refusal_of(() => plane.replace(0, 1, square, 3))
+    == "the rectangle has more empty cells than max_cells, or too many to replace them all"
+  expect refusal_of(() => Rect.sized(highest, 0, 2, 1))
+    == "the rectangle reaches past the largest coordinate"
+  expect refusal_of(() => Rect.sized(highest, 0, 2, 0))
+    == "a rectangle's width and height have to be at least 1"
+  expect refusal_of(() => Grid<Int>.of_rows([[1], [2, 3]])) == "row 1 isn't as long as row 0"
+}
+
+fn refusal_of<R, E: Shown>(call: fn() -> R fails E) -> Text? {
+  _ = call() catch refusal { return "{refusal}" }
+  none
 }

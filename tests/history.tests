@@ -39,6 +39,18 @@ test "a cell that's painted and painted back hasn't changed" {
   expect board.cancel_step() is none
 }
 
+test "stamping a cutout back leaves nothing to undo" {
+  var board = Plane.new(0, each(1, 3, 32))
+  board.stamp(Grid<Int>.of_rows([[1, 0, 2], [0, 3, 0]]), -1, -1)
+  rect = Rect.between(-1, -1, 1, 0)
+  saved = board.cutout(rect)
+  board.start_history(10)
+  board.stamp(Grid.filled(3, 2, 9), -1, -1)
+  board.stamp(saved, -1, -1)
+  expect board.cutout(rect).rows() == [[1, 0, 2], [0, 3, 0]] and board.count == 3
+  expect board.finish_step() is none and board.undo_count() == 0
+}
+
 test "an overlay doesn't write the NaN that shows through it, and a copy onto itself does" {
   var board = Plane.new(0.0)
   board.set(0, 0, nan)
@@ -88,6 +100,26 @@ test "an undo finishes an overlapping copy, and reports only the cells that it c
   expect read_row(board, -2, 5) == [1, 1, 2, 3, 0] and steps_of(board) == (1, 1)
   expect board.redo() == Rect.between(0, 0, 2, 0)
   expect read_row(board, -2, 5) == [1, 1, 1, 2, 3]
+}
+
+test "a copy of empty space erases its target, and is undone" {
+  var board = Plane.new(0, each(1, 3, 32))
+  board.stamp(row_of([1, 2, 3]), -1, 0)
+  board.start_history(10)
+  board.copy_rect(Rect.between(100, 100, 109, 109), 0, -5)
+  expect read_row(board, -1, 3) == [1, 0, 0]
+  expect board.chunk_count() == 1 and board.bounds() == just(-1, 0)
+  expect board.undo() == Rect.between(0, 0, 1, 0) and read_row(board, -1, 3) == [1, 2, 3]
+}
+
+test "a walk of the whole plane follows an erasure of its top cell, and the undo of that" {
+  var board = Plane.new(0, each(1, 3, 32))
+  for (x, y, value) in [(0, 0, 1), (40, 10, 2), (1, 20, 3)] { board.set(x, y, value) }
+  board.start_history(10)
+  board.erase(0, 0)
+  expect board.walk().map(cell => cell.value) == [2, 3]
+  expect board.undo() == just(0, 0)
+  expect board.walk().map(cell => cell.value) == [1, 2, 3]
 }
 
 test "only a real change forgets the steps to redo" {
@@ -155,6 +187,32 @@ test "the oldest step goes at the limit, and starting again forgets them all" {
   board.set(0, 0, 9)
   expect board.finish_step() is none and board.cancel_step() is none
   expect board.undo() is none and board.redo() is none and board.get(0, 0) == 9
+}
+
+test "the steps to undo outlast the forgetting of many more to redo" {
+  var board = with_history(limit: 100, chunk_size: each(1, 3, 32))
+  for x in 0..100 {
+    board.set(x, 0, 1)
+    board.finish_step()
+  }
+
+  for _ in 0..90 { board.undo() }
+  board.set(0, 5, 2)
+  expect board.finish_step() == just(0, 5) and steps_of(board) == (11, 0)
+  for _ in 0..11 { board.undo() }
+  expect board.is_empty()
+  for _ in 0..11 { board.redo() }
+  expect board.count == 11 and board.bounds() == Rect.between(0, 0, 9, 5)
+}
+
+test "with a limit of 1, the open step that an undo finishes pushes out the one before" {
+  var board = with_history(limit: 1, chunk_size: each(1, 3, 32))
+  board.set(0, 0, 1)
+  board.finish_step()
+  board.set(1, 0, 2)
+  expect board.undo() == just(1, 0)
+  expect board.undo() is none
+  expect read_row(board, 0, 2) == [1, 0] and steps_of(board) == (0, 1)
 }
 
 test "the limit can be as large as an Int" {

@@ -132,6 +132,15 @@ test "a limit counts the empty cells that are filled, and other replaces ignore 
   expect board.replace(0, 0, Rect.between(0, 0, 999_999, 999_999), max_cells: 0) == 999_999_999_991
 }
 
+test "a fill of a value that equals the background counts only the empty cells, and spares a NaN" {
+  var board = Plane.new(0.0, each(1, 3, 32))
+  board.set(1, 0, nan)
+  row = Rect.between(0, 0, 3, 0)
+  expect board.replace(-0.0, 5.0, row, max_cells: 2) fails TooManyMatches {}
+  expect board.replace(-0.0, 5.0, row, max_cells: 3) == 3
+  expect [0, 2, 3].all(x => board.get(x, 0) == 5.0) and board.get(1, 0).is_nan()
+}
+
 test "a refused fill keeps the step to redo" {
   var board = Plane.new(0)
   board.start_history(10)
