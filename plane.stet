@@ -5,9 +5,11 @@
 
 pub module
 
-part plane/history  // Recording steps, and restoring their cells.
-part plane/terms    // The terms that the claims are written in.
-part proofs/plane   // The lemmas behind them.
+part plane/stamping   // Stamps, and the pieces of a copy.
+part plane/replacing  // Counting the matches of a replace.
+part plane/history    // Recording steps, and restoring their cells.
+part plane/terms      // The terms that the claims are written in.
+part proofs/plane     // The lemmas behind them.
 
 import ./internals/changes { Change, Patch, Replacement, Stamp, stored }
 import ./internals/chunks { Chunk, count_matches_cells, empty_cells_are_exact, stands_out }
@@ -37,9 +39,6 @@ pub type StepLimit = Int where it >= 0
 
 // No list can hold more items than this.
 const max_list_size = 1 << 48
-
-// `count` is a Size, which can be no more than this.
-const max_filled_cells = 1 << 56
 
 // Two distant cells are enough to make bounds whose cutout or fill wouldn't fit in memory.
 const default_max_cells = 1 << 26
@@ -519,112 +518,6 @@ pub fn Plane.redo_count(self) -> Size {
 
   history = @history else return 0
   history.steps.size - history.done
-}
-
-// Some cells that a copy has read, and where they're to go.
-type Piece<T: Copy + Owned> { grid: Grid<T>, frame: Rect }
-
-// Reads just the source's filled parts, so its empty space takes neither time nor memory.
-fn Plane.read_pieces(self, source: Rect, target: Rect) -> List<Piece<T>> {
-  require source.width() == target.width(), source.height() == target.height()
-  claim every piece in result { @is_piece_of(source, target, piece) }
-  claim every x: Int, y: Int {
-    if target.contains(x, y) and @copied_value(source, target, x, y) != @background {
-      pieces_cover(result, x, y)
-    }
-  }
-
-  var pieces = List<Piece<T>>()
-  parts = @filled_parts(source)
-  for i, part in parts {
-    invariant every x: Int, y: Int {
-      if covers(parts[..i], source.left + (x - target.left), source.top + (y - target.top)) {
-        pieces_cover(pieces, x, y)
-      }
-    }
-
-    grid = @chunk_with(part).cutout(part)
-    pieces.push(Piece { grid, frame: rects.carried(part, source, target) })
-  }
-
-  pieces
-}
-
-// Returns the rectangle that a grid would cover, or none if it has no cells.
-fn frame_of<T: Copy + Owned>(grid: Grid<T>, x: Int, y: Int) -> Rect? fails OutOfRange {
-  if grid.cells.is_empty() { return none }
-  Rect.between(1, 1, grid.width, grid.height).moved_to(x, y)
-}
-
-fn Plane.write(edit self, stamp: Stamp<T>) {
-  claim identical(@background, old @background)
-  claim every x: Int, y: Int {
-    identical(@value(x, y), stamp.outcome(x, y, (old self).value(x, y), @background))
-  }
-
-  claim @has_recorded(old self, (x, y) => stamp.writes(x, y, @background))
-
-  parts = @tiling.split(stamp.frame)
-  for i, part in parts {
-    invariant every x: Int, y: Int {
-      before = (old self).value(x, y)
-      identical(
-        @value(x, y),
-        if covers(parts[..i], x, y) { stamp.outcome(x, y, before, @background) } else { before },
-      )
-    }
-
-    invariant @has_recorded(
-      old self,
-      (x, y) => covers(parts[..i], x, y) and stamp.writes(x, y, @background),
-    )
-
-    @apply(:stamp(Patch { part, stamp }))
-  }
-}
-
-// How many of a rectangle's cells are == to a value, and the parts that have those that are filled.
-type Matches { count: Int, filled_parts: List<Rect> }
-
-// Returns none if there are too many for an Int.
-fn Plane.find_matches(self, wanted: T, rect: Rect) -> Matches? {
-  claim (result is none) == (@count_of(wanted, rect) > Int.max_value())
-  claim if @background != wanted { 0 <= @count_of(wanted, rect) <= @count }
-  claim if result is some(matches) {
-    matches.count == @count_of(wanted, rect) and @are_filled_parts(rect, matches.filled_parts)
-  }
-
-  parts = @filled_parts(rect)
-  proof matches_are_counted(self, wanted, rect, parts)
-  var standing_out = i128(0)
-  for i, part in parts {
-    invariant standing_out == parts[..i].sum(each => @standing_out_in(wanted, each))
-    invariant 0 <= standing_out <= i * Int.max_value()
-
-    chunk = @chunk_with(part)
-    proof counts_agree(
-      part,
-      (x, y) => chunk.stands_out_at(wanted, x, y),
-      (x, y) => @stands_out_at(wanted, x, y),
-    )
-    standing_out += chunk.count_standing_out(part, wanted)
-  }
-
-  prove standing_out == parts.sum(each => @standing_out_in(wanted, each))
-  count = if @background == wanted {
-    (try rect.width().checked_mul(rect.height())) - standing_out
-  } else {
-    standing_out
-  }
-
-  Matches { count: try Int.of(count), filled_parts: parts }
-}
-
-fn Plane.has_more_empty_cells(self, rect: Rect, limit: Int) -> Bool {
-  claim result == (@count_of(@background, rect) > limit)
-
-  empty = @find_matches(@background, rect) else return true
-  empty.count > limit
 }
 
 // Returns rectangles that cover all of rect's filled cells. Each is in a different chunk.
