@@ -5,6 +5,9 @@
 
 pub module
 
+// This file has the public calls, and these have their workings.
+part plane/searching  // Finding the chunks of a rectangle.
+part plane/writing    // Writing to chunks, and making and dropping them.
 part plane/stamping   // Stamps, and the pieces of a copy.
 part plane/replacing  // Counting the matches of a replace.
 part plane/history    // Recording steps, and restoring their cells.
@@ -42,12 +45,6 @@ const max_list_size = 1 << 48
 
 // Two distant cells are enough to make bounds whose cutout or fill wouldn't fit in memory.
 const default_max_cells = 1 << 26
-
-// Finding a chunk by one of its edges costs less than this many looks at a place or a chunk.
-const looks_per_edge = 16
-
-// A search of the edges may turn out not to help. Beside fewer looks than this, that would show.
-const min_looks_to_search = 256
 
 // A cutout would have had more cells than this.
 pub data TooLarge { max_cells: Size }
@@ -112,6 +109,8 @@ pub fn Plane.new(take background: T, chunk_size: ChunkSize = 32) -> Plane<T> {
   }
 }
 
+// Reading
+
 pub fn Plane.is_empty(self) -> Bool {
   claim never panics
   claim result == every x: Int, y: Int { not @holds(x, y) }
@@ -164,35 +163,6 @@ pub fn Plane.get(self, x: Int, y: Int) -> read T {
 
   chunk = @chunks.get(@tiling.key_at(x, y)) else return @background
   chunk.get(x, y)
-}
-
-// Writes one cell. Writing the background erases it.
-pub fn Plane.set(edit self, x: Int, y: Int, take value: T) {
-  claim identical(@background, old @background)
-  claim every cx: Int, cy: Int {
-    identical(
-      @value(cx, cy),
-      if cx == x and cy == y { stored(old value, @background) } else { (old self).value(cx, cy) },
-    )
-  }
-
-  claim @has_recorded(old self, (cx, cy) => cx == x and cy == y)
-
-  @apply(:set(x, y, value))
-}
-
-pub fn Plane.erase(edit self, x: Int, y: Int) {
-  claim identical(@background, old @background)
-  claim every cx: Int, cy: Int {
-    identical(
-      @value(cx, cy),
-      if cx == x and cy == y { @background } else { (old self).value(cx, cy) },
-    )
-  }
-
-  claim @has_recorded(old self, (cx, cy) => cx == x and cy == y)
-
-  @set(x, y, @background)
 }
 
 // Returns an iterator over the filled cells of a rectangle, or of the whole plane. It goes from the
@@ -258,6 +228,37 @@ pub fn Plane.cutout(self, rect: Rect, max_cells: Int = default_max_cells) -> Gri
   }
 
   grid
+}
+
+// Writing
+
+// Writes one cell. Writing the background erases it.
+pub fn Plane.set(edit self, x: Int, y: Int, take value: T) {
+  claim identical(@background, old @background)
+  claim every cx: Int, cy: Int {
+    identical(
+      @value(cx, cy),
+      if cx == x and cy == y { stored(old value, @background) } else { (old self).value(cx, cy) },
+    )
+  }
+
+  claim @has_recorded(old self, (cx, cy) => cx == x and cy == y)
+
+  @apply(:set(x, y, value))
+}
+
+pub fn Plane.erase(edit self, x: Int, y: Int) {
+  claim identical(@background, old @background)
+  claim every cx: Int, cy: Int {
+    identical(
+      @value(cx, cy),
+      if cx == x and cy == y { @background } else { (old self).value(cx, cy) },
+    )
+  }
+
+  claim @has_recorded(old self, (cx, cy) => cx == x and cy == y)
+
+  @set(x, y, @background)
 }
 
 // Writes every cell of a grid, with its top left cell at (x, y). Where the grid holds the
@@ -439,6 +440,8 @@ pub fn Plane.replace(
   matches.count
 }
 
+// Undo and redo
+
 // Starts a history that keeps up to `limit` finished steps, or turns it off if that's 0. Any steps
 // so far are forgotten, including the open one, and no cell changes.
 pub fn Plane.start_history(edit self, limit: StepLimit) {
@@ -519,195 +522,3 @@ pub fn Plane.redo_count(self) -> Size {
   history = @history else return 0
   history.steps.size - history.done
 }
-
-// Returns rectangles that cover all of rect's filled cells. Each is in a different chunk.
-fn Plane.filled_parts(self, rect: Rect) -> List<Rect> {
-  claim every part in result { @is_part_of(rect, part) }
-  claim result.all_distinct(part => @key_of_part(part))
-  claim every x: Int, y: Int {
-    if rect.contains(x, y) and @holds(x, y) { covers(result, x, y) }
-  }
-
-  range = @tiling.key_range(rect)
-  var parts = List<Rect>()
-
-  // A small rectangle takes a look at each of its places, and a vast one at every chunk, unless
-  // far fewer chunks than that share its rows or its columns.
-  looks = if range.area() is some(places) { min(places, @chunks.size) } else { @chunks.size }
-  if looks >= min_looks_to_search
-      and @edges.chunks_in_line_with(@tiling.area_around(rect), looks / looks_per_edge)
-        is some(keys) {
-    prove every x: Int, y: Int {
-      if rect.contains(x, y) and @holds(x, y) {
-        key = @tiling.key_of(x, y)
-        @chunks[key].box() is some(box)
-          and @chunks[key].area.encloses(box)
-          and @edges.records(key, box)
-          and keys.has(key)
-      }
-    }
-
-    for key in keys {
-      invariant every part in parts {
-        @is_part_of(rect, part) and not _rest.has(@key_of_part(part))
-      }
-
-      invariant parts.all_distinct(part => @key_of_part(part))
-      invariant every x: Int, y: Int {
-        is_done = not _rest.has(@tiling.key_of(x, y))
-        if rect.contains(x, y) and @holds(x, y) and is_done { covers(parts, x, y) }
-      }
-
-      if @chunks[key].box_within(rect) is some(part) { parts.push(part) }
-    }
-  } else if looks < @chunks.size {
-    for row in range.top..=range.bottom {
-      invariant every part in parts { @is_part_of(rect, part) and @key_of_part(part).row < row }
-      invariant parts.all_distinct(part => @key_of_part(part))
-      invariant every x: Int, y: Int {
-        if rect.contains(x, y) and @holds(x, y) and @tiling.index_of(y) < row {
-          covers(parts, x, y)
-        }
-      }
-
-      for column in range.left..=range.right {
-        invariant every part in parts {
-          key = @key_of_part(part)
-          @is_part_of(rect, part) and precedes(key.column, key.row, column, row)
-        }
-
-        invariant parts.all_distinct(part => @key_of_part(part))
-        invariant every x: Int, y: Int {
-          is_done = range.has_before(@tiling.index_of(x), @tiling.index_of(y), column, row)
-          if rect.contains(x, y) and @holds(x, y) and is_done { covers(parts, x, y) }
-        }
-
-        chunk = @chunks.get(ChunkKey { column, row }) else continue
-        if chunk.box_within(rect) is some(part) { parts.push(part) }
-      }
-    }
-  } else {
-    for _, chunk in @chunks {
-      invariant every part in parts {
-        @is_part_of(rect, part) and not _rest.has(@key_of_part(part))
-      }
-
-      invariant parts.all_distinct(part => @key_of_part(part))
-      invariant every x: Int, y: Int {
-        is_done = not _rest.has(@tiling.key_of(x, y))
-        if rect.contains(x, y) and @holds(x, y) and is_done { covers(parts, x, y) }
-      }
-
-      if chunk.box_within(rect) is some(part) { parts.push(part) }
-    }
-  }
-
-  parts
-}
-
-// Returns the chunk that one of the filled parts is in.
-fn Plane.chunk_with(self, part: Rect) -> read Chunk<T> {
-  from self
-  require @tiling.fits_one_chunk(part), @chunks.has(@tiling.key_at(part.left, part.top))
-  claim result.area.encloses(part) and identical(result.background, @background)
-  claim every x: Int, y: Int {
-    if part.contains(x, y) { identical(result.value(x, y), @value(x, y)) }
-  }
-
-  @chunks[@tiling.key_at(part.left, part.top)]
-}
-
-// Makes a change that's inside one chunk. Every write comes through here, so the history misses
-// none.
-inline fn Plane.apply(edit self, take change: Change<T>) {
-  require @tiling.fits_one_chunk(change.part())
-  claim identical(@background, old @background) and @tiling == old @tiling
-  claim every x: Int, y: Int {
-    identical(@value(x, y), (old change).outcome(x, y, (old self).value(x, y), @background))
-  }
-
-  claim @has_recorded(
-    old self,
-    (x, y) => (old change).writes(x, y, (old self).value(x, y), @background),
-  )
-
-  proof background_is_exact(self)
-  if @history is not none { @record(change) }
-  @apply_unrecorded(change)
-}
-
-// This is the only place where chunks come and go.
-fn Plane.apply_unrecorded(edit self, take change: Change<T>) {
-  require @tiling.fits_one_chunk(change.part())
-  claim identical(@history, old @history)
-  claim identical(@background, old @background) and @tiling == old @tiling
-  claim every x: Int, y: Int {
-    identical(@value(x, y), (old change).outcome(x, y, (old self).value(x, y), @background))
-  }
-
-  part = change.part()
-  key = @tiling.key_at(part.left, part.top)
-  prove every x: Int, y: Int {
-    if part.contains(x, y) { @tiling.key_of(x, y) == key }
-  }
-
-  position = @chunks.position(key) else {
-    if change.is_blank(@background) { return }
-    @chunks.position_or_insert(key, Chunk.new(@tiling.area_at(part.left, part.top), @background))
-  }
-
-  edit chunk = @chunks.value_at(position)
-  (old_count, old_box) = (chunk.count, chunk.box())
-  prove @tiling.is_area_of(key, chunk.area) and identical(chunk.background, @background)
-  prove @edges.records(key, old_box)
-  prove @count == @chunks.values().sum(each => each.count)
-  prove every x: Int, y: Int {
-    if @tiling.key_of(x, y) == key { identical(chunk.value(x, y), (old self).value(x, y)) }
-  }
-
-  proof empty_cells_are_exact(chunk)
-  if change is :clear(_) and old_box == part {
-    // There's no need to erase the cells of a chunk that's about to go.
-    @count -= old_count
-    @edges.update(key, old_box, none)
-    drop_chunk(edit @chunks, edit @peak_chunks, key)
-    return
-  }
-
-  chunk.apply(change)
-  @count = Size.of(@count + chunk.count - old_count) else too_many_cells()
-  @edges.update(key, old_box, chunk.box())
-  spec changed = chunk
-  proof empty_cells_are_exact(changed)
-  prove @count == @chunks.values().sum(each => each.count)
-  prove @edges.records(key, changed.box())
-
-  if chunk.count == 0 { drop_chunk(edit @chunks, edit @peak_chunks, key) }
-  prove every other: ChunkKey {
-    other == key or identical(@chunks.get(other), (old @chunks).get(other))
-  }
-
-  prove every x: Int, y: Int {
-    identical(
-      @value(x, y),
-      if @tiling.key_of(x, y) == key { changed.value(x, y) } else { (old self).value(x, y) },
-    )
-  }
-}
-
-// A map keeps room for the most entries that it has had, and its copies get a table as large. It's
-// only shrunk once most of them have gone, so that their removal pays for that.
-fn drop_chunk<T: Equal + Copy + Owned>(
-  edit chunks: Map<ChunkKey, Chunk<T>>,
-  edit peak: Size,
-  key: ChunkKey,
-) {
-  peak = max(peak, chunks.size)
-  chunks.swap_remove(key)
-  if chunks.size < peak / 4 {
-    chunks.shrink_to_fit()
-    peak = chunks.size
-  }
-}
-
-fn too_many_cells() -> never { panic("more than 2^56 filled cells can't fit in memory") }

@@ -1,0 +1,98 @@
+// Writes to a plane's chunks. It makes and drops them, and keeps the count and the edges in step.
+
+part of plane
+
+// Makes a change that's inside one chunk. Every write comes through here, so the history misses
+// none.
+inline fn Plane.apply(edit self, take change: Change<T>) {
+  require @tiling.fits_one_chunk(change.part())
+  claim identical(@background, old @background) and @tiling == old @tiling
+  claim every x: Int, y: Int {
+    identical(@value(x, y), (old change).outcome(x, y, (old self).value(x, y), @background))
+  }
+
+  claim @has_recorded(
+    old self,
+    (x, y) => (old change).writes(x, y, (old self).value(x, y), @background),
+  )
+
+  proof background_is_exact(self)
+  if @history is not none { @record(change) }
+  @apply_unrecorded(change)
+}
+
+// This is the only place where chunks come and go.
+fn Plane.apply_unrecorded(edit self, take change: Change<T>) {
+  require @tiling.fits_one_chunk(change.part())
+  claim identical(@history, old @history)
+  claim identical(@background, old @background) and @tiling == old @tiling
+  claim every x: Int, y: Int {
+    identical(@value(x, y), (old change).outcome(x, y, (old self).value(x, y), @background))
+  }
+
+  part = change.part()
+  key = @tiling.key_at(part.left, part.top)
+  prove every x: Int, y: Int {
+    if part.contains(x, y) { @tiling.key_of(x, y) == key }
+  }
+
+  position = @chunks.position(key) else {
+    if change.is_blank(@background) { return }
+    @chunks.position_or_insert(key, Chunk.new(@tiling.area_at(part.left, part.top), @background))
+  }
+
+  edit chunk = @chunks.value_at(position)
+  (old_count, old_box) = (chunk.count, chunk.box())
+  prove @tiling.is_area_of(key, chunk.area) and identical(chunk.background, @background)
+  prove @edges.records(key, old_box)
+  prove @count == @chunks.values().sum(each => each.count)
+  prove every x: Int, y: Int {
+    if @tiling.key_of(x, y) == key { identical(chunk.value(x, y), (old self).value(x, y)) }
+  }
+
+  proof empty_cells_are_exact(chunk)
+  if change is :clear(_) and old_box == part {
+    // There's no need to erase the cells of a chunk that's about to go.
+    @count -= old_count
+    @edges.update(key, old_box, none)
+    drop_chunk(edit @chunks, edit @peak_chunks, key)
+    return
+  }
+
+  chunk.apply(change)
+  @count = Size.of(@count + chunk.count - old_count) else too_many_cells()
+  @edges.update(key, old_box, chunk.box())
+  spec changed = chunk
+  proof empty_cells_are_exact(changed)
+  prove @count == @chunks.values().sum(each => each.count)
+  prove @edges.records(key, changed.box())
+
+  if chunk.count == 0 { drop_chunk(edit @chunks, edit @peak_chunks, key) }
+  prove every other: ChunkKey {
+    other == key or identical(@chunks.get(other), (old @chunks).get(other))
+  }
+
+  prove every x: Int, y: Int {
+    identical(
+      @value(x, y),
+      if @tiling.key_of(x, y) == key { changed.value(x, y) } else { (old self).value(x, y) },
+    )
+  }
+}
+
+// A map keeps room for the most entries that it has had, and its copies get a table as large. It's
+// only shrunk once most of them have gone, so that their removal pays for that.
+fn drop_chunk<T: Equal + Copy + Owned>(
+  edit chunks: Map<ChunkKey, Chunk<T>>,
+  edit peak: Size,
+  key: ChunkKey,
+) {
+  peak = max(peak, chunks.size)
+  chunks.swap_remove(key)
+  if chunks.size < peak / 4 {
+    chunks.shrink_to_fit()
+    peak = chunks.size
+  }
+}
+
+fn too_many_cells() -> never { panic("more than 2^56 filled cells can't fit in memory") }
