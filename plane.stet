@@ -14,7 +14,7 @@ part plane/history    // Recording steps, and restoring their cells.
 part plane/terms      // The terms that the claims are written in.
 part proofs/plane     // The lemmas behind them.
 
-import ./internals/changes { Change, Patch, Replacement, Stamp, stored }
+import ./internals/writes { ChunkWrite, Patch, Replacement, Stamp, stored }
 import ./internals/chunks { Chunk, count_matches_cells, empty_cells_are_exact, stands_out }
 import ./internals/edges { Edges }
 import ./internals/grids
@@ -281,7 +281,7 @@ pub fn Plane.stamp(edit self, grid: Grid<T>, x: Int, y: Int) fails OutOfRange {
     @has_recorded(old self, (cx, cy) => grid.has_cell(cx - x, cy - y))
   }
 
-  if frame_of(grid, x, y) is some(frame) { @write(Stamp { grid, frame, ink: :opaque }) }
+  if frame_of(grid, x, y) is some(frame) { @apply_stamp(Stamp { grid, frame, ink: :opaque }) }
 }
 
 // Like stamp, but where the grid holds the background, the plane is left as it was.
@@ -300,7 +300,7 @@ pub fn Plane.overlay(edit self, grid: Grid<T>, x: Int, y: Int) fails OutOfRange 
     @has_recorded(old self, (cx, cy) => grid.cell_or(cx - x, cy - y, @background) != @background)
   }
 
-  if frame_of(grid, x, y) is some(frame) { @write(Stamp { grid, frame, ink: :see_through }) }
+  if frame_of(grid, x, y) is some(frame) { @apply_stamp(Stamp { grid, frame, ink: :see_through }) }
 }
 
 // Erases every cell of a rectangle, which may be of any size.
@@ -373,7 +373,7 @@ pub fn Plane.copy_rect(edit self, source: Rect, x: Int, y: Int) fails OutOfRange
 
     invariant @has_recorded(old self, (cx, cy) => target.contains(cx, cy))
 
-    @write(Stamp { grid: piece.grid, frame: piece.frame, ink: :opaque })
+    @apply_stamp(Stamp { grid: piece.grid, frame: piece.frame, ink: :opaque })
   }
 }
 
@@ -420,8 +420,7 @@ pub fn Plane.replace(
   proof empty_cells_match(self, old_value, within)
   replacement = Replacement { old_value, new_value }
   matches = @find_matches(old_value, within) else fail TooManyMatches {}
-  fills_space = replacement.fills_space(@background)
-  if fills_space {
+  if replacement.is_fill(@background) {
     if matches.count > max_filled_cells - @count { fail TooManyMatches {} }
 
     // If == has a tolerance, some of the matches may be filled already.
@@ -429,14 +428,19 @@ pub fn Plane.replace(
     if matches.count > limit and @has_more_empty_cells(within, limit) { fail TooManyMatches {} }
   }
 
-  parts = if fills_space { @tiling.split(within) } else { take matches.filled_parts }
+  parts = if replacement.is_fill(@background) {
+    @tiling.split(within)
+  } else {
+    take matches.filled_parts
+  }
+
   for i, part in parts {
     invariant @tiling == old @tiling and @has_replaced(old self, parts[..i], replacement)
 
     @apply(:replace(part, replacement))
   }
 
-  proof growth_is_limited(old self, self, within, fills_space)
+  proof growth_is_limited(old self, self, within, is_fill)
   matches.count
 }
 

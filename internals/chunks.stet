@@ -1,7 +1,7 @@
 // One square of a plane. It's addressed by the plane's coordinates, and counts its filled cells,
 // which are those that differ from the background.
 
-import ./changes { Change, Patch, Replacement, Stamp, stored }
+import ./writes { ChunkWrite, Patch, Replacement, Stamp, stored }
 import ./grids { Grid }
 import ../proofs/cell_counts {
   count_above, count_by_rows, count_from_corner, count_in, count_next_row,
@@ -146,14 +146,14 @@ pub fn Chunk.is_row_empty(self, y: Int) -> Bool {
   @rows.counts[y - @area.top] == 0
 }
 
-pub fn Chunk.apply(edit self, take change: Change<T>) {
-  require @area.encloses(change.part())
+pub fn Chunk.apply(edit self, take write: ChunkWrite<T>) {
+  require @area.encloses(write.part())
   claim @area == old @area and identical(@background, old @background)
   claim every x: Int, y: Int {
-    identical(@value(x, y), (old change).outcome(x, y, (old self).value(x, y), @background))
+    identical(@value(x, y), (old write).outcome(x, y, (old self).value(x, y), @background))
   }
 
-  match take change {
+  match take write {
     :set(x, y, value) => @set(x, y, value)
     :clear(part) => @clear(part)
     :stamp(Patch { part, stamp }) => @stamp(part, stamp)
@@ -268,7 +268,7 @@ fn Chunk.replace(edit self, part: Rect, replacement: Replacement<T>) {
   }
 
   proof empty_cells_are_exact(self)
-  fills_space = replacement.fills_space(@background)
+  is_fill = replacement.is_fill(@background)
   for y in part.top..=part.bottom {
     invariant every cx: Int, cy: Int {
       before = (old self).value(cx, cy)
@@ -279,7 +279,7 @@ fn Chunk.replace(edit self, part: Rect, replacement: Replacement<T>) {
       )
     }
 
-    if not fills_space and @is_row_empty(y) { continue }
+    if not is_fill and @is_row_empty(y) { continue }
     for x in part.left..=part.right {
       invariant every cx: Int, cy: Int {
         before = (old self).value(cx, cy)

@@ -1,7 +1,7 @@
 // The steps of a plane's history. They hold their cells in short strips of a row, which have
 // nothing to do with chunks, so a step's size doesn't depend on theirs.
 
-import ./changes { Change, stored }
+import ./writes { ChunkWrite, stored }
 import ./chunks { Chunk }
 import ./rects { Rect, box_is_stretched, is_box_around, is_point, precedes, stretched_to }
 
@@ -37,35 +37,35 @@ pub fn OpenStep.new() -> OpenStep<T> {
   OpenStep { strips: Map() }
 }
 
-// Saves the cells that a change is about to write, given the chunk that they're in, if it exists.
-pub fn OpenStep.record(edit self, change: Change<T>, chunk: read Chunk<T>?, background: T) {
+// Saves the cells that a write is about to touch, given the chunk that they're in, if it exists.
+pub fn OpenStep.record(edit self, write: ChunkWrite<T>, chunk: read Chunk<T>?, background: T) {
   require background == background
   require if chunk is some(cells) {
-    cells.area.encloses(change.part()) and cells.background == background
+    cells.area.encloses(write.part()) and cells.background == background
   }
 
   claim every x: Int, y: Int {
-    identical(@saved(x, y), (old self).saved_after(change, chunk, background, x, y))
+    identical(@saved(x, y), (old self).saved_after(write, chunk, background, x, y))
   }
 
-  part = change.part()
-  skips_empty_rows = change is (:clear(_) | :replace(_, _)) and change.is_blank(background)
+  part = write.part()
+  skips_empty_rows = write is (:clear(_) | :replace(_, _)) and write.is_blank(background)
   for y in part.top..=part.bottom {
     invariant every cx: Int, cy: Int {
-      after = (old self).saved_after(change, chunk, background, cx, cy)
+      after = (old self).saved_after(write, chunk, background, cx, cy)
       identical(@saved(cx, cy), if cy < y { after } else { (old self).saved(cx, cy) })
     }
 
     if skips_empty_rows and chunk is some(cells) and cells.is_row_empty(y) { continue }
     for x in part.left..=part.right {
       invariant every cx: Int, cy: Int {
-        after = (old self).saved_after(change, chunk, background, cx, cy)
+        after = (old self).saved_after(write, chunk, background, cx, cy)
         is_done = part.has_before(cx, cy, x, y)
         identical(@saved(cx, cy), if is_done { after } else { (old self).saved(cx, cy) })
       }
 
       before = if chunk is some(cells) { cells.get(x, y) } else { background }
-      if change.may_alter(x, y, before, background) { @save(x, y, before) }
+      if write.touches_in_part(x, y, before, background) { @save(x, y, before) }
     }
   }
 }
@@ -205,10 +205,10 @@ pub spec fn OpenStep.saved(self, x: Int, y: Int) -> T? {
   (try @strips.get(key_of(x, y)))[x.floor_mod(strip_length)]
 }
 
-// The same, once a change has been recorded.
+// The same, once a write has been recorded.
 pub spec fn OpenStep.saved_after(
   self,
-  change: Change<T>,
+  write: ChunkWrite<T>,
   chunk: read Chunk<T>?,
   background: T,
   x: Int,
@@ -217,7 +217,7 @@ pub spec fn OpenStep.saved_after(
   require is_point(x, y)
 
   before = if chunk is some(cells) { cells.value(x, y) } else { background }
-  if @saved(x, y) is none and change.touches(x, y, before, background) {
+  if @saved(x, y) is none and write.touches(x, y, before, background) {
     some(before)
   } else {
     @saved(x, y)

@@ -3,22 +3,22 @@
 
 part of plane
 
-// Has the open step save the cells that a change is about to write. It's apart from `apply` to keep
+// Has the open step save the cells that a write is about to touch. It's apart from `apply` to keep
 // that small enough to inline, so that a `set` hardly pays for it while history is off.
-fn Plane.record(edit self, change: Change<T>) {
-  require @tiling.fits_one_chunk(change.part())
+fn Plane.record(edit self, write: ChunkWrite<T>) {
+  require @tiling.fits_one_chunk(write.part())
   claim identical(self, Plane { ..old self, history: @history }) and @has_steps_of(old self)
   claim every x: Int, y: Int {
     before = (old self).value(x, y)
     is_new = @step_limit() > 0
       and (old self).saved(x, y) is none
-      and change.touches(x, y, before, @background)
+      and write.touches(x, y, before, @background)
     identical(@saved(x, y), if is_new { some(before) } else { (old self).saved(x, y) })
   }
 
-  part = change.part()
+  part = write.part()
   key = @tiling.key_at(part.left, part.top)
-  if edit @history is some(history) { history.open.record(change, @chunks.get(key), @background) }
+  if edit @history is some(history) { history.open.record(write, @chunks.get(key), @background) }
 }
 
 // Begins a new open step, and returns what the last one changed, if anything.

@@ -9,13 +9,14 @@ fn frame_of<T: Copy + Owned>(grid: Grid<T>, x: Int, y: Int) -> Rect? fails OutOf
   Rect.between(1, 1, grid.width, grid.height).moved_to(x, y)
 }
 
-fn Plane.write(edit self, stamp: Stamp<T>) {
+// Writes a stamp, a chunk at a time.
+fn Plane.apply_stamp(edit self, stamp: Stamp<T>) {
   claim identical(@background, old @background)
   claim every x: Int, y: Int {
     identical(@value(x, y), stamp.outcome(x, y, (old self).value(x, y), @background))
   }
 
-  claim @has_recorded(old self, (x, y) => stamp.writes(x, y, @background))
+  claim @has_recorded(old self, (x, y) => stamp.writes_to(x, y, @background))
 
   parts = @tiling.split(stamp.frame)
   for i, part in parts {
@@ -29,7 +30,7 @@ fn Plane.write(edit self, stamp: Stamp<T>) {
 
     invariant @has_recorded(
       old self,
-      (x, y) => covers(parts[..i], x, y) and stamp.writes(x, y, @background),
+      (x, y) => covers(parts[..i], x, y) and stamp.writes_to(x, y, @background),
     )
 
     @apply(:stamp(Patch { part, stamp }))

@@ -2,42 +2,42 @@
 
 part of plane
 
-// Makes a change that's inside one chunk. Every write comes through here, so the history misses
+// Makes a write that's inside one chunk. Every write comes through here, so the history misses
 // none.
-inline fn Plane.apply(edit self, take change: Change<T>) {
-  require @tiling.fits_one_chunk(change.part())
+inline fn Plane.apply(edit self, take write: ChunkWrite<T>) {
+  require @tiling.fits_one_chunk(write.part())
   claim identical(@background, old @background) and @tiling == old @tiling
   claim every x: Int, y: Int {
-    identical(@value(x, y), (old change).outcome(x, y, (old self).value(x, y), @background))
+    identical(@value(x, y), (old write).outcome(x, y, (old self).value(x, y), @background))
   }
 
   claim @has_recorded(
     old self,
-    (x, y) => (old change).writes(x, y, (old self).value(x, y), @background),
+    (x, y) => (old write).writes_to(x, y, (old self).value(x, y), @background),
   )
 
   proof background_is_exact(self)
-  if @history is not none { @record(change) }
-  @apply_unrecorded(change)
+  if @history is not none { @record(write) }
+  @apply_unrecorded(write)
 }
 
 // This is the only place where chunks come and go.
-fn Plane.apply_unrecorded(edit self, take change: Change<T>) {
-  require @tiling.fits_one_chunk(change.part())
+fn Plane.apply_unrecorded(edit self, take write: ChunkWrite<T>) {
+  require @tiling.fits_one_chunk(write.part())
   claim identical(@history, old @history)
   claim identical(@background, old @background) and @tiling == old @tiling
   claim every x: Int, y: Int {
-    identical(@value(x, y), (old change).outcome(x, y, (old self).value(x, y), @background))
+    identical(@value(x, y), (old write).outcome(x, y, (old self).value(x, y), @background))
   }
 
-  part = change.part()
+  part = write.part()
   key = @tiling.key_at(part.left, part.top)
   prove every x: Int, y: Int {
     if part.contains(x, y) { @tiling.key_of(x, y) == key }
   }
 
   position = @chunks.position(key) else {
-    if change.is_blank(@background) { return }
+    if write.is_blank(@background) { return }
     @chunks.position_or_insert(key, Chunk.new(@tiling.area_at(part.left, part.top), @background))
   }
 
@@ -51,7 +51,7 @@ fn Plane.apply_unrecorded(edit self, take change: Change<T>) {
   }
 
   proof empty_cells_are_exact(chunk)
-  if change is :clear(_) and old_box == part {
+  if write is :clear(_) and old_box == part {
     // There's no need to erase the cells of a chunk that's about to go.
     @count -= old_count
     @edges.update(key, old_box, none)
@@ -59,13 +59,13 @@ fn Plane.apply_unrecorded(edit self, take change: Change<T>) {
     return
   }
 
-  chunk.apply(change)
+  chunk.apply(write)
   @count = Size.of(@count + chunk.count - old_count) else too_many_cells()
   @edges.update(key, old_box, chunk.box())
-  spec changed = chunk
-  proof empty_cells_are_exact(changed)
+  spec written = chunk
+  proof empty_cells_are_exact(written)
   prove @count == @chunks.values().sum(each => each.count)
-  prove @edges.records(key, changed.box())
+  prove @edges.records(key, written.box())
 
   if chunk.count == 0 { drop_chunk(edit @chunks, edit @peak_chunks, key) }
   prove every other: ChunkKey {
@@ -75,7 +75,7 @@ fn Plane.apply_unrecorded(edit self, take change: Change<T>) {
   prove every x: Int, y: Int {
     identical(
       @value(x, y),
-      if @tiling.key_of(x, y) == key { changed.value(x, y) } else { (old self).value(x, y) },
+      if @tiling.key_of(x, y) == key { written.value(x, y) } else { (old self).value(x, y) },
     )
   }
 }

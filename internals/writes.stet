@@ -1,9 +1,10 @@
-// The writes that can be made to a chunk. Each stays inside one part of it.
+// The writes that can be made to a chunk. Each stays inside one *part*, which is a Rect that lies
+// in a single chunk. A write may leave its cells as they were, so it isn't always a change.
 
 import ./grids { Grid }
 import ./rects { Rect, is_point }
 
-pub type Change<T: Equal + Copy + Owned> =
+pub type ChunkWrite<T: Equal + Copy + Owned> =
   | set(Int, Int, T)
   | clear(Rect)
   | stamp(Patch<T>)
@@ -23,15 +24,15 @@ pub type Ink = opaque | see_through
 // Gives a new value to each cell that's == to an old one.
 pub data Replacement<T: Equal + Copy + Owned> { old_value: read T, new_value: read T }
 
-pub fn Change.part(self) -> Rect {
+pub fn ChunkWrite.part(self) -> Rect {
   match self {
     :set(x, y, _) => Rect { left: x, top: y, right: x, bottom: y }
     :clear(part) | :stamp(Patch { part, .. }) | :replace(part, _) => part
   }
 }
 
-// Whether the change leaves every empty cell empty.
-pub fn Change.is_blank(self, background: T) -> Bool {
+// Whether the write leaves every empty cell empty.
+pub fn ChunkWrite.is_blank(self, background: T) -> Bool {
   claim if result {
     every x: Int, y: Int {
       identical(@outcome(x, y, background, background), background)
@@ -42,12 +43,12 @@ pub fn Change.is_blank(self, background: T) -> Bool {
     :set(_, _, value) => value == background
     :clear(_) => true
     :stamp(Patch { part, stamp }) => stamp.is_blank(part, background)
-    :replace(_, replacement) => not replacement.fills_space(background)
+    :replace(_, replacement) => not replacement.is_fill(background)
   }
 }
 
-// Whether the change writes this cell of its part, other than to leave an empty one empty.
-pub fn Change.may_alter(self, x: Int, y: Int, before: T, background: T) -> Bool {
+// Whether it writes this cell of its part, other than to leave an empty one empty.
+pub fn ChunkWrite.touches_in_part(self, x: Int, y: Int, before: T, background: T) -> Bool {
   require @part().contains(x, y), background == background
   claim result == @touches(x, y, before, background)
 
@@ -61,8 +62,8 @@ pub fn Change.may_alter(self, x: Int, y: Int, before: T, background: T) -> Bool 
   }
 }
 
-// Whether it fills the empty cells.
-pub fn Replacement.fills_space(self, background: T) -> Bool {
+// Whether it's a *fill*, which gives the empty cells a value other than the background.
+pub fn Replacement.is_fill(self, background: T) -> Bool {
   background == @old_value and @new_value != background
 }
 
@@ -96,8 +97,8 @@ fn Stamp.is_blank(self, part: Rect, background: T) -> Bool {
   true
 }
 
-// What the cell at (x, y) holds after the change, given what it held before.
-pub spec fn Change.outcome(self, x: Int, y: Int, before: T, background: T) -> T {
+// What the cell at (x, y) holds after the write, given what it held before.
+pub spec fn ChunkWrite.outcome(self, x: Int, y: Int, before: T, background: T) -> T {
   match self {
     :set(at_x, at_y, value) => if x == at_x and y == at_y {
       stored(value, background)
@@ -118,26 +119,26 @@ pub spec fn Change.outcome(self, x: Int, y: Int, before: T, background: T) -> T 
   }
 }
 
-// Whether the change writes the cell at (x, y), even if that's with the value that it has.
-pub spec fn Change.writes(self, x: Int, y: Int, before: T, background: T) -> Bool {
+// Whether it writes the cell at (x, y), even if that's with the value that it has.
+pub spec fn ChunkWrite.writes_to(self, x: Int, y: Int, before: T, background: T) -> Bool {
   require is_point(x, y)
 
   @part().contains(x, y) and match self {
     :set(_, _, _) | :clear(_) => true
-    :stamp(patch) => patch.stamp.writes(x, y, background)
+    :stamp(patch) => patch.stamp.writes_to(x, y, background)
     :replace(_, replacement) => before == replacement.old_value
   }
 }
 
-// Whether it writes a cell that's filled before it or after it.
-pub spec fn Change.touches(self, x: Int, y: Int, before: T, background: T) -> Bool {
+// Whether it writes a cell that's filled before it or after it. Those are what a history saves.
+pub spec fn ChunkWrite.touches(self, x: Int, y: Int, before: T, background: T) -> Bool {
   require is_point(x, y)
 
-  @writes(x, y, before, background)
+  @writes_to(x, y, before, background)
     and (before != background or @outcome(x, y, before, background) != background)
 }
 
-pub spec fn Stamp.writes(self, x: Int, y: Int, background: T) -> Bool {
+pub spec fn Stamp.writes_to(self, x: Int, y: Int, background: T) -> Bool {
   @frame.contains(x, y) and (@ink is :opaque or @value(x, y, background) != background)
 }
 
