@@ -22,7 +22,7 @@ import ./internals/histories { History }
 import ./internals/rects { covers, is_box_around, is_point, precedes }
 import ./internals/steps { OpenStep, Side, Step, is_listed_before }
 import ./internals/tilings { ChunkKey, Tiling }
-import ./internals/walks { Part }
+import ./internals/walks { Scan }
 import ./proofs/cell_counts {
   count_by_owner, count_in, count_is_at_most, count_is_clipped, count_is_covered, count_is_inside,
   counts_agree, counts_fill_area, is_in,
@@ -177,26 +177,26 @@ pub fn Plane.walk(self, within: Rect = Rect.everywhere()) -> Walk<T> {
   }
 
   if within == Rect.everywhere() { return walks.start_at_top(@chunks, @edges) }
-  found = @filled_parts(within)
-  parts = found.map(rect => Part { chunk: @chunk_with(rect), rect })
-  prove every i, part in parts { part.rect == found[i] }
-  prove every i, part in parts {
+  parts = @filled_parts(within)
+  scans = parts.map(part => Scan { chunk: @chunk_with(part), part })
+  prove every i, scan in scans { scan.part == parts[i] }
+  prove every i, scan in scans {
     every x: Int, y: Int {
-      if part.rect.contains(x, y) { @tiling.key_of(x, y) == @key_of_part(found[i]) }
+      if scan.part.contains(x, y) { @tiling.key_of(x, y) == @key_of_part(parts[i]) }
     }
   }
 
-  prove every i, part in parts {
+  prove every i, scan in scans {
     every cell: Cell<T> {
-      part.has(cell) == (found[i].contains(cell.x, cell.y) and @has(cell))
+      scan.has(cell) == (parts[i].contains(cell.x, cell.y) and @has(cell))
     }
   }
 
   prove every cell: Cell<T> {
-    (any part in parts { part.has(cell) }) == (within.contains(cell.x, cell.y) and @has(cell))
+    (any scan in scans { scan.has(cell) }) == (within.contains(cell.x, cell.y) and @has(cell))
   }
 
-  walks.start(parts)
+  walks.start(scans)
 }
 
 // Returns every cell of a rectangle, whether filled or not. If there are more than max_cells,

@@ -7,60 +7,60 @@ import ./tilings { ChunkKey }
 
 pub data Cell<T: Copy + Owned> { x: Int, y: Int, value: T }
 
-// The cells of one chunk that a walk looks at.
-pub data Part<T: Equal + Copy + Owned> { chunk: read Chunk<T>, rect: Rect }
-  where chunk.area.encloses(rect)
+// A chunk that a walk goes through, and the part of it that the walk looks at.
+pub data Scan<T: Equal + Copy + Owned> { chunk: read Chunk<T>, part: Rect }
+  where chunk.area.encloses(part)
 
-// Each part has a cursor at its next filled cell, and the earliest cursor goes first. A walk
+// Each scan has a cursor at its next filled cell, and the earliest cursor goes first. A walk
 // borrows its plane, so the plane can't change under it.
 pub type Walk<T: Equal + Copy + Owned> {
-  parts: List<Part<T>>,
+  scans: List<Scan<T>>,
   cursors: Heap<Cursor>,
   backlog: Backlog<T>?,
 }
-  claim every cursor in @cursors.items() { cursor.is_on_a_cell(@parts) }
-  claim @cursors.items().all_distinct(cursor => cursor.part_index)
+  claim every cursor in @cursors.items() { cursor.is_on_a_cell(@scans) }
+  claim @cursors.items().all_distinct(cursor => cursor.scan_index)
   claim is_heap(@cursors.items(), is_earlier)
 
-type Cursor { part_index: Size, x: Int, y: Int }
+type Cursor { scan_index: Size, x: Int, y: Int }
 
-// The chunks that a walk of the whole plane has no part for yet. None has a filled cell above
+// The chunks that a walk of the whole plane has no scan for yet. None has a filled cell above
 // `top`.
 type Backlog<T: Equal + Copy + Owned> {
   chunks: read Map<ChunkKey, Chunk<T>>,
-  edges: Sweep,
+  sweep: Sweep,
   top: Int,
 }
   claim every y: Int, key: ChunkKey {
-    if @edges.will_meet(y, key) { @top <= y }
+    if @sweep.will_meet(y, key) { @top <= y }
   }
 
-pub fn start<T: Equal + Copy + Owned>(take parts: List<Part<T>>) -> Walk<T> {
-  claim if are_apart(old parts) { result.is_valid() }
+pub fn start<T: Equal + Copy + Owned>(take scans: List<Scan<T>>) -> Walk<T> {
+  claim if are_apart(old scans) { result.is_valid() }
   claim every cell: Cell<T> {
-    result.will_give(cell) == any part in old parts { part.has(cell) }
+    result.will_give(cell) == any scan in old scans { scan.has(cell) }
   }
 
   var cursors = Heap<Cursor>()
-  for part_index, part in parts {
+  for scan_index, scan in scans {
     invariant every cursor in cursors.items() {
-      cursor.is_on_a_cell(parts) and cursor.part_index < part_index
+      cursor.is_on_a_cell(scans) and cursor.scan_index < scan_index
     }
 
-    invariant cursors.items().all_distinct(cursor => cursor.part_index)
+    invariant cursors.items().all_distinct(cursor => cursor.scan_index)
     invariant every cell: Cell<T> {
-      every i in 0..part_index {
-        if parts[i].has(cell) {
-          any cursor in cursors.items() { cursor.will_reach(parts, cell) }
+      every i in 0..scan_index {
+        if scans[i].has(cell) {
+          any cursor in cursors.items() { cursor.will_reach(scans, cell) }
         }
       }
     }
 
-    (x, y) = part.chunk.first_filled(part.rect) else continue
-    cursors.push(Cursor { part_index, x, y }, is_earlier)
+    (x, y) = scan.chunk.first_filled(scan.part) else continue
+    cursors.push(Cursor { scan_index, x, y }, is_earlier)
   }
 
-  Walk { parts, cursors, backlog: none }
+  Walk { scans, cursors, backlog: none }
 }
 
 // Starts a walk of every chunk, which only looks at each when it gets near.
@@ -76,8 +76,8 @@ pub fn start_at_top<T: Equal + Copy + Owned>(
     }
   }
 
-  backlog = Backlog { chunks, edges: edges.sweep(), top: Int.min_value() }
-  Walk { parts: [], cursors: Heap(), backlog }
+  backlog = Backlog { chunks, sweep: edges.sweep(), top: Int.min_value() }
+  Walk { scans: [], cursors: Heap(), backlog }
 }
 
 pub Walk<T> is Iterator {
@@ -120,25 +120,25 @@ pub Walk<T> is Iterator {
 
     spec before = @cursors.items()
     proof heap_root_is_minimum(before, is_earlier)
-    Cursor { part_index, x, y } = try @cursors.peek()
-    Part { chunk, rect } = @parts[part_index]
+    Cursor { scan_index, x, y } = try @cursors.peek()
+    Scan { chunk, part } = @scans[scan_index]
 
-    // No other part has this cell, so the other cursors are all past it.
+    // No other scan has this cell, so the other cursors are all past it.
     prove every i in 1..before.size {
-      if are_apart(@parts) { precedes(x, y, before[i].x, before[i].y) }
+      if are_apart(@scans) { precedes(x, y, before[i].x, before[i].y) }
     } by {
-      prove before[i].is_on_a_cell(@parts) and before[i].part_index != part_index
+      prove before[i].is_on_a_cell(@scans) and before[i].scan_index != scan_index
       prove not is_earlier(before[i], before[0])
     }
 
-    if chunk.filled_after(rect, x, y) is some((next_x, next_y)) {
-      moved = Cursor { part_index, x: next_x, y: next_y }
+    if chunk.filled_after(part, x, y) is some((next_x, next_y)) {
+      moved = Cursor { scan_index, x: next_x, y: next_y }
       @cursors.replace_first(moved, is_earlier)
       proof permutation_has_same_items(@cursors.items(), before.with_item_at(0, moved))
       proof permutation_distinct(
         @cursors.items(),
         before.with_item_at(0, moved),
-        cursor => cursor.part_index,
+        cursor => cursor.scan_index,
       )
     } else {
       @cursors.pop(is_earlier)
@@ -146,7 +146,7 @@ pub Walk<T> is Iterator {
       proof permutation_distinct(
         @cursors.items() + [before[0]],
         before,
-        cursor => cursor.part_index,
+        cursor => cursor.scan_index,
       )
     }
 
@@ -172,21 +172,21 @@ fn Walk.take_chunk(edit self) {
   claim old @backlog is none or 0 <= @backlog_size() < (old self).backlog_size()
 
   edit backlog = @backlog else return
-  part = backlog.take_highest() else {
+  scan = backlog.take_highest() else {
     @backlog = none
     return
   }
 
-  (x, y) = part.chunk.first_filled(part.rect) else return
-  @cursors.push(Cursor { part_index: @parts.size, x, y }, is_earlier)
-  @parts.push(part)
+  (x, y) = scan.chunk.first_filled(scan.part) else return
+  @cursors.push(Cursor { scan_index: @scans.size, x, y }, is_earlier)
+  @scans.push(scan)
 }
 
 // Removes the chunk whose filled cells start highest. The edges that it passes over are the bottoms
 // of chunks that were taken before.
-fn Backlog.take_highest(edit self) -> Part<T>? {
+fn Backlog.take_highest(edit self) -> Scan<T>? {
   claim every cell: Cell<T> {
-    (old self).has(cell) == (@has(cell) or (result is some(part) and part.has(cell)))
+    (old self).has(cell) == (@has(cell) or (result is some(scan) and scan.has(cell)))
   }
 
   claim if result is none {
@@ -199,22 +199,22 @@ fn Backlog.take_highest(edit self) -> Part<T>? {
   }
 
   claim every x: Int, y: Int {
-    if result is some(part) and part.rect.contains(x, y) {
+    if result is some(scan) and scan.part.contains(x, y) {
       (old self).spans(x, y) and not (have_own_areas(@chunks) and @spans(x, y))
     }
   }
 
-  claim result is none or @edges.edges_left() < (old @edges).edges_left()
+  claim result is none or @sweep.edges_left() < (old @sweep).edges_left()
 
   loop {
     invariant every key: ChunkKey { @is_waiting(key) == (old self).is_waiting(key) }
-    invariant @edges.edges_left() <= (old @edges).edges_left()
-    decreases @edges.edges_left()
+    invariant @sweep.edges_left() <= (old @sweep).edges_left()
+    decreases @sweep.edges_left()
 
-    (y, key) = try @edges.next()
-    if @chunks.get(key) is some(chunk) and chunk.box() is some(rect) and rect.top == y {
+    (y, key) = try @sweep.next()
+    if @chunks.get(key) is some(chunk) and chunk.box() is some(part) and part.top == y {
       @top = y
-      return Part { chunk, rect }
+      return Scan { chunk, part }
     }
   }
 }
@@ -223,26 +223,26 @@ fn is_earlier(a: Cursor, b: Cursor) -> Bool { (a.y, a.x) < (b.y, b.x) }
 
 // Whether a cell, with this value, is among those that the walk has yet to give.
 pub spec fn Walk.will_give(self, cell: Cell<T>) -> Bool {
-  (any cursor in @cursors.items() { cursor.will_reach(@parts, cell) })
+  (any cursor in @cursors.items() { cursor.will_reach(@scans, cell) })
     or (@backlog is some(backlog) and backlog.has(cell))
 }
 
 // True of every walk that a plane returns.
 pub spec fn Walk.is_valid(self) -> Bool {
-  are_apart(@parts)
+  are_apart(@scans)
     and if @backlog is some(backlog) {
-      have_own_areas(backlog.chunks) and every part in @parts, x: Int, y: Int {
-        if part.rect.contains(x, y) { not backlog.spans(x, y) }
+      have_own_areas(backlog.chunks) and every scan in @scans, x: Int, y: Int {
+        if scan.part.contains(x, y) { not backlog.spans(x, y) }
       }
     }
 }
 
 spec fn Walk.backlog_size(self) -> Int {
-  if @backlog is some(backlog) { 1 + backlog.edges.edges_left() } else { 0 }
+  if @backlog is some(backlog) { 1 + backlog.sweep.edges_left() } else { 0 }
 }
 
 spec fn Backlog.is_waiting(self, key: ChunkKey) -> Bool {
-  @chunks.has(key) and @chunks[key].box() is some(box) and @edges.will_meet(box.top, key)
+  @chunks.has(key) and @chunks[key].box() is some(box) and @sweep.will_meet(box.top, key)
 }
 
 spec fn Backlog.has(self, cell: Cell<T>) -> Bool {
@@ -273,24 +273,24 @@ pub spec fn is_cell_of<T: Equal + Copy + Owned>(chunk: Chunk<T>, cell: Cell<T>) 
   chunk.holds(cell.x, cell.y) and identical(cell.value, chunk.value(cell.x, cell.y))
 }
 
-// Whether no two parts share a cell.
-pub spec fn are_apart<T: Equal + Copy + Owned>(parts: [Part<T>]) -> Bool {
-  every i in 0..parts.size, j in 0..parts.size, x: Int, y: Int {
-    if parts[i].rect.contains(x, y) and parts[j].rect.contains(x, y) { i == j }
+// Whether no two scans share a cell.
+pub spec fn are_apart<T: Equal + Copy + Owned>(scans: [Scan<T>]) -> Bool {
+  every i in 0..scans.size, j in 0..scans.size, x: Int, y: Int {
+    if scans[i].part.contains(x, y) and scans[j].part.contains(x, y) { i == j }
   }
 }
 
-// Whether a cell is filled, is in the part, and has this value there.
-pub spec fn Part.has(self, cell: Cell<T>) -> Bool {
-  @rect.contains(cell.x, cell.y) and is_cell_of(@chunk, cell)
+// Whether a cell is filled, is in the scan's part, and has this value there.
+pub spec fn Scan.has(self, cell: Cell<T>) -> Bool {
+  @part.contains(cell.x, cell.y) and is_cell_of(@chunk, cell)
 }
 
-spec fn Cursor.is_on_a_cell<T: Equal + Copy + Owned>(self, parts: [Part<T>]) -> Bool {
-  @part_index < parts.size
-    and parts[@part_index].rect.contains(@x, @y)
-    and parts[@part_index].chunk.holds(@x, @y)
+spec fn Cursor.is_on_a_cell<T: Equal + Copy + Owned>(self, scans: [Scan<T>]) -> Bool {
+  @scan_index < scans.size
+    and scans[@scan_index].part.contains(@x, @y)
+    and scans[@scan_index].chunk.holds(@x, @y)
 }
 
-spec fn Cursor.will_reach<T: Equal + Copy + Owned>(self, parts: [Part<T>], cell: Cell<T>) -> Bool {
-  @part_index < parts.size and parts[@part_index].has(cell) and not precedes(cell.x, cell.y, @x, @y)
+spec fn Cursor.will_reach<T: Equal + Copy + Owned>(self, scans: [Scan<T>], cell: Cell<T>) -> Bool {
+  @scan_index < scans.size and scans[@scan_index].has(cell) and not precedes(cell.x, cell.y, @x, @y)
 }
