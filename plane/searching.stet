@@ -8,86 +8,80 @@ const looks_per_edge = 16
 // A search of the edges may turn out not to help. Beside fewer looks than this, that would show.
 const min_looks_to_search = 256
 
-// Returns rectangles that cover all of rect's filled cells. Each is in a different chunk.
+// Returns parts that cover all of a rectangle's filled cells. Each is in a different chunk.
+//
+// It takes the cheapest of three searches. A small rectangle takes a look at each of its places,
+// and a vast one at every chunk, unless far fewer chunks than that share its rows or its columns.
 fn Plane.filled_parts(self, rect: Rect) -> List<Rect> {
-  claim every part in result { @is_part_of(rect, part) }
-  claim result.all_distinct(part => @key_of_part(part))
-  claim every x: Int, y: Int {
-    if rect.contains(x, y) and @holds(x, y) { covers(result, x, y) }
-  }
+  claim @are_filled_parts(rect, result)
 
   range = @tiling.key_range(rect)
-  var parts = List<Rect>()
-
-  // A small rectangle takes a look at each of its places, and a vast one at every chunk, unless
-  // far fewer chunks than that share its rows or its columns.
   looks = if range.area() is some(places) { min(places, @chunks.size) } else { @chunks.size }
   if looks >= min_looks_to_search
-      and @edges.chunks_in_line_with(@tiling.area_around(rect), looks / looks_per_edge)
-        is some(keys) {
-    prove every x: Int, y: Int {
-      if rect.contains(x, y) and @holds(x, y) {
-        key = @tiling.key_of(x, y)
-        @chunks[key].box() is some(box)
-          and @chunks[key].area.encloses(box)
-          and @edges.records(key, box)
-          and keys.has(key)
-      }
-    }
-
-    for key in keys {
-      invariant every part in parts {
-        @is_part_of(rect, part) and not _rest.has(@key_of_part(part))
-      }
-
-      invariant parts.all_distinct(part => @key_of_part(part))
-      invariant every x: Int, y: Int {
-        is_done = not _rest.has(@tiling.key_of(x, y))
-        if rect.contains(x, y) and @holds(x, y) and is_done { covers(parts, x, y) }
-      }
-
-      if @chunks[key].box_within(rect) is some(part) { parts.push(part) }
-    }
+      and @search_by_edges(rect, max_edges: looks / looks_per_edge) is some(parts) {
+    parts
   } else if looks < @chunks.size {
-    for row in range.top..=range.bottom {
-      invariant every part in parts { @is_part_of(rect, part) and @key_of_part(part).row < row }
-      invariant parts.all_distinct(part => @key_of_part(part))
-      invariant every x: Int, y: Int {
-        if rect.contains(x, y) and @holds(x, y) and @tiling.index_of(y) < row {
-          covers(parts, x, y)
-        }
-      }
-
-      for column in range.left..=range.right {
-        invariant every part in parts {
-          key = @key_of_part(part)
-          @is_part_of(rect, part) and precedes(key.column, key.row, column, row)
-        }
-
-        invariant parts.all_distinct(part => @key_of_part(part))
-        invariant every x: Int, y: Int {
-          is_done = range.has_before(@tiling.index_of(x), @tiling.index_of(y), column, row)
-          if rect.contains(x, y) and @holds(x, y) and is_done { covers(parts, x, y) }
-        }
-
-        chunk = @chunks.get(ChunkKey { column, row }) else continue
-        if chunk.box_within(rect) is some(part) { parts.push(part) }
-      }
-    }
+    @search_each_place(rect, range)
   } else {
-    for _, chunk in @chunks {
-      invariant every part in parts {
-        @is_part_of(rect, part) and not _rest.has(@key_of_part(part))
-      }
+    @search_each_chunk(rect)
+  }
+}
 
-      invariant parts.all_distinct(part => @key_of_part(part))
-      invariant every x: Int, y: Int {
-        is_done = not _rest.has(@tiling.key_of(x, y))
-        if rect.contains(x, y) and @holds(x, y) and is_done { covers(parts, x, y) }
-      }
+// Looks at the chunks that share the rectangle's rows, or those that share its columns. It gives up
+// and returns none if both have max_edges edges or more.
+fn Plane.search_by_edges(self, rect: Rect, max_edges: Int) -> List<Rect>? {
+  claim if result is some(parts) { @are_filled_parts(rect, parts) }
 
+  keys = try @edges.chunks_in_line_with(@tiling.area_around(rect), max_edges)
+  prove every x: Int, y: Int {
+    if rect.contains(x, y) and @holds(x, y) {
+      key = @tiling.key_of(x, y)
+      @chunks[key].box() is some(box)
+        and @chunks[key].area.encloses(box)
+        and @edges.records(key, box)
+        and keys.has(key)
+    }
+  }
+
+  var parts = List<Rect>()
+  for key in keys {
+    invariant @are_parts_so_far(rect, parts, other => not _rest.has(other))
+
+    if @chunks[key].box_within(rect) is some(part) { parts.push(part) }
+  }
+
+  parts
+}
+
+// Looks at each place where the rectangle could have a chunk. `range` has their columns and rows.
+fn Plane.search_each_place(self, rect: Rect, range: Rect) -> List<Rect> {
+  require range == @tiling.key_range(rect)
+  claim @are_filled_parts(rect, result)
+
+  var parts = List<Rect>()
+  for row in range.top..=range.bottom {
+    invariant @are_parts_so_far(rect, parts, key => key.row < row)
+
+    for column in range.left..=range.right {
+      invariant @are_parts_so_far(rect, parts, key => precedes(key.column, key.row, column, row))
+
+      chunk = @chunks.get(ChunkKey { column, row }) else continue
       if chunk.box_within(rect) is some(part) { parts.push(part) }
     }
+  }
+
+  parts
+}
+
+// Looks at every chunk of the plane.
+fn Plane.search_each_chunk(self, rect: Rect) -> List<Rect> {
+  claim @are_filled_parts(rect, result)
+
+  var parts = List<Rect>()
+  for _, chunk in @chunks {
+    invariant @are_parts_so_far(rect, parts, key => not _rest.has(key))
+
+    if chunk.box_within(rect) is some(part) { parts.push(part) }
   }
 
   parts

@@ -31,11 +31,24 @@ spec fn Plane.is_part_of(self, rect: Rect, part: Rect) -> Bool {
   rect.encloses(part) and @tiling.is_in_one_chunk(part) and @chunks.has(@key_of_part(part))
 }
 
+// Whether the parts cover all of a rectangle's filled cells, and each is in a different chunk.
 spec fn Plane.are_filled_parts(self, rect: Rect, parts: [Rect]) -> Bool {
-  (every part in parts { @is_part_of(rect, part) })
+  @are_parts_so_far(rect, parts, _ => true)
+}
+
+// The same, for just the chunks that a search has been through.
+spec fn Plane.are_parts_so_far(
+  self,
+  rect: Rect,
+  parts: [Rect],
+  is_searched: fn(ChunkKey) -> Bool,
+) -> Bool {
+  (every part in parts { @is_part_of(rect, part) and is_searched(@key_of_part(part)) })
     and parts.all_distinct(part => @key_of_part(part))
     and every x: Int, y: Int {
-      if rect.contains(x, y) and @holds(x, y) { covers(parts, x, y) }
+      if rect.contains(x, y) and @holds(x, y) and is_searched(@tiling.key_of(x, y)) {
+        covers(parts, x, y)
+      }
     }
 }
 
