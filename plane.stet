@@ -19,6 +19,7 @@ import ./internals/chunks { Chunk, count_matches_cells, empty_cells_are_exact, s
 import ./internals/edges { Edges }
 import ./internals/grids
 import ./internals/histories { History }
+import ./internals/peaks { Peak }
 import ./internals/rects { covers, is_box_around, is_point, precedes }
 import ./internals/steps { OpenStep, Side, Step, is_listed_before }
 import ./internals/tilings { ChunkKey, Tiling }
@@ -70,7 +71,7 @@ pub type Plane<T: Equal + Copy + Owned> {
   pub readonly count: Size,  // The number of filled cells.
   tiling: Tiling,
   chunks: Map<ChunkKey, Chunk<T>>,
-  peak_chunks: Size,  // The most that `chunks` had at a removal, since it was last shrunk.
+  peak_chunks: Peak,
   edges: Edges,
   history: Box<History<T>>?,  // It's boxed to keep a plane that has none small.
 }
@@ -103,7 +104,7 @@ pub fn Plane.new(take background: T, chunk_size: ChunkSize = 32) -> Plane<T> {
     count: 0,
     tiling: Tiling { size: chunk_size },
     chunks: Map(),
-    peak_chunks: 0,
+    peak_chunks: Peak.new(),
     edges: Edges.new(),
     history: none,
   }

@@ -1,5 +1,6 @@
 // The steps that a plane remembers.
 
+import ./peaks { Peak }
 import ./steps { OpenStep, Side, Step }
 
 // The most finished steps that a history keeps. With a limit of 0, a plane has no history at all.
@@ -10,12 +11,12 @@ pub type History<T: Equal + Copy + Owned> {
   pub readonly limit: Limit,
   pub readonly steps: Deque<Step<T>>,  // The finished steps, from the oldest to the newest.
   pub readonly done: Size,  // This many of them can be undone, and the rest wait to be redone.
-  peak_steps: Size,  // The most that `steps` has had since it was last shrunk.
+  peak_steps: Peak,
 }
   claim @done <= @steps.size <= @limit
 
 pub fn History.new(limit: Limit) -> History<T> {
-  History { open: OpenStep.new(), limit, steps: Deque(), done: 0, peak_steps: 0 }
+  History { open: OpenStep.new(), limit, steps: Deque(), done: 0, peak_steps: Peak.new() }
 }
 
 // Makes a step the newest to undo. Those that were waiting to be redone are forgotten, and so is
@@ -36,12 +37,8 @@ pub fn History.keep(edit self, take step: Step<T>) {
   if @steps.size > @limit { @steps.pop_front() }
   @done = @steps.size
 
-  // The deque is only shrunk once most of its steps have gone, so that their removal pays for that.
-  @peak_steps = max(@peak_steps, @steps.size)
-  if @steps.size < @peak_steps / 4 {
-    @steps.shrink_to_fit()
-    @peak_steps = @steps.size
-  }
+  @peak_steps.rise_to(@steps.size)
+  if @peak_steps.should_shrink(@steps.size) { @steps.shrink_to_fit() }
 }
 
 // Goes back to the start of the step to undo, or on to the end of the step to redo. Returns that

@@ -80,19 +80,16 @@ fn Plane.apply_unrecorded(edit self, take write: ChunkWrite<T>) {
   }
 }
 
-// A map keeps room for the most entries that it has had, and its copies get a table as large. It's
-// only shrunk once most of them have gone, so that their removal pays for that.
+// The map is shrunk now and then, or it and its copies would keep their room for every chunk that
+// it once had.
 fn drop_chunk<T: Equal + Copy + Owned>(
   edit chunks: Map<ChunkKey, Chunk<T>>,
-  edit peak: Size,
+  edit peak: Peak,
   key: ChunkKey,
 ) {
-  peak = max(peak, chunks.size)
+  peak.rise_to(chunks.size)
   chunks.swap_remove(key)
-  if chunks.size < peak / 4 {
-    chunks.shrink_to_fit()
-    peak = chunks.size
-  }
+  if peak.should_shrink(chunks.size) { chunks.shrink_to_fit() }
 }
 
 fn too_many_cells() -> never { panic("more than 2^56 filled cells can't fit in memory") }
