@@ -56,8 +56,7 @@ pub fn start<T: Equal + Copy + Owned>(take scans: List<Scan<T>>) -> Walk<T> {
       }
     }
 
-    (x, y) = scan.chunk.first_filled(scan.part) else continue
-    cursors.push(Cursor { scan_index, x, y }, is_earlier)
+    if scan.first_cursor(scan_index) is some(cursor) { cursors.push(cursor, is_earlier) }
   }
 
   Walk { scans, cursors, backlog: none }
@@ -177,8 +176,8 @@ fn Walk.take_chunk(edit self) {
     return
   }
 
-  (x, y) = scan.chunk.first_filled(scan.part) else return
-  @cursors.push(Cursor { scan_index: @scans.size, x, y }, is_earlier)
+  cursor = scan.first_cursor(@scans.size) else return
+  @cursors.push(cursor, is_earlier)
   @scans.push(scan)
 }
 
@@ -217,6 +216,12 @@ fn Backlog.take_highest(edit self) -> Scan<T>? {
       return Scan { chunk, part }
     }
   }
+}
+
+// Returns a cursor on the scan's first filled cell, if it has one.
+fn Scan.first_cursor(self, scan_index: Size) -> Cursor? {
+  (x, y) = try @chunk.first_filled(@part)
+  Cursor { scan_index, x, y }
 }
 
 fn is_earlier(a: Cursor, b: Cursor) -> Bool { (a.y, a.x) < (b.y, b.x) }
