@@ -51,31 +51,32 @@ fn Plane.apply_unrecorded(edit self, take write: ChunkWrite<T>) {
   }
 
   proof empty_cells_are_exact(chunk)
-  if write is :clear(_) and old_box == part {
-    // There's no need to erase the cells of a chunk that's about to go.
-    @count -= old_count
-    @edges.update(key, old_box, none)
-    drop_chunk(edit @chunks, edit @peak_chunks, key)
-    return
+
+  // There's no need to erase the cells of a chunk that's about to go.
+  (new_count, new_box) = if write is :clear(_) and old_box == part {
+    (0, none)
+  } else {
+    chunk.apply(write)
+    (chunk.count, chunk.box())
   }
 
-  chunk.apply(write)
-  @count = Size.of(@count + chunk.count - old_count) else too_many_cells()
-  @edges.update(key, old_box, chunk.box())
+  @count = Size.of(@count + new_count - old_count) else too_many_cells()
+  @edges.update(key, old_box, new_box)
   spec written = chunk
   proof empty_cells_are_exact(written)
-  prove @count == @chunks.values().sum(each => each.count)
-  prove @edges.records(key, written.box())
+  prove @count == @chunks.values().sum(each => each.count) - written.count + new_count
+  prove @edges.records(key, new_box)
 
-  if chunk.count == 0 { drop_chunk(edit @chunks, edit @peak_chunks, key) }
+  if new_count == 0 { drop_chunk(edit @chunks, edit @peak_chunks, key) }
   prove every other: ChunkKey {
     other == key or identical(@chunks.get(other), (old @chunks).get(other))
   }
 
   prove every x: Int, y: Int {
+    inside = if new_count == 0 { @background } else { written.value(x, y) }
     identical(
       @value(x, y),
-      if @tiling.key_of(x, y) == key { written.value(x, y) } else { (old self).value(x, y) },
+      if @tiling.key_of(x, y) == key { inside } else { (old self).value(x, y) },
     )
   }
 }
