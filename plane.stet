@@ -134,12 +134,7 @@ pub fn Plane.chunk_count(self) -> Size {
 // Returns the smallest rectangle around the filled cells, or none if there are none.
 pub fn Plane.bounds(self) -> Rect? {
   claim never panics
-  claim every x: Int, y: Int {
-    if @holds(x, y) { result is some(box) and box.contains(x, y) }
-  }
-
-  claim if result is some(box) { @holds_in_column(box.left) and @holds_in_column(box.right) }
-  claim if result is some(box) { @holds_in_row(box.top) and @holds_in_row(box.bottom) }
+  claim is_box_around(result, (x, y) => @holds(x, y))
 
   prove every x: Int, y: Int {
     if @holds(x, y) {

@@ -10,7 +10,7 @@ import ../proofs/line_counts {
   is_filled_at, cell_is_counted, column_filled_in, filled_in_column, filled_in_row, recount,
   row_filled_in,
 }
-import ./rects { Rect, precedes }
+import ./rects { Rect, is_box_around, precedes }
 import ./tallies { Tally }
 import ./tilings { ChunkSize, max_side }
 
@@ -53,26 +53,8 @@ fn blank_grid<T: Copy + Owned>(width: ChunkSize, height: ChunkSize, background: 
 // Returns the smallest rectangle around the filled cells.
 pub fn Chunk.box(self) -> Rect? {
   claim (result is none) == (@count == 0)
-  claim every x: Int, y: Int {
-    if @holds(x, y) { result is some(box) and box.contains(x, y) }
-  }
-
+  claim is_box_around(result, (x, y) => @holds(x, y))
   claim if result is some(box) { @area.encloses(box) }
-  claim if result is some(box) {
-    any y: Int { @holds(box.left, y) }
-  }
-
-  claim if result is some(box) {
-    any y: Int { @holds(box.right, y) }
-  }
-
-  claim if result is some(box) {
-    any x: Int { @holds(x, box.top) }
-  }
-
-  claim if result is some(box) {
-    any x: Int { @holds(x, box.bottom) }
-  }
 
   prove every x: Int, y: Int {
     if @holds(x, y) {
