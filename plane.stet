@@ -416,15 +416,8 @@ pub fn Plane.replace(
   proof empty_cells_match(self, old_value, within)
   replacement = Replacement { old_value, new_value }
   matches = @find_matches(old_value, within) else fail TooManyMatches {}
-  if replacement.is_fill(@background) {
-    if matches.count > max_filled_cells - @count { fail TooManyMatches {} }
-
-    // If == has a tolerance, some of the matches may be filled already.
-    limit = max(max_cells, 0)
-    if matches.count > limit and @has_more_empty_cells(within, limit) { fail TooManyMatches {} }
-  }
-
   parts = if replacement.is_fill(@background) {
+    if not @has_room_to_fill(within, matches.count, max_cells) { fail TooManyMatches {} }
     @tiling.split(within)
   } else {
     take matches.filled_parts

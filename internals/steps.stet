@@ -49,6 +49,9 @@ pub fn OpenStep.record(edit self, write: ChunkWrite<T>, chunk: read Chunk<T>?, b
   }
 
   part = write.part()
+
+  // A blank write touches no cell of an empty row. A set or a stamp can be blank too, but a set has
+  // just one cell, and finding that out for a stamp can take a look at all of its cells.
   skips_empty_rows = write is (:clear(_) | :replace(_, _)) and write.is_blank(background)
   for y in part.top..=part.bottom {
     invariant every cx: Int, cy: Int {

@@ -31,7 +31,7 @@ pub fn ChunkWrite.part(self) -> Rect {
   }
 }
 
-// Whether the write leaves every empty cell empty.
+// Whether the write is *blank*, which means that it leaves every empty cell empty.
 pub fn ChunkWrite.is_blank(self, background: T) -> Bool {
   claim if result {
     every x: Int, y: Int {

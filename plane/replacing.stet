@@ -42,9 +42,18 @@ fn Plane.find_matches(self, wanted: T, rect: Rect) -> Matches? {
   Matches { count: try Int.of(count), filled_parts: parts }
 }
 
-fn Plane.has_more_empty_cells(self, rect: Rect, limit: Int) -> Bool {
-  claim result == (@count_of(@background, rect) > limit)
+// The rule on the size of a fill. Its matches have to fit in `count`, and the empty cells of its
+// rectangle can't be more than max_cells.
+fn Plane.has_room_to_fill(self, rect: Rect, match_count: Int, max_cells: Int) -> Bool {
+  spec empty_count = @count_of(@background, rect)
+  claim if empty_count <= match_count {
+    result == (@count + match_count <= max_filled_cells and empty_count <= max(max_cells, 0))
+  }
 
-  empty = @find_matches(@background, rect) else return true
-  empty.count > limit
+  if match_count > max_filled_cells - @count { return false }
+
+  // Every empty cell is a match, so few enough matches settle it. But if == has a tolerance, filled
+  // cells can match too, so it takes a second search to be sure that too many are empty.
+  limit = max(max_cells, 0)
+  match_count <= limit or (@find_matches(@background, rect) is some(empty) and empty.count <= limit)
 }
