@@ -218,8 +218,9 @@ fn Backlog.take_highest(edit self) -> Scan<T>? {
   }
 }
 
-// Returns a cursor on the scan's first filled cell, if it has one.
-fn Scan.first_cursor(self, scan_index: Size) -> Cursor? {
+// Returns a cursor on the scan's first filled cell, if it has one. As a call, it would make a walk
+// start a little more slowly.
+inline fn Scan.first_cursor(self, scan_index: Size) -> Cursor? {
   (x, y) = try @chunk.first_filled(@part)
   Cursor { scan_index, x, y }
 }
