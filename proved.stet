@@ -11,45 +11,54 @@ import ./internals/rects { precedes }
 import ./plane as planes { Cell, Grid, Plane, Rect, StepLimit, TooLarge, count_is_exact }
 import ./proofs/timelines { Timeline }
 
-pub fn prove_for_ints(background: Int, write: Write<Int>, rect: Rect) -> Bool {
+pub fn prove_for_ints(background: Int, write: Write<Int>, rect: Rect) {
   make_each_call(background, write, rect)
 }
 
-pub fn prove_for_floats(background: F64, write: Write<F64>, rect: Rect) -> Bool {
+pub fn prove_for_floats(background: F64, write: Write<F64>, rect: Rect) {
   make_each_call(background, write, rect)
 }
 
-pub fn prove_for_text(background: Text, write: Write<Text>, rect: Rect) -> Bool {
+pub fn prove_for_text(background: Text, write: Write<Text>, rect: Rect) {
   make_each_call(background, write, rect)
 }
 
-fn make_each_call<T: Equal + Copy + Owned>(background: T, write: Write<T>, rect: Rect) -> Bool {
+// This is never run, and tests nothing. It makes each call so that the call's claims are proved for
+// T, and has no use for the answers.
+fn make_each_call<T: Equal + Copy + Owned>(background: T, write: Write<T>, rect: Rect) {
   // The other claims are about calls that return, so one that hung would meet them.
   claim terminates
 
-  if background != background { return false }
+  if background != background { return }
   var plane = Plane.new(background)
   take_action(edit plane, :start(3))
   make_write(edit plane, write)
-  var timeline = Timeline.new(plane, 3, rect.left, rect.top)
-  timeline.write(write)
+  _ = default_replace(edit plane, background, background, rect)
+
+  _ = plane.get(0, 0)
+  _ = plane.is_empty()
+  _ = plane.chunk_count()
+  _ = plane.bounds()
+  _ = plane.undo_count()
+  _ = plane.redo_count()
+  _ = whole_walk(plane, rect)
+  _ = limited_cutout(plane, rect, rect.left)
+  _ = corner_of_cutout(plane, rect)
+  _ = Grid.filled_by(2, 3, (column, row) => copy plane.get(column, row))
 
   // Without this call, the lemma would only be proved for Int.
   proof count_is_exact(plane)
-  plane.is_empty()
-    or plane.chunk_count() == 1
-    or plane.undo_count() == plane.redo_count()
-    or timeline.finish() == timeline.cancel()
-    or timeline.undo() == timeline.redo()
-    or whole_walk(plane, rect).is_empty()
-    or plane.bounds() == rect
-    or default_replace(edit plane, background, background, rect) == 0
-    or limited_cutout(plane, rect, rect.left).cells.is_empty()
-    or corner_of_cutout(plane, rect) == plane.get(0, 0)
-    or Grid.filled_by(2, 3, (column, row) => copy plane.get(column, row)).cells.is_empty()
+
+  var timeline = Timeline.new(plane, 3, rect.left, rect.top)
+  timeline.write(write)
+  _ = timeline.finish()
+  _ = timeline.cancel()
+  _ = timeline.undo()
+  _ = timeline.redo()
 }
 
-// Among all of those calls, it takes a long search to prove that the grid has this cell.
+// Makes a Grid's calls. Among all of those above, it would take a long search to prove that the
+// grid has this cell.
 fn corner_of_cutout<T: Equal + Copy + Owned>(plane: Plane<T>, rect: Rect) -> T {
   Grid.of_rows(default_cutout(plane, rect).rows()).at(0, 0)
 }
@@ -107,9 +116,11 @@ fn default_cutout<T: Equal + Copy + Owned>(plane: Plane<T>, rect: Rect) -> Grid<
   claim fails == (rect.width() * rect.height() > 1 << 26)
   claim if fails TooLarge(refusal) { refusal.max_cells == 1 << 26 }
 
+  // corner_of_cutout needs the grid to have a cell.
   claim if succeeds { result.width > 0 and result.height > 0 }
 
-  // Wherever the marks are, the caller is never left holding more than a large picture.
+  // The first claim goes by the rectangle that was asked for. This one counts the cells that the
+  // caller is left holding, so it doesn't rely on how a Rect is measured or a grid is sized.
   claim if succeeds { result.cells.size <= 8192 * 8192 }
 
   plane.cutout(rect)
@@ -129,7 +140,8 @@ fn default_replace<T: Equal + Copy + Owned>(
     fails == (empty > 1 << 26 or old plane.count + matched > 1 << 56)
   }
 
-  // Wherever the marks are, the plane never gains more than a large picture.
+  // The claim above only says when a fill is refused. This one says that no replace, fill or not,
+  // adds more cells than the default limit.
   claim plane.count <= old plane.count + 8192 * 8192
 
   plane.replace(old_value, new_value, rect)
