@@ -4,6 +4,7 @@
 import plane { Cell, Grid, Plane, Rect, TooManyMatches }
 import random
 import tasks
+import ./timing { timed, timed_within }
 
 const side = 4096
 
@@ -80,7 +81,7 @@ fn recolored_board(chunk_size: Int) {
   board.stamp(Grid.filled(side, side, u8(1)), area.left, area.top)
   board.set(0, 0, 3)
 
-  within_a_second("replace", cells, () => {
+  timed_within(1s, "replace", cells, () => {
     board.replace(1, 2) == 16_777_215 and board.get(0, 0) == 3 and board.get(1, 0) == 2
   })
 
@@ -90,22 +91,23 @@ fn recolored_board(chunk_size: Int) {
   })
 }
 
-fn emptied_from_the_top() {
-  cells = 40_000
-  var board = Plane.new(0)
-  for i in 0..cells { board.set(100 * i, 100 * i, 1) }
+// Returns a plane whose 40,000 cells are 100 apart down a diagonal, and those cells in order.
+fn diagonal(chunk_size: Int, value_at: fn(Int) -> Int) -> (Plane<Int>, List<Cell<Int>>) {
+  var board = Plane.new(0, chunk_size)
+  cells = List.filled_by(40_000, i => Cell { x: 100 * i, y: 100 * i, value: value_at(i) })
+  for cell in cells { board.set(cell.x, cell.y, cell.value) }
+  (board, cells)
+}
 
-  start = Clock.monotonic()
-  timed("erase the first cell", cells, () => {
-    var erased = 0
-    while board.walk().first() is some(cell) {
-      if (cell.x, cell.y) != (100 * erased, 100 * erased) { return false }
-      if Clock.monotonic() - start > 2s { panic("{erased} first cells took over two seconds") }
+fn emptied_from_the_top() {
+  var (board, cells) = diagonal(32, _ => 1)
+  timed_within(2s, "erase the first cell", cells.size, () => {
+    for cell in cells {
+      if board.walk().first() != cell { return false }
       board.erase(cell.x, cell.y)
-      erased += 1
     }
 
-    erased == cells
+    board.walk().first() is none
   })
 }
 
@@ -183,33 +185,25 @@ fn shrinking_line(chunk_size: Int) {
 }
 
 fn lines_across_diagonal() {
-  cells = 40_000
-  var board = Plane.new(0, chunk_size: 4)
-  diagonal = List.filled_by(cells, i => Cell { x: 100 * i, y: 100 * i, value: i + 1 })
-  for cell in diagonal { board.set(cell.x, cell.y, cell.value) }
-
-  within_a_second("walk each row", cells, () => {
-    diagonal.all(cell => board.walk(endless_row(cell.y)).list() == [cell])
+  var (board, cells) = diagonal(4, i => i + 1)
+  timed_within(1s, "walk each row", cells.size, () => {
+    cells.all(cell => board.walk(endless_row(cell.y)).list() == [cell])
   })
 
-  within_a_second("walk each column", cells, () => {
-    diagonal.all(cell => board.walk(endless_column(cell.x)).list() == [cell])
+  timed_within(1s, "walk each column", cells.size, () => {
+    cells.all(cell => board.walk(endless_column(cell.x)).list() == [cell])
   })
 
-  within_a_second("clear each row", cells, () => {
-    for cell in diagonal { board.clear(endless_row(cell.y)) }
+  timed_within(1s, "clear each row", cells.size, () => {
+    for cell in cells { board.clear(endless_row(cell.y)) }
     board.chunk_count() == 0 and board.bounds() is none
   })
 }
 
 fn recolored_diagonal() {
-  cells = 40_000
-  var board = Plane.new(0, chunk_size: 4)
-  diagonal = List.filled_by(cells, i => 100 * i)
-  for at in diagonal { board.set(at, at, 1) }
-
-  within_a_second("replace in each row", cells, () => {
-    diagonal.all(y => board.replace(1, 2, endless_row(y)) == 1)
+  var (board, cells) = diagonal(4, _ => 1)
+  timed_within(1s, "replace in each row", cells.size, () => {
+    cells.all(cell => board.replace(1, 2, endless_row(cell.y)) == 1)
   })
 }
 
@@ -219,7 +213,7 @@ fn gaps_in_row() {
   xs = List.filled_by(cells, i => i * gap)
   for x in xs { board.set(x, 0, 1) }
 
-  within_a_second("walk each gap", cells, () => {
+  timed_within(1s, "walk each gap", cells, () => {
     xs.all(x => board.walk(Rect.between(x + 1, 0, x + gap - 1, 0)).first() is none)
   })
 }
@@ -227,17 +221,3 @@ fn gaps_in_row() {
 fn endless_row(y: Int) -> Rect { Rect { ..Rect.everywhere(), top: y, bottom: y } }
 
 fn endless_column(x: Int) -> Rect { Rect { ..Rect.everywhere(), left: x, right: x } }
-
-fn within_a_second<E>(name: Str, cells: Int, work: fn() -> Bool fails E) fails E {
-  start = Clock.monotonic()
-  timed(name, cells, work)
-  if Clock.monotonic() - start > 1s { panic("{name} took over a second") }
-}
-
-// The work returns whether its outcome was right.
-fn timed<E>(name: Str, cells: Int, work: fn() -> Bool fails E) fails E {
-  start = Clock.monotonic()
-  if not work() { panic("{name} gave the wrong result") }
-  nanoseconds = (Clock.monotonic() - start).float_seconds() * 1e9 / F64(cells)
-  Console.print("  {name.pad_end(24)} {nanoseconds.to_fixed(1).pad_start(8)} ns a cell")
-}

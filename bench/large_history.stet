@@ -2,10 +2,18 @@
 
 import plane { Grid, Plane, Rect }
 import tasks
+import ./timing { timed_within }
 
+// Each task is stopped if it takes more memory than its limit.
 fn main() {
-  within_limits("full board", 10s, 512 << 20, full_board)
-  within_limits("large chunk", 60s, 64 << 20, large_chunk)
+  Console.print("with a history")
+  timed_within(10s, "full board", 4096 * 4096, () => {
+    tasks.isolated(tasks.Limits { memory: 512 << 20 }, full_board)
+  })
+
+  timed_within(60s, "large chunk", 10_000_000, () => {
+    tasks.isolated(tasks.Limits { memory: 64 << 20 }, large_chunk)
+  })
 }
 
 fn full_board() -> Bool {
@@ -14,7 +22,7 @@ fn full_board() -> Bool {
   board.stamp(Grid.filled(4096, 4096, u8(1)), square.left, square.top)
   board.start_history(100_000)
 
-  within_time("200,000 steps", 1s, () => {
+  timed_within(1s, "steps", 200_000, () => {
     for i in 0..200_000 {
       board.set(i % 1000, i / 1000, 2)
       board.finish_step()
@@ -23,7 +31,7 @@ fn full_board() -> Bool {
     board.undo_count() == 100_000
   })
 
-  within_time("100,000 undos", 1s, () => {
+  timed_within(1s, "undos", 100_000, () => {
     undo_all(edit board) == 100_000 and board.get(999, 99) == 2 and board.get(0, 100) == 1
   })
 
@@ -51,18 +59,4 @@ fn undo_all<T: Equal + Copy + Owned>(edit board: Plane<T>) -> Int {
   var steps = 0
   while board.undo() is not none { steps += 1 }
   steps
-}
-
-// The task is stopped if it takes more memory than this.
-fn within_limits<E: Copy>(name: Str, time: Duration, memory: Int, work: fn() -> Bool fails E) {
-  within_time(name, time, () => tasks.isolated(tasks.Limits { memory }, work))
-}
-
-// The work returns whether its outcome was right.
-fn within_time<E>(name: Str, time: Duration, work: fn() -> Bool fails E) fails E {
-  start = Clock.monotonic()
-  if not work() { panic("{name} gave the wrong result") }
-  taken = Clock.monotonic() - start
-  Console.print("{name.pad_end(16)} {taken.ms()} ms")
-  if taken > time { panic("{name} took over {time}") }
 }
