@@ -1,4 +1,4 @@
-// Runs the same steps on a plane and on a Map of its filled cells, which knows nothing of chunks.
+// Runs the same calls on a plane and on a Map of its filled cells, which knows nothing of chunks.
 
 import plane { Cell, Grid, OutOfRange, Plane, Rect, TooLarge, TooManyMatches }
 import random
@@ -57,18 +57,18 @@ Parity is Sample {
   fn code(self) -> Int { @number }
 }
 
-// Steps keep to two stretches of each axis, so that they often meet. A stretch has `length` cells,
-// and a pattern's sides have at most `max_side`.
-table Scale | length: Int | max_side: Int {
+// Calls keep to two stretches of each axis, so that they often meet. A stretch has `length` cells,
+// and a pattern has at most `max_pattern` in each direction.
+table Scale | length: Int | max_pattern: Int {
   small     | 12          | 6
   large     | 96          | 69
 }
 
 type Stretch = around_zero | negative | lowest | highest
 
-// Offsets and sides wrap around at the scale's limits, which divide these ranges evenly.
+// Offsets and lengths wrap around at the scale's limits, which divide these ranges evenly.
 type Offset = Int where 0 <= it < 96
-type Side = Int where 0 <= it < 70
+type PatternLength = Int where 0 <= it < 70
 
 type Coordinate { is_away: Bool, offset: Offset }
 type Axis { home: Stretch, away: Stretch }
@@ -80,12 +80,12 @@ type SmallSize = Int where 1 <= it <= 17
 type LargeSize = Int where 18 <= it <= 48
 
 type Texture = mixed | solid | sparse
-type Pattern { width: Side, height: Side, texture: Texture, seed: u32 }
+type Pattern { width: PatternLength, height: PatternLength, texture: Texture, seed: u32 }
 
 // A fill's limit. It's often close to the number of cells that a small rectangle has.
 type Allowance = by_default | few(i8) | any_number(Int)
 
-type Step =
+type Call =
   | set(Spot, Code)
   | erase(Spot)
   | walk(Spot, Spot)
@@ -98,8 +98,8 @@ type Step =
 
 type Model = Map<(Int, Int), Int>
 
-test "a plane agrees with the model" (size: SmallSize, x: Axis, y: Axis, steps: List<Step>) {
-  compare(Plane.new(background, size), World { scale: :small, x, y }, steps)
+test "a plane agrees with the model" (size: SmallSize, x: Axis, y: Axis, calls: List<Call>) {
+  compare(Plane.new(background, size), World { scale: :small, x, y }, calls)
 }
 
 test "planes of floats and of records agree with the model" (
@@ -108,9 +108,9 @@ test "planes of floats and of records agree with the model" (
   y: Axis,
   seed: u32,
 ) {
-  (world, steps) = (World { scale: :small, x, y }, random_steps(60, seed))
-  compare(Plane.new(F64.from_code(background), size), world, steps)
-  compare(Plane.new(Tile.from_code(background), size), world, steps)
+  (world, calls) = (World { scale: :small, x, y }, random_calls(60, seed))
+  compare(Plane.new(F64.from_code(background), size), world, calls)
+  compare(Plane.new(Tile.from_code(background), size), world, calls)
 }
 
 // Generated lists are short, and seldom fill a chunk or empty it again.
@@ -120,7 +120,7 @@ test "a plane agrees with the model over a long run" (
   y: Axis,
   seed: u32,
 ) {
-  compare(Plane.new(background, size), World { scale: :small, x, y }, random_steps(60, seed))
+  compare(Plane.new(background, size), World { scale: :small, x, y }, random_calls(60, seed))
 }
 
 test "full chunks of the default size agree with the model" (x: Axis, y: Axis, seed: u32) {
@@ -179,13 +179,13 @@ fn compare_from_full<T: Sample>(take actual: Plane<T>, world: World, seed: u32) 
   corner = Spot { x: world.before_chunk(world.x, size), y: world.before_chunk(world.y, size) }
   (x, y) = world.point(corner)
   expect [x, y].all(at => at.floor_mod(size) == 0 or (at + 1).floor_mod(size) == 0)
-  compare(actual, world, [Step.stamp(corner, block)] + random_steps(20, seed))
+  compare(actual, world, [Call.stamp(corner, block)] + random_calls(20, seed))
 }
 
-fn compare<T: Sample>(take actual: Plane<T>, world: World, steps: [Step]) {
+fn compare<T: Sample>(take actual: Plane<T>, world: World, calls: [Call]) {
   var model = Model()
-  for step in steps {
-    take_step(world, step, edit actual, edit model)
+  for call in calls {
+    make_call(world, call, edit actual, edit model)
     expect_same_summary(actual, model)
   }
 
@@ -194,8 +194,8 @@ fn compare<T: Sample>(take actual: Plane<T>, world: World, steps: [Step]) {
   }
 }
 
-fn take_step<T: Sample>(world: World, step: Step, edit actual: Plane<T>, edit model: Model) {
-  match step {
+fn make_call<T: Sample>(world: World, call: Call, edit actual: Plane<T>, edit model: Model) {
+  match call {
     :set(spot, code) => {
       (x, y) = world.point(spot)
       actual.set(x, y, T.from_code(code))
@@ -232,7 +232,7 @@ fn take_step<T: Sample>(world: World, step: Step, edit actual: Plane<T>, edit mo
         codes.height,
         (column, row) => T.from_code(codes.at(column, row)),
       )
-      is_opaque = step is :stamp(_, _)
+      is_opaque = call is :stamp(_, _)
       if not grid.cells.is_empty() and not (fits(x, grid.width) and fits(y, grid.height)) {
         expect actual.stamp(grid, x, y) fails OutOfRange {}
         expect actual.overlay(grid, x, y) fails OutOfRange {}
@@ -387,11 +387,11 @@ fn fits(first: Int, length: i128) -> Bool { first + length - 1 <= Int.max_value(
 
 fn Pattern.codes(self, scale: Scale) -> Grid<Int> {
   var rng = random.new(@seed)
-  sides = scale.max_side + 1
-  Grid.filled_by(@width % sides, @height % sides, (_, _) => match @texture {
+  lengths = scale.max_pattern + 1
+  Grid.filled_by(@width % lengths, @height % lengths, (_, _) => match @texture {
     :mixed => rng.below(4)
     :solid => 2 * rng.below(2)
-    :sparse => if rng.below(sides * 2) == 0 { 0 } else { background }
+    :sparse => if rng.below(lengths * 2) == 0 { 0 } else { background }
   })
 }
 
@@ -447,12 +447,12 @@ fn World.replaced_rect(
   @rect(from, Spot { x, y })
 }
 
-fn random_steps(count: Int, seed: u32) -> List<Step> {
+fn random_calls(count: Int, seed: u32) -> List<Call> {
   var rng = random.new(seed)
-  List.filled_by(count, _ => random_step(edit rng))
+  List.filled_by(count, _ => random_call(edit rng))
 }
 
-fn random_step(edit rng: random.Rng) -> Step {
+fn random_call(edit rng: random.Rng) -> Call {
   spot = random_spot(edit rng)
   match rng.below(14) {
     0 => :erase(spot)
@@ -487,19 +487,19 @@ fn random_pattern(edit rng: random.Rng) -> Pattern {
   Pattern { width: rng.below(70), height: rng.below(70), texture, seed: u32(rng.below(1 << 32)) }
 }
 
-// The model's history copies all of the cells for each of its steps, which it calls strokes.
+// The model's history copies all of the cells for each of its steps.
 
 type Limit = Int where 0 <= it <= 6
-type Action = call(Step) | start(Limit) | finish | cancel | undo | redo
+type Action = call(Call) | start(Limit) | finish | cancel | undo | redo
 
-type Stroke { start: Model, end: Model, changed: List<(Int, Int)> }
+type ModelStep { start: Model, end: Model, changed: List<(Int, Int)> }
 
 type ModelHistory {
   limit: Int = 0,
   start: Model = Model(),
   written: List<Rect> = [],
-  to_undo: List<Stroke> = [],
-  to_redo: List<Stroke> = [],
+  to_undo: List<ModelStep> = [],
+  to_redo: List<ModelStep> = [],
 }
 
 test "a history agrees with the model" (size: SmallSize, x: Axis, y: Axis, actions: List<Action>) {
@@ -520,7 +520,7 @@ test "histories of each type agree with the model over a long run" (
   compare_histories(Plane.new(Parity.from_code(background), size), world, actions)
 }
 
-test "a history of large strokes agrees with the model" (
+test "a history of large steps agrees with the model" (
   size: LargeSize,
   x: Axis,
   y: Axis,
@@ -533,27 +533,27 @@ test "a history of large strokes agrees with the model" (
 fn compare_histories<T: Sample>(take actual: Plane<T>, world: World, actions: [Action]) {
   var model = Model(), history = ModelHistory {}
   for action in actions {
-    stroke = history.open_stroke(model, (a, b) => T.from_code(a) == T.from_code(b))
+    step = history.open_step(model, (a, b) => T.from_code(a) == T.from_code(b))
     match action {
-      :call(step) => {
-        if history.limit > 0 { history.written.append(written_by<T>(world, step, model)) }
-        take_step(world, step, edit actual, edit model)
+      :call(call) => {
+        if history.limit > 0 { history.written.append(written_by<T>(world, call, model)) }
+        make_call(world, call, edit actual, edit model)
       }
       :start(limit) => {
         actual.start_history(limit)
         history = ModelHistory { limit }
       }
       :finish => {
-        history.finish(stroke)
-        expect actual.finish_step() == stroke.report()
+        history.finish(step)
+        expect actual.finish_step() == step.report()
       }
-      :cancel => expect actual.cancel_step() == stroke.restore(stroke.start, edit model)
+      :cancel => expect actual.cancel_step() == step.restore(step.start, edit model)
       :undo => {
-        history.finish(stroke)
+        history.finish(step)
         expect actual.undo() == history.undo(edit model)
       }
       :redo => {
-        history.finish(stroke)
+        history.finish(step)
         expect actual.redo() == history.redo(edit model)
       }
     }
@@ -571,8 +571,8 @@ fn compare_histories<T: Sample>(take actual: Plane<T>, world: World, actions: [A
 
 // Returns the cells that a call writes, whether or not it changes them. A refused one writes none.
 // A replace's are given without the empty ones that stay empty.
-fn written_by<T: Sample>(world: World, step: Step, model: Model) -> List<Rect> {
-  match step {
+fn written_by<T: Sample>(world: World, call: Call, model: Model) -> List<Rect> {
+  match call {
     :walk(_, _) | :cutout(_, _) => []
     :set(spot, _) | :erase(spot) => [world.rect(spot, spot)]
     :clear(from, to) => [world.rect(from, to)]
@@ -592,7 +592,7 @@ fn written_by<T: Sample>(world: World, step: Step, model: Model) -> List<Rect> {
       if not (fits(x, codes.width) and fits(y, codes.height)) { return cells }
       for row, values in codes.rows() {
         for column, code in values {
-          if step is :stamp(_, _) or not is_blank(code) {
+          if call is :stamp(_, _) or not is_blank(code) {
             cells.push(Rect.sized(x + column, y + row, 1, 1))
           }
         }
@@ -603,45 +603,45 @@ fn written_by<T: Sample>(world: World, step: Step, model: Model) -> List<Rect> {
   }
 }
 
-fn ModelHistory.open_stroke(self, model: Model, are_equal: fn(Int, Int) -> Bool) -> Stroke {
+fn ModelHistory.open_step(self, model: Model, are_equal: fn(Int, Int) -> Bool) -> ModelStep {
   changed = Set.of(@start.keys() + model.keys()).keys().filter(((x, y)) => {
     not are_equal(read_cell(model, x, y), read_cell(@start, x, y))
       and @written.any(rect => rect.contains(x, y))
   })
 
-  Stroke { start: @start, end: model, changed }
+  ModelStep { start: @start, end: model, changed }
 }
 
-fn ModelHistory.finish(edit self, stroke: Stroke) {
-  if stroke.changed.is_empty() { return }
-  @to_undo.push(stroke)
+fn ModelHistory.finish(edit self, step: ModelStep) {
+  if step.changed.is_empty() { return }
+  @to_undo.push(step)
   @to_redo = []
   if @to_undo.size > @limit { @to_undo.remove(0) }
 }
 
 fn ModelHistory.undo(edit self, edit model: Model) -> Rect? {
-  stroke = try @to_undo.pop()
-  @to_redo.push(stroke)
-  stroke.restore(stroke.start, edit model)
+  step = try @to_undo.pop()
+  @to_redo.push(step)
+  step.restore(step.start, edit model)
 }
 
 fn ModelHistory.redo(edit self, edit model: Model) -> Rect? {
-  stroke = try @to_redo.pop()
-  @to_undo.push(stroke)
-  stroke.restore(stroke.end, edit model)
+  step = try @to_redo.pop()
+  @to_undo.push(step)
+  step.restore(step.end, edit model)
 }
 
-fn Stroke.restore(self, values: Model, edit model: Model) -> Rect? {
+fn ModelStep.restore(self, values: Model, edit model: Model) -> Rect? {
   for (x, y) in @changed { write_cell(edit model, x, y, read_cell(values, x, y)) }
   @report()
 }
 
-fn Stroke.report(self) -> Rect? { box_around(Map.of(@changed, at => (at, 0))) }
+fn ModelStep.report(self) -> Rect? { box_around(Map.of(@changed, at => (at, 0))) }
 
 // Undos and redos come in runs, so that they reach both ends of the history.
 fn random_actions(count: Int, seed: u32) -> List<Action> {
   var rng = random.new(seed)
-  var actions: List<Action> = [:call(random_step(edit rng)), :start(1 + rng.below(6))]
+  var actions: List<Action> = [:call(random_call(edit rng)), :start(1 + rng.below(6))]
   while actions.size < count {
     match rng.below(60) {
       0 => actions.push(:start(rng.below(7)))
@@ -649,7 +649,7 @@ fn random_actions(count: Int, seed: u32) -> List<Action> {
       13..=15 => actions.push(:cancel)
       16..=21 => actions.grow_by(1 + rng.below(4), :undo)
       22..=29 => actions.grow_by(1 + rng.below(3), :redo)
-      else => actions.push(:call(random_step(edit rng)))
+      else => actions.push(:call(random_call(edit rng)))
     }
   }
 
