@@ -180,4 +180,4 @@ A call panics if one of these is false:
 - What a history costs. test/costs.stet fails if the work of recording and the four actions grows with the space between chunks, the other chunks or the other steps. tests/memory.tests checks the memory of open, finished and forgotten steps, and bench/large_history.stet holds long histories and a step of 16 million cells to limits of time and memory. The cost with history off was only measured by hand.
 - That a refused cutout or fill takes no memory for its cells, and that a first write of an Int fits in 256 MB at any chunk size (tests/memory.tests).
 - What an `==` with a tolerance loses, and that a fill's limit still counts only the empty cells (tests/tolerance.tests).
-- Other cell types. tests/model.tests runs random steps on a plain Map and on planes of Int, F64 and a record, around zero, at negative coordinates and at both ends of Int. Its chunk sizes go from 1 to 48 for Int, and it starts the larger ones, and the default, with a full chunk. It also compares histories with a model that copies every cell for each step, for those types and one whose values can be `==` without being the same. test/importer.sh releases and runs a program whose cell types have an `==` that might panic or never return.
+- Other cell types. tests/models/ runs random steps on a plain Map and on planes of Int, F64 and a record, around zero, at negative coordinates and at both ends of Int. Its chunk sizes go from 1 to 48 for Int, and it starts the larger ones, and the default, with a full chunk. It also compares histories with a model that copies every cell for each step, for those types and one whose values can be `==` without being the same. test/importer.sh releases and runs a program whose cell types have an `==` that might panic or never return.
