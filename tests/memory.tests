@@ -4,6 +4,23 @@
 import plane { ChunkSize, Grid, Plane, Rect, TooLarge, TooManyMatches }
 import tasks
 
+const memory_limit = 8 << 20
+
+// What a plane with chunks of one Int may hold: so much for itself, and so much for each chunk.
+const plane_bytes = 64 << 10
+const chunk_bytes = 2 << 10
+
+// Whether a plane takes no more than this many bytes, once it has been made.
+fn fits_in<E: Copy>(bytes: Int, make: fn() -> Plane<Int> fails E) -> Bool {
+  tasks.isolated(tasks.Limits { memory: memory_limit }, () => {
+    board = make()
+
+    // The task is stopped if this doesn't fit beside the plane.
+    rest = List.filled(memory_limit - bytes, u8(1))
+    rest.last() == 1 and board.walk().count() == board.count
+  })
+}
+
 test "the copies of a plane that was once large are small" {
   var board = Plane.new(0, chunk_size: 1)
   board.stamp(Grid.filled(100, 100, 1), 0, 0)
@@ -20,23 +37,16 @@ type Eraser = set | erase | stamp | copy_rect | clear | replace
 type Spacing = Int where 2 <= it <= 5000
 
 const length = 5000
-const memory_limit = 8 << 20
-
-// What a plane with chunks of one Int may hold: so much for itself, and so much for each chunk.
-const plane_bytes = 64 << 10
-const chunk_bytes = 2 << 10
 
 test "however chunks are emptied, their memory is free for other uses" (
   eraser: Eraser,
   spacing: Spacing,
 ) {
-  limits = tasks.Limits { memory: memory_limit }
-  expect tasks.isolated(limits, () => {
+  dots = length.ceil_div(spacing)
+  expect fits_in(plane_bytes + dots * chunk_bytes, () => {
     board = dotted_line(eraser, spacing)
-
-    // The task is stopped if this doesn't fit beside the plane.
-    rest = List.filled(memory_limit - plane_bytes - board.chunk_count() * chunk_bytes, u8(1))
-    rest.last() == 1 and board.walk().count() == length.ceil_div(spacing)
+    expect board.count == dots
+    board
   })
 }
 
@@ -126,15 +136,6 @@ test "with history off, a replace takes no memory for the cells that it recolors
     board.replace(0, 1, Rect.sized(0, 0, size, size))
     board.replace(1, 2)
   }) == size * size
-}
-
-// Whether a plane takes no more than this many bytes, once it has been made.
-fn fits_in<E: Copy>(bytes: Int, make: fn() -> Plane<Int> fails E) -> Bool {
-  tasks.isolated(tasks.Limits { memory: memory_limit }, () => {
-    board = make()
-    rest = List.filled(memory_limit - bytes, u8(1))
-    rest.last() == 1 and board.walk().count() == board.count
-  })
 }
 
 test "a finished step only holds the cells that it changed, whatever the chunk size" {
