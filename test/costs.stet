@@ -1,6 +1,9 @@
 // Checks that a call's cost doesn't grow with what it's meant to ignore. Each case runs at a small
 // size and at a large one. `stet eval --cost` counts the work, so a busy machine can't change the
 // outcome, as it could with a clock.
+//
+// To add a case, add one `check` to a list below. It names the call, says which sizes its cost has
+// to ignore, and makes it.
 
 import exec
 import plane { Grid, Plane, Rect }
@@ -39,69 +42,25 @@ table Growth     | small: Int | large: Int | max_ratio: Int {
   other_steps    | 10         | 10_000     | 1
 }
 
-table Case             | growth: Growth {
-  describe             | :other_chunks
-  get                  | :other_chunks
-  add_chunk            | :other_chunks
-  drop_outermost_chunk | :other_chunks
-  small_cutout         | :other_chunks
-  small_walk           | :other_chunks
-  small_clear          | :other_chunks
-  small_copy           | :other_chunks
-  small_stamp          | :other_chunks
-  small_overlay        | :other_chunks
-  small_replace        | :other_chunks
-  small_fill           | :other_chunks
-  wide_walk            | :crowd
-  thin_cutout          | :arms
-  thin_walk            | :arms
-  thin_clear           | :arms
-  thin_copy_from       | :arms
-  thin_copy_onto       | :arms
-  thin_replace         | :arms
-  walk_along_bar       | :arms_and_bar
-  crossing_cutout      | :crossing
-  crossing_walk        | :crossing
-  crossing_replace     | :crossing
-  wide_crossing_walk   | :busy_crossing
-  first_cell           | :chunks_below
-  stopped_walks        | :chunks_below
-  walk_across_gaps     | :short_distance
-  walk_across_space    | :distance
-  clear_across_space   | :distance
-  copy_across_space    | :distance
-  replace_across_space | :distance
-  count_empty_space    | :distance
-  set_in_chunk         | :chunk_size
-  write_background     | :chunk_size
-  walk_lone_cells      | :chunk_size
-  copy_lone_cells      | :chunk_size
-  replace_lone_cells   | :chunk_size
-  walk_corners         | :empty_rows
-  clear_corners        | :empty_rows
-  replace_corners      | :empty_rows
-  walk_all             | :own_chunks
-  clear_all            | :own_chunks
-  copy_all             | :own_chunks
-  replace_all          | :own_chunks
-  small_step           | :other_chunks
-  thin_step            | :arms
-  step_across_space    | :distance
-  step_moves_lone_cell | :chunk_size
-  step_clears_corners  | :empty_rows
-  step_paints_corners  | :empty_rows
-  step_clears_all      | :own_chunks
-  step_at_limit        | :other_steps
-}
+type Case { name: Text, growth: Growth }
+
+// A closure can't be stored, so the cases can't be a list of values. A pass goes by all of them
+// instead. It lists each one, and runs the one that it's asked for, if any.
+type Pass { trial: Trial?, cases: List<Case> = [], has_done_job: Bool = false }
+
+// One run of a case, by its position. A run without the call measures what's to be left out.
+type Trial { position: Int, size: Int, is_called: Bool }
 
 fn main() -> u8 {
   var failures = 0
-  work = measure_all()
-  for i, case in Case.all {
+  cases = make_pass(none).cases
+  work = measure_all(cases)
+  for i, case in cases {
     (small, large) = (work[4 * i + 1] - work[4 * i], work[4 * i + 3] - work[4 * i + 2])
     is_fine = small > 0 and large <= small * case.growth.max_ratio
     verdict = if is_fine { "ok" } else { "FAILED" }
-    Console.print("{case.name.pad_end(22)} {small} to {large} units: {verdict}")
+    label = "{case.name}, {case.growth.name}"
+    Console.print("{label.pad_end(44)} {small} to {large} units: {verdict}")
     if not is_fine { failures += 1 }
   }
 
@@ -109,11 +68,11 @@ fn main() -> u8 {
 }
 
 // Returns four counts for each case: the small plane without the call and with it, then the large.
-fn measure_all() -> List<Int> {
+fn measure_all(cases: [Case]) -> List<Int> {
   var lines = ""
-  for case in Case.all {
+  for position, case in cases {
     for size in [case.growth.small, case.growth.large] {
-      for is_called in [false, true] { lines.add("run(:{case.name}, {size}, {is_called})\n") }
+      for is_called in [false, true] { lines.add("run({position}, {size}, {is_called})\n") }
     }
   }
 
@@ -121,20 +80,258 @@ fn measure_all() -> List<Int> {
   report = exec.output("stet eval test/costs.stet --cost --for 10m", options, input: lines)
   work =
     report.lines().filter_map(line => (try line.trim().strip_prefix("cost: ")).cut(' ').0.to_int())
-  if work.size != 4 * Case.all.size or report.count("=> true") != work.size {
+  if work.size != 4 * cases.size or report.count("=> true") != work.size {
     panic("not every case ran:\n{report}")
   }
 
   work
 }
 
-// Returns true if the call did its job, since one that did nothing would be cheap.
-pub fn run(case: Case, size: Int, is_called: Bool) -> Bool {
-  var board = prepare(case.growth, size)
-  not is_called or make_call(case, edit board)
+pub fn run(position: Int, size: Int, is_called: Bool) -> Bool {
+  make_pass(Trial { position, size, is_called }).has_done_job
 }
 
-// Each plane has a filled cell at (0, 0), and no other within 8 cells of it.
+fn make_pass(take trial: Trial?) -> Pass {
+  var pass = Pass { trial }
+  check_cells(edit pass)
+  check_reading(edit pass)
+  check_writing(edit pass)
+  check_replacing(edit pass)
+  check_history(edit pass)
+  pass
+}
+
+// Declares a case for each growth. The call returns true if it did its job, since one that did
+// nothing would be cheap.
+fn Pass.check<E>(edit self, name: Str, growths: [Growth], call: fn(edit Plane<Int>) -> Bool fails E)
+    fails E {
+  for growth in growths {
+    if @trial is some(trial) and trial.position == @cases.size {
+      var board = prepare(growth, trial.size)
+      @has_done_job = not trial.is_called or call(edit board)
+    }
+
+    @cases.push(Case { name, growth })
+  }
+}
+
+// This covers nine places for chunks, if their size is 4.
+const near = Rect.between(-4, -4, 4, 4)
+
+fn check_cells(edit pass: Pass) {
+  pass.check("describe", [:other_chunks], (edit board) => {
+    board.bounds()?.left == 0 and board.chunk_count() == board.count and not board.is_empty()
+  })
+
+  pass.check("get", [:other_chunks], (edit board) => board.get(0, 0) == 1 and board.get(-1, 0) == 0)
+  pass.check("add a chunk", [:other_chunks], (edit board) => {
+    before = board.count
+    board.set(-1, 0, 1)
+    board.chunk_count() == before + 1
+  })
+
+  pass.check("drop the outermost chunk", [:other_chunks], (edit board) => {
+    board.erase(0, 0)
+    board.bounds()?.left == 100
+  })
+
+  pass.check("set in a chunk", [:chunk_size], (edit board) => {
+    before = board.count
+    board.set(1, 1, 1)
+    board.erase(1, 1)
+    board.count == before
+  })
+
+  // None of these may make a chunk, only to drop it again.
+  pass.check("write the background", [:chunk_size], (edit board) => {
+    before = board.count
+    board.erase(-1, -1)
+    board.stamp(Grid.filled(2, 2, 0), -2, -2)
+    board.overlay(Grid.filled(2, 2, 0), -2, -2)
+    board.count == before
+  })
+}
+
+fn check_reading(edit pass: Pass) {
+  pass.check("small cutout", [:other_chunks, :crossing], (edit board) => {
+    board.cutout(near).at(4, 4) == 1
+  })
+
+  pass.check("thin cutout", [:arms], (edit board) => {
+    strips(80_000).all(strip => board.cutout(strip).at(0, 0) == 1)
+  })
+
+  pass.check(
+    "small walk",
+    [:other_chunks, :crossing],
+    (edit board) => board.walk(near).count() == 1,
+  )
+  pass.check("wide walk", [:crowd, :busy_crossing], (edit board) => {
+    board.walk(Rect.between(-80, -80, 79, 79)).count() == 1
+  })
+
+  pass.check("thin walk", [:arms], (edit board) => {
+    strips(cross_gap).all(strip => board.walk(strip).count() == 1)
+  })
+
+  pass.check("walk along the bar", [:arms_and_bar], (edit board) => {
+    board.walk(Rect { ..Rect.everywhere(), top: 1000, bottom: 1000 }).count() == bar_cells
+  })
+
+  pass.check("walk the bounds", [:short_distance], (edit board) => {
+    board.walk(filled_bounds(board)).count() == board.count
+  })
+
+  pass.check("walk it all", [:distance, :chunk_size, :empty_rows, :own_chunks], (edit board) => {
+    board.walk().count() == board.count
+  })
+
+  pass.check("first cell", [:chunks_below], (edit board) => {
+    board.walk().first()?.y == filled_bounds(board).top
+  })
+
+  pass.check("stopped walks", [:chunks_below], (edit board) => {
+    for stop in 0..tip_cells {
+      if not (board.walk().get(stop) is some(cell) and cell.y <= 0) { return false }
+    }
+
+    true
+  })
+}
+
+fn check_writing(edit pass: Pass) {
+  pass.check("small stamp", [:other_chunks], (edit board) => {
+    before = board.count
+    board.stamp(Grid.filled(2, 2, 1), -1, -1)
+    board.count == before + 3
+  })
+
+  pass.check("small overlay", [:other_chunks], (edit board) => {
+    before = board.count
+    board.overlay(Grid.filled(2, 2, 1), -1, -1)
+    board.count == before + 3
+  })
+
+  pass.check("small clear", [:other_chunks], (edit board) => {
+    before = board.count
+    board.clear(near)
+    board.count == before - 1
+  })
+
+  pass.check("thin clear", [:arms], (edit board) => {
+    before = board.count
+    for strip in strips(cross_gap) { board.clear(strip) }
+    board.count == before - 4
+  })
+
+  pass.check("clear the bounds", [:distance, :empty_rows, :own_chunks], (edit board) => {
+    board.clear(filled_bounds(board))
+    board.is_empty()
+  })
+
+  pass.check("small copy", [:other_chunks], (edit board) => {
+    before = board.count
+    board.copy_rect(near, -40, -40)
+    board.count == before + 1
+  })
+
+  pass.check("copy from a thin source", [:arms], (edit board) => {
+    before = board.count
+    for strip in strips(cross_gap) { board.copy_rect(strip, 100, 100) }
+    board.count == before + 1
+  })
+
+  pass.check("copy onto a thin target", [:arms], (edit board) => {
+    before = board.count
+    for strip in strips(cross_gap) {
+      board.copy_rect(strip.moved_to(100, 100), strip.left, strip.top)
+    }
+
+    board.count == before - 4
+  })
+
+  pass.check("copy the bounds", [:distance, :chunk_size, :own_chunks], (edit board) => {
+    before = board.count
+    board.copy_rect(filled_bounds(board), 0, 1)
+    board.count == 2 * before
+  })
+}
+
+fn check_replacing(edit pass: Pass) {
+  pass.check("small replace", [:other_chunks, :crossing], (edit board) => {
+    board.replace(1, 2, near) == 1 and board.get(0, 0) == 2
+  })
+
+  pass.check("small fill", [:other_chunks], (edit board) => {
+    before = board.count
+    board.replace(0, 2, near) == 80 and board.count == before + 80
+  })
+
+  pass.check("thin replace", [:arms], (edit board) => {
+    strips(cross_gap).all(strip => board.replace(1, 2, strip) == 1)
+  })
+
+  pass.check("replace it all", [:distance, :chunk_size, :empty_rows, :own_chunks], (edit board) => {
+    before = board.count
+    board.replace(1, 2) == before and board.get(0, 0) == 2
+  })
+
+  pass.check("count empty space", [:distance], (edit board) => {
+    before = board.count
+    board.replace(0, 0, filled_bounds(board)) + before == filled_bounds(board).area()
+  })
+}
+
+fn check_history(edit pass: Pass) {
+  pass.check("small step", [:other_chunks], (edit board) => {
+    take_each_action(edit board, (edit plane) => plane.copy_rect(near, -40, -40))
+  })
+
+  pass.check("thin step", [:arms], (edit board) => {
+    take_each_action(edit board, (edit plane) => {
+      for strip in strips(cross_gap) { plane.clear(strip) }
+    })
+  })
+
+  pass.check("step clears it all", [:distance, :own_chunks], (edit board) => {
+    take_each_action(edit board, (edit plane) => plane.clear(Rect.everywhere()))
+  })
+
+  // No action may drop the cell's chunk, only to make it again.
+  pass.check("step moves a lone cell", [:chunk_size], (edit board) => {
+    take_each_action(edit board, (edit plane) => {
+      plane.set(1, 1, 1)
+      plane.erase(0, 0)
+    })
+  })
+
+  // An undo would have to make the chunks again, which does take time for all of their cells.
+  pass.check("step clears corners", [:empty_rows], (edit board) => {
+    board.start_history(1)
+    board.clear(filled_bounds(board))
+    board.finish_step() is not none
+  })
+
+  pass.check("step paints corners", [:empty_rows], (edit board) => {
+    take_each_action(edit board, (edit plane) => { plane.replace(1, 2) })
+  })
+
+  pass.check("step at the limit", [:other_steps], (edit board) => {
+    take_each_action(edit board, (edit plane) => plane.set(0, 0, -1))
+  })
+}
+
+// Records the writes and cancels them, and then makes them again to be finished, undone and redone.
+fn take_each_action<E>(edit board: Plane<Int>, write: fn(edit Plane<Int>) fails E) -> Bool fails E {
+  if board.undo_count() == 0 { board.start_history(10) }
+  write(edit board)
+  box = board.cancel_step() else return false
+  write(edit board)
+  board.finish_step() == box and board.undo() == box and board.redo() == box
+}
+
+// Returns the plane that a growth stands for, at one size. Each has a filled cell at (0, 0), and no
+// other within 8 cells of it.
 fn prepare(growth: Growth, size: Int) -> Plane<Int> {
   (chunk_size, cells, gap) = match growth {
     :other_chunks | :crowd | :own_chunks => (4, size, 100)
@@ -205,127 +402,4 @@ fn strips(length: Int) -> List<Rect> {
     Rect.sized(-cross_gap, 0, length, 1),
     Rect.sized(0, -cross_gap, 1, length),
   ]
-}
-
-fn make_call(case: Case, edit board: Plane<Int>) -> Bool {
-  // This covers nine places for chunks, if their size is 4.
-  near = Rect.between(-4, -4, 4, 4)
-  before = board.count
-  match case {
-    :describe =>
-      board.bounds()?.left == 0 and board.chunk_count() == before and not board.is_empty()
-    :get => board.get(0, 0) == 1 and board.get(-1, 0) == 0
-    :add_chunk => {
-      board.set(-1, 0, 1)
-      board.chunk_count() == before + 1
-    }
-    :drop_outermost_chunk => {
-      board.erase(0, 0)
-      board.bounds()?.left == 100
-    }
-    :small_cutout | :crossing_cutout => board.cutout(near).at(4, 4) == 1
-    :small_walk | :crossing_walk => board.walk(near).count() == 1
-    :wide_walk | :wide_crossing_walk => board.walk(Rect.between(-80, -80, 79, 79)).count() == 1
-    :first_cell => board.walk().first()?.y == filled_bounds(board).top
-    :stopped_walks => {
-      for stop in 0..tip_cells {
-        if not (board.walk().get(stop) is some(cell) and cell.y <= 0) { return false }
-      }
-
-      true
-    }
-    :walk_across_gaps => board.walk(filled_bounds(board)).count() == before
-    :small_clear => {
-      board.clear(near)
-      board.count == before - 1
-    }
-    :small_copy => {
-      board.copy_rect(near, -40, -40)
-      board.count == before + 1
-    }
-    :small_stamp => {
-      board.stamp(Grid.filled(2, 2, 1), -1, -1)
-      board.count == before + 3
-    }
-    :small_overlay => {
-      board.overlay(Grid.filled(2, 2, 1), -1, -1)
-      board.count == before + 3
-    }
-    :small_replace | :crossing_replace => board.replace(1, 2, near) == 1 and board.get(0, 0) == 2
-    :small_fill => board.replace(0, 2, near) == 80 and board.count == before + 80
-    :thin_cutout => strips(80_000).all(strip => board.cutout(strip).at(0, 0) == 1)
-    :thin_walk => strips(cross_gap).all(strip => board.walk(strip).count() == 1)
-    :thin_clear => {
-      for strip in strips(cross_gap) { board.clear(strip) }
-      board.count == before - 4
-    }
-    :thin_copy_from => {
-      for strip in strips(cross_gap) { board.copy_rect(strip, 100, 100) }
-      board.count == before + 1
-    }
-    :thin_copy_onto => {
-      for strip in strips(cross_gap) {
-        board.copy_rect(strip.moved_to(100, 100), strip.left, strip.top)
-      }
-
-      board.count == before - 4
-    }
-    :thin_replace => strips(cross_gap).all(strip => board.replace(1, 2, strip) == 1)
-    :walk_along_bar =>
-      board.walk(Rect { ..Rect.everywhere(), top: 1000, bottom: 1000 }).count() == bar_cells
-    :walk_across_space | :walk_lone_cells | :walk_corners | :walk_all =>
-      board.walk().count() == before
-    :clear_across_space | :clear_corners | :clear_all => {
-      board.clear(filled_bounds(board))
-      board.is_empty()
-    }
-    :copy_across_space | :copy_lone_cells | :copy_all => {
-      board.copy_rect(filled_bounds(board), 0, 1)
-      board.count == 2 * before
-    }
-    :replace_across_space | :replace_lone_cells | :replace_corners | :replace_all =>
-      board.replace(1, 2) == before and board.get(0, 0) == 2
-    :count_empty_space =>
-      board.replace(0, 0, filled_bounds(board)) + before == filled_bounds(board).area()
-    :set_in_chunk => {
-      board.set(1, 1, 1)
-      board.erase(1, 1)
-      board.count == before
-    }
-    :write_background => {
-      // None of these may make a chunk, only to drop it again.
-      board.erase(-1, -1)
-      board.stamp(Grid.filled(2, 2, 0), -2, -2)
-      board.overlay(Grid.filled(2, 2, 0), -2, -2)
-      board.count == before
-    }
-    :small_step => take_each_action(edit board, (edit plane) => plane.copy_rect(near, -40, -40))
-    :thin_step => take_each_action(edit board, (edit plane) => {
-      for strip in strips(cross_gap) { plane.clear(strip) }
-    })
-    :step_across_space | :step_clears_all =>
-      take_each_action(edit board, (edit plane) => plane.clear(Rect.everywhere()))
-    // No action may drop the cell's chunk, only to make it again.
-    :step_moves_lone_cell => take_each_action(edit board, (edit plane) => {
-      plane.set(1, 1, 1)
-      plane.erase(0, 0)
-    })
-    // An undo would have to make the chunks again, which does take time for all of their cells.
-    :step_clears_corners => {
-      board.start_history(1)
-      board.clear(filled_bounds(board))
-      board.finish_step() is not none
-    }
-    :step_paints_corners => take_each_action(edit board, (edit plane) => { plane.replace(1, 2) })
-    :step_at_limit => take_each_action(edit board, (edit plane) => plane.set(0, 0, -1))
-  }
-}
-
-// Records the writes and cancels them, and then makes them again to be finished, undone and redone.
-fn take_each_action<E>(edit board: Plane<Int>, write: fn(edit Plane<Int>) fails E) -> Bool fails E {
-  if board.undo_count() == 0 { board.start_history(10) }
-  write(edit board)
-  box = board.cancel_step() else return false
-  write(edit board)
-  board.finish_step() == box and board.undo() == box and board.redo() == box
 }
