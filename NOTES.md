@@ -33,7 +33,6 @@ None.
 
 ## Other rules
 - Chunks are aligned so that (0, 0) is the top left cell of one.
-- `Rect.sized` fails with `OutOfRange` if the rectangle would pass the largest Int.
 - A Grid may have no cells, and stamping it does nothing.
 - A walk borrows its plane. To edit the plane as you go, loop over `walk().list()`.
 - A stamp, a clear and a copy write every cell of their rectangle, and an overlay only those where its grid isn't the background. That shows in a history with NaN, which is a changed cell whenever it's written over.

@@ -1,61 +1,77 @@
 # plane
-A grid without edges, for drawing boards, tile worlds and cellular automata. Write any value at any pair of Ints, and the cells that you haven't touched read as a background of your choice. A cell that differs from the background is *filled*. Memory is held in square chunks, each of which exists only while it has a filled cell.
+This Stet package is a grid without edges, for drawing boards, tile worlds and cellular automata. You can write any value at any pair of Ints, and the cells that you haven't touched read as a background of your choice. A cell that differs from the background is *filled*. Memory is held in square chunks, each of which exists only while it has a filled cell.
 
-Add the package with `stet add PATH_TO_THIS_FOLDER local/plane`.
+## A first program
+This program draws on a plane of characters, and prints what it drew.
 
 ```stet
 import local/plane { Grid, Plane, Rect }
 
-test "a first plane" {
-  var board = Plane<Char>.new('.')  // The background. Any type with == will do.
-  board.set(-1, 0, 'a')
-  board.set(0, 0, 'b')
-  board.stamp(Grid<Char>.filled(2, 1, '#'), 0, 1)
-  board.copy_rect(Rect.sized(-1, 0, 2, 1), 0, 0)  // The two may overlap.
+fn main() {
+  var board = Plane<Char>.new('.')  // Every cell starts as this background.
+  board.set(-3, -1, '@')
+  board.stamp(Grid<Char>.filled(2, 2, '#'), -1, 0)
+  board.copy_rect(Rect.sized(-3, -1, 4, 3), 2, -1)
 
-  expect board.get(1, 0) == 'b' and board.get(5_000_000_000, -7) == '.'
-  expect board.bounds() == Rect.between(-1, 0, 1, 1)
-  expect board.cutout(Rect.sized(-1, 0, 3, 2)).rows() == [['a', 'a', 'b'], ['.', '#', '#']]
-  expect board.walk().map(cell => cell.x) == [-1, 0, 1, 0, 1]
-
-  board.clear(Rect.everywhere())
-  expect board.chunk_count() == 0 and board.bounds() is none
+  box = board.bounds() else return
+  Console.print("{board.count} cells, from ({box.left}, {box.top}) to ({box.right}, {box.bottom})")
+  for row in board.cutout(box).rows() { Console.print(row.map(cell => "{cell}").join("")) }
 }
 ```
 
-Any type with `==` will do for the cells, and the plane trusts that `==`. **An `==` with a tolerance loses edits,** in two ways. Say that heights are equal within 0.01, and the background is 0.
-- A value that's close to the background erases the cell, even with history off. So adding 0.005 to an empty cell 1000 times leaves 0.
-- A history doesn't record a cell that ends a step close to where it began. So raising a cell from 1 to 6 in 1000 finished steps leaves none to undo.
+To try it, start in this folder, and make a new project that uses the package.
 
-To keep every edit, give the cell type an exact `==`, and apply the tolerance in your own code.
+```sh
+plane=$PWD
+cd "$(mktemp -d)"
+stet new sketch tool empty
+cd sketch
+stet add "$plane" local/plane
+```
 
-demo/main.stet is a whole program, which plays Life.
+Save the program there as src/main.stet, and then build it and run it.
+
+```sh
+stet build
+tmp/main
+```
+
+It prints this:
+
+```text
+10 cells, from (-3, -1) to (5, 1)
+@....@...
+..##...##
+..##...##
+```
+
+The other examples on this page are tests. To run one, add it to src/main.stet and run `stet test`. For a larger program, which plays Life, run `stet run demo/main.stet` in this folder.
 
 ## Calls
-x grows to the right, and y grows downward.
+The cells can be of any type that has `==`. x grows to the right, and y grows downward.
 
 | Call | What it does |
 |-|-|
-| `Plane.new(background, chunk_size = 32)` | Makes an empty plane. The chunk size is from 1 to 4096, and needn't be a power of two. A chunk takes time and memory for all of its cells, so choose a small size if the filled ones are far apart (see "Making a chunk"). |
+| `Plane.new(background, chunk_size = 32)` | Makes an empty plane. The chunk size needn't be a power of two, and "Making a chunk" says how to choose it. |
 | `get(x, y)`, `set(x, y, value)`, `erase(x, y)` | Read and write one cell. Writing the background erases it. |
 | `bounds()` | Returns the smallest Rect around the filled cells, or none if there are none. |
 | `walk()`, `walk(rect)` | Iterates over the filled cells, as `Cell { x, y, value }`, from the top row down and from left to right. |
-| `cutout(rect, max_cells)` | Returns every cell of the rectangle as a Grid. Beyond `max_cells`, it fails with `TooLarge` before it takes memory for them. If you leave that out, it's 2^26 (67,108,864, or 8192 by 8192), for every cell type. You can pass any Int. A negative one counts as 0, and one above 2^48 counts as 2^48. |
+| `cutout(rect)`, `cutout(rect, max_cells)` | Returns every cell of the rectangle as a Grid. |
 | `stamp(grid, x, y)` | Writes a Grid with its top left at (x, y). Its background cells erase what's under them. |
 | `overlay(grid, x, y)` | The same, but its background cells let what's under them show through. |
 | `copy_rect(source, x, y)` | Copies a rectangle, background and all, so that its top left lands on (x, y). |
 | `clear(rect)` | Erases a rectangle. |
-| `replace(old_value, new_value)`, `replace(old_value, new_value, rect, max_cells)` | Gives the new value to each cell of the plane, or of the rectangle, that reads as the old one. Returns how many matched, which you may ignore. It won't fill more than `max_cells` empty cells, which is 2^26 if you leave it out. |
+| `replace(old_value, new_value)`, `replace(old_value, new_value, rect, max_cells)` | Gives the new value to each cell of the plane, or of the rectangle, that reads as the old one. Returns how many matched, which you may ignore. |
 | `count`, `is_empty()`, `background`, `chunk_count()`, `chunk_size()` | Describe the plane. `count` is the number of filled cells. |
-
-`stamp`, `overlay` and `copy_rect` fail with `OutOfRange` if they would reach past the largest Int. The background has to equal itself, so NaN panics: use `Plane<F64?>.new(none)` instead.
 
 A **Rect** includes all four of its edges, `left`, `top`, `right` and `bottom`. Make one with `Rect.sized(x, y, width, height)`, `Rect.between(x1, y1, x2, y2)` or `Rect.everywhere()`. It has `width()`, `height()`, `area()`, `contains(x, y)`, `encloses(other)`, `intersection(other)` and `moved_to(x, y)`.
 
-A **Grid** is a dense block of cells. Make one with `Grid.of_rows(rows)`, `Grid.filled(width, height, value)` or `Grid.filled_by(width, height, (column, row) => value)`. It has `width`, `height`, `cells`, `at(column, row)`, `set(column, row, value)`, `row(row)` and `rows()`. It panics if you name a cell or a row that it doesn't have, or ask for more than 2^48 cells.
+A **Grid** is a dense block of cells. Make one with `Grid.of_rows(rows)`, `Grid.filled(width, height, value)` or `Grid.filled_by(width, height, (column, row) => value)`. It has `width`, `height`, `cells`, `at(column, row)`, `set(column, row, value)`, `row(row)` and `rows()`.
 
-## Replacing a value
+### Replacing a value
 A cell matches by its type's `==`, so 0.0 matches -0.0, and NaN matches nothing. Each match is written as by `set`, and counted, even if the two values are equal. No other cell is written.
+
+Empty cells read as the background, so they match it. A replace whose old value equals the background, and whose new value doesn't, is a *fill*.
 
 ```stet
 test "red turns blue, and grass turns to snow" {
@@ -69,13 +85,7 @@ test "red turns blue, and grass turns to snow" {
 }
 ```
 
-Empty cells read as the background, so they match it. A replace whose old value equals the background, and whose new value doesn't, is a *fill*. A fill fails with `TooManyMatches` if it would fill more than `max_cells` cells, as it would in the bounds of two distant marks. It does so before it takes memory for them, and changes nothing. Cells that are filled already don't count. The limit can be any Int, and a negative one counts as 0. Any other replace ignores it.
-
-**A long, thin fill still takes memory for whole chunks.** The limit counts cells, and not the chunks that they're in. At the default chunk size, a row of a million Ints takes about 290 MB, and one of 2^26, which the default limit allows, would take about 19 GB. So pass a lower limit if the rectangle could be thin.
-
-Whatever the limit, `replace` also fails with `TooManyMatches` if the number of matches is too much for an Int, or it would leave more than 2^56 filled cells. That always happens if you replace the background in the whole plane. A replace of any other value never fails.
-
-## Undo and redo
+### Undo and redo
 A new plane keeps no history. Once you start one, every write joins the *open step*. A step's *changed cells* are those that it wrote, and whose value at its end isn't `==` to their value at its start. So painting a cell and painting it back changes nothing, but writing NaN over NaN is a change.
 
 ```stet
@@ -95,7 +105,7 @@ test "a stroke is undone" {
 
 | Call | What it does |
 |-|-|
-| `start_history(limit)` | Starts a history that keeps up to `limit` finished steps, or turns it off if that's 0. It forgets every step so far, including the open one, and changes no cell. A negative limit panics. |
+| `start_history(limit)` | Starts a history that keeps up to `limit` finished steps, or turns it off if that's 0. It forgets every step so far, including the open one, and changes no cell. |
 | `finish_step()` | Closes the open step. If that has changed cells, it becomes the newest step to undo, the steps to redo are forgotten, and so is the oldest step if the limit would be passed. Otherwise nothing is kept or forgotten. |
 | `cancel_step()` | Gives the open step's changed cells their values from its start, and forgets that step alone. |
 | `undo()` | Finishes the open step, and then gives the newest step's changed cells their values from its start. |
@@ -104,6 +114,81 @@ test "a stroke is undone" {
 
 The four actions never fail. Each returns the smallest Rect around the changed cells of the step that it finished, cancelled, undid or redid, or none if there are none or history is off. A copy of a plane has the same history, including the open step, and is independent from then on.
 
+## Limits and warnings
+### Calls that fail
+A call that fails changes nothing.
+
+| Call | Failure | When |
+|-|-|-|
+| `cutout` | `TooLarge` | The rectangle has more than `max_cells` cells. The failure reports the limit that applied. |
+| `replace` | `TooManyMatches` | It's a fill, and would fill more than `max_cells` empty cells. Cells that are filled already don't count, and any other replace ignores the limit. |
+| `replace` | `TooManyMatches` | The number of matches is too much for an Int, or a fill would leave more than 2^56 filled cells. That always happens if you replace the background in the whole plane. A replace of any other value never fails. |
+| `stamp`, `overlay`, `copy_rect`, `Rect.sized`, `moved_to` | `OutOfRange` | It would reach past the largest Int. |
+| `Rect.sized` | `EmptyRect` | A side is below 1. |
+| `Grid.of_rows` | `RaggedRow` | The rows differ in length. The failure reports the first that differs from row 0. |
+
+Two distant marks are enough to make bounds that wouldn't fit in memory, so a cutout or a fill that passes `max_cells` is refused before it takes memory for its cells. If you leave the limit out, it's 2^26 (67,108,864, or 8192 by 8192), for every cell type. You can pass any Int. A negative one counts as 0, and for a cutout, one above 2^48 counts as 2^48.
+
+### Calls that panic
+These rules are checked at run time, and a call that breaks one panics.
+- The background has to equal itself, so it can't be NaN. Use `Plane<F64?>.new(none)` instead.
+- A chunk size has to be from 1 to 4096.
+- A history's limit can't be negative.
+- A Rect that's built from its fields has to have a cell.
+- A Grid can't have more than 2^48 cells, and has to have the cell or the row that you name.
+
+### Memory can run out within the limits
+That ends the program. For Ints, a cutout of 2^26 cells takes 512 MB, each chunk of size 4096 takes 128 MB, and a square fill of 2^26 cells takes about 600 MB.
+
+**A long, thin fill takes far more,** since its limit counts cells, and not the whole chunks that they're in. At the default chunk size, a row of a million Ints takes about 290 MB, and one of 2^26 would take about 19 GB. So pass a lower limit if the rectangle could be thin.
+
+### An `==` with a tolerance loses edits
+The plane trusts its cell type's `==`. Say that heights are equal within 0.01, and the background is 0.
+- A value that's close to the background erases the cell, even with history off. So adding 0.005 to an empty cell 1000 times leaves 0.
+- A history doesn't record a cell that ends a step close to where it began. So raising a cell from 1 to 6 in 1000 finished steps leaves none to undo.
+
+To keep every edit, give the cell type an exact `==`, and apply the tolerance in your own code.
+
+## What's proved
+The compiler proves these for every chunk size and all coordinates. So no result depends on either, apart from `chunk_count` and `chunk_size`.
+- A cell reads as the last value written to it, or else as the background. A value that's `==` to the background, as -0.0 is to 0.0, reads as the background itself. `set` and `erase` change no other cell.
+- Every chunk in memory has a filled cell, and `is_empty` is true exactly when no cell is filled.
+- `count` is the number of filled cells, and `chunk_count` is the number of chunks that have one. The chunk size is the one that you asked for.
+- The bounds contain every filled cell, and have one on each of their four edges.
+- A walk gives each filled cell of its rectangle once, with its value, in row order. It gives nothing else, and it ends.
+- `clear`, `stamp`, `overlay` and `copy_rect` give each cell of their rectangle the value described above, and leave all the others alone. A copy's values are the ones that its source had before the call.
+- After a replace, each cell of its rectangle that matched reads as if it had been set to the new value, and every other cell reads exactly as before. It returns the number of cells that matched, including empty ones.
+- A replace never adds more filled cells than its limit, whether that's yours or the default.
+- A cutout has exactly the cells of its rectangle.
+- A call fails exactly when "Calls that fail" says, reports what it says, and then changes nothing.
+- A Rect has the corners or the size that it's made with, and its measures, `contains`, `encloses`, `intersection` and `moved_to` are exact.
+- A Grid has the cells that it's made with or set to, and `at`, `row` and `rows` return them.
+- No call on a plane hangs.
+- No call on a plane or a walk panics, unless it breaks a rule in "Calls that panic", or memory runs out. Rect and Grid never overflow or read outside their cells.
+
+While history is on, these hold after any sequence of writes, finishes, cancels, undos and redos:
+- A step's changed cells are exactly as described above, for every kind of write. A write leaves the finished steps alone, and a refused one leaves the open step alone too.
+- After an undo or a cancel, every cell reads as it did when that step began. After a redo, it reads as it did when the step ended. In both cases it may hold another value that's `==` to that one, such as -0.0 for 0.0.
+- A finish, a cancel, an undo or a redo returns the smallest rectangle around its step's changed cells, and changes no other cell. Finishing a step or starting a history changes no cell at all.
+- Steps are kept and forgotten as described above. They never exceed the limit that you asked for, and a step that changed nothing never makes the plane forget another.
+
+### Where the proofs stop
+- They're for cells of Int, F64 and Text (proved.stet). If you write your own `==`, undo and redo need it to be symmetric and transitive, as it is for those types.
+- `Grid.filled_by` is only proved for the closures that this package gives it.
+- They say nothing of running out of memory. A write would also panic at 2^56 filled cells or 2^48 entries in the index of edges, but memory runs out first.
+- `stet add` reports 2 calls of `panic`, about 75 unproved guards and 2 loops that may not terminate. The calls are those two limits. The proofs here show that the guards never fail, and that the loops end, for those three types. Your release doesn't repeat them for your own cell type, so it can have any `==`.
+
+## What's only tested
+- **Other cell types.** Random calls and histories are compared with plain models, for Int, F64, a record, and a type whose values can be `==` without being the same. They use chunk sizes from 1 to 48, around zero, at negative coordinates and at both ends of Int (tests/models/). A program is also released and run with types whose `==` might panic or never return (test/importer.sh).
+- **Time.** The tests count each call's work, and check that it doesn't grow with what "Costs" says that the call doesn't pay for, or much faster than the chunks that it works on (test/costs.stet). They also hold large planes and long histories to limits of time and memory (bench/).
+- **Memory.** The tests check that dropped chunks and forgotten steps are freed, that a copy of a plane doesn't pay for them, and that a first write of an Int fits at any chunk size. They also check what this page says of the memory of steps, refusals, replaces and `Frozen` backgrounds (tests/memory.tests).
+- **A few answers.** `walk` and `replace` cover the whole plane if you leave out the rectangle. `undo` and `redo` change nothing and return none while history is off. Each failure has its message.
+- **An `==` with a tolerance.** It loses the edits described above, and a fill's limit still counts only the empty cells (tests/tolerance.tests).
+
+The times and sizes on this page, and the cost of a history that's off, were measured, and no test holds the package to them.
+
+To check the proofs and the tests, run `stet prove` and `stet test --scripts` in this folder. AGENTS.md says where the code and its tests are.
+
 ## Costs
 `get` is one hash lookup. `set` also updates an ordered index when it moves the edge of a chunk's contents, and `bounds` just reads that index's ends. Now and then a write resizes the table of chunks, which takes time in proportion to their number.
 
@@ -111,11 +196,11 @@ The rectangles of `walk`, `clear`, `replace` and `copy_rect` can be of any size.
 
 A walk of the whole plane takes up its chunks as it reaches them. If you stop it early, as `walk().first()` does, it pays only for the chunks with a filled cell in or above the last row that it reached, apart from a constant factor and a logarithm. A walk of any smaller rectangle pays for all of that rectangle's chunks at the start, however soon you stop it.
 
-Inside a chunk, a call may visit the empty cells between the filled ones, though a walk skips empty rows. So does a replace, unless it fills the empty cells, when it pays for its whole rectangle.
+Inside a chunk, a call may visit the empty cells between the filled ones, though a walk skips empty rows. So does a replace, unless it's a fill, which pays for its whole rectangle.
 
 With history off, a replace works in place. Like a clear, it only lists a Rect for each of its chunks.
 
-On a full board of 4096 by 4096 bytes, a cell took about 50 ns to set, 15 ns to get or walk, 10 ns to stamp or copy, 3 ns to recolor by `replace` (15 ns if that fills or erases it), and 2 ns to cut out. Among 40,000 chunks down a diagonal, an endless row took under 1 us to walk, clear or replace in. bench/large.stet prints these times.
+On a full board of 4096 by 4096 bytes, a cell took about 50 ns to set, 15 ns to get or walk, 10 ns to stamp or copy, 3 ns to recolor by `replace` (15 ns if that fills or erases it), and 2 ns to cut out. Among 40,000 chunks down a diagonal, an endless row took under 1 us to walk, clear or replace in. test/large.sh prints these times.
 
 ### Making a chunk
 A write that fills a cell where there's no chunk makes one, which takes time for all of its cells. Each of those holds its own copy of the background, with any memory that it owns. To keep both costs down:
@@ -131,53 +216,3 @@ A write that fills a cell where there's no chunk makes one, which takes time for
 - With history off, a plane is 8 bytes larger for it, and a write makes one more test in each chunk.
 
 On that full board, a step of one cell took about 200 ns to make and finish, and 100 ns to undo. Clearing the board and finishing took about 20 ns a cell, and undoing that 40 ns, with a peak of about 240 MB.
-
-## What's proved
-These hold for every chunk size and all coordinates. So no result depends on either, apart from `chunk_count` and `chunk_size`.
-- A cell reads as the last value written to it, or else as the background. A value that's `==` to the background, as -0.0 is to 0.0, reads as the background itself. `set` and `erase` change no other cell.
-- Every chunk in memory has a filled cell, and `is_empty` is true exactly when no cell is filled.
-- `count` is the number of filled cells, and `chunk_count` is the number of chunks that have one. The chunk size is the one that you asked for.
-- The bounds contain every filled cell, and have one on each of their four edges.
-- A walk gives each filled cell of its rectangle once, with its value, in row order. It gives nothing else, and it ends.
-- `clear`, `stamp`, `overlay` and `copy_rect` give each cell of their rectangle the value described above, and leave all the others alone. A copy's values are the ones that its source had before the call.
-- After a replace, each cell of its rectangle that matched reads as if it had been set to the new value, and every other cell reads exactly as before. It returns the number of cells that matched, including empty ones.
-- A replace never adds more filled cells than its limit, which is 2^26 if you give none.
-- A cutout has exactly the cells of its rectangle.
-- `cutout`, `stamp`, `overlay`, `copy_rect` and `replace` fail exactly when this page says that they do, and then change nothing.
-- `TooLarge` reports the limit that applied, and `RaggedRow` reports the first row whose length differs. `Rect.sized` fails with `EmptyRect` exactly when a side is below 1.
-- A Rect has the corners or the size that it's made with, and its measures, `contains`, `encloses`, `intersection` and `moved_to` are exact.
-- A Grid has the cells that it's made with or set to, and `at`, `row` and `rows` return them.
-- No call on a plane hangs.
-- No call on a plane or a walk panics, unless an argument is out of range (see "What's checked at run time") or memory runs out. No `max_cells` is out of range. Rect and Grid never overflow or read outside their cells.
-
-While history is on, these hold after any sequence of writes, finishes, cancels, undos and redos:
-- A step's changed cells are exactly as described above, for every kind of write. A write leaves the finished steps alone, and a refused one leaves the open step alone too.
-- After an undo or a cancel, every cell reads as it did when that step began. After a redo, it reads as it did when the step ended. In both cases it may hold another value that's `==` to that one, such as -0.0 for 0.0.
-- A finish, a cancel, an undo or a redo returns the smallest rectangle around its step's changed cells, and changes no other cell. Finishing a step or starting a history changes no cell at all.
-- Steps are kept and forgotten as described above. They never exceed the limit that you asked for, and a step that changed nothing never makes the plane forget another.
-
-### Where the proofs stop
-- They're for cells of Int, F64 and Text (proved.stet). If you write your own `==`, undo and redo need it to be symmetric and transitive, as it is for those types.
-- `Grid.filled_by` is only proved for the closures that this package gives it.
-- They say nothing of running out of memory, which ends the program. That can happen within the limits: for Ints, a cutout of 2^26 cells takes 512 MB, each chunk of size 4096 takes 128 MB, and a fill of 2^26 cells takes from about 600 MB as a square to 19 GB as a row. A write would also panic at 2^56 filled cells or 2^48 entries in the index of edges, but memory runs out first.
-- `stet add` reports 2 calls of `panic`, about 75 unproved guards and 2 loops that may not terminate. The calls are those two limits. The proofs here show that the guards never fail, and that the loops end, for those three types. Your release doesn't repeat them for your own cell type, so it can have any `==`.
-
-## What's checked at run time
-A call panics if one of these is false:
-- The background equals itself.
-- A chunk size is from 1 to 4096.
-- A history's limit isn't negative.
-- A Rect that's built from its fields has a cell.
-- A Grid's size, and the cell or the row that you name, are in range.
-
-## What's only tested
-- That `undo` and `redo` change nothing and return none while history is off (tests/history.tests).
-- That `walk` and `replace` cover the whole plane if you leave out the rectangle (plane.tests and tests/replace.tests).
-- What the calls cost. test/costs.stet counts each call's work, and fails if it grows with the space between chunks, with the chunks outside a small rectangle, with those beside a thin one or beyond its ends, with those below where a walk of the whole plane is stopped, or with the chunk size where a chunk's filled cells are few and close together. It also fails if walking, clearing, copying or replacing in 100 times the chunks takes over 300 times the work. The times above are only printed, though bench/large.stet fails if its 40,000 rows, columns or gaps take over a second, if erasing the first cell of 40,000 new walks takes over two, or if recoloring its full board takes over a second or 128 MB.
-- That a replace takes no memory for each cell that it recolors, while history is off (tests/memory.tests).
-- That a chunk's cells share a `Frozen` background (tests/memory.tests).
-- That a dropped chunk's memory is freed, and that a copy of the plane doesn't pay for it (tests/memory.tests).
-- What a history costs. test/costs.stet fails if the work of recording and the four actions grows with the space between chunks, the other chunks or the other steps. tests/memory.tests checks the memory of open, finished and forgotten steps, and bench/large_history.stet holds long histories and a step of 16 million cells to limits of time and memory. The cost with history off was only measured by hand.
-- That a refused cutout or fill takes no memory for its cells, and that a first write of an Int fits in 256 MB at any chunk size (tests/memory.tests).
-- What an `==` with a tolerance loses, and that a fill's limit still counts only the empty cells (tests/tolerance.tests).
-- Other cell types. tests/models/ runs random steps on a plain Map and on planes of Int, F64 and a record, around zero, at negative coordinates and at both ends of Int. Its chunk sizes go from 1 to 48 for Int, and it starts the larger ones, and the default, with a full chunk. It also compares histories with a model that copies every cell for each step, for those types and one whose values can be `==` without being the same. test/importer.sh releases and runs a program whose cell types have an `==` that might panic or never return.

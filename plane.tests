@@ -2,6 +2,22 @@ import sim
 import tasks
 import ./tests/helpers { filled_bounds, highest, lowest, nan }
 
+test "the main calls work together" {
+  var plane = Plane<Char>.new('.')
+  plane.set(-1, 0, 'a')
+  plane.set(0, 0, 'b')
+  plane.stamp(Grid<Char>.filled(2, 1, '#'), 0, 1)
+  plane.copy_rect(Rect.sized(-1, 0, 2, 1), 0, 0)
+
+  expect plane.get(1, 0) == 'b' and plane.get(5_000_000_000, -7) == '.'
+  expect plane.bounds() == Rect.between(-1, 0, 1, 1)
+  expect plane.cutout(Rect.sized(-1, 0, 3, 2)).rows() == [['a', 'a', 'b'], ['.', '#', '#']]
+  expect plane.walk().map(cell => cell.x) == [-1, 0, 1, 0, 1]
+
+  plane.clear(Rect.everywhere())
+  expect plane.chunk_count() == 0 and plane.bounds() is none
+}
+
 test "untouched cells read as the background" {
   var plane = Plane<Text>.new("grass")
   plane.set(-3, 7, "tree")
