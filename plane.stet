@@ -413,6 +413,8 @@ pub fn Plane.replace(
   claim @count <= old @count + max(max_cells, 0)
 
   proof background_is_exact(self)
+
+  // has_room_to_fill relies on every empty cell being one of a fill's matches.
   proof empty_cells_match(self, old_value, within)
   replacement = Replacement { old_value, new_value }
   matches = @find_matches(old_value, within) else fail TooManyMatches {}

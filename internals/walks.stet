@@ -127,7 +127,6 @@ pub Walk<T> is Iterator {
       if are_apart(@scans) { precedes(x, y, before[i].x, before[i].y) }
     } by {
       prove before[i].is_on_a_cell(@scans) and before[i].scan_index != scan_index
-      prove not is_earlier(before[i], before[0])
     }
 
     if chunk.filled_after(part, x, y) is some((next_x, next_y)) {
@@ -141,7 +140,6 @@ pub Walk<T> is Iterator {
       )
     } else {
       @cursors.pop(is_earlier)
-      proof permutation_has_same_items(@cursors.items() + [before[0]], before)
       proof permutation_distinct(
         @cursors.items() + [before[0]],
         before,

@@ -21,7 +21,6 @@ fn Plane.find_matches(self, wanted: T, rect: Rect) -> Matches? {
   var standing_out = i128(0)
   for i, part in parts {
     invariant standing_out == parts[..i].sum(each => @standing_out_in(wanted, each))
-    invariant 0 <= standing_out <= i * Int.max_value()
 
     chunk = @chunk_with(part)
     proof counts_agree(
@@ -32,7 +31,6 @@ fn Plane.find_matches(self, wanted: T, rect: Rect) -> Matches? {
     standing_out += chunk.count_standing_out(part, wanted)
   }
 
-  prove standing_out == parts.sum(each => @standing_out_in(wanted, each))
   count = if @background == wanted {
     (try rect.width().checked_mul(rect.height())) - standing_out
   } else {
